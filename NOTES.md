@@ -1,0 +1,44 @@
+# Notes
+
+## Open questions
+The brief is silent on these. Each has the answer that the app gives today.
+
+- **Who confirms a repair?** The technician who holds its claim. No second person has to agree.
+- **How close are the tanks of a "neighboring pair"?** Close enough to share a hexagon, so they may be next to each other or two steps apart. A pair is ranked when some hexagon lacks only those two.
+- **Are pairs and single tanks ranked together?** Yes, by all the hexagons that each restores, so a pair usually comes above a single tank. The board can list either kind alone.
+- **Who may look?** Only people whom a coordinator has invited, since the board says where unattended equipment stands and when someone will be there.
+
+## Rules that always hold
+### Who may do what
+- Someone who isn't signed in sees nothing and changes nothing.
+- An **observer** sees the array, the ranking, the visits and the logbook, and changes none of them.
+- A **technician** also reports tanks as working or down, claims repair visits, and confirms, reschedules or releases their own.
+- A **coordinator** does all that a technician does. Only a coordinator adds, renames, moves or removes a tank, releases someone else's claim, invites people, gives roles, or sees email addresses.
+
+### Counting
+- A hexagon counts only when all seven of its tanks are reported working. A tank that nobody has reported on yet isn't working, and nor is a gap in the layout.
+- A repair's gain is the number of hexagons that aren't complete now and would be after it.
+- The gain of a pair, or of a longer trip, never counts a hexagon twice.
+- A claimed repair adds nothing until it's confirmed, either to the count or to another repair's gain.
+
+### Claims
+- Only one technician holds a tank's claim, and it never passes to another without being released.
+- Only a tank that's down can be claimed, and nobody claims one in someone else's name.
+- A claimed tank only becomes working when its holder confirms the repair.
+- Only its holder changes a claim, though a coordinator can release it.
+- A claimed tank isn't moved or removed.
+- No visit is planned for a day that has passed.
+
+### Records
+- No two tanks share a number or a site.
+- Every change to a tank is in the logbook, under the name of whoever made it. Nothing in the logbook is ever changed or removed.
+
+## Other rules that you'd notice
+- Tanks that are claimed, reported or imported together are all saved, or none are.
+- A report, a confirmation, a release or a removal is refused if the tank has changed since the person saw it.
+- Repairs with the same gain are ranked by fewer tanks, then by the longest outage, then by the lowest numbers. A repair that restores nothing is still listed, last.
+- Days are the observatory's, three hours behind UTC. A visit can be planned up to 90 days ahead.
+- A claim doesn't expire. Once its day has passed, it's marked overdue.
+- Someone who is disabled, or made an observer, loses their claims.
+- Reporting a tank as down again updates its fault and note. Its claim, and the time that it went down, stay.
+- A tank keeps its reports when it's renamed or moved. Its number never changes.
