@@ -39,7 +39,7 @@ fn set_up_users(name: Str) -> Customer {
   Customer {
     people: [user],
     staff: [copy coordinator],
-    staff_only: ["/_calls/people/*"],
+    staff_only: ["/_calls/people/*", "/_calls/layout/*"],
     refused: [(signed_out, "/_calls/account/me")],
     leavers: [(leaver, coordinator.new_call(Server.people.set_disabled(leaver_id, true)))],
   }

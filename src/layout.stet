@@ -1,0 +1,48 @@
+// How the coordinator maintains the layout.
+import calls { Edit, Seen }
+import server/backend { Staff }
+import ../share/tank_fields { Coordinate, TankName, TankNumber }
+import ./access
+import ./state { State }
+import ./tanks { Tank }
+
+pub data NewTank { number: TankNumber, name: TankName, column: Coordinate, row: Coordinate }
+pub data Placement { name: TankName, column: Coordinate, row: Coordinate }
+
+export mutation add(_: Staff, edit db: State, tank: NewTank) {
+  NewTank { number, name, column, row } = tank
+  if db.tanks.get(number) is some(other) {
+    fail calls.invalid("Number {number} already belongs to {other.name}.", field: "number")
+  }
+
+  check_site_is_free(db, number, column, row)
+  db.tanks.insert(number, state.Tank { name, column, row })
+}
+
+// Renames a tank, moves it, or both.
+export mutation update(
+  _: Staff,
+  edit db: State,
+  number: TankNumber,
+  change: Edit<Placement>,
+) -> Placement {
+  saved = access.tank(db, number)
+  placement = change.over(Placement { name: saved.name, column: saved.column, row: saved.row })
+  Placement { name, column, row } = placement
+  check_site_is_free(db, number, column, row)
+  db.tanks.put(number, state.Tank { ..saved, name, column, row })
+  placement
+}
+
+export mutation remove(_: Staff, edit db: State, seen: Seen<Tank>) {
+  number = seen.value.number
+  seen.check_unchanged(tanks.shown(number, access.tank(db, number)))
+  db.tanks.remove(number)
+}
+
+fn check_site_is_free(db: State, number: TankNumber, column: Int, row: Int) {
+  (other_number, other) = db.tanks.find(it => it.site, (column, row)) else return
+  if other_number != number {
+    fail calls.invalid("{other.name} ({other_number}) already stands at {other.site().label()}.")
+  }
+}

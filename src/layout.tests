@@ -1,0 +1,68 @@
+import server/scenarios
+import ../share/hexagons { at }
+import ./main { play }
+import ./team { lay_out, new_team, refusal, tank }
+
+with scenarios
+
+const middle = Placement { name: "T55", column: 0, row: 0 }
+
+test "the coordinator adds, moves, renames and removes a tank" {
+  play(() => {
+    coordinator = new_team().coordinator
+    coordinator.send(Server.layout.add(NewTank { number: 55, name: "T55", column: 0, row: 0 }))
+    moved = Placement { name: "Alba", column: 2, row: -1 }
+    _ = coordinator.send(Server.layout.update(55, Edit.of(middle, moved)))
+    expect tank(coordinator, 55).name == "Alba" and tank(coordinator, 55).site == at(2, -1)
+
+    coordinator.send(Server.layout.remove(Seen.of(tank(coordinator, 55))))
+    expect coordinator.send(Server.tanks.list()).is_empty()
+  })
+}
+
+test "no two tanks share a number or a site" {
+  play(() => {
+    team = new_team()
+    lay_out(team, 1)
+    same_number = Server.layout.add(NewTank { number: 55, name: "New", column: 5, row: 5 })
+    expect refusal(team.coordinator, same_number) == "Number 55 already belongs to T55."
+
+    taken = "T56 (56) already stands at column 1, row 0."
+    same_site = Server.layout.add(NewTank { number: 1, name: "New", column: 1, row: 0 })
+    expect refusal(team.coordinator, same_site) == taken
+    move = Server.layout.update(55, Edit.of(middle, Placement { ..middle, column: 1 }))
+    expect refusal(team.coordinator, move) == taken
+  })
+}
+
+test "a screen that's behind can't undo a rename, or remove the renamed tank" {
+  play(() => {
+    team = new_team()
+    lay_out(team, 0)
+    (coordinator, as_it_was) = (team.coordinator, tank(team.coordinator, 55))
+    _ = coordinator.send(Server.layout.update(55, Edit.of(middle, Placement {
+      ..middle,
+      name: "Alba",
+    })))
+
+    move = Server.layout.update(55, Edit.of(middle, Placement { ..middle, row: 3 }))
+    expect coordinator.send(move) fails e and e.code == "changed_elsewhere"
+    expect coordinator.send(Server.layout.remove(Seen.of(as_it_was))) fails e
+      and e.code == "changed_elsewhere"
+  })
+}
+
+test "nobody else changes the layout" {
+  play(() => {
+    team = new_team()
+    lay_out(team, 0)
+    for person in [copy team.ana, copy team.observer] {
+      adding = Server.layout.add(NewTank { number: 1, name: "New", column: 1, row: 0 })
+      expect person.send(adding) fails e and e.kind is :forbidden
+      moving = Server.layout.update(55, Edit.of(middle, Placement { ..middle, row: 3 }))
+      expect person.send(moving) fails e and e.kind is :forbidden
+      expect person.send(Server.layout.remove(Seen.of(tank(person, 55)))) fails e
+        and e.kind is :forbidden
+    }
+  })
+}

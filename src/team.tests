@@ -1,0 +1,41 @@
+// The people and the small array that most scenes start with.
+import calls { CallError, ExportCall }
+import server/scenarios { TestClient }
+import ../share/hexagons { patch }
+import ./account { signed_in }
+import ./layout { NewTank }
+import ./people { invited }
+import ./tanks { Tank }
+
+pub data Team { coordinator: TestClient, ana: TestClient, bo: TestClient, observer: TestClient }
+
+// Ana and Bo are technicians. There are no tanks yet.
+pub fn new_team() -> Team {
+  Team {
+    coordinator: signed_in("admin"),
+    ana: invited("ana", :technician).0,
+    bo: invited("bo", :technician).0,
+    observer: invited("olga").0,
+  }
+}
+
+// A tank's number says where it stands: 55 is the middle, 56 is a column east of it, and 65 is a
+// row north. Its name is "T55".
+pub fn lay_out(team: Team, rings: Int) {
+  for site in patch(rings) {
+    number = 55 + 10 * site.row + site.column
+    tank = NewTank { number, name: "T{number}", column: site.column, row: site.row }
+    team.coordinator.send(Server.layout.add(tank))
+  }
+}
+
+// The tank as this person would be shown it now.
+pub fn tank(person: TestClient, number: Int) -> Tank {
+  person.send(Server.tanks.list()).first_where(it => it.number == number) else panic("not listed")
+}
+
+// What the person is told, or "" if the call works.
+pub fn refusal<T: Owned>(person: TestClient, call: ExportCall<T>) -> Text {
+  _ = person.send(call) catch CallError(error) { return error.message }
+  ""
+}
