@@ -1,9 +1,12 @@
 import server/access_test { Customer }
-import server/scenarios { anonymous }
+import server/scenarios { TestClient, anonymous }
 import server/two_worlds
 import ./account { joined, signed_in }
+import ./layout { NewTank }
 import ./main { play }
 import ./people { invited }
+import ./team { report_down, report_working }
+import ./tanks
 
 // This fails if a user can see or change what's another's, or use what's only for
 // coordinators. It finds each export by itself. What the whole team shares is listed here.
@@ -12,7 +15,7 @@ test "each route keeps users apart" with scenarios {
   access_test.run(play, set_up_users, [
     :shared("/_calls/account/join"),
     :shared("/_calls/reset/*"),
-    :shared("/_calls/tanks/*"),
+    :shared("/_calls/tanks/* /_calls/reports/*"),
   ])
 }
 
@@ -33,14 +36,24 @@ test "only a coordinator can tell what a member's email address is" with scenari
 
 // This is called for each of two users, on one server.
 fn set_up_users(name: Str) -> Customer {
-  (user, signed_out, coordinator) = (joined(name), joined("old-{name}"), signed_in("admin"))
+  (technician, observer) = (invited(name, :technician).0, invited("watching-{name}").0)
+  (signed_out, coordinator) = (joined("old-{name}"), signed_in("admin"))
+  work_on_a_tank(coordinator, technician)
   expect signed_out.post("/_calls/sign_out", "").status() == 204
   (leaver, leaver_id) = invited("left-{name}", :technician)
   Customer {
-    people: [user],
+    people: [technician, copy observer],
     staff: [copy coordinator],
     staff_only: ["/_calls/people/*", "/_calls/layout/*"],
-    refused: [(signed_out, "/_calls/account/me")],
+    refused: [(signed_out, "/_calls/account/me"), (observer, "/_calls/reports/*")],
     leavers: [(leaver, coordinator.new_call(Server.people.set_disabled(leaver_id, true)))],
   }
+}
+
+// Sends each call that only works on a tank in the right condition, so that the test has examples.
+fn work_on_a_tank(coordinator: TestClient, technician: TestClient) {
+  number = coordinator.send(Server.tanks.list()).size + 1
+  coordinator.send(Server.layout.add(NewTank { number, name: "Alba", column: number, row: 0 }))
+  report_working(technician, [number])
+  report_down(technician, [number])
 }

@@ -1,6 +1,6 @@
 // How the coordinator maintains the layout.
 import calls { Edit, Seen }
-import server/backend { Staff }
+import server/backend { Staff, User }
 import ../share/tank_fields { Coordinate, TankName, TankNumber }
 import ./access
 import ./state { State }
@@ -34,9 +34,9 @@ export mutation update(
   placement
 }
 
-export mutation remove(_: Staff, edit db: State, seen: Seen<Tank>) {
+export mutation remove(staff: Staff, edit db: State, seen: Seen<Tank>) {
   number = seen.value.number
-  seen.check_unchanged(tanks.shown(number, access.tank(db, number)))
+  seen.check_unchanged(tanks.shown(User.of_staff(staff), number, access.tank(db, number)))
   db.tanks.remove(number)
 }
 

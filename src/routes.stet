@@ -5,6 +5,7 @@ import ./account
 import ./account_mail
 import ./layout
 import ./people
+import ./reports
 import ./reset
 import ./state { database }
 import ./tanks
@@ -20,6 +21,7 @@ pub fn add(edit router: backend.Router) {
   account.add_routes(edit router)
   layout.add_routes(edit router)
   people.add_routes(edit router)
+  reports.add_routes(edit router)
   reset.add_routes(edit router)
   tanks.add_routes(edit router)
   backend.add_sign_out(edit router, database)

@@ -4,14 +4,24 @@ import server/members
 import server/saved_state
 import server/store
 import ../share/grid { Site }
-import ../share/tank_fields { Coordinate, TankName, TankNumber }
+import ../share/tank_fields { Coordinate, Fault, Note, TankName, TankNumber }
 import ./roles { Role }
+import ./rules
 
 // A form shows the message that follows each `where`.
 pub type UserName = Text
   where not it.is_blank() and it.char_count() <= 100, "Enter a name of up to 100 characters."
 
-pub data Tank { name: TankName, column: Coordinate, row: Coordinate }
+pub data Outage { fault: Fault, note: Note, since: Moment }
+
+pub type Condition = unreported | working(since: Moment) | down(Outage)
+
+pub data Tank {
+  name: TankName,
+  column: Coordinate,
+  row: Coordinate,
+  condition: Condition = :unreported,
+}
 
 pub fn Tank.site(self) -> Site { Site { column: @column, row: @row } }
 
@@ -56,9 +66,14 @@ pub State is saved_state.Stored {
     only_own_name = names.all_changes(before.names, (member_id, _, _) => member_id == tx.user_id)
     tx.guard_rule("only a coordinator sets someone else's name", only_own_name or is_coordinator)
 
-    same_layout = tanks.all_changes(before.tanks, (_, _, _) => false)
+    same_layout = tanks.all_changes(before.tanks, (_, was, now) => rules.keeps_layout(was, now))
     kept_layout =
       tx.keeps_rule("only a coordinator changes the layout", same_layout or is_coordinator)
     proved require kept_layout
+
+    no_reports = tanks.all_changes(before.tanks, (_, was, now) => rules.keeps_condition(was, now))
+    may_report = tx.role >= Role.technician.rank()
+    kept_reports = tx.keeps_rule("an observer reports and claims nothing", no_reports or may_report)
+    proved require kept_reports
   }
 }

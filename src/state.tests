@@ -28,4 +28,21 @@ test "only a coordinator changes the layout" {
   may = user_id == "coordinator"
   expect is_allowed(user_id, db => db.tanks.put(9, Tank { name: "New", column: 9, row: 9 })) == may
   expect is_allowed(user_id, db => db.tanks.remove(1)) == may
+  expect is_allowed(user_id, db => {
+    _ = db.tanks.update(1, tank => { tank.row = 5 })
+  }) == may
+
+  expect is_allowed(user_id, db => {
+    _ = db.tanks.update(1, tank => { tank.name = "B" })
+  }) == may
+}
+
+fn set_condition(edit db: State, number: TankNumber, condition: Condition) {
+  _ = db.tanks.update(number, tank => { tank.condition = condition })
+}
+
+test "an observer reports nothing" {
+  working = Condition.working(Moment.epoch())
+  expect is_allowed("ana", db => set_condition(edit db, 1, working))
+  expect not is_allowed("olga", db => set_condition(edit db, 1, working))
 }

@@ -1,17 +1,56 @@
 // The tanks, as the page sees them.
+import calls
 import server/backend { User }
 import ../share/grid { Site }
-import ../share/tank_fields { TankName, TankNumber }
+import ../share/tank_fields { Fault, TankName, TankNumber }
+import ./access { Action }
 import ./state { State }
 
-// A mutation that decides something about a tank is given this back, and refuses if it has changed.
-pub data Tank { key number: TankNumber, name: TankName, site: Site }
+pub type Status = working | down | unreported
 
-pub fn shown(number: TankNumber, saved: state.Tank) -> Tank {
-  Tank { number, name: saved.name, site: saved.site() }
+// A mutation that decides something about a tank is given this back, and refuses if it has changed.
+pub data Tank {
+  key number: TankNumber,
+  name: TankName,
+  site: Site,
+  status: Status = :unreported,
+  since: Moment? = none,
+  fault: Fault? = none,
+  note: Text = "",
+  allowed: List<Action>,
+}
+
+pub fn shown(user: User, number: TankNumber, saved: state.Tank) -> Tank {
+  tank = Tank { number, name: saved.name, site: saved.site(), allowed: access.allowed(user, saved) }
+  match saved.condition {
+    :unreported => tank
+    :working(since) => Tank { ..tank, status: :working, since }
+    :down(outage) => Tank {
+      ..tank,
+      status: :down,
+      since: outage.since,
+      fault: outage.fault,
+      note: outage.note,
+    }
+  }
 }
 
 // In the order of their numbers.
-export query list(_user: User, db: State) -> List<Tank> {
-  db.tanks.all().map(row => shown(row.key(), row.value()))
+pub fn all(db: State, user: User) -> List<Tank> {
+  db.tanks.all().map(row => shown(user, row.key(), row.value()))
+}
+
+export query list(user: User, db: State) -> List<Tank> { all(db, user) }
+
+// The numbers of the tanks that someone chose, provided that they're still as that person saw them.
+pub fn unchanged(db: State, user: User, seen: calls.Seen<List<Tank>>) -> List<TankNumber> {
+  numbers = seen.value.map(tank => tank.number)
+  check_choice(numbers)
+  seen.check_unchanged(numbers.map(number => shown(user, number, access.tank(db, number))))
+  numbers
+}
+
+pub fn check_choice(numbers: [TankNumber]) {
+  if numbers.is_empty() { fail calls.invalid("Choose at least one tank.") }
+  if Set.of(numbers).size < numbers.size { fail calls.invalid("Choose each tank only once.") }
 }

@@ -1,11 +1,12 @@
 // The people and the small array that most scenes start with.
-import calls { CallError, ExportCall }
+import calls { CallError, ExportCall, Seen }
 import server/scenarios { TestClient }
 import ../share/hexagons { patch }
 import ./account { signed_in }
 import ./layout { NewTank }
 import ./people { invited }
 import ./tanks { Tank }
+import ./reports
 
 pub data Team { coordinator: TestClient, ana: TestClient, bo: TestClient, observer: TestClient }
 
@@ -32,6 +33,19 @@ pub fn lay_out(team: Team, rings: Int) {
 // The tank as this person would be shown it now.
 pub fn tank(person: TestClient, number: Int) -> Tank {
   person.send(Server.tanks.list()).first_where(it => it.number == number) else panic("not listed")
+}
+
+pub fn as_seen(person: TestClient, numbers: [Int]) -> Seen<List<Tank>> {
+  listed = person.send(Server.tanks.list())
+  Seen.of(numbers.flat_map(number => listed.filter(it => it.number == number)))
+}
+
+pub fn report_working(person: TestClient, numbers: [Int]) {
+  person.send(Server.reports.working(as_seen(person, numbers)))
+}
+
+pub fn report_down(person: TestClient, numbers: [Int]) {
+  person.send(Server.reports.down(as_seen(person, numbers), :battery, ""))
 }
 
 // What the person is told, or "" if the call works.

@@ -1,0 +1,38 @@
+// Reporting tanks as working or down. A report can cover many, as when a radio tower fails.
+import calls { Seen }
+import server/backend { Tx, User }
+import ../share/tank_fields { Fault, Note }
+import ./access
+import ./rules
+import ./state { Outage, State }
+import ./tanks { Tank }
+
+export mutation working(user: User, edit db: State, edit tx: Tx, seen: Seen<List<Tank>>) {
+  for number in tanks.unchanged(db, user, seen) {
+    invariant rules.same_layout(old db, db)
+
+    saved = access.tank_for(db, user, number, :report_working)
+    db.tanks.put(number, state.Tank { ..saved, condition: :working(tx.now) })
+  }
+}
+
+export mutation down(
+  user: User,
+  edit db: State,
+  edit tx: Tx,
+  seen: Seen<List<Tank>>,
+  fault: Fault,
+  note: Note,
+) {
+  for number in tanks.unchanged(db, user, seen) {
+    invariant rules.same_layout(old db, db)
+
+    saved = access.tank_for(db, user, number, :report_down)
+    outage = match saved.condition {
+      :down(earlier) => Outage { ..earlier, fault, note }
+      else => Outage { fault, note, since: tx.now }
+    }
+
+    db.tanks.put(number, state.Tank { ..saved, condition: :down(outage) })
+  }
+}
