@@ -1,3 +1,4 @@
+import calls { Seen }
 import server/access_test { Customer }
 import server/scenarios { TestClient, anonymous }
 import server/two_worlds
@@ -5,8 +6,9 @@ import ./account { joined, signed_in }
 import ./layout { NewTank }
 import ./main { play }
 import ./people { invited }
-import ./team { report_down, report_working }
+import ./team { claiming, march, report_down, report_working }
 import ./tanks
+import ./visits
 
 // This fails if a user can see or change what's another's, or use what's only for
 // coordinators. It finds each export by itself. What the whole team shares is listed here.
@@ -15,7 +17,7 @@ test "each route keeps users apart" with scenarios {
   access_test.run(play, set_up_users, [
     :shared("/_calls/account/join"),
     :shared("/_calls/reset/*"),
-    :shared("/_calls/tanks/* /_calls/reports/*"),
+    :shared("/_calls/tanks/* /_calls/reports/* /_calls/visits/*"),
   ])
 }
 
@@ -45,7 +47,7 @@ fn set_up_users(name: Str) -> Customer {
     people: [technician, copy observer],
     staff: [copy coordinator],
     staff_only: ["/_calls/people/*", "/_calls/layout/*"],
-    refused: [(signed_out, "/_calls/account/me"), (observer, "/_calls/reports/*")],
+    refused: [(signed_out, "/_calls/account/me"), (observer, "/_calls/reports/* /_calls/visits/*")],
     leavers: [(leaver, coordinator.new_call(Server.people.set_disabled(leaver_id, true)))],
   }
 }
@@ -56,4 +58,9 @@ fn work_on_a_tank(coordinator: TestClient, technician: TestClient) {
   coordinator.send(Server.layout.add(NewTank { number, name: "Alba", column: number, row: 0 }))
   report_working(technician, [number])
   report_down(technician, [number])
+  technician.send(claiming([number]))
+  technician.send(Server.visits.reschedule(Seen.of(team.tank(technician, number)), march(3)))
+  technician.send(Server.visits.release(Seen.of(team.tank(technician, number))))
+  technician.send(claiming([number]))
+  technician.send(Server.visits.confirm(Seen.of(team.tank(technician, number))))
 }

@@ -3,6 +3,7 @@ import calls { Edit, Seen }
 import server/backend { Staff, User }
 import ../share/tank_fields { Coordinate, TankName, TankNumber }
 import ./access
+import ./account
 import ./state { State }
 import ./tanks { Tank }
 
@@ -29,6 +30,7 @@ export mutation update(
   saved = access.tank(db, number)
   placement = change.over(Placement { name: saved.name, column: saved.column, row: saved.row })
   Placement { name, column, row } = placement
+  if (column, row) != (saved.column, saved.row) { check_unclaimed(db, saved) }
   check_site_is_free(db, number, column, row)
   db.tanks.put(number, state.Tank { ..saved, name, column, row })
   placement
@@ -36,7 +38,9 @@ export mutation update(
 
 export mutation remove(staff: Staff, edit db: State, seen: Seen<Tank>) {
   number = seen.value.number
-  seen.check_unchanged(tanks.shown(User.of_staff(staff), number, access.tank(db, number)))
+  saved = access.tank(db, number)
+  seen.check_unchanged(tanks.shown(db, User.of_staff(staff), number, saved))
+  check_unclaimed(db, saved)
   db.tanks.remove(number)
 }
 
@@ -45,4 +49,13 @@ fn check_site_is_free(db: State, number: TankNumber, column: Int, row: Int) {
   if other_number != number {
     fail calls.invalid("{other.name} ({other_number}) already stands at {other.site().label()}.")
   }
+}
+
+// Its technician would otherwise drive to the wrong place.
+fn check_unclaimed(db: State, saved: state.Tank) {
+  visit = saved.visit() else return
+  holder = account.name_of(db, visit.holder_id)
+  fail calls.invalid(
+    "{holder} has claimed this tank. Release that claim before you move or remove it."
+  )
 }

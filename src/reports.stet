@@ -9,7 +9,7 @@ import ./tanks { Tank }
 
 export mutation working(user: User, edit db: State, edit tx: Tx, seen: Seen<List<Tank>>) {
   for number in tanks.unchanged(db, user, seen) {
-    invariant rules.same_layout(old db, db)
+    invariant rules.only_reported(old db, db)
 
     saved = access.tank_for(db, user, number, :report_working)
     db.tanks.put(number, state.Tank { ..saved, condition: :working(tx.now) })
@@ -25,7 +25,7 @@ export mutation down(
   note: Note,
 ) {
   for number in tanks.unchanged(db, user, seen) {
-    invariant rules.same_layout(old db, db)
+    invariant rules.only_reported(old db, db)
 
     saved = access.tank_for(db, user, number, :report_down)
     outage = match saved.condition {

@@ -11,5 +11,6 @@ pub table Role.rank(self) -> Int {
 }
 
 pub fn with_rank(rank: Int) -> Role {
-  Role.all.filter(role => role.rank() <= rank).max_by(role => role.rank()) else :observer
+  if rank >= Role.coordinator.rank() { return :coordinator }
+  if rank >= Role.technician.rank() { :technician } else { :observer }
 }

@@ -1,7 +1,8 @@
 // What `State.rules` asks of each change to a tank. `before` is none for a tank that's being added,
 // and `after` for one that's being removed.
+import time
 import ../share/tank_fields { TankNumber }
-import ./state { Condition, State, Tank }
+import ./state { Condition, State, Tank, Visit }
 
 pub fn keeps_layout(before: Tank?, after: Tank?) -> Bool {
   before?.name == after?.name and before?.site() == after?.site()
@@ -12,10 +13,50 @@ pub fn keeps_condition(before: Tank?, after: Tank?) -> Bool {
   tank.condition == (before?.condition else Condition.unreported)
 }
 
-// ## For the proofs of mutations that loop over tanks
+// A tank only gets a new holder if it's down and has none, and that holder is the user.
+pub fn claims_fairly(before: Tank?, after: Tank?, user_id: Str) -> Bool {
+  visit = after?.visit() else return true
+  match before?.visit() {
+    some(earlier) => earlier.holder_id == visit.holder_id
+    none => visit.holder_id == user_id and before?.condition is some(:down(_))
+  }
+}
 
-pub spec fn same_layout(before: State, after: State) -> Bool {
+// Confirming a repair ends its claim, so this also keeps that to the holder.
+pub fn respects_holder(before: Tank?, after: Tank?, user_id: Str, is_coordinator: Bool) -> Bool {
+  visit = before?.visit() else return true
+  is_released = after?.visit() is none and after?.condition is some(:down(_))
+  after?.visit() == visit or visit.holder_id == user_id or (is_coordinator and is_released)
+}
+
+pub fn stays_if_claimed(before: Tank?, after: Tank?) -> Bool {
+  before?.visit() is none or before?.site() == after?.site()
+}
+
+pub fn plans_ahead(before: Tank?, after: Tank?, today: time.Date) -> Bool {
+  visit = after?.visit() else return true
+  before?.visit() == visit or visit.day >= today
+}
+
+// ## What the mutations that loop over tanks have done so far, for their proofs
+
+pub spec fn only_reported(before: State, after: State) -> Bool {
   every number: TankNumber {
-    keeps_layout(before.tanks.row(number), after.tanks.row(number))
+    (was, now) = (before.tanks.row(number), after.tanks.row(number))
+    keeps_layout(was, now) and was?.visit() == now?.visit()
+  }
+}
+
+pub spec fn only_claimed(before: State, after: State, visit: Visit) -> Bool {
+  every number: TankNumber {
+    (was, now) = (before.tanks.row(number), after.tanks.row(number))
+    now == was or (was?.visit() is none and now == was?.with_visit(visit))
+  }
+}
+
+pub spec fn only_released(before: State, after: State) -> Bool {
+  every number: TankNumber {
+    (was, now) = (before.tanks.row(number), after.tanks.row(number))
+    now == was or now == was?.with_visit(none)
   }
 }

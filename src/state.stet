@@ -1,9 +1,11 @@
 // What the server saves, and the rules that it follows. Rows are held in memory, and each change is
 // synced to a log on disk before the reply is sent.
+import time
 import server/members
 import server/saved_state
 import server/store
 import ../share/grid { Site }
+import ../share/observatory
 import ../share/tank_fields { Coordinate, Fault, Note, TankName, TankNumber }
 import ./roles { Role }
 import ./rules
@@ -12,7 +14,11 @@ import ./rules
 pub type UserName = Text
   where not it.is_blank() and it.char_count() <= 100, "Enter a name of up to 100 characters."
 
-pub data Outage { fault: Fault, note: Note, since: Moment }
+// A technician's claim on a repair.
+pub data Visit { holder_id: Text, day: time.Date }
+
+// A claim is part of an outage, so a claimed tank is always down, and has room for just one holder.
+pub data Outage { fault: Fault, note: Note, since: Moment, visit: Visit? = none }
 
 pub type Condition = unreported | working(since: Moment) | down(Outage)
 
@@ -25,11 +31,22 @@ pub data Tank {
 
 pub fn Tank.site(self) -> Site { Site { column: @column, row: @row } }
 
-pub data TankIndexes { site: store.Index<(Int, Int)> }
+pub fn Tank.visit(self) -> Visit? {
+  if @condition is :down(outage) { outage.visit } else { none }
+}
+
+// A tank that isn't down has no visit to change, and stays as it is.
+pub fn Tank.with_visit(self, visit: Visit?) -> Tank {
+  :down(outage) = @condition else return self
+  Tank { ..self, condition: :down(Outage { ..outage, visit }) }
+}
+
+pub data TankIndexes { site: store.Index<(Int, Int)>, holder: store.Index<Text> }
 
 pub TankIndexes is store.Indexes<TankNumber, Tank> {
   fn add_keys(edit self, _number: TankNumber, tank: Tank) {
     @site.add_unique((tank.column, tank.row))
+    if tank.visit() is some(visit) { @holder.add(visit.holder_id) }
   }
 }
 
@@ -75,5 +92,26 @@ pub State is saved_state.Stored {
     may_report = tx.role >= Role.technician.rank()
     kept_reports = tx.keeps_rule("an observer reports and claims nothing", no_reports or may_report)
     proved require kept_reports
+
+    is_fair =
+      tanks.all_changes(before.tanks, (_, was, now) => rules.claims_fairly(was, now, tx.user_id))
+    kept_one_holder = tx.keeps_rule("only one technician holds a tank's claim", is_fair)
+    proved require kept_one_holder
+
+    is_by_holder = tanks.all_changes(before.tanks, (_, was, now) => {
+      rules.respects_holder(was, now, tx.user_id, is_coordinator)
+    })
+
+    kept_claims = tx.keeps_rule("only its holder confirms or changes a claim", is_by_holder)
+    proved require kept_claims
+
+    stays = tanks.all_changes(before.tanks, (_, was, now) => rules.stays_if_claimed(was, now))
+    kept_in_place = tx.keeps_rule("a claimed tank isn't moved or removed", stays)
+    proved require kept_in_place
+
+    today = observatory.day_of(tx.now)
+    is_ahead = tanks.all_changes(before.tanks, (_, was, now) => rules.plans_ahead(was, now, today))
+    kept_days = tx.keeps_rule("no visit is planned for a day that has passed", is_ahead)
+    proved require kept_days
   }
 }

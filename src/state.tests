@@ -1,17 +1,28 @@
 // These tests break each rule in `State.rules` on purpose. The mutations never do, so nothing else
 // would notice if a rule were weakened or removed.
 
+import ./team { march }
+
 table role_of(user_id: Str) -> Role {
   "coordinator" => :coordinator
   "ana" or "bo" => :technician
   else          => :observer
 }
 
+fn visit_by(holder_id: Str, day: Int = 1) -> Visit { Visit { holder_id, day: march(day) } }
+
+fn down(visit: Visit?) -> Condition {
+  :down(Outage { fault: :battery, note: "", since: Moment.epoch(), visit })
+}
+
+// It's March 5. Tank 1 is unreported, 2 is down, and 3 has Ana's claim, for a day that has passed.
 fn is_allowed(user_id: Str, make_edit: fn(edit State)) -> Bool {
   var before = State {}
   before.tanks.insert(1, Tank { name: "Alba", column: 0, row: 0 })
+  before.tanks.insert(2, Tank { name: "Beto", column: 1, row: 0, condition: down(none) })
+  before.tanks.insert(3, Tank { name: "Cora", column: 2, row: 0, condition: down(visit_by("ana")) })
   var after = copy before
-  var tx = saved_state.fake_tx(user_id, Moment.epoch(), role_of(user_id).rank())
+  var tx = saved_state.fake_tx(user_id, march(5).start_of_day() + 12h, role_of(user_id).rank())
   make_edit(edit after)
   saved_state.run_rules(before, after, edit tx)
   tx.broken_rule is none
@@ -45,4 +56,38 @@ test "an observer reports nothing" {
   working = Condition.working(Moment.epoch())
   expect is_allowed("ana", db => set_condition(edit db, 1, working))
   expect not is_allowed("olga", db => set_condition(edit db, 1, working))
+}
+
+test "only one technician holds a tank's claim" {
+  expect is_allowed("bo", db => set_condition(edit db, 2, down(visit_by("bo", 5))))
+  expect not is_allowed("olga", db => set_condition(edit db, 2, down(visit_by("olga", 5))))
+  expect not is_allowed("bo", db => set_condition(edit db, 2, down(visit_by("ana", 5))))
+  expect not is_allowed("bo", db => set_condition(edit db, 1, down(visit_by("bo", 5))))
+  anyone = each("ana", "bo", "coordinator")
+  expect not is_allowed(anyone, db => set_condition(edit db, 3, down(visit_by("bo", 5))))
+}
+
+test "only its holder confirms or changes a claim, though a coordinator can release it" {
+  user_id = each("ana", "bo", "coordinator")
+  is_holder = user_id == "ana"
+  expect is_allowed(user_id, db => set_condition(edit db, 3, :working(Moment.epoch()))) == is_holder
+  expect is_allowed(user_id, db => set_condition(edit db, 3, down(visit_by("ana", 6)))) == is_holder
+  expect is_allowed(user_id, db => set_condition(edit db, 3, down(none))) == (user_id != "bo")
+}
+
+test "a claimed tank isn't moved or removed" {
+  expect is_allowed("coordinator", db => {
+    _ = db.tanks.update(3, tank => { tank.name = "D" })
+  })
+
+  expect not is_allowed("coordinator", db => {
+    _ = db.tanks.update(3, tank => { tank.row = 5 })
+  })
+
+  expect not is_allowed("coordinator", db => db.tanks.remove(3))
+}
+
+test "no visit is planned for a day that has passed" {
+  expect not is_allowed("bo", db => set_condition(edit db, 2, down(visit_by("bo", 4))))
+  expect not is_allowed("ana", db => set_condition(edit db, 3, down(visit_by("ana", 4))))
 }

@@ -1,11 +1,14 @@
 // The people and the small array that most scenes start with.
 import calls { CallError, ExportCall, Seen }
+import time
 import server/scenarios { TestClient }
 import ../share/hexagons { patch }
+import ../share/tank_fields { TankNumber }
 import ./account { signed_in }
 import ./layout { NewTank }
 import ./people { invited }
 import ./tanks { Tank }
+import ./visits
 import ./reports
 
 pub data Team { coordinator: TestClient, ana: TestClient, bo: TestClient, observer: TestClient }
@@ -46,6 +49,13 @@ pub fn report_working(person: TestClient, numbers: [Int]) {
 
 pub fn report_down(person: TestClient, numbers: [Int]) {
   person.send(Server.reports.down(as_seen(person, numbers), :battery, ""))
+}
+
+// A scene starts on March 1.
+pub fn march(day: Int) -> time.Date { time.Date.of(2027, 3, day) else panic("not a day in March") }
+
+pub fn claiming(numbers: List<TankNumber>, day: time.Date = march(2)) -> ExportCall<()> {
+  Server.visits.claim_tanks(numbers, day)
 }
 
 // What the person is told, or "" if the call works.
