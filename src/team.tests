@@ -33,6 +33,15 @@ pub fn lay_out(team: Team, rings: Int) {
   }
 }
 
+// An array of 37 tanks and 19 hexagons, in which everything works but the tanks in `down`.
+pub fn working_team(down: [Int] = []) -> Team {
+  team = new_team()
+  lay_out(team, 3)
+  report_working(team.ana, team.ana.send(Server.tanks.list()).map(it => Int(it.number)))
+  if not down.is_empty() { report_down(team.ana, down) }
+  team
+}
+
 // The tank as this person would be shown it now.
 pub fn tank(person: TestClient, number: Int) -> Tank {
   person.send(Server.tanks.list()).first_where(it => it.number == number) else panic("not listed")
