@@ -17,7 +17,7 @@ test "each route keeps users apart" with scenarios {
   access_test.run(play, set_up_users, [
     :shared("/_calls/account/join"),
     :shared("/_calls/reset/*"),
-    :shared("/_calls/board/* /_calls/tanks/* /_calls/reports/* /_calls/visits/*"),
+    :shared("/_calls/board/* /_calls/logbook/* /_calls/tanks/* /_calls/reports/* /_calls/visits/*"),
   ])
 }
 
@@ -62,5 +62,5 @@ fn work_on_a_tank(coordinator: TestClient, technician: TestClient) {
   technician.send(Server.visits.reschedule(Seen.of(team.tank(technician, number)), march(3)))
   technician.send(Server.visits.release(Seen.of(team.tank(technician, number))))
   technician.send(claiming([number]))
-  technician.send(Server.visits.confirm(Seen.of(team.tank(technician, number))))
+  technician.send(Server.visits.confirm(Seen.of(team.tank(technician, number)), ""))
 }

@@ -33,7 +33,7 @@ test "a claimed repair adds nothing, to the count or to its neighbor's gain, unt
     expect count(team.bo) == 9 and gains(team.bo) == [10, 3, 3]
     expect team.bo.send(Server.board.overview()).claimed_gain == 3
 
-    team.ana.send(Server.visits.confirm(Seen.of(tank(team.ana, 55))))
+    team.ana.send(Server.visits.confirm(Seen.of(tank(team.ana, 55)), ""))
     expect count(team.bo) == 12 and gains(team.bo) == [7]
   })
 }

@@ -3,17 +3,21 @@ import calls { Seen }
 import server/backend { Tx, User }
 import ../share/tank_fields { Fault, Note }
 import ./access
+import ./logbook
 import ./rules
 import ./state { Outage, State }
 import ./tanks { Tank }
 
 export mutation working(user: User, edit db: State, edit tx: Tx, seen: Seen<List<Tank>>) {
-  for number in tanks.unchanged(db, user, seen) {
+  numbers = tanks.unchanged(db, user, seen)
+  for number in numbers {
     invariant rules.only_reported(old db, db)
 
     saved = access.tank_for(db, user, number, :report_working)
     db.tanks.put(number, state.Tank { ..saved, condition: :working(tx.now) })
   }
+
+  logbook.record(edit db, edit tx, :reported_working, logbook.mentions(db, numbers))
 }
 
 export mutation down(
@@ -24,7 +28,8 @@ export mutation down(
   fault: Fault,
   note: Note,
 ) {
-  for number in tanks.unchanged(db, user, seen) {
+  numbers = tanks.unchanged(db, user, seen)
+  for number in numbers {
     invariant rules.only_reported(old db, db)
 
     saved = access.tank_for(db, user, number, :report_down)
@@ -35,4 +40,6 @@ export mutation down(
 
     db.tanks.put(number, state.Tank { ..saved, condition: :down(outage) })
   }
+
+  logbook.record(edit db, edit tx, :reported_down(fault), logbook.mentions(db, numbers), note)
 }

@@ -50,11 +50,46 @@ pub TankIndexes is store.Indexes<TankNumber, Tank> {
   }
 }
 
+pub type Event =
+  | added
+  | edited
+  | removed
+  | reported_working
+  | reported_down(Fault)
+  | claimed(day: time.Date)
+  | rescheduled(day: time.Date)
+  | released
+  | confirmed
+
+// A tank by the name that it had then, since it may be renamed or removed later.
+pub data Mention { number: TankNumber, name: TankName }
+
+// `hexagons` is how many were complete afterward, and `change` is how many more that is than
+// before.
+pub data Entry {
+  at: Moment,
+  author_id: Text,
+  event: Event,
+  tanks: List<Mention>,
+  note: Text,
+  hexagons: Int,
+  change: Int,
+}
+
+pub data EntryIndexes { tank: store.Index<Int> }
+
+pub EntryIndexes is store.Indexes<Text, Entry> {
+  fn add_keys(edit self, _id: Text, entry: Entry) {
+    for mention in entry.tanks { @tank.add(mention.number) }
+  }
+}
+
 // Everyone who has been invited may see all of these rows, so none is private.
 pub type State {
   // By user id. Show these to others, and not email addresses.
   pub names: store.Table<Text, UserName> = store.Table(),
   pub tanks: store.Table<TankNumber, Tank, store.InMemory, TankIndexes> = store.Table(),
+  pub logbook: store.Table<Text, Entry, store.InMemory, EntryIndexes> = store.Table(),  // by id
 }
 
 pub State is store.Tables
@@ -77,7 +112,7 @@ pub State is saved_state.Stored {
 
   // This runs after every change, whatever made it. If a rule is broken, nothing is saved.
   fn rules(before: State, after: State, edit tx: saved_state.Tx) {
-    State { names, tanks } = after
+    State { names, tanks, logbook } = after
     is_coordinator = tx.role >= Role.coordinator.rank()
 
     only_own_name = names.all_changes(before.names, (member_id, _, _) => member_id == tx.user_id)
@@ -113,5 +148,17 @@ pub State is saved_state.Stored {
     is_ahead = tanks.all_changes(before.tanks, (_, was, now) => rules.plans_ahead(was, now, today))
     kept_days = tx.keeps_rule("no visit is planned for a day that has passed", is_ahead)
     proved require kept_days
+
+    is_logged = tanks.all_changes(before.tanks, (number, _, _) => {
+      logbook.count_by(it => it.tank, number) > before.logbook.count_by(it => it.tank, number)
+    })
+
+    tx.guard_rule("every change to a tank is in the logbook", is_logged)
+
+    is_only_added_to = logbook.all_old_rows(before.logbook, _ => false)
+      and logbook.all_new_values(before.logbook, entry => entry.author_id, id => id == tx.user_id)
+    kept_logbook =
+      tx.keeps_rule("the logbook is only added to, in the user's own name", is_only_added_to)
+    proved require kept_logbook
   }
 }

@@ -15,15 +15,23 @@ fn down(visit: Visit?) -> Condition {
   :down(Outage { fault: :battery, note: "", since: Moment.epoch(), visit })
 }
 
+fn entry_by(author_id: Str) -> Entry {
+  numbers: List<TankNumber> = [1, 2, 3, 9]
+  tanks = numbers.map(number => Mention { number, name: "Tank" })
+  Entry { at: Moment.epoch(), author_id, event: :edited, tanks, note: "", hexagons: 0, change: 0 }
+}
+
 // It's March 5. Tank 1 is unreported, 2 is down, and 3 has Ana's claim, for a day that has passed.
-fn is_allowed(user_id: Str, make_edit: fn(edit State)) -> Bool {
+fn is_allowed(user_id: Str, is_logged: Bool = true, make_edit: fn(edit State)) -> Bool {
   var before = State {}
   before.tanks.insert(1, Tank { name: "Alba", column: 0, row: 0 })
   before.tanks.insert(2, Tank { name: "Beto", column: 1, row: 0, condition: down(none) })
   before.tanks.insert(3, Tank { name: "Cora", column: 2, row: 0, condition: down(visit_by("ana")) })
+  before.logbook.insert("first", entry_by("coordinator"))
   var after = copy before
   var tx = saved_state.fake_tx(user_id, march(5).start_of_day() + 12h, role_of(user_id).rank())
   make_edit(edit after)
+  if is_logged { after.logbook.insert("second", entry_by(user_id)) }
   saved_state.run_rules(before, after, edit tx)
   tx.broken_rule is none
 }
@@ -90,4 +98,18 @@ test "a claimed tank isn't moved or removed" {
 test "no visit is planned for a day that has passed" {
   expect not is_allowed("bo", db => set_condition(edit db, 2, down(visit_by("bo", 4))))
   expect not is_allowed("ana", db => set_condition(edit db, 3, down(visit_by("ana", 4))))
+}
+
+test "every change to a tank is in the logbook" {
+  expect not is_allowed("ana", is_logged: false, db => set_condition(edit db, 1, down(none)))
+  unmentioned = Tank { name: "New", column: 9, row: 9 }
+  expect not is_allowed("coordinator", db => db.tanks.put(8, unmentioned))
+}
+
+test "the logbook is only added to, in the user's own name" {
+  expect is_allowed("ana", db => db.logbook.put("more", entry_by("ana")))
+  expect not is_allowed("bo", db => db.logbook.put("more", entry_by("ana")))
+  expect not is_allowed("coordinator", db => db.logbook.remove("first"))
+  reworded = Entry { ..entry_by("coordinator"), note: "Never happened" }
+  expect not is_allowed("coordinator", db => db.logbook.put("first", reworded))
 }

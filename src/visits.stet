@@ -4,8 +4,10 @@ import calls { Seen }
 import time
 import server/backend { Tx, User }
 import ../share/observatory { day_of, most_days_ahead }
-import ../share/tank_fields { TankNumber }
+import ../share/tank_fields { Note, TankNumber }
 import ./access { Action }
+import ./account
+import ./logbook
 import ./rules
 import ./state { State, Visit }
 import ./tanks { Tank }
@@ -27,6 +29,8 @@ export mutation claim_tanks(
     saved = access.tank_for(db, user, number, :take_claim)
     db.tanks.put(number, saved.with_visit(visit))
   }
+
+  logbook.record(edit db, edit tx, :claimed(day), logbook.mentions(db, numbers))
 }
 
 export mutation reschedule(
@@ -36,31 +40,46 @@ export mutation reschedule(
   seen: Seen<Tank>,
   day: time.Date,
 ) {
-  saved = chosen_tank(db, user, seen, :reschedule)
+  (number, saved) = (seen.value.number, chosen_tank(db, user, seen, :reschedule))
   check_day(day, tx.now)
-  db.tanks.put(seen.value.number, saved.with_visit(Visit { holder_id: user.id, day }))
+  db.tanks.put(number, saved.with_visit(Visit { holder_id: user.id, day }))
+  logbook.record(edit db, edit tx, :rescheduled(day), logbook.mentions(db, [number]))
 }
 
-export mutation confirm(user: User, edit db: State, edit tx: Tx, seen: Seen<Tank>) {
-  saved = chosen_tank(db, user, seen, :confirm)
-  db.tanks.put(seen.value.number, state.Tank { ..saved, condition: :working(tx.now) })
+export mutation confirm(user: User, edit db: State, edit tx: Tx, seen: Seen<Tank>, note: Note) {
+  (number, saved) = (seen.value.number, chosen_tank(db, user, seen, :confirm))
+  db.tanks.put(number, state.Tank { ..saved, condition: :working(tx.now) })
+  logbook.record(edit db, edit tx, :confirmed, logbook.mentions(db, [number]), note)
 }
 
-export mutation release(user: User, edit db: State, seen: Seen<Tank>) {
-  saved = chosen_tank(db, user, seen, :release)
-  db.tanks.put(seen.value.number, saved.with_visit(none))
+export mutation release(user: User, edit db: State, edit tx: Tx, seen: Seen<Tank>) {
+  (number, saved) = (seen.value.number, chosen_tank(db, user, seen, :release))
+  db.tanks.put(number, saved.with_visit(none))
+  record_release(edit db, edit tx, [number], saved.visit()?.holder_id else panic("it was claimed"))
 }
 
 // For someone who can no longer make their visits.
-pub fn release_all(edit db: State, holder_id: Str) {
-  claim rules.only_released(old db, db)
-
-  for number in db.tanks.all_with_key(it => it.holder, holder_id).keys() {
+pub fn release_all(edit db: State, edit tx: Tx, holder_id: Str) {
+  numbers = db.tanks.all_with_key(it => it.holder, holder_id).keys()
+  if numbers.is_empty() { return }
+  for number in numbers {
     invariant rules.only_released(old db, db)
 
     saved = db.tanks.get(number) else panic("the index has just given it")
     db.tanks.put(number, saved.with_visit(none))
   }
+
+  record_release(edit db, edit tx, numbers, holder_id)
+}
+
+fn record_release(edit db: State, edit tx: Tx, numbers: [TankNumber], holder_id: Str) {
+  note = if holder_id == tx.user_id {
+    ""
+  } else {
+    "The claim was {account.name_of(db, holder_id)}'s."
+  }
+
+  logbook.record(edit db, edit tx, :released, logbook.mentions(db, numbers), note)
 }
 
 fn chosen_tank(db: State, user: User, seen: Seen<Tank>, action: Action) -> state.Tank {

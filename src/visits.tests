@@ -30,7 +30,7 @@ test "a technician claims a repair, moves the visit, and confirms it" {
       and listed.visit?.holder == "ana"
       and listed.visit?.day == march(9)
 
-    team.ana.send(Server.visits.confirm(seen_by(team.ana, 55)))
+    team.ana.send(Server.visits.confirm(seen_by(team.ana, 55), ""))
     expect tank(team.bo, 55).status is :working and tank(team.bo, 55).visit is none
   })
 }
@@ -77,7 +77,7 @@ fn attempt(person: TestClient, number: Int, action: Action) -> Text {
     :report_down => Server.reports.down(list, :radio, "")
     :take_claim => claiming([number])
     :reschedule => Server.visits.reschedule(one, march(9))
-    :confirm => Server.visits.confirm(one)
+    :confirm => Server.visits.confirm(one, "")
     :release => Server.visits.release(one)
   })
 }
@@ -95,11 +95,11 @@ test "a late confirmation or release doesn't touch the claim that someone has ma
     team = team_with_a_claim()
     (anas_screen, office_screen) = (seen_by(team.ana, 55), seen_by(team.coordinator, 55))
     team.coordinator.send(Server.visits.release(office_screen))
-    expect refusal(team.ana, Server.visits.confirm(anas_screen))
+    expect refusal(team.ana, Server.visits.confirm(anas_screen, ""))
       == "Nobody holds a claim on T55 (55) now."
 
     team.bo.send(claiming([55]))
-    expect refusal(team.ana, Server.visits.confirm(anas_screen))
+    expect refusal(team.ana, Server.visits.confirm(anas_screen, ""))
       == "bo holds the claim on T55 (55)."
     expect team.coordinator.send(Server.visits.release(office_screen)) fails e
       and e.code == "changed_elsewhere"

@@ -1,0 +1,102 @@
+// The record of every change to a tank, and of what each did to the count of hexagons.
+import time
+import server/backend { Now, Tx, User }
+import ../share/hexagons
+import ../share/observatory { day_of }
+import ../share/tank_fields { TankNumber }
+import ./account
+import ./board
+import ./state { Event, Mention, State }
+
+// An import can be about a thousand tanks, so `tanks` has only the first few.
+pub data Entry {
+  key id: Text,
+  at: Moment,
+  author: Text,
+  event: Event,
+  tanks: List<Mention>,
+  tank_count: Int,
+  note: Text,
+  change: Int,
+}
+
+// `next` is what to pass as `before` for the following page, if there is one.
+pub data EntryPage { entries: List<Entry>, next: Text? }
+
+pub data DayCount { day: time.Date, hexagons: Int }
+
+const page_size = 30
+const most_tanks_named = 3
+const trend_days = 30
+
+// Call this after making the change, since it counts the hexagons.
+pub fn record(
+  edit db: State,
+  edit tx: Tx,
+  event: Event,
+  take tanks: List<Mention>,
+  note: Str = "",
+) {
+  count = hexagons.complete(board.working_sites(db)).size
+  earlier = db.logbook.all().reversed().limit(1).values().first()?.hexagons else 0
+  entry = state.Entry {
+    at: tx.now,
+    author_id: tx.user_id,
+    event,
+    tanks,
+    note,
+    hexagons: count,
+    change: count - earlier,
+  }
+
+  db.logbook.insert(tx.new_id(), entry)
+}
+
+pub fn mentions(db: State, numbers: [TankNumber]) -> List<Mention> {
+  numbers.map(number => Mention {
+    number,
+    name: db.tanks.get(number)?.name else panic("no such tank"),
+  })
+}
+
+// Newest first.
+export query page(_user: User, db: State, before: Text?) -> EntryPage {
+  found =
+    db.logbook.all().reversed().page(before else "", page_size, (id, saved) => shown(db, id, saved))
+  EntryPage { entries: found.items, next: found.next }
+}
+
+// One tank's latest entries, newest first.
+export query of_tank(_user: User, db: State, number: TankNumber) -> List<Entry> {
+  latest = db.logbook.all_with_key(it => it.tank, number).reversed().limit(page_size)
+  latest.map(row => shown(db, row.key(), row.value()))
+}
+
+// The count at the end of each recent day, oldest first. It starts no earlier than the logbook.
+export query trend(_user: User, db: State, now: Now) -> List<DayCount> {
+  var counts = List<DayCount>(), day = day_of(now)
+  for row in db.logbook.all().reversed() {
+    entry = row.value()
+    while day >= day_of(entry.at) and counts.size < trend_days {
+      counts.push(DayCount { day, hexagons: entry.hexagons })
+      day = day.plus_days(-1) else panic("the calendar goes back further than that")
+    }
+
+    if counts.size == trend_days { break }
+  }
+
+  counts.reversed()
+}
+
+fn shown(db: State, id: Str, saved: state.Entry) -> Entry {
+  Entry {
+    id,
+    at: saved.at,
+    author: account.name_of(db, saved.author_id),
+    event: saved.event,
+    tanks: saved.tanks[..min(saved.tanks.size, most_tanks_named)],
+    tank_count: saved.tanks.size,
+    note: saved.note,
+    change: saved.change,
+  }
+}

@@ -1,0 +1,56 @@
+import calls { Seen }
+import server/scenarios { wait }
+import ./layout
+import ./main { play }
+import ./team { claiming, march, report_down, report_working, tank, working_team }
+import ./visits
+
+with scenarios
+
+test "a tank's history says who did what, and what it did to the count" {
+  play(() => {
+    team = working_team(down: [55])
+    team.ana.send(claiming([55]))
+    team.coordinator.send(Server.visits.release(Seen.of(tank(team.coordinator, 55))))
+    team.bo.send(claiming([55], march(4)))
+    team.bo.send(Server.visits.confirm(Seen.of(tank(team.bo, 55)), "New battery"))
+    report_down(team.ana, [56])
+    team.coordinator.send(Server.layout.remove(Seen.of(tank(team.coordinator, 55))))
+
+    history = team.observer.send(Server.logbook.of_tank(55)).reversed()
+    expect history.map(entry => entry.event) == [
+      :added, :reported_working, :reported_down(:battery), :claimed(march(2)), :released,
+      :claimed(march(4)), :confirmed, :removed,
+    ]
+    expect history.map(entry => entry.author).join(" ")
+      == "Coordinator ana ana ana Coordinator bo bo Coordinator"
+    expect history.map(entry => entry.change) == [0, 19, -7, 0, 0, 0, 7, -3]
+    expect history[4].note == "The claim was ana's." and history[6].note == "New battery"
+    expect history[1].tank_count == 37 and history[1].tanks.size == 3
+  })
+}
+
+test "the second page starts where the first one ends" {
+  play(() => {
+    observer = working_team().observer
+    first = observer.send(Server.logbook.page(none))
+    second = observer.send(Server.logbook.page(first.next))
+    expect first.entries.size == 30 and second.entries.size == 8 and second.next is none
+    expect Set.of((first.entries + second.entries).map(entry => entry.id)).size == 38
+  })
+}
+
+test "the trend has each day's last count, and carries it over quiet days" {
+  play(() => {
+    team = working_team(down: [55])
+    wait(17h)  // It's still March 1 in Argentina.
+    report_down(team.ana, [56])
+    wait(48h)
+    report_working(team.ana, [55, 56])
+    wait(24h)
+
+    counts = team.ana.send(Server.logbook.trend())
+    expect counts.map(count => (Int(count.day.day), count.hexagons))
+      == [(1, 9), (2, 9), (3, 19), (4, 19)]
+  })
+}
