@@ -1,25 +1,77 @@
 // How the coordinator maintains the layout.
 import calls { Edit, Seen }
+import csv
 import server/backend { Staff, Tx, User }
+import ../share/grid { Site }
 import ../share/tank_fields { Coordinate, TankName, TankNumber }
 import ./access
 import ./account
 import ./logbook
-import ./state { State }
+import ./rules
+import ./sample
+import ./state { Condition, Mention, State }
+import ./tank_list
 import ./tanks { Tank }
 
 pub data NewTank { number: TankNumber, name: TankName, column: Coordinate, row: Coordinate }
+pub NewTank is csv.Csv
+
 pub data Placement { name: TankName, column: Coordinate, row: Coordinate }
 
 export mutation add(_: Staff, edit db: State, edit tx: Tx, tank: NewTank) {
+  add_all(edit db, edit tx, [tank])
+}
+
+// Returns how many tanks were in the list.
+export mutation add_list(_: Staff, edit db: State, edit tx: Tx, list: Text) -> Int {
+  listed = tank_list.parse(list)
+  add_all(edit db, edit tx, listed)
+  listed.size
+}
+
+export mutation load_sample(_: Staff, edit db: State, edit tx: Tx) {
+  if db.tanks.size() > 0 {
+    fail calls.invalid("The sample can only be loaded into an empty array.")
+  }
+
+  listed = sample.tanks()
+  for tank in listed {
+    invariant rules.only_added(old db, db)
+
+    insert(edit db, tank, sample.condition_at(Site { column: tank.column, row: tank.row }, tx.now))
+  }
+
+  logbook.record(
+    edit db,
+    edit tx,
+    :added,
+    mentions(listed),
+    "This is the sample array, with made-up reports.",
+  )
+}
+
+fn add_all(edit db: State, edit tx: Tx, listed: [NewTank]) {
+  for tank in listed {
+    invariant rules.only_added(old db, db)
+
+    insert(edit db, tank, :unreported)
+  }
+
+  logbook.record(edit db, edit tx, :added, mentions(listed))
+}
+
+fn insert(edit db: State, tank: NewTank, condition: Condition) {
   NewTank { number, name, column, row } = tank
   if db.tanks.get(number) is some(other) {
-    fail calls.invalid("Number {number} already belongs to {other.name}.", field: "number")
+    fail calls.invalid("Number {number} already belongs to {other.name}.")
   }
 
   check_site_is_free(db, number, column, row)
-  db.tanks.insert(number, state.Tank { name, column, row })
-  logbook.record(edit db, edit tx, :added, logbook.mentions(db, [number]))
+  db.tanks.insert(number, state.Tank { name, column, row, condition })
+}
+
+fn mentions(listed: [NewTank]) -> List<Mention> {
+  listed.map(tank => Mention { number: tank.number, name: tank.name })
 }
 
 // Renames a tank, moves it, or both.
@@ -44,13 +96,16 @@ export mutation update(
   placement
 }
 
-export mutation remove(staff: Staff, edit db: State, edit tx: Tx, seen: Seen<Tank>) {
-  number = seen.value.number
-  saved = access.tank(db, number)
-  seen.check_unchanged(tanks.shown(db, User.of_staff(staff), number, saved))
-  check_unclaimed(db, saved)
-  removed = logbook.mentions(db, [number])
-  db.tanks.remove(number)
+export mutation remove(staff: Staff, edit db: State, edit tx: Tx, seen: Seen<List<Tank>>) {
+  numbers = tanks.unchanged(db, User.of_staff(staff), seen)
+  removed = logbook.mentions(db, numbers)
+  for number in numbers {
+    invariant rules.only_removed(old db, db)
+
+    check_unclaimed(db, access.tank(db, number))
+    db.tanks.remove(number)
+  }
+
   logbook.record(edit db, edit tx, :removed, removed)
 }
 
@@ -66,6 +121,6 @@ fn check_unclaimed(db: State, saved: state.Tank) {
   visit = saved.visit() else return
   holder = account.name_of(db, visit.holder_id)
   fail calls.invalid(
-    "{holder} has claimed this tank. Release that claim before you move or remove it."
+    "{holder} has claimed {saved.name}. Release that claim before you move or remove it."
   )
 }

@@ -1,7 +1,7 @@
 import server/scenarios
 import ../share/hexagons { at }
 import ./main { play }
-import ./team { lay_out, new_team, refusal, tank }
+import ./team { as_seen, lay_out, new_team, refusal, tank }
 
 with scenarios
 
@@ -15,7 +15,7 @@ test "the coordinator adds, moves, renames and removes a tank" {
     _ = coordinator.send(Server.layout.update(55, Edit.of(middle, moved)))
     expect tank(coordinator, 55).name == "Alba" and tank(coordinator, 55).site == at(2, -1)
 
-    coordinator.send(Server.layout.remove(Seen.of(tank(coordinator, 55))))
+    coordinator.send(Server.layout.remove(as_seen(coordinator, [55])))
     expect coordinator.send(Server.tanks.list()).is_empty()
   })
 }
@@ -39,7 +39,7 @@ test "a screen that's behind can't undo a rename, or remove the renamed tank" {
   play(() => {
     team = new_team()
     lay_out(team, 0)
-    (coordinator, as_it_was) = (team.coordinator, tank(team.coordinator, 55))
+    (coordinator, as_it_was) = (team.coordinator, as_seen(team.coordinator, [55]))
     _ = coordinator.send(Server.layout.update(55, Edit.of(middle, Placement {
       ..middle,
       name: "Alba",
@@ -47,7 +47,7 @@ test "a screen that's behind can't undo a rename, or remove the renamed tank" {
 
     move = Server.layout.update(55, Edit.of(middle, Placement { ..middle, row: 3 }))
     expect coordinator.send(move) fails e and e.code == "changed_elsewhere"
-    expect coordinator.send(Server.layout.remove(Seen.of(as_it_was))) fails e
+    expect coordinator.send(Server.layout.remove(as_it_was)) fails e
       and e.code == "changed_elsewhere"
   })
 }
@@ -59,10 +59,35 @@ test "nobody else changes the layout" {
     for person in [copy team.ana, copy team.observer] {
       adding = Server.layout.add(NewTank { number: 1, name: "New", column: 1, row: 0 })
       expect person.send(adding) fails e and e.kind is :forbidden
+      expect person.send(Server.layout.add_list("number,name,column,row\n1,New,1,0")) fails e
+        and e.kind is :forbidden
+      expect person.send(Server.layout.load_sample()) fails e and e.kind is :forbidden
       moving = Server.layout.update(55, Edit.of(middle, Placement { ..middle, row: 3 }))
       expect person.send(moving) fails e and e.kind is :forbidden
-      expect person.send(Server.layout.remove(Seen.of(tank(person, 55)))) fails e
+      expect person.send(Server.layout.remove(as_seen(person, [55]))) fails e
         and e.kind is :forbidden
     }
+  })
+}
+
+test "a list is added whole, or not at all" {
+  play(() => {
+    coordinator = new_team().coordinator
+    list = "number,name,column,row\n1,Alba,0,0\n2,Beto,1,0\n"
+    expect refusal(coordinator, Server.layout.add_list("{list}3,Cora,1,0"))
+      == "Beto (2) already stands at column 1, row 0."
+    expect coordinator.send(Server.tanks.list()).is_empty()
+    expect coordinator.send(Server.layout.add_list(list)) == 2
+    expect tank(coordinator, 2).site == at(1, 0) and tank(coordinator, 2).status is :unreported
+  })
+}
+
+test "the sample is never mixed with real tanks" {
+  play(() => {
+    coordinator = new_team().coordinator
+    coordinator.send(Server.layout.load_sample())
+    expect coordinator.send(Server.tanks.list()).count(it => it.status is :down) == 11
+    expect refusal(coordinator, Server.layout.load_sample())
+      == "The sample can only be loaded into an empty array."
   })
 }

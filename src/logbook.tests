@@ -2,7 +2,7 @@ import calls { Seen }
 import server/scenarios { wait }
 import ./layout
 import ./main { play }
-import ./team { claiming, march, report_down, report_working, tank, working_team }
+import ./team { as_seen, claiming, march, report_down, report_working, tank, working_team }
 import ./visits
 
 with scenarios
@@ -15,7 +15,7 @@ test "a tank's history says who did what, and what it did to the count" {
     team.bo.send(claiming([55], march(4)))
     team.bo.send(Server.visits.confirm(Seen.of(tank(team.bo, 55)), "New battery"))
     report_down(team.ana, [56])
-    team.coordinator.send(Server.layout.remove(Seen.of(tank(team.coordinator, 55))))
+    team.coordinator.send(Server.layout.remove(as_seen(team.coordinator, [55])))
 
     history = team.observer.send(Server.logbook.of_tank(55)).reversed()
     expect history.map(entry => entry.event) == [

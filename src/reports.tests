@@ -57,7 +57,7 @@ test "each refusal of a report says why" {
       == "Observers can look, but only technicians change a tank."
 
     gone = as_seen(team.ana, [56])
-    team.coordinator.send(Server.layout.remove(Seen.of(tank(team.coordinator, 56))))
+    team.coordinator.send(Server.layout.remove(as_seen(team.coordinator, [56])))
     expect refusal(team.ana, Server.reports.working(gone)) == "There's no tank 56 in the array."
   })
 }

@@ -60,3 +60,17 @@ pub spec fn only_released(before: State, after: State) -> Bool {
     now == was or now == was?.with_visit(none)
   }
 }
+
+pub spec fn only_added(before: State, after: State) -> Bool {
+  every number: TankNumber {
+    (was, now) = (before.tanks.row(number), after.tanks.row(number))
+    now == was or (was is none and now?.visit() is none)
+  }
+}
+
+pub spec fn only_removed(before: State, after: State) -> Bool {
+  every number: TankNumber {
+    (was, now) = (before.tanks.row(number), after.tanks.row(number))
+    now == was or (was?.visit() is none and now is none)
+  }
+}

@@ -126,10 +126,10 @@ test "a claimed tank can be renamed, but not moved or removed" {
   play(() => {
     coordinator = team_with_a_claim().coordinator
     was = Placement { name: "T55", column: 0, row: 0 }
-    why = "ana has claimed this tank. Release that claim before you move or remove it."
+    why = "ana has claimed T55. Release that claim before you move or remove it."
     moving = Server.layout.update(55, calls.Edit.of(was, Placement { ..was, row: 5 }))
     expect refusal(coordinator, moving) == why
-    expect refusal(coordinator, Server.layout.remove(seen_by(coordinator, 55))) == why
+    expect refusal(coordinator, Server.layout.remove(as_seen(coordinator, [56, 55]))) == why
     _ = coordinator.send(Server.layout.update(55, calls.Edit.of(was, Placement {
       ..was,
       name: "Alba",
