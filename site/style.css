@@ -1,7 +1,21 @@
 @import "stet/look";
 
-/* The build works out the page's colors from this one. `stet doc PAGE-PARTS.look` has the other settings, and the classes. */
-@palette { color: #0f766e }
+/* Water blue on the sand of the pampa. Amber is kept for what a repair would gain. */
+@palette { color: #0b6a8a; gray: warm }
+
+:root {
+  --ground: light-dark(#f6f1e6, #14181c);
+  --tile-complete: light-dark(#a5d5e0, #17495a);
+  --tile-lost: light-dark(#fffdf8, #1b2025);
+  --tile-lost-edge: light-dark(#d8cdb6, #394149);
+  --tile-restored: light-dark(#ffd166, #85610f);
+  --working: light-dark(#0b5570, #8fd8ec);
+  --down: light-dark(#c4302b, #ff7b72);
+  --claimed: light-dark(#6741c9, #b9a2ff);
+  --gain: light-dark(#8a5700, #ffd166);
+}
+
+/* Signing in */
 
 .sign-in { width: 100%; max-width: 24rem; margin-inline: auto }
 .signed-out { visibility: hidden }
@@ -11,4 +25,29 @@
 .sign-in-again::backdrop { background: var(--background) }
 fieldset[name=code] { display: contents }
 
+/* The frame */
 .account-link { display: flex; align-items: center; gap: 0.5rem; color: inherit; text-decoration: none }
+
+/* A map with a panel beside it, which goes under it on a phone. */
+.workspace {
+  display: grid;
+  grid-template: "top side" auto "map side" minmax(0, 1fr) / minmax(0, 1fr) 26rem;
+  height: calc(100dvh - var(--look-bars));
+}
+.map-pane { grid-area: map; position: relative; display: grid; grid-template-rows: minmax(0, 1fr) auto; background: var(--ground) }
+.map-frame { position: relative; min-height: 0 }
+.side-panel {
+  grid-area: side;
+  display: grid;
+  align-content: start;
+  gap: 1rem;
+  padding: 1.25rem;
+  overflow-y: auto;
+  overflow-wrap: anywhere;
+  border-inline-start: 1px solid var(--border);
+}
+
+@media (width < 56rem) {
+  .workspace { grid-template: "top" auto "map" min(60dvh, 110vw) "side" auto / minmax(0, 1fr); height: auto }
+  .side-panel { padding: 1rem; overflow-y: visible; border-inline-start: 0 }
+}

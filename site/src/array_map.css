@@ -1,0 +1,21 @@
+.array { display: block; width: 100%; height: 100% }
+
+.tile, .swatch { fill: var(--tile-lost); stroke: var(--tile-lost-edge); stroke-width: 1.5; transition: fill 0.2s }
+.complete { fill: var(--tile-complete); stroke: none }
+.restored { fill: var(--tile-restored); stroke: var(--gain); stroke-width: 2 }
+.reach { fill: none; stroke: var(--foreground); stroke-width: 2; stroke-dasharray: 5 5; opacity: 0.6 }
+
+.tank { cursor: pointer }
+.target { fill: transparent; stroke-width: 3 }
+.tank:hover .target { stroke: var(--muted-foreground) }
+.tank.chosen .target { stroke: var(--foreground) }
+
+.mark-working { fill: var(--working) }
+.mark-unreported { fill: var(--ground); stroke: var(--muted-foreground); stroke-width: 3; stroke-dasharray: 4.5 3.35 }
+.mark-down { fill: var(--down) }
+.mark-claimed { fill: var(--claimed) }
+.glyph { fill: none; stroke: var(--ground); stroke-width: 3; stroke-linecap: round; stroke-linejoin: round }
+
+.legend { display: flex; flex-wrap: wrap; gap: 0.25rem 1rem; margin: 0; padding: 0.6rem 1rem; list-style: none; font-size: 0.8rem; color: var(--muted-foreground) }
+.legend li { display: flex; align-items: center; gap: 0.3rem; margin: 0 }
+.legend svg { width: 1.15rem; height: 1.15rem }

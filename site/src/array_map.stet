@@ -1,0 +1,110 @@
+// The drawing of the array. Hexagons overlap, so each is drawn as a tile round its center tank, and
+// there are as many filled tiles as complete hexagons.
+import extra/zoomable { Zoomable }
+import ../../share/grid { Site }
+import ../../src/board { Board }
+import ../../src/tanks { Status, Tank }
+import ./words
+
+// Neighbors are 60 units apart, which puts rows 52 apart.
+fn x_of(site: Site) -> Int { 60 * site.column + 30 * site.row }
+fn y_of(site: Site) -> Int { -52 * site.row }
+
+pub fn place(site: Site) -> Text { "translate({x_of(site)} {y_of(site)})" }
+
+const tile_corners = "0,-33 28.5,-16.5 28.5,16.5 0,33 -28.5,16.5 -28.5,-16.5"
+const neighbor_corners = "60,0 30,-52 -30,-52 -60,0 -30,52 30,52"
+
+// `restored` has the hexagons to light up. `children` are drawn under the tanks.
+pub view ArrayMap(
+  board: Board,
+  chosen: List<Int>,
+  restored: Set<Site>,
+  children: view(),
+  on.pick: Tank,
+) {
+  live complete = Set.of(board.complete)
+
+  <Zoomable label="Map of the array" fills={true} most={12.0}>
+    <svg class="array" viewBox={view_box(board.tanks.map(tank => tank.site))}>
+      for center in board.possible key center.label() {
+        <polygon
+          class="tile"
+          class.complete={@complete.has(center)}
+          class.restored={restored.has(center)}
+          points={tile_corners}
+          transform={place(center)}
+        />
+      }
+      children()
+      for tank in board.tanks if chosen.has(tank.number) {
+        <polygon class="reach" points={neighbor_corners} transform={place(tank.site)}/>
+      }
+      for tank in board.tanks {
+        <TankMark tank={tank} is_chosen={chosen.has(tank.number)} on.pick={on.pick(tank)}/>
+      }
+    </svg>
+  </Zoomable>
+}
+
+// The margin leaves room for a ring of free sites, and keeps a small array from looking huge.
+fn view_box(sites: [Site]) -> Text {
+  (left, width) = span(sites.map(x_of))
+  (top, height) = span(sites.map(y_of))
+  "{left} {top} {width} {height}"
+}
+
+fn span(positions: [Int]) -> (Int, Int) {
+  (low, high) = (positions.min() else 0, positions.max() else 0)
+  length = max(high - low + 160, 480)
+  ((low + high - length) / 2, length)
+}
+
+// A thousand tab stops would be no use, so the keyboard reaches a tank by the search field instead.
+view TankMark(tank: Tank, is_chosen: Bool, on.pick) {
+  <g
+    class="tank"
+    class.chosen={is_chosen}
+    role="button"
+    aria-label="{words.label(tank)}, {words.status(tank.status).lower_ascii()}"
+    transform={place(tank.site)}
+    on.click={on.pick()}
+  >
+    <title>{words.label(tank)}</title>
+    <circle class="target" r="24"/>
+    <Symbol status={tank.status}/>
+  </g>
+}
+
+// Each status has its own shape, so that it doesn't depend on color.
+view Symbol(status: Status) {
+  match status {
+    :working => <circle class="mark-working" r="6"/>
+    :unreported => <circle class="mark-unreported" r="10"/>
+    :down => {
+      <circle class="mark-down" r="15"/>
+      <path class="glyph" d="M-5.5-5.5l11 11m0-11l-11 11"/>
+    }
+    :claimed => {
+      <rect class="mark-claimed" x="-14" y="-14" width="28" height="28" rx="7"/>
+      <path class="glyph" d="M-4.5 8V-7.5h11l-3 4l3 4h-11"/>
+    }
+  }
+}
+
+pub view Legend(shows_restored: Bool) {
+  <ul class="legend" aria-label="Legend">
+    for status in Status.all {
+      <li><svg viewBox="-18 -18 36 36" aria-hidden="true"><Symbol status={status}/></svg>{words.status(status)}</li>
+    }
+    <li><Swatch class="swatch complete"/>"Complete hexagon"</li>
+    <li><Swatch class="swatch"/>"Incomplete"</li>
+    if shows_restored {
+      <li><Swatch class="swatch restored"/>"Would be restored"</li>
+    }
+  </ul>
+}
+
+view Swatch(...polygon) {
+  <svg viewBox="-36 -36 72 72" aria-hidden="true"><polygon points={tile_corners} .../></svg>
+}
