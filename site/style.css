@@ -26,6 +26,7 @@
 fieldset[name=code] { display: contents }
 
 /* The frame */
+.shell > header { padding-inline: 1.25rem }
 .account-link { display: flex; align-items: center; gap: 0.5rem; color: inherit; text-decoration: none }
 
 /* A map with a panel beside it, which goes under it on a phone. */

@@ -17,7 +17,7 @@ const adjectives: List<Text> = [
 // The first and last column of each row, from the south.
 const rows: List<(Int, Int)> = [
   (0, 6), (-2, 8), (-3, 9), (-4, 9), (-6, 9), (-7, 9), (-8, 8), (-9, 8), (-9, 7), (-9, 6), (-10, 5),
-  (-10, 4), (-10, 2), (-10, 0), (-9, -2),
+  (-10, 4), (-10, 2), (-10, 0), (-9, -2), (-6, -5),
 ]
 
 // A lagoon leaves a gap here.
@@ -50,12 +50,12 @@ pub fn condition_at(site: Site, now: Moment) -> Condition {
 table trouble(column: Int, row: Int) -> (Fault, Int, Note)? {
   1  | 1  => (:battery, 12, "Voltage drops below 23 V before dawn.")
   2  | 1  => (:solar_panel, 5, "Panel cracked by hail.")
-  -4 | 4  => (:radio, 2, "Antenna mast bent by the Zonda wind.")
+  -6 | 4  => (:radio, 2, "Antenna mast bent by the Zonda wind.")
   -1 | -3 => (:phototube, 21, "PMT 2 is noisy, and PMT 3 is dead.")
   1  | -4 => (:electronics, 8, "")
   7  | -3 => (:water_leak, 33, "The track floods after rain. Take the 4×4.")
-  6  | -7 => (:battery, 16, "")
-  6  | -6 => (:unknown, 3, "")
+  -6 | 8 => (:battery, 16, "")
+  -5 | 8 => (:unknown, 3, "")
   -9 | 1  => (:battery, 40, "Cables chewed by cattle.")
   -9 | 0  => (:radio, 9, "")
   3  | 4  => (:unknown, 1, "Stopped sending overnight.")

@@ -1,13 +1,17 @@
-// The first screen: the figures and the map.
+// The first screen: the figures, the map and the ranking.
 import icons { Icon }
-import ../../share/grid { Site }
 import ../../src/board { Board }
 import ../../src/tanks { Status }
 import ./array_map { ArrayMap, Legend }
 import ./layout { Shell }
+import ./ranking_panel { RankingPanel }
+import ./trips
 
 view BoardScreen() at "/" in Shell {
   live overview = await Server.board.overview()
+  var previewed: List<Int> = []
+  live working = trips.working_sites(@overview.tanks)
+  live restored = trips.restored_by(@working, @overview.tanks.filter(it => @previewed.has(it.number)))
 
   if @overview.tanks.is_empty() {
     <NoTanks/>
@@ -17,11 +21,11 @@ view BoardScreen() at "/" in Shell {
       <Figures overview={@overview}/>
       <section class="map-pane" aria-label="Map">
         <div class="map-frame">
-          <ArrayMap board={@overview} chosen={[]} restored={Set<Site>()}/>
+          <ArrayMap board={@overview} chosen={@previewed} restored={@restored}/>
         </div>
-        <Legend shows_restored={false}/>
+        <Legend shows_restored={true}/>
       </section>
-      <aside class="side-panel"></aside>
+      <aside class="side-panel"><RankingPanel board={@overview} on.preview={@previewed = value}/></aside>
     </main>
   }
 }

@@ -1,4 +1,6 @@
 // How the screens put things.
+import locale
+import time
 import ../../src/tanks { Status, Tank }
 
 pub fn label(tank: Tank) -> Text { "{tank.name} ({tank.number})" }
@@ -8,4 +10,18 @@ pub table status(of: Status) -> Str {
   :down       => "Down"
   :claimed    => "Claimed"
   :unreported => "Unreported"
+}
+
+pub fn day(date: time.Date, today: time.Date) -> Text {
+  match time.days_between(today, date) {
+    -1 => "yesterday"
+    0 => "today"
+    1 => "tomorrow"
+    else => "{locale.weekday_name(date.weekday(), short: true)} {locale.date(date, :month_and_day)}"
+  }
+}
+
+pub fn time_down(since: time.Date, today: time.Date) -> Text {
+  days = time.days_between(since, today)
+  if days <= 0 { "down since today" } else { "down {days.with_noun("day", "days")}" }
 }

@@ -1,9 +1,9 @@
 // The board, as a person sees it. Unless a test says otherwise, the array has 37 tanks in three
 // rings round number 55, and so 19 hexagons.
 import test_tabs { css }
-import server/scenarios { becomes_true }
+import server/scenarios { becomes_true, wait }
 import ../main { play }
-import ../team { claiming, report_down, working_team }
+import ../team { claiming, lay_out, march, new_team, report_down, report_working, working_team }
 
 with scenarios, test_tabs
 
@@ -35,5 +35,60 @@ test "an open board follows what others report" {
     expect tab.texts(css(".figures dd")) == ["19 of 19", "37 of 37", "0", "0"]
     report_down(team.ana, [55])
     expect becomes_true(15s, () => tab.texts(css(".figures dd"))[0] == "12 of 19")
+  })
+}
+
+test "the ranking has each repair's gain, best first, and can be narrowed" {
+  play(() => {
+    team = working_team(down: [55, 56, 82])
+    team.ana.send(claiming([55], march(4)))
+    tab = team.bo.open_tab("/")
+    expect tab.texts(css(".repairs strong")) == ["T55 + T56", "T55", "T56", "T82"]
+    expect tab.texts(css(".repairs .gain")) == ["+10", "+3", "+3", "+1"]
+    expect tab.texts(css(".repairs small"))[..2]
+      == ["Pair · 3 + 3 apart, and 4 more together", "No. 55 · Battery · down since today"]
+    expect tab.texts(css(".repairs .badge")) == ["T55: ana, Thu Mar 4", "ana, Thu Mar 4"]
+
+    tab.click("Hide claimed")
+    expect tab.texts(css(".repairs strong")) == ["T55 + T56", "T56", "T82"]
+    tab.click("Single tanks")
+    expect tab.texts(css(".repairs strong")) == ["T56", "T82"]
+    tab.click("Pairs")
+    expect tab.texts(css(".repairs strong")) == ["T55 + T56"]
+  })
+}
+
+test "a pair whose tanks restore nothing apart is marked" {
+  play(() => {
+    team = new_team()
+    lay_out(team, 1)
+    report_working(team.ana, [45, 46, 54, 64, 65])
+    report_down(team.ana, [55, 56])
+    tab = team.ana.open_tab("/")
+    expect tab.texts(css(".repairs .gain")) == ["+1", "0", "0"]
+    expect tab.texts(css(".repairs .badge")) == ["Only helps together"]
+  })
+}
+
+test "pointing at a repair lights up the hexagons that it would restore" {
+  play(() => {
+    tab = working_team(down: [55, 56, 82]).observer.open_tab("/")
+    tab.hover(css(".repairs strong", text: "T55 + T56"))
+    expect tab.count(css(".tile.restored")) == 10
+    tab.hover(css(".repairs strong", text: "T82"))
+    expect tab.attribute(css(".tile.restored"), "transform") == "translate(-60 -104)"
+  })
+}
+
+test "a claim whose day has passed is marked as overdue" {
+  play(() => {
+    team = working_team(down: [55])
+    team.ana.send(claiming([55], march(2)))
+    wait(24h)
+    expect team.ana.open_tab("/").texts(css(".repairs .badge")) == ["You, today"]
+    wait(24h)
+    tab = team.bo.open_tab("/")
+    expect tab.texts(css(".repairs .badge")) == ["ana, overdue since yesterday"]
+    expect tab.texts(css(".repairs small")) == ["No. 55 · Battery · down 2 days"]
   })
 }

@@ -1,0 +1,28 @@
+// Small pieces that several screens show about a tank.
+import time
+import ../../share/observatory { day_of }
+import ../../src/tanks { Tank }
+import ./words
+
+pub view Gain(hexagons: Int) {
+  <span class="gain" class.nothing={hexagons == 0} title="Restores {hexagons.with_noun("hexagon", "hexagons")}">
+    if hexagons == 0 { "0" } else { "+{hexagons}" }
+  </span>
+}
+
+pub view OutageLine(tank: Tank, today: time.Date) {
+  (some(fault), some(since)) = (tank.fault, tank.since) else return
+  "No. {tank.number} · {fault.label} · {words.time_down(day_of(since), today)}"
+}
+
+// Draws nothing if the tank isn't claimed.
+pub view ClaimBadge(tank: Tank, today: time.Date, names_tank: Bool = false) {
+  visit = tank.visit else return
+  is_overdue = visit.day < today
+  <span class="badge claim" class.overdue={is_overdue}>
+    if names_tank { "{tank.name}: " }
+    "{if visit.is_mine { "You" } else { visit.holder }}, "
+    if is_overdue { "overdue since " }
+    {words.day(visit.day, today)}
+  </span>
+}
