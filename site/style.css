@@ -52,3 +52,13 @@ fieldset[name=code] { display: contents }
   .workspace { grid-template: "top" auto "map" min(60dvh, 110vw) "side" auto / minmax(0, 1fr); height: auto }
   .side-panel { padding: 1rem; overflow-y: visible; border-inline-start: 0 }
 }
+
+/* What the side panels share */
+.side-panel h3 { margin: 0.5rem 0 -0.5rem; font-size: 0.95rem }
+.side-panel p { margin: 0 }
+.finder input { width: 100% }
+.back { display: inline-flex; align-items: center; gap: 0.3rem; justify-self: start; text-decoration: none }
+.outlook { display: flex; align-items: center; gap: 0.85rem }
+.note { padding-inline-start: 0.75rem; border-inline-start: 3px solid var(--border); white-space: pre-line; overflow-wrap: anywhere }
+.actions { --gap: 0.5rem }
+.actions:empty { display: none }

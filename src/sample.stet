@@ -54,8 +54,8 @@ table trouble(column: Int, row: Int) -> (Fault, Int, Note)? {
   -1 | -3 => (:phototube, 21, "PMT 2 is noisy, and PMT 3 is dead.")
   1  | -4 => (:electronics, 8, "")
   7  | -3 => (:water_leak, 33, "The track floods after rain. Take the 4×4.")
-  -6 | 8 => (:battery, 16, "")
-  -5 | 8 => (:unknown, 3, "")
+  -6 | 8  => (:battery, 16, "")
+  -5 | 8  => (:unknown, 3, "")
   -9 | 1  => (:battery, 40, "Cables chewed by cattle.")
   -9 | 0  => (:radio, 9, "")
   3  | 4  => (:unknown, 1, "Stopped sending overnight.")

@@ -5,9 +5,9 @@
 .restored { fill: var(--tile-restored); stroke: var(--gain); stroke-width: 2 }
 .reach { fill: none; stroke: var(--foreground); stroke-width: 2; stroke-dasharray: 5 5; opacity: 0.6 }
 
-.tank { cursor: pointer }
+.tank { cursor: pointer; outline: none }
 .target { fill: transparent; stroke-width: 3 }
-.tank:hover .target { stroke: var(--muted-foreground) }
+.tank:is(:hover, :focus-visible) .target { stroke: var(--muted-foreground) }
 .tank.chosen .target { stroke: var(--foreground) }
 
 .mark-working { fill: var(--working) }

@@ -68,7 +68,9 @@ view TankMark(tank: Tank, is_chosen: Bool, on.pick) {
     role="button"
     aria-label="{words.label(tank)}, {words.status(tank.status).lower_ascii()}"
     transform={place(tank.site)}
+    tabindex="-1"
     on.click={on.pick()}
+    on.keydown.enter={on.pick()}
   >
     <title>{words.label(tank)}</title>
     <circle class="target" r="24"/>
@@ -95,7 +97,10 @@ view Symbol(status: Status) {
 pub view Legend(shows_restored: Bool) {
   <ul class="legend" aria-label="Legend">
     for status in Status.all {
-      <li><svg viewBox="-18 -18 36 36" aria-hidden="true"><Symbol status={status}/></svg>{words.status(status)}</li>
+      <li>
+        <svg viewBox="-18 -18 36 36" aria-hidden="true"><Symbol status={status}/></svg>
+        {words.status(status)}
+      </li>
     }
     <li><Swatch class="swatch complete"/>"Complete hexagon"</li>
     <li><Swatch class="swatch"/>"Incomplete"</li>

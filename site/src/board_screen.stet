@@ -1,33 +1,64 @@
-// The first screen: the figures, the map and the ranking.
+// The first screen: the figures, the map, and beside it the ranking or what has been chosen.
 import icons { Icon }
+import router
 import ../../src/board { Board }
-import ../../src/tanks { Status }
+import ../../src/tanks { Status, Tank }
 import ./array_map { ArrayMap, Legend }
 import ./layout { Shell }
 import ./ranking_panel { RankingPanel }
+import ./tank_finder { TankFinder }
+import ./tank_panel { BackToRanking, TankPanel }
 import ./trips
 
-view BoardScreen() at "/" in Shell {
+view BoardScreen(tank: Int? = none) at "/" in Shell {
   live overview = await Server.board.overview()
-  var previewed: List<Int> = []
-  live working = trips.working_sites(@overview.tanks)
-  live restored = trips.restored_by(@working, @overview.tanks.filter(it => @previewed.has(it.number)))
 
   if @overview.tanks.is_empty() {
     <NoTanks/>
   } else {
-    <main class="workspace">
-      <h1 class="sr-only">"Board"</h1>
-      <Figures overview={@overview}/>
-      <section class="map-pane" aria-label="Map">
-        <div class="map-frame">
-          <ArrayMap board={@overview} chosen={@previewed} restored={@restored}/>
-        </div>
-        <Legend shows_restored={true}/>
-      </section>
-      <aside class="side-panel"><RankingPanel board={@overview} on.preview={@previewed = value}/></aside>
-    </main>
+    <Workspace overview={@overview} number={tank}/>
   }
+}
+
+view Workspace(overview: Board, number: Int?) {
+  var previewed: List<Int> = []
+  live chosen: List<Int> = if number is some(only) { [only] } else { @previewed }
+  live chosen_tanks = overview.tanks.filter(tank => @chosen.has(tank.number))
+  live working = trips.working_sites(overview.tanks)
+  live restored = trips.restored_by(@working, @chosen_tanks)
+
+  // The row that was pointed at has gone, with no event to say that the pointer left it.
+  task end_preview {
+    restart on number
+
+    @previewed = []
+  }
+
+  fn pick(tank: Tank) { router.step("/?tank={tank.number}") }
+
+  <main class="workspace">
+    <h1 class="sr-only">"Board"</h1>
+    <Figures overview={overview}/>
+    <section class="map-pane" aria-label="Map">
+      <div class="map-frame">
+        <ArrayMap board={overview} chosen={@chosen} restored={@restored} on.pick={pick(value)}/>
+      </div>
+      <Legend shows_restored={true}/>
+    </section>
+    <aside class="side-panel">
+      <TankFinder all={overview.tanks} on.pick={pick(value)}/>
+      if number is some(wanted) {
+        <BackToRanking/>
+        if @chosen_tanks is [tank] {
+          <TankPanel key={wanted} board={overview} tank={tank} gain={@restored.size}/>
+        } else {
+          <p class="empty">"There's no tank {wanted} in the array."</p>
+        }
+      } else {
+        <RankingPanel board={overview} on.preview={@previewed = value}/>
+      }
+    </aside>
+  </main>
 }
 
 view Figures(overview: Board) {
@@ -36,11 +67,16 @@ view Figures(overview: Board) {
   <dl class="figures">
     <div class="headline">
       <dt>"Complete hexagons"</dt>
-      <dd><strong>{overview.complete.size.with_commas()}</strong>" of {overview.possible.size.with_commas()}"</dd>
+      <dd>
+        <strong>{overview.complete.size.with_commas()}</strong>
+        " of {overview.possible.size.with_commas()}"
+      </dd>
     </div>
     <div>
       <dt>"Tanks working"</dt>
-      <dd><strong>{count(:working).with_commas()}</strong>" of {overview.tanks.size.with_commas()}"</dd>
+      <dd>
+        <strong>{count(:working).with_commas()}</strong>" of {overview.tanks.size.with_commas()}"
+      </dd>
     </div>
     <div>
       <dt>"Down"</dt>
@@ -53,7 +89,9 @@ view Figures(overview: Board) {
       <dt>"Repairs claimed"</dt>
       <dd>
         <strong>{count(:claimed).with_commas()}</strong>
-        if count(:claimed) > 0 { " worth +{overview.claimed_gain.with_commas()} once confirmed" }
+        if count(:claimed) > 0 {
+          " worth +{overview.claimed_gain.with_commas()} once confirmed"
+        }
       </dd>
     </div>
   </dl>

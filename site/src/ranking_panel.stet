@@ -6,7 +6,7 @@ import ../../src/tanks { Tank }
 import ./tank_parts { ClaimBadge, Gain, OutageLine }
 import ./trips
 
-table Kind | label: Str {
+table Kind     | label: Str {
   every_repair | "All"
   singles      | "Single tanks"
   pairs        | "Pairs"
@@ -33,7 +33,9 @@ pub view RankingPanel(board: Board, on.preview: List<Int>) {
   <div class="row">
     <div class="segmented" role="group" aria-label="Repairs to list">
       for choice in Kind.all {
-        <button class="small" aria-pressed={choice == @kind} on.click={@kind = choice}>{choice.label}</button>
+        <button class="small" aria-pressed={choice == @kind} on.click={@kind = choice}>
+          {choice.label}
+        </button>
       }
     </div>
     <label class="end"><input type="checkbox" checked={edit @hides_claimed}/>"Hide claimed"</label>
@@ -45,7 +47,11 @@ pub view RankingPanel(board: Board, on.preview: List<Int>) {
   }
   <ol class="repairs" on.pointerleave={on.preview([])} on.focusout={on.preview([])}>
     for row in @rows[..min(@rows.size, @limit)] {
-      <RepairRow row={row} today={board.today} on.preview={on.preview(trips.numbers_of(row.tanks))}/>
+      <RepairRow
+        row={row}
+        today={board.today}
+        on.preview={on.preview(trips.numbers_of(row.tanks))}
+      />
     }
   </ol>
   if @rows.size > @limit {
@@ -60,7 +66,11 @@ view RepairRow(row: Row, today: time.Date, on.preview) {
       <div class="about">
         <strong>{row.tanks.map(tank => tank.name).join(" + ")}</strong>
         <small>
-          if row.tanks is [tank] { <OutageLine tank={tank} today={today}/> } else { {pair_line(row)} }
+          if row.tanks is [tank] {
+            <OutageLine tank={tank} today={today}/>
+          } else {
+            {pair_line(row)}
+          }
         </small>
         if row.tanks.size > 1 and row.alone.sum() == 0 {
           <span class="badge warning">"Only helps together"</span>
@@ -94,7 +104,11 @@ fn rows_of(board: Board) -> List<Row> {
 }
 
 fn numbers_in(repair: Repair) -> List<Int> {
-  if repair.second is some(second) { [repair.first.number, second.number] } else { [repair.first.number] }
+  if repair.second is some(second) {
+    [repair.first.number, second.number]
+  } else {
+    [repair.first.number]
+  }
 }
 
 // A pair is still on offer while either of its tanks is.

@@ -1,17 +1,33 @@
 // Small pieces that several screens show about a tank.
 import time
 import ../../share/observatory { day_of }
-import ../../src/tanks { Tank }
+import ../../src/tanks { Status, Tank }
 import ./words
 
 pub view Gain(hexagons: Int) {
-  <span class="gain" class.nothing={hexagons == 0} title="Restores {hexagons.with_noun("hexagon", "hexagons")}">
+  <span
+    class="gain"
+    class.nothing={hexagons == 0}
+    title="Restores {hexagons.with_noun("hexagon", "hexagons")}"
+  >
     if hexagons == 0 { "0" } else { "+{hexagons}" }
+  </span>
+}
+
+pub view StatusBadge(status: Status) {
+  <span
+    class="badge"
+    class.primary={status is :working}
+    class.danger={status is :down}
+    class.claim={status is :claimed}
+  >
+    {words.status(status)}
   </span>
 }
 
 pub view OutageLine(tank: Tank, today: time.Date) {
   (some(fault), some(since)) = (tank.fault, tank.since) else return
+
   "No. {tank.number} · {fault.label} · {words.time_down(day_of(since), today)}"
 }
 
@@ -19,6 +35,7 @@ pub view OutageLine(tank: Tank, today: time.Date) {
 pub view ClaimBadge(tank: Tank, today: time.Date, names_tank: Bool = false) {
   visit = tank.visit else return
   is_overdue = visit.day < today
+
   <span class="badge claim" class.overdue={is_overdue}>
     if names_tank { "{tank.name}: " }
     "{if visit.is_mine { "You" } else { visit.holder }}, "

@@ -25,3 +25,11 @@ pub fn time_down(since: time.Date, today: time.Date) -> Text {
   days = time.days_between(since, today)
   if days <= 0 { "down since today" } else { "down {days.with_noun("day", "days")}" }
 }
+
+pub fn several(tanks: [Tank]) -> Text {
+  if tanks.size > 3 {
+    "{tanks.size.with_commas()} tanks"
+  } else {
+    locale.list(tanks.map(tank => Text(tank.name)))
+  }
+}

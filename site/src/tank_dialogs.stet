@@ -1,0 +1,128 @@
+// The forms that report, claim and confirm. Each is open for as long as it's drawn.
+import calls
+import time
+import widgets/dialog { Dialog }
+import widgets/toasts
+import ../../share/observatory { most_days_ahead }
+import ../../share/tank_fields { Fault }
+import ../../src/reports
+import ../../src/tanks { Tank }
+import ../../src/visits
+import ./layout { Field }
+import ./words
+
+pub view ReportDownDialog(chosen: List<Tank>, on.done, on.close) {
+  live decision = calls.deciding_on(chosen)
+  live only = if chosen is [tank] { some(tank) } else { none }
+
+  <Dialog aria-label="Report a fault" on.close={on.close()}>
+    <form
+      on.submit={
+        await Server.reports.down(@decision.seen, form)
+        on.done()
+        on.close()
+      }
+    >
+      <h2>"What's wrong with {words.several(chosen)}?"</h2>
+      <label>
+        "Fault"
+        <select name="fault" value={(@only?.fault else Fault.unknown).name}>
+          for fault in Fault.all { <option value={fault.name}>{fault.label}</option> }
+        </select>
+      </label>
+      <NoteField label="Note for whoever goes" value={@only?.note else ""}/>
+      <Buttons accept="Save report" on.cancel={on.close()}/>
+    </form>
+  </Dialog>
+}
+
+pub view ClaimDialog(chosen: List<Tank>, today: time.Date, on.close) {
+  // These stay as they were when the dialog opened. If someone else claims one meanwhile, the
+  // server says so, and doesn't quietly claim the rest.
+  var numbers = chosen.map(tank => tank.number)
+  var names = words.several(chosen)
+
+  <Dialog aria-label="Claim a repair" on.close={on.close()}>
+    // allow(unchecked-edit): The day is only a suggestion, and replaces nothing.
+    <form
+      on.submit={
+        await Server.visits.claim_tanks(@numbers, form)
+        toasts.show("Claimed. It's under Visits.", kind: :success)
+        on.close()
+      }
+    >
+      <h2>"Claim {@names}"</h2>
+      <p class="muted">
+        "Nobody else can claim it while you do. It counts once you've confirmed the repair."
+      </p>
+      <DayField today={today} first_value={today}/>
+      <Buttons accept="Claim" on.cancel={on.close()}/>
+    </form>
+  </Dialog>
+}
+
+pub view RescheduleDialog(tank: Tank, today: time.Date, on.close) {
+  live decision = calls.deciding_on(tank)
+
+  <Dialog aria-label="Change the day" on.close={on.close()}>
+    <form
+      on.submit={
+        await Server.visits.reschedule(@decision.seen, form)
+        on.close()
+      }
+    >
+      <h2>"When will you visit {tank.name}?"</h2>
+      <DayField today={today} first_value={max(today, tank.visit?.day else today)}/>
+      <Buttons accept="Save day" on.cancel={on.close()}/>
+    </form>
+  </Dialog>
+}
+
+pub view ConfirmRepairDialog(tank: Tank, on.close) {
+  live decision = calls.deciding_on(tank)
+
+  <Dialog aria-label="Confirm a repair" on.close={on.close()}>
+    <form
+      on.submit={
+        name = copy tank.name
+        await Server.visits.confirm(@decision.seen, form)
+        toasts.show("{name} is working again.", kind: :success)
+        on.close()
+      }
+    >
+      <h2>"Is {tank.name} working again?"</h2>
+      <p class="muted">"This ends your claim, and counts the hexagons that it completes."</p>
+      <NoteField label="What you did" value=""/>
+      <Buttons accept="Yes, it's working" on.cancel={on.close()}/>
+    </form>
+  </Dialog>
+}
+
+view DayField(today: time.Date, first_value: time.Date) {
+  last = today.plus_days(most_days_ahead) else today
+
+  <Field
+    label="Day of the visit"
+    name="day"
+    type="date"
+    value="{first_value}"
+    min="{today}"
+    max="{last}"
+    required
+  />
+}
+
+view NoteField(label: Str, value: Str) {
+  <div>
+    <label>
+      {label} <textarea name="note" rows="3" placeholder="Optional" value={value}></textarea>
+    </label>
+  </div>
+}
+
+view Buttons(accept: Str, on.cancel) {
+  <footer>
+    <button class="primary">{accept}</button>
+    <button type="button" on.click={on.cancel()}>"Cancel"</button>
+  </footer>
+}
