@@ -27,3 +27,11 @@ pub fn Site.hexagon(self) -> List<Site> {
     Site { column: column + 1, row: row - 1 },
   ]
 }
+
+// How many moves from neighbor to neighbor it takes to get there.
+pub fn Site.steps_to(self, other: Site) -> Int {
+  claim (result <= 1) == touches(self, other)
+
+  (east, north) = (other.column - @column, other.row - @row)
+  (east.abs() + north.abs() + (east + north).abs()) / 2
+}

@@ -49,11 +49,13 @@ fieldset[name=code] { display: contents }
 }
 
 @media (width < 56rem) {
-  .workspace { grid-template: "top" auto "map" min(60dvh, 110vw) "side" auto / minmax(0, 1fr); height: auto }
+  .workspace { grid-template: "top" auto "map" auto "side" auto / minmax(0, 1fr); height: auto }
+  .map-frame { height: min(45dvh, 80vw) }
   .side-panel { padding: 1rem; overflow-y: visible; border-inline-start: 0 }
 }
 
 /* What the side panels share */
+.side-panel h2 { font-size: 1.25rem }
 .side-panel h3 { margin: 0.5rem 0 -0.5rem; font-size: 0.95rem }
 .side-panel p { margin: 0 }
 .finder input { width: 100% }
@@ -62,3 +64,4 @@ fieldset[name=code] { display: contents }
 .note { padding-inline-start: 0.75rem; border-inline-start: 3px solid var(--border); white-space: pre-line; overflow-wrap: anywhere }
 .actions { --gap: 0.5rem }
 .actions:empty { display: none }
+.worth { flex: none; font-size: 0.85rem }

@@ -50,7 +50,7 @@ fn pairs(working: Set<Site>, down: [DownTank]) -> List<Repair> {
 // Whether there's a hexagon that has both of these sites, and lacks nothing else.
 fn needs_both(working: Set<Site>, a: Site, b: Site) -> Bool {
   // Nearly all pairs are too far apart to share one, and this is much quicker than looking.
-  if (a.column - b.column).abs() > 2 or (a.row - b.row).abs() > 2 { return false }
+  if a.steps_to(b) > 2 { return false }
 
   hexagons.restored(working, [a, b])
     .any(center => center.hexagon().has(a) and center.hexagon().has(b))

@@ -3,7 +3,7 @@
 .tile, .swatch { fill: var(--tile-lost); stroke: var(--tile-lost-edge); stroke-width: 1.5; transition: fill 0.2s }
 .complete { fill: var(--tile-complete); stroke: none }
 .restored { fill: var(--tile-restored); stroke: var(--gain); stroke-width: 2 }
-.reach { fill: none; stroke: var(--foreground); stroke-width: 2; stroke-dasharray: 5 5; opacity: 0.6 }
+.neighbors { fill: none; stroke: var(--foreground); stroke-width: 2; stroke-dasharray: 5 5; opacity: 0.6 }
 
 .tank { cursor: pointer; outline: none }
 .target { fill: transparent; stroke-width: 3 }

@@ -37,8 +37,8 @@ pub view ArrayMap(
         />
       }
       children()
-      for tank in board.tanks if chosen.has(tank.number) {
-        <polygon class="reach" points={neighbor_corners} transform={place(tank.site)}/>
+      for tank in board.tanks if chosen == [tank.number] {
+        <polygon class="neighbors" points={neighbor_corners} transform={place(tank.site)}/>
       }
       for tank in board.tanks {
         <TankMark tank={tank} is_chosen={chosen.has(tank.number)} on.pick={on.pick(tank)}/>
@@ -102,7 +102,7 @@ pub view Legend(shows_restored: Bool) {
         {words.status(status)}
       </li>
     }
-    <li><Swatch class="swatch complete"/>"Complete hexagon"</li>
+    <li><Swatch class="swatch complete"/>"Center of a complete hexagon"</li>
     <li><Swatch class="swatch"/>"Incomplete"</li>
     if shows_restored {
       <li><Swatch class="swatch restored"/>"Would be restored"</li>

@@ -7,4 +7,7 @@
 @media (width < 56rem) {
   .figures { display: grid; grid-template-columns: 1fr 1.25fr; gap: 0.5rem 1rem; padding-inline: 1rem }
   .figures strong { font-size: 1.35rem }
+
+  /* This brings the chosen tank into view under the map. */
+  .has-choice .figures, .has-choice :global(.legend) { display: none }
 }

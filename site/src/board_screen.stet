@@ -8,35 +8,47 @@ import ./layout { Shell }
 import ./ranking_panel { RankingPanel }
 import ./tank_finder { TankFinder }
 import ./tank_panel { BackToRanking, TankPanel }
+import ./trip_panel { TripPanel }
 import ./trips
 
-view BoardScreen(tank: Int? = none) at "/" in Shell {
+// The address says what's beside the map, so a tank or a trip can be sent to a colleague.
+view BoardScreen(tank: Int? = none, trip: Text = "") at "/" in Shell {
   live overview = await Server.board.overview()
 
   if @overview.tanks.is_empty() {
     <NoTanks/>
   } else {
-    <Workspace overview={@overview} number={tank}/>
+    <Workspace overview={@overview} number={tank} trip={trips.read(trip, @overview.tanks)}/>
   }
 }
 
-view Workspace(overview: Board, number: Int?) {
+view Workspace(overview: Board, number: Int?, trip: List<Tank>) {
   var previewed: List<Int> = []
-  live chosen: List<Int> = if number is some(only) { [only] } else { @previewed }
+  live chosen: List<Int> = if number is some(only) {
+    [only]
+  } else {
+    trips.numbers_of(trip) + @previewed
+  }
+
   live chosen_tanks = overview.tanks.filter(tank => @chosen.has(tank.number))
   live working = trips.working_sites(overview.tanks)
   live restored = trips.restored_by(@working, @chosen_tanks)
 
   // The row that was pointed at has gone, with no event to say that the pointer left it.
   task end_preview {
-    restart on number
+    restart on number, trip
 
     @previewed = []
   }
 
-  fn pick(tank: Tank) { router.step("/?tank={tank.number}") }
+  fn pick(tank: Tank) {
+    if trip.is_empty() or not trips.is_down(tank) { return router.step("/?tank={tank.number}") }
+    others = trip.filter(stop => stop.number != tank.number)
+    stops = if others.size < trip.size { others } else { others + [tank] }
+    router.step("/?trip={trips.write(trips.numbers_of(stops))}")
+  }
 
-  <main class="workspace">
+  <main class="workspace" class.has-choice={number is not none or not trip.is_empty()}>
     <h1 class="sr-only">"Board"</h1>
     <Figures overview={overview}/>
     <section class="map-pane" aria-label="Map">
@@ -54,6 +66,9 @@ view Workspace(overview: Board, number: Int?) {
         } else {
           <p class="empty">"There's no tank {wanted} in the array."</p>
         }
+      } else if not trip.is_empty() {
+        <BackToRanking/>
+        <TripPanel board={overview} working={@working} trip={trip} on.toggle={pick(value)}/>
       } else {
         <RankingPanel board={overview} on.preview={@previewed = value}/>
       }

@@ -3,6 +3,7 @@ import icons { Icon }
 import locale
 import ../../src/board { Board }
 import ../../src/logbook
+import ../../src/ranking { Repair }
 import ../../src/tanks { Tank }
 import ./entries { EntryList }
 import ./tank_actions { TankActions }
@@ -36,6 +37,8 @@ pub view TankPanel(board: Board, tank: Tank, gain: Int) {
         } else {
           "Repairing only this tank would restore {gain.with_noun("hexagon", "hexagons")}."
         }
+        " "
+        <a href="/?trip={tank.number}">"Plan a trip with others"</a>
       </p>
     </div>
   } else {
@@ -43,8 +46,32 @@ pub view TankPanel(board: Board, tank: Tank, gain: Int) {
   }
   <TankActions tank={tank} today={board.today}/>
 
+  <Pairs board={board} tank={tank}/>
   <h3>"History"</h3>
   if @history is some(entries) { <EntryList entries={entries} names_tanks={false}/> }
+}
+
+view Pairs(board: Board, tank: Tank) {
+  live pairs = board.repairs.filter(repair => partner_in(repair, tank.number) is not none)
+
+  if @pairs.is_empty() { return }
+  <h3>"Better together"</h3>
+  <ul class="list pairs">
+    for pair in @pairs key partner_in(pair, tank.number) else 0 {
+      partner =
+        board.tanks.first_where(it => partner_in(pair, tank.number) == it.number) else continue
+      <li>
+        <div><a href={trips.address_of([tank, partner])}>"With {partner.name}"</a></div>
+        <span class="muted worth">{pair.gain.with_noun("hexagon", "hexagons")}</span>
+      </li>
+    }
+  </ul>
+}
+
+fn partner_in(repair: Repair, number: Int) -> Int? {
+  second = try repair.second
+  if repair.first.number == number { return second.number }
+  if second.number == number { repair.first.number } else { none }
 }
 
 fn own_hexagon(board: Board, tank: Tank) -> Text {
