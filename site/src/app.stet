@@ -1,12 +1,13 @@
 // The page. Each screen is a view with an address. Each is in a file that's imported here.
 import calls { CallError }
 import site
-import ./layout { Doorway }
+import ./frame { Doorway }
 import ./account_screen
 import ./board_screen
 import ./people_screen
 import ./reset_screens
 import ./sign_in { SignInForm }
+import ./visits_screen
 
 // The page's settings.
 const config = site.Config {}

@@ -4,7 +4,7 @@ import router
 import ../../src/board { Board }
 import ../../src/tanks { Status, Tank }
 import ./array_map { ArrayMap, Legend }
-import ./layout { Shell }
+import ./frame { Shell }
 import ./ranking_panel { RankingPanel }
 import ./tank_finder { TankFinder }
 import ./tank_panel { BackToRanking, TankPanel }

@@ -8,7 +8,7 @@ import ../../share/tank_fields { Fault }
 import ../../src/reports
 import ../../src/tanks { Tank }
 import ../../src/visits
-import ./layout { Field }
+import ./frame { Field }
 import ./words
 
 pub view ReportDownDialog(chosen: List<Tank>, on.done, on.close) {

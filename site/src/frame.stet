@@ -38,6 +38,7 @@ pub view Shell(children: view()) in Layout {
       <a class="brand" href="/"><Icon name={icons.hexagon}/>"Six Working Neighbors"</a>
       <nav>
         <a href="/" aria-current={current("")}><Icon name={icons.map}/>"Board"</a>
+        <a href="/visits" aria-current={current("visits")}><Icon name={icons.truck}/>"Visits"</a>
         if @me.role is :coordinator {
           <a href="/people" aria-current={current("people")}><Icon name={icons.users}/>"People"</a>
         }
