@@ -7,6 +7,7 @@ import ./board_screen
 import ./people_screen
 import ./reset_screens
 import ./sign_in { SignInForm }
+import ./tanks_screen
 import ./visits_screen
 
 // The page's settings.

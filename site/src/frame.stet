@@ -39,6 +39,7 @@ pub view Shell(children: view()) in Layout {
       <nav>
         <a href="/" aria-current={current("")}><Icon name={icons.map}/>"Board"</a>
         <a href="/visits" aria-current={current("visits")}><Icon name={icons.truck}/>"Visits"</a>
+        <a href="/tanks" aria-current={current("tanks")}><Icon name={icons.cylinder}/>"Tanks"</a>
         if @me.role is :coordinator {
           <a href="/people" aria-current={current("people")}><Icon name={icons.users}/>"People"</a>
         }

@@ -1,0 +1,133 @@
+// Every tank in a table, where several can be reported on at once.
+import calls
+import fields
+import locale
+import time
+import extra/data_table { DataTable, FilterOption }
+import ../../share/observatory { day_of }
+import ../../src/account
+import ../../src/reports
+import ../../src/tanks { Status, Tank }
+import ./frame { Shell }
+import ./remove_tanks { RemoveTanks }
+import ./tank_dialogs { ReportDownDialog }
+import ./tank_parts { StatusBadge }
+import ./trips
+import ./words
+
+data Row {
+  number: Int,
+  name: Text,
+  status: Status,
+  since: time.Date?,
+  fault: Text,
+  holder: Text,
+  column: Int,
+  row: Int,
+}
+
+Row is fields.Fields
+
+fn row_of(tank: Tank) -> Row {
+  Row {
+    number: tank.number,
+    name: tank.name,
+    status: tank.status,
+    since: tank.since.map(day_of),
+    fault: tank.fault?.label else "",
+    holder: tank.visit?.holder else "",
+    column: tank.site.column,
+    row: tank.site.row,
+  }
+}
+
+fn columns() -> List<data_table.Column> {
+  statuses =
+    Status.all.map(status => FilterOption { value: status.name, label: words.status(status) })
+  [
+    data_table.column("name", "Name"),
+    data_table.column("number", "Number"),
+    data_table.column("status", "Status", options: statuses, cell_class: "card-top"),
+    data_table.column("since", "Since", searchable: false),
+    data_table.column("fault", "Fault"),
+    data_table.column("holder", "Claimed by"),
+    data_table.column("column", "Column", cell_class: "wide-only", searchable: false),
+    data_table.column("row", "Row", cell_class: "wide-only", searchable: false),
+  ]
+}
+
+view TanksScreen() at "/tanks" in Shell {
+  live me = await Server.account.me()
+  live all = await Server.tanks.list()
+  live table = data_table.table(
+    @all.map(row_of),
+    row => "{row.number}",
+    columns(),
+    default_sort: "number",
+    selectable: @me.role is not :observer,
+  )
+  live selected = @all.filter(tank => @table.selected.has("{tank.number}"))
+
+  <title>"Tanks"</title>
+  <main class="flow">
+    <header>
+      <hgroup>
+        <h1>"Tanks"</h1>
+        if @me.role is not :observer { <p>"Tick several to report on them together."</p> }
+      </hgroup>
+    </header>
+    <DataTable table={@table} label="Tanks" empty="No tanks have been laid out yet.">
+      view cell(row, field) {
+        match field {
+          "name" => <a href="/?tank={row.number}">{row.name}</a>
+          "number" => "{row.number}"
+          "since" => if row.since is some(day) { {locale.date(day)} }
+          "status" => <StatusBadge status={row.status}/>
+          else => "{@table.cell_text(row, field)}"
+        }
+      }
+      view buttons() {
+        if not @selected.is_empty() {
+          <SelectionActions
+            selected={@selected}
+            may_remove={@me.role is :coordinator}
+            on.done={@table.clear_selection()}
+          />
+        }
+      }
+    </DataTable>
+  </main>
+}
+
+view SelectionActions(selected: List<Tank>, may_remove: Bool, on.done) {
+  var is_reporting_down = false
+  live reportable = selected.filter(tank => tank.allowed.has(:report_working))
+
+  if not @reportable.is_empty() {
+    <ReportWorking key={selection_key(selected)} tanks={@reportable} on.done={on.done()}/>
+  }
+  <button on.click={@is_reporting_down = true}>"Report {selected.size.with_commas()} down"</button>
+  if may_remove {
+    <RemoveTanks key={selection_key(selected)} tanks={selected} on.done={on.done()}/>
+  }
+  if @is_reporting_down {
+    <ReportDownDialog chosen={selected} on.done={on.done()} on.close={@is_reporting_down = false}/>
+  }
+}
+
+// The buttons start over when the person ticks a row, so that isn't taken for someone else's
+// change.
+fn selection_key(selected: [Tank]) -> Text { trips.write(trips.numbers_of(selected)) }
+
+view ReportWorking(tanks: List<Tank>, on.done) {
+  live decision = calls.deciding_on(tanks)
+
+  <button
+    on.click={
+      await Server.reports.working(@decision.seen)
+      await on.done()
+    }
+  >
+    "Report {tanks.size.with_commas()} working"
+  </button>
+}

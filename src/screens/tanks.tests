@@ -1,0 +1,76 @@
+// The table of tanks.
+import test_tabs { css }
+import server/scenarios
+import ../main { play }
+import ../tanks
+import ../team { claiming, lay_out, new_team, report_down, tank, working_team }
+
+with scenarios, test_tabs
+
+test "a row has its tank's status, fault, claim and site" {
+  play(() => {
+    team = working_team(down: [46])
+    team.ana.send(claiming([46]))
+    tab = team.observer.open_tab("/tanks")
+    tab.type(css("input[type=search]"), "T46")
+    expect tab.texts(css("tbody tr > *"))
+      == ["T46", "46", "Claimed", "Mar 1, 2027", "Battery", "ana", "1", "-1"]
+  })
+}
+
+test "a technician reports a whole new array working, and then two of its tanks down" {
+  play(() => {
+    team = new_team()
+    lay_out(team, 1)
+    tab = team.ana.open_tab("/tanks")
+    tab.click(css("thead input[type=checkbox]"))
+    tab.click("Report 7 working")
+    expect tab.texts(css("tbody .badge")).all(status => status == "Working")
+
+    tab.click("Select T45")
+    tab.click("Select T65")
+    tab.click("Report 2 down")
+    tab.type("Fault", "radio")
+    tab.click("Save report")
+    expect tab.texts(css("tbody .badge")).join(" ")
+      == "Down Working Working Working Working Working Down"
+    expect tab.count(css("tbody input:checked")) == 0
+  })
+}
+
+test "reporting a selection working leaves out a tank that someone has claimed" {
+  play(() => {
+    team = working_team(down: [25, 26, 27])
+    team.bo.send(claiming([26]))
+    tab = team.ana.open_tab("/tanks")
+    for name in ["T25", "T26", "T27"] { tab.click("Select {name}") }
+    expect not tab.is_visible("Remove 3 tanks")
+    tab.click("Report 2 working")
+    expect [25, 26, 27].map(number => tank(team.ana, number).status)
+      == [:working, :claimed, :working]
+  })
+}
+
+test "a report is stopped if a colleague has just reported one of its tanks down" {
+  play(() => {
+    team = new_team()
+    lay_out(team, 1)
+    tab = team.ana.open_tab("/tanks")
+    tab.click(css("thead input[type=checkbox]"))
+    report_down(team.bo, [55])
+    tab.click("Report 7 working")
+    expect tab.has_text(css("body"), "changed since") and tank(team.ana, 55).status is :down
+  })
+}
+
+test "the coordinator removes every tank, and not just those on the first page" {
+  play(() => {
+    team = working_team()
+    tab = team.coordinator.open_tab("/tanks")
+    tab.click(css("thead input[type=checkbox]"))
+    tab.click("Select all 37")
+    tab.click("Remove 37 tanks")
+    tab.click("Remove")
+    expect team.ana.send(Server.tanks.list()).is_empty()
+  })
+}
