@@ -55,7 +55,7 @@ fieldset[name=code] { display: contents }
 }
 
 /* What the side panels share */
-.side-panel h2 { font-size: 1.25rem }
+.side-panel :is(h1, h2) { font-size: 1.25rem }
 .side-panel h3 { margin: 0.5rem 0 -0.5rem; font-size: 0.95rem }
 .side-panel p { margin: 0 }
 .finder input { width: 100% }

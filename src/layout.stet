@@ -18,6 +18,9 @@ pub NewTank is csv.Csv
 
 pub data Placement { name: TankName, column: Coordinate, row: Coordinate }
 
+// A number to suggest for the next tank.
+export query next_number(_: Staff, db: State) -> Int { (db.tanks.all().keys().last() else 0) + 1 }
+
 export mutation add(_: Staff, edit db: State, edit tx: Tx, tank: NewTank) {
   add_all(edit db, edit tx, [tank])
 }

@@ -4,6 +4,7 @@ import site
 import ./frame { Doorway }
 import ./account_screen
 import ./board_screen
+import ./layout_screen
 import ./people_screen
 import ./reset_screens
 import ./sign_in { SignInForm }

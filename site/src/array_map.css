@@ -3,13 +3,14 @@
 .tile, .swatch { fill: var(--tile-lost); stroke: var(--tile-lost-edge); stroke-width: 1.5; transition: fill 0.2s }
 .complete { fill: var(--tile-complete); stroke: none }
 .restored { fill: var(--tile-restored); stroke: var(--gain); stroke-width: 2 }
-.neighbors { fill: none; stroke: var(--foreground); stroke-width: 2; stroke-dasharray: 5 5; opacity: 0.6 }
+.neighbors { fill: none; stroke: var(--foreground); stroke-width: 2; stroke-dasharray: 5 5; opacity: 0.6; pointer-events: none }
 
-.tank { cursor: pointer; outline: none }
+.tank, .free { cursor: pointer; outline: none }
 .target { fill: transparent; stroke-width: 3 }
-.tank:is(:hover, :focus-visible) .target { stroke: var(--muted-foreground) }
-.tank.chosen .target { stroke: var(--foreground) }
+:is(.tank, .free):is(:hover, :focus-visible) .target { stroke: var(--muted-foreground) }
+:is(.tank, .free).chosen .target { stroke: var(--foreground) }
 
+.plus { stroke: var(--muted-foreground); stroke-width: 2; stroke-linecap: round; opacity: 0.7 }
 .mark-working { fill: var(--working) }
 .mark-unreported { fill: var(--ground); stroke: var(--muted-foreground); stroke-width: 3; stroke-dasharray: 4.5 3.35 }
 .mark-down { fill: var(--down) }

@@ -10,7 +10,7 @@ import ./words
 fn x_of(site: Site) -> Int { 60 * site.column + 30 * site.row }
 fn y_of(site: Site) -> Int { -52 * site.row }
 
-pub fn place(site: Site) -> Text { "translate({x_of(site)} {y_of(site)})" }
+fn place(site: Site) -> Text { "translate({x_of(site)} {y_of(site)})" }
 
 const tile_corners = "0,-33 28.5,-16.5 28.5,16.5 0,33 -28.5,16.5 -28.5,-16.5"
 const neighbor_corners = "60,0 30,-52 -30,-52 -60,0 -30,52 30,52"
@@ -56,7 +56,7 @@ fn view_box(sites: [Site]) -> Text {
 
 fn span(positions: [Int]) -> (Int, Int) {
   (low, high) = (positions.min() else 0, positions.max() else 0)
-  length = max(high - low + 160, 480)
+  length = max(high - low + 180, 480)
   ((low + high - length) / 2, length)
 }
 
@@ -75,6 +75,23 @@ view TankMark(tank: Tank, is_chosen: Bool, on.pick) {
     <title>{words.label(tank)}</title>
     <circle class="target" r="24"/>
     <Symbol status={tank.status}/>
+  </g>
+}
+
+pub view FreeSite(site: Site, is_chosen: Bool, on.pick) {
+  <g
+    class="free"
+    class.chosen={is_chosen}
+    role="button"
+    aria-label="Free site at {site.label()}"
+    transform={place(site)}
+    tabindex="-1"
+    on.click={on.pick()}
+    on.keydown.enter={on.pick()}
+  >
+    <title>"Free site at {site.label()}"</title>
+    <circle class="target" r="24"/>
+    <path class="plus" d="M-7 0h14M0-7v14"/>
   </g>
 }
 

@@ -1,6 +1,7 @@
 // The first screen: the figures, the map, and beside it the ranking or what has been chosen.
 import icons { Icon }
 import router
+import ../../src/account
 import ../../src/board { Board }
 import ../../src/tanks { Status, Tank }
 import ./array_map { ArrayMap, Legend }
@@ -13,10 +14,11 @@ import ./trips
 
 // The address says what's beside the map, so a tank or a trip can be sent to a colleague.
 view BoardScreen(tank: Int? = none, trip: Text = "") at "/" in Shell {
+  live me = await Server.account.me()
   live overview = await Server.board.overview()
 
   if @overview.tanks.is_empty() {
-    <NoTanks/>
+    <NoTanks may_lay_out={@me.role is :coordinator}/>
   } else {
     <Workspace overview={@overview} number={tank} trip={trips.read(trip, @overview.tanks)}/>
   }
@@ -112,12 +114,15 @@ view Figures(overview: Board) {
   </dl>
 }
 
-view NoTanks() {
+view NoTanks(may_lay_out: Bool) {
   <main class="flow narrow">
     <div class="empty">
       <Icon name={icons.hexagon}/>
       <h1>"No tanks have been laid out yet."</h1>
       <p>"Once a coordinator has added them, the map and the ranking of repairs will be here."</p>
+      if may_lay_out {
+        <a class="button primary" href="/layout">"Lay out the array"</a>
+      }
     </div>
   </main>
 }

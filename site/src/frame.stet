@@ -41,6 +41,9 @@ pub view Shell(children: view()) in Layout {
         <a href="/visits" aria-current={current("visits")}><Icon name={icons.truck}/>"Visits"</a>
         <a href="/tanks" aria-current={current("tanks")}><Icon name={icons.cylinder}/>"Tanks"</a>
         if @me.role is :coordinator {
+          <a href="/layout" aria-current={current("layout")}>
+            <Icon name={icons.pencil_ruler}/>"Layout"
+          </a>
           <a href="/people" aria-current={current("people")}><Icon name={icons.users}/>"People"</a>
         }
       </nav>

@@ -1,0 +1,102 @@
+// The coordinator's forms for the layout.
+import editing { Draft }
+import widgets/dialog { Dialog }
+import widgets/toasts
+import ../../share/grid { Site }
+import ../../share/tank_fields { Coordinate }
+import ../../src/layout { Placement }
+import ../../src/tanks { Tank }
+import ./frame { Field }
+import ./remove_tanks { RemoveTanks }
+
+pub view AddTankForm(site: Site, number: Int, on.close) {
+  // allow(unchecked-edit): The number and the site are only suggestions, and replace nothing.
+  <form
+    on.submit={
+      await Server.layout.add(form)
+      on.close()
+    }
+  >
+    <h2>"Add a tank"</h2>
+    <Field label="Name" name="name" required autocomplete="off" autofocus/>
+    <Field label="Number" name="number" type="number" value="{number}" required/>
+    <div class="two-fields">
+      <Field label="Column" name="column" type="number" value="{site.column}" required/>
+      <Field label="Row" name="row" type="number" value="{site.row}" required/>
+    </div>
+    <footer>
+      <button class="primary">"Add tank"</button>
+      <button type="button" on.click={on.close()}>"Cancel"</button>
+    </footer>
+  </form>
+}
+
+// `picked` is the free site that was last picked on the map.
+pub view EditTankForm(tank: Tank, picked: Site?, on.close) {
+  var draft = Draft.of(Placement { name: tank.name, column: tank.site.column, row: tank.site.row })
+
+  task follow_the_map {
+    restart on picked
+
+    site = picked else return
+    @draft.column.set(Coordinate.of(site.column) else return)
+    @draft.row.set(Coordinate.of(site.row) else return)
+  }
+
+  <form
+    edits={edit @draft}
+    key={tank.number}
+    on.submit={
+      await Server.layout.update(tank.number, form)
+      on.close()
+    }
+  >
+    <h2>"Tank {tank.number}"</h2>
+    <Field label="Name" value={edit @draft.name} required autocomplete="off"/>
+    <div class="two-fields">
+      <Field label="Column" type="number" value={edit @draft.column} required/>
+      <Field label="Row" type="number" value={edit @draft.row} required/>
+    </div>
+    <p class="muted">"To move it, you can also pick a free site on the map."</p>
+    <footer>
+      <button class="primary">"Save"</button>
+      <button type="button" on.click={on.close()}>"Cancel"</button>
+    </footer>
+  </form>
+  <div class="row"><RemoveTanks tanks={[tank]} on.done={on.close()}/></div>
+}
+
+pub view AddListDialog(on.close) {
+  <Dialog aria-label="Paste a list" on.close={on.close()}>
+    <form
+      on.submit={
+        count = await Server.layout.add_list(form)
+        toasts.show(
+          "Added {count.with_noun("tank", "tanks")}. Report on them under Tanks.",
+          kind: :success,
+        )
+        on.close()
+      }
+    >
+      <h2>"Paste a list"</h2>
+      <p class="muted">
+        "Copy it from a spreadsheet or a CSV file, with a line of headings and then a line for each tank."
+      </p>
+      <div>
+        <label>
+          "Tanks"
+          <textarea
+            class="tank-list"
+            name="list"
+            required
+            placeholder="number,name,column,row\n101,Puma Azul,0,0\n102,Cóndor Norte,1,0"
+          ></textarea>
+        </label>
+      </div>
+      <footer>
+        <button class="primary">"Add tanks"</button>
+        <button type="button" on.click={on.close()}>"Cancel"</button>
+      </footer>
+    </form>
+  </Dialog>
+}

@@ -1,0 +1,80 @@
+// The coordinator's screen for the layout.
+import test_tabs { css }
+import server/scenarios
+import ../../share/hexagons { at }
+import ../main { play }
+import ../team { lay_out, new_team, tank }
+
+with scenarios, test_tabs
+
+test "the coordinator starts an array by picking free sites" {
+  play(() => {
+    team = new_team()
+    tab = team.coordinator.open_tab("/")
+    tab.click("Lay out the array")
+    tab.click("Free site at column 0, row 0")
+    tab.type("Name", "Alba")
+    tab.click("Add tank")
+    expect tab.count(css(".free")) == 6
+
+    tab.click("Free site at column -1, row 1")
+    expect tab.value("Number") == "2"
+    tab.type("Name", "Beto")
+    tab.type("Number", "1")
+    tab.click("Add tank")
+    expect tab.is_visible("Number 1 already belongs to Alba.")
+    tab.type("Number", "2")
+    tab.click("Add tank")
+    expect tank(team.ana, 2).site == at(-1, 1) and tab.count(css(".free")) == 8
+  })
+}
+
+test "a tank is renamed and moved to a picked site, and then removed" {
+  play(() => {
+    team = new_team()
+    lay_out(team, 1)
+    tab = team.coordinator.open_tab("/layout")
+    tab.click("T56 (56), unreported")
+    tab.type("Name", "Alba")
+    tab.click("Free site at column 2, row -1")
+    tab.click("Save")
+    expect tank(team.ana, 56).site == at(2, -1) and tab.count(css(".tile")) == 0
+
+    tab.click("Alba (56), unreported")
+    tab.click("Remove 1 tank")
+    tab.click("Remove")
+    expect tab.count(css(".tank")) == 6
+  })
+}
+
+test "a mistake in a pasted list is explained, and the list stays to be corrected" {
+  play(() => {
+    tab = new_team().coordinator.open_tab("/layout")
+    field = css("textarea")
+    tab.click("Paste a list")
+    tab.type(field, "number,name,column,row\n1,Alba,0,0\n2,Beto,x,0")
+    tab.click("Add tanks")
+    expect tab.is_visible("Check “column” on line 3: must be a whole number")
+    tab.type(field, tab.value(field).replace("x", "1"))
+    tab.click("Add tanks")
+    expect tab.count(css(".tank")) == 2 and not tab.is_visible("Load the sample array")
+  })
+}
+
+test "the sample has a pair that only helps together" {
+  play(() => {
+    tab = new_team().coordinator.open_tab("/layout")
+    tab.click("Load the sample array")
+    tab.click("Board")
+    expect tab.is_visible("Only helps together")
+  })
+}
+
+test "a technician has no link to the screen, and is turned away from its address" {
+  play(() => {
+    tab = new_team().ana.open_tab("/")
+    expect not tab.is_visible("Layout") and not tab.is_visible("Lay out the array")
+    tab.visit("/layout")
+    expect tab.is_visible("Go to the board") and tab.count(css(".free")) == 0
+  })
+}
