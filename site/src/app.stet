@@ -5,6 +5,7 @@ import ./frame { Doorway }
 import ./account_screen
 import ./board_screen
 import ./layout_screen
+import ./logbook_screen
 import ./people_screen
 import ./reset_screens
 import ./sign_in { SignInForm }

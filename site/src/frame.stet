@@ -40,6 +40,9 @@ pub view Shell(children: view()) in Layout {
         <a href="/" aria-current={current("")}><Icon name={icons.map}/>"Board"</a>
         <a href="/visits" aria-current={current("visits")}><Icon name={icons.truck}/>"Visits"</a>
         <a href="/tanks" aria-current={current("tanks")}><Icon name={icons.cylinder}/>"Tanks"</a>
+        <a href="/logbook" aria-current={current("logbook")}>
+          <Icon name={icons.notebook_text}/>"Logbook"
+        </a>
         if @me.role is :coordinator {
           <a href="/layout" aria-current={current("layout")}>
             <Icon name={icons.pencil_ruler}/>"Layout"

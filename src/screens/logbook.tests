@@ -1,0 +1,47 @@
+// The logbook's screen, in the array of 37 that board.tests describes.
+import test_tabs { css }
+import server/scenarios { wait }
+import ../main { play }
+import ../team { claiming, new_team, report_down, report_working, working_team }
+
+with scenarios, test_tabs
+
+test "the logbook says who did what, newest first, and goes on to older entries" {
+  play(() => {
+    team = working_team(down: [55, 56])
+    team.bo.send(claiming([55]))
+    tab = team.observer.open_tab("/logbook")
+    expect tab.texts(css(".entries .what"))[..3] == [
+      "bo claimed T55 for Mar 2.",
+      "ana reported T55 and T56 down: battery.",
+      "ana reported 37 tanks working.",
+    ]
+    expect tab.texts(css(".entries .badge")) == ["−10 hexagons", "+19 hexagons"]
+    tab.click("Older entries")
+    expect tab.count(css(".entries li")) == 10 and not tab.is_visible("Older entries")
+  })
+}
+
+test "each day's bar is as high as its count" {
+  play(() => {
+    team = working_team(down: [55])
+    wait(48h)
+    report_working(team.ana, [55])
+    wait(24h)
+    report_down(team.ana, [55, 56])
+
+    tab = team.observer.open_tab("/logbook")
+    bars = [1, 2, 3, 4].map(day => ".trend li:nth-child({day})")
+    expect bars.map(bar => tab.name_of(css(bar)))
+      == ["Mar 1: 12", "Mar 2: 12", "Mar 3: 19", "Mar 4: 9"]
+    expect bars.map(bar => tab.attribute(css("{bar} .bar"), "style") else "")
+      == ["height: 63%;", "height: 63%;", "height: 100%;", "height: 47%;"]
+    expect tab.texts(css(".trend .value")) == ["12", "19", "9"]
+  })
+}
+
+test "a new logbook is empty" {
+  play(() => {
+    expect new_team().observer.open_tab("/logbook").is_visible("Nothing has been recorded yet.")
+  })
+}
