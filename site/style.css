@@ -16,8 +16,9 @@
 }
 
 /* Signing in */
-
 .sign-in { width: 100%; max-width: 24rem; margin-inline: auto }
+.sign-in hgroup { text-align: center }
+.doorway { padding-top: 10dvh }
 .signed-out { visibility: hidden }
 .sign-in-again { width: 26rem; border: 0; background: none; box-shadow: none }
 .sign-in-again[open] { display: grid; gap: 1rem }
@@ -28,6 +29,11 @@ fieldset[name=code] { display: contents }
 /* The frame */
 .shell > header { padding-inline: 1.25rem }
 .account-link { display: flex; align-items: center; gap: 0.5rem; color: inherit; text-decoration: none }
+.account-name { max-width: 12rem; overflow: hidden; text-overflow: ellipsis; white-space: nowrap }
+
+/* On a tablet the links need the whole bar. On a phone they move to the bottom. */
+@media (width < 68rem) { .account-name { display: none } }
+@media (48rem <= width < 58rem) { .brand-name { display: none } }
 
 /* A map with a panel beside it, which goes under it on a phone. */
 .workspace {

@@ -34,6 +34,7 @@ test "a coordinator invites another, demotes them, and disables them" with scena
     office.click("Make ann@example.com technician")
     expect ann.send(Server.people.list()) fails e and e.kind is :forbidden
     office.click("Disable ann@example.com")
+    office.click("Go ahead")
     expect ann.send(Server.people.list()) fails e and e.kind is :signed_out
   })
 }

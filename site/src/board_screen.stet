@@ -1,10 +1,10 @@
 // The first screen: the figures, the map, and beside it the ranking or what has been chosen.
-import icons { Icon }
 import router
 import ../../src/account
 import ../../src/board { Board }
 import ../../src/tanks { Status, Tank }
 import ./array_map { ArrayMap, Legend }
+import ./emblem { Emblem }
 import ./frame { Shell }
 import ./ranking_panel { RankingPanel }
 import ./tank_finder { TankFinder }
@@ -117,7 +117,7 @@ view Figures(overview: Board) {
 view NoTanks(may_lay_out: Bool) {
   <main class="flow narrow">
     <div class="empty">
-      <Icon name={icons.hexagon}/>
+      <Emblem/>
       <h1>"No tanks have been laid out yet."</h1>
       <p>"Once a coordinator has added them, the map and the ranking of repairs will be here."</p>
       if may_lay_out {

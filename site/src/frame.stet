@@ -35,7 +35,9 @@ pub view Shell(children: view()) in Layout {
 
   <div class="shell">
     <header>
-      <a class="brand" href="/"><Icon name={icons.hexagon}/>"Six Working Neighbors"</a>
+      <a class="brand" href="/" aria-label="Six Working Neighbors">
+        <Icon name={icons.hexagon}/><span class="brand-name">"Six Working Neighbors"</span>
+      </a>
       <nav>
         <a href="/" aria-current={current("")}><Icon name={icons.map}/>"Board"</a>
         <a href="/visits" aria-current={current("visits")}><Icon name={icons.truck}/>"Visits"</a>
@@ -53,7 +55,7 @@ pub view Shell(children: view()) in Layout {
       <div class="row">
         <a class="account-link" href="/account" aria-label="Your account">
           <Avatar name={@me.name}/>
-          <span class="wide-only">{@me.name}</span>
+          <span class="account-name">{@me.name}</span>
         </a>
         <button
           class="ghost icon"

@@ -1,75 +1,126 @@
 // The coordinator's list of accounts. For anyone else the query is refused, and they get the error
 // page.
+import avatar { Avatar }
+import widgets/dialog
+import widgets/toasts
 import ../../src/people { Person }
 import ../../src/roles { Role }
 import ./frame { Field, Shell }
+
+table describe(role: Role) -> Str {
+  :observer    => "Observer: only looks"
+  :technician  => "Technician: reports and repairs"
+  :coordinator => "Coordinator: also layout and people"
+}
 
 view PeopleScreen() at "/people" in Shell {
   live everyone = await Server.people.list()
 
   <title>"People"</title>
   <main class="flow">
-    <h1>"People"</h1>
-    <ul class="list">
-      for person in @everyone { <PersonRow person={person}/> }
-    </ul>
-    <h2>"Invite someone"</h2>
-    <form
-      class="card"
-      on.submit={
-        await Server.people.invite(form)
-        form.reset()
-      }
-    >
-      <Field label="Their name" name="name" required autocomplete="off"/>
-      <Field label="Their email" name="email" type="email" required autocomplete="off"/>
-      <label>
-        "Their role"
-        <select name="role">
-          for role in Role.all key role {
-            <option value={role}>{role.name}</option>
-          }
-        </select>
-      </label>
-      <p class="muted">"A coordinator can demote or disable any other, including you."</p>
-      <button class="primary">"Invite"</button>
-    </form>
+    <header><h1>"People"</h1></header>
+    <div class="columns">
+      <section class="wide">
+        <h2>"The team"</h2>
+        <ul class="list">
+          for person in @everyone { <PersonRow person={person}/> }
+        </ul>
+      </section>
+      <section>
+        <h2>"Invite someone"</h2>
+        <InvitationForm/>
+      </section>
+    </div>
   </main>
+}
+
+view InvitationForm() {
+  <form
+    on.submit={
+      await Server.people.invite(form)
+      form.reset()
+      toasts.show("They've been mailed a link to choose a password.", kind: :success)
+    }
+  >
+    <Field label="Their name" name="name" required autocomplete="off"/>
+    <Field label="Their email" name="email" type="email" required autocomplete="off"/>
+    <label>
+      "Their role"
+      <select name="role" value="technician">
+        for role in Role.all { <option value={role}>{describe(role)}</option> }
+      </select>
+    </label>
+    <p class="muted">"A coordinator can demote or disable any other, including you."</p>
+    <button class="primary">"Invite"</button>
+  </form>
 }
 
 view PersonRow(person: Person) {
   <li tabindex="-1">
+    <Avatar name={person.name}/>
     <div>
-      "{person.name} ({person.email})"
-      <small>
-        {person.role.name}
-        if person.is_invited { ", invited" }
-      </small>
+      "{person.name} "
+      <span class="badge">{person.role.name}</span>
+      if person.is_invited { " " <span class="badge warning">"invited"</span> }
+      if person.is_disabled { " " <span class="badge danger">"disabled"</span> }
+      <small>{person.email}</small>
     </div>
-    if person.may_change {
-      for role in Role.all.filter(it => it != person.role) key role {
-        <button
-          aria-label="Make {person.email} {role.name}"
-          on.click={await Server.people.set_role(person.id, role)}
-        >
-          "Make {role.name}"
-        </button>
-      }
-      verb = if person.is_disabled { "Enable" } else { "Disable" }
-      <button
-        aria-label="{verb} {person.email}"
-        on.click={await Server.people.set_disabled(person.id, not person.is_disabled)}
-      >
-        {verb}
-      </button>
-      if person.is_invited {
-        <button
-          aria-label="Delete {person.email}"
-          on.click={await Server.people.withdraw(person.id)}
-        >
-          "Delete"
-        </button>
-      }
-    }
+    if person.may_change { <PersonActions person={person}/> }
   </li>
+}
+
+view PersonActions(person: Person) {
+  <span class="row actions">
+    for role in Role.all if role != person.role {
+      <button
+        class="small ghost"
+        aria-label="Make {person.email} {role.name}"
+        on.click={
+          if role is :observer and not await may_free_claims("Make {person.name} an observer?") {
+            return
+          }
+          await Server.people.set_role(person.id, role)
+        }
+      >
+        "Make {role.name}"
+      </button>
+    }
+    if person.is_invited {
+      <button
+        class="small"
+        aria-label="Withdraw {person.email}"
+        on.click={await Server.people.withdraw(person.id)}
+      >
+        "Withdraw"
+      </button>
+    } else if person.is_disabled {
+      <button
+        class="small"
+        aria-label="Enable {person.email}"
+        on.click={await Server.people.set_disabled(person.id, false)}
+      >
+        "Enable"
+      </button>
+    } else {
+      <button
+        class="small"
+        aria-label="Disable {person.email}"
+        on.click={
+          if await may_free_claims("Disable {person.name}?") {
+            await Server.people.set_disabled(person.id, true)
+          }
+        }
+      >
+        "Disable"
+      </button>
+    }
+  </span>
+}
+
+fn may_free_claims(question: Str) -> Bool {
+  await dialog.confirm(
+    question,
+    detail: "Any repairs that they've claimed will be released.",
+    accept: "Go ahead",
+  )
 }

@@ -22,6 +22,6 @@ pub view RemoveTanks(tanks: List<Tank>, on.done) {
       await on.done()
     }
   >
-    "Remove {tanks.size.with_noun("tank", "tanks")}"
+    if tanks is [tank] { "Remove {tank.name}" } else { "Remove {tanks.size.with_commas()} tanks" }
   </button>
 }

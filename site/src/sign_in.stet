@@ -2,13 +2,20 @@
 import calls
 import ../../share/joining { anyone_may_join }
 import ../../src/account
+import ./emblem { Emblem }
 import ./frame { Field }
 
 pub view SignInForm() {
   var is_joining = false
 
   <div class="card stack sign-in">
-    <h1>"Welcome"</h1>
+    <Emblem/>
+    <hgroup>
+      <h1>"Six Working Neighbors"</h1>
+      <p>
+        "The observatory's detector board. If you have no account, ask a coordinator to invite you."
+      </p>
+    </hgroup>
     if @is_joining {
       <JoinForm/>
     } else {

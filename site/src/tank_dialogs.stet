@@ -53,7 +53,7 @@ pub view ClaimDialog(chosen: List<Tank>, today: time.Date, on.close) {
     >
       <h2>"Claim {@names}"</h2>
       <p class="muted">
-        "Nobody else can claim it while you do. It counts once you've confirmed the repair."
+        "The visit will be yours alone. A repair only counts once you've confirmed it."
       </p>
       <DayField today={today} first_value={today}/>
       <Buttons accept="Claim" on.cancel={on.close()}/>

@@ -17,8 +17,8 @@ pub view TrendChart(counts: List<DayCount>) {
     }
   </ol>
   if counts.first() is some(first) {
-    <p class="row axis">
+    <div class="row axis">
       <span>{locale.date(first.day, :month_and_day)}</span><span class="end">"Today"</span>
-    </p>
+    </div>
   }
 }

@@ -41,7 +41,7 @@ test "a tank is renamed and moved to a picked site, and then removed" {
     expect tank(team.ana, 56).site == at(2, -1) and tab.count(css(".tile")) == 0
 
     tab.click("Alba (56), unreported")
-    tab.click("Remove 1 tank")
+    tab.click("Remove Alba")
     tab.click("Remove")
     expect tab.count(css(".tank")) == 6
   })
