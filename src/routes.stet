@@ -23,13 +23,19 @@ pub fn config() -> http.Config {
 pub fn add(edit router: backend.Router) {
   account.add_routes(edit router)
   board.add_routes(edit router)
-  layout.add_routes(edit router)
   logbook.add_routes(edit router)
   people.add_routes(edit router)
-  reports.add_routes(edit router)
   reset.add_routes(edit router)
   tanks.add_routes(edit router)
   visits.add_routes(edit router)
+
+  // These send back each tank as it was seen, which can be the whole array with a long note on
+  // each.
+  router.with(http.Options { max_body: 8_000_000 }, group => {
+    layout.add_routes(edit group)
+    reports.add_routes(edit group)
+  })
+
   backend.add_sign_out(edit router, database)
   router.background(() => account_mail.send_codes(database))
   router.background(() => account_mail.send_links(database))

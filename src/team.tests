@@ -34,9 +34,14 @@ pub fn lay_out(team: Team, rings: Int) {
 }
 
 // An array of 37 tanks and 19 hexagons, in which everything works but the tanks in `down`.
-pub fn working_team(down: [Int] = []) -> Team {
+pub fn working_team(down: [Int] = []) -> Team { team_with_array(3, down) }
+
+// The same with a single hexagon, for a scene that's played many times.
+pub fn small_team(down: [Int]) -> Team { team_with_array(1, down) }
+
+fn team_with_array(rings: Int, down: [Int]) -> Team {
   team = new_team()
-  lay_out(team, 3)
+  lay_out(team, rings)
   report_working(team.ana, team.ana.send(Server.tanks.list()).map(it => Int(it.number)))
   if not down.is_empty() { report_down(team.ana, down) }
   team

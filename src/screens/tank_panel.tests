@@ -114,3 +114,15 @@ test "the coordinator releases someone's claim, after being asked" {
     expect buttons(field) == ["Claim this repair", "Report working", "Edit fault"]
   })
 }
+
+test "a technician's own changes don't stop their next press" {
+  play(() => {
+    team = working_team(down: [55])
+    tab = team.ana.open_tab("/?tank=55")
+    for label in ["Claim this repair", "Claim", "Release", "Release claim", "Report working"] {
+      tab.click(label)
+    }
+
+    expect count(tab) == "19 of 19"
+  })
+}

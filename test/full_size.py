@@ -1,0 +1,101 @@
+#!/usr/bin/env python3
+"""Runs the built server on an array of 1,801 tanks, a little more than the real one has.
+
+It checks the count and every gain against a recount, and that the largest requests fit.
+"""
+import json
+import os
+import random
+import subprocess
+import time
+import urllib.error
+import urllib.request
+import uuid
+
+RINGS = 24
+STEPS = [(0, 0), (1, 0), (0, 1), (-1, 1), (-1, 0), (0, -1), (1, -1)]
+ACCOUNT = {"email": "admin@example.com", "password": "a-long-password"}
+cookies = {}
+
+
+def call(export, **arguments):
+    headers = {
+        "content-type": "application/json",
+        "origin": os.environ["URL"],
+        "idempotency-key": str(uuid.uuid4()),
+        "cookie": "; ".join(f"{name}={value}" for name, value in cookies.items()),
+    }
+    address = f"{os.environ['URL']}/_calls/{export}"
+    request = urllib.request.Request(address, json.dumps(arguments).encode(), headers)
+    started = time.monotonic()
+    try:
+        reply = urllib.request.urlopen(request, timeout=30)
+    except urllib.error.HTTPError as refusal:
+        raise SystemExit(f"{export}: {refusal.code} {refusal.read().decode()}")
+    body = reply.read()
+    print(f"{export}: {len(body):,} bytes in {time.monotonic() - started:.2f} s")
+    for cookie in reply.headers.get_all("set-cookie") or []:
+        name, value = cookie.split(";")[0].split("=", 1)
+        cookies[name] = value
+    return json.loads(body or "null")
+
+
+def wait_for_server():
+    for _ in range(200):
+        try:
+            return urllib.request.urlopen(f"{os.environ['URL']}/healthz", timeout=5)
+        except OSError:
+            time.sleep(0.1)
+    raise SystemExit("the server didn't start")
+
+
+def site_of(tank):
+    return tank["site"]["column"], tank["site"]["row"]
+
+
+def count(working):
+    return sum(all((c + dc, r + dr) in working for dc, dr in STEPS) for c, r in working)
+
+
+def lay_out():
+    span = range(-RINGS, RINGS + 1)
+    sites = [(c, r) for c in span for r in span if abs(c + r) <= RINGS]
+    lines = [f"{n},{'Ñ' * 40},{c},{r}" for n, (c, r) in enumerate(sites, 1)]
+    assert call("layout/add_list", list="\n".join(["number,name,column,row", *lines])) == 1801
+
+
+def check_ranking():
+    board = call("board/overview")
+    working = {site_of(tank) for tank in board["tanks"] if tank["status"] == "working"}
+    now = count(working)
+    assert len(board["complete"]) == now
+    assert any(repair.get("second") for repair in board["repairs"])
+    for repair in board["repairs"]:
+        sites = {site_of(tank) for tank in (repair["first"], repair.get("second")) if tank}
+        assert repair["gain"] == count(working | sites) - now, repair
+
+
+def check():
+    call("account/sign_in", **ACCOUNT)
+    lay_out()
+
+    # The largest request is about every tank, when each has the longest name and note.
+    call("reports/down", seen=call("tanks/list"), fault="radio", note="ñ" * 500)
+    assert len(call("board/overview")["repairs"]) == 1801
+    call("reports/working", seen=call("tanks/list"))
+    assert len(call("board/overview")["complete"]) == 1657
+
+    broken = random.Random(1).sample(call("tanks/list"), 120)
+    call("reports/down", seen=broken, fault="battery", note="")
+    check_ranking()
+    call("layout/remove", seen=call("tanks/list"))
+
+
+settings = {"ADMIN_EMAIL": ACCOUNT["email"], "ADMIN_PASSWORD": ACCOUNT["password"]}
+server = subprocess.Popen([os.environ["PROGRAM"]], env={**os.environ, **settings})
+try:
+    wait_for_server()
+    check()
+finally:
+    server.terminate()
+    server.wait()
