@@ -1,5 +1,6 @@
 import calls { Seen }
 import server/scenarios { wait }
+import ./account { signed_in }
 import ./layout
 import ./main { play }
 import ./team { as_seen, claiming, march, report_down, report_working, tank, working_team }
@@ -52,5 +53,14 @@ test "the trend has each day's last count, and carries it over quiet days" {
     counts = team.ana.send(Server.logbook.trend())
     expect counts.map(count => (Int(count.day.day), count.hexagons))
       == [(1, 9), (2, 9), (3, 19), (4, 19)]
+  })
+}
+
+test "the trend has the last 30 days, even if nothing has happened in them" {
+  play(() => {
+    _ = working_team(down: [55])
+    wait(24h * 40)
+    counts = signed_in("olga").send(Server.logbook.trend())
+    expect counts.size == 30 and counts[0].day == march(12) and counts.all(it => it.hexagons == 12)
   })
 }

@@ -10,6 +10,8 @@
 :is(.tank, .free):is(:hover, :focus-visible) .target { stroke: var(--muted-foreground) }
 :is(.tank, .free).chosen .target { stroke: var(--foreground) }
 
+.tank-number { display: none; font-size: 9px; text-anchor: middle; fill: var(--foreground); user-select: none }
+.numbered .tank-number { display: inline }
 .plus { stroke: var(--muted-foreground); stroke-width: 2; stroke-linecap: round; opacity: 0.7 }
 .mark-working { fill: var(--working) }
 .mark-unreported { fill: var(--ground); stroke: var(--muted-foreground); stroke-width: 3; stroke-dasharray: 4.5 3.35 }

@@ -1,6 +1,6 @@
 // The drawing of the array. Hexagons overlap, so each is drawn as a tile round its center tank, and
 // there are as many filled tiles as complete hexagons.
-import extra/zoomable { Zoomable }
+import extra/zoomable { Zoom, Zoomable }
 import ../../share/grid { Site }
 import ../../src/board { Board }
 import ../../src/tanks { Status, Tank }
@@ -21,12 +21,20 @@ pub view ArrayMap(
   chosen: List<Int>,
   restored: Set<Site>,
   children: view(),
+  edit zoom: Zoom = Zoom(),
   on.pick: Tank,
 ) {
   live complete = Set.of(board.complete)
+  live across = span(board.tanks.map(tank => x_of(tank.site)))
+  live down = span(board.tanks.map(tank => y_of(tank.site)))
+  live has_room_for_numbers = F64(max(@across.length, @down.length)) / @zoom.scale <= 900.0
 
-  <Zoomable label="Map of the array" fills={true} most={12.0}>
-    <svg class="array" viewBox={view_box(board.tanks.map(tank => tank.site))}>
+  <Zoomable label="Map of the array" fills={true} most={12.0} zoom={edit @zoom}>
+    <svg
+      class="array"
+      class.numbered={@has_room_for_numbers}
+      viewBox="{@across.start} {@down.start} {@across.length} {@down.length}"
+    >
       for center in board.possible key center.label() {
         <polygon
           class="tile"
@@ -47,17 +55,13 @@ pub view ArrayMap(
   </Zoomable>
 }
 
-// The margin leaves room for a ring of free sites, and keeps a small array from looking huge.
-fn view_box(sites: [Site]) -> Text {
-  (left, width) = span(sites.map(x_of))
-  (top, height) = span(sites.map(y_of))
-  "{left} {top} {width} {height}"
-}
+data Span { start: Int, length: Int }
 
-fn span(positions: [Int]) -> (Int, Int) {
+// The margin leaves room for a ring of free sites, and keeps a small array from looking huge.
+fn span(positions: [Int]) -> Span {
   (low, high) = (positions.min() else 0, positions.max() else 0)
   length = max(high - low + 180, 480)
-  ((low + high - length) / 2, length)
+  Span { start: (low + high - length) / 2, length }
 }
 
 // A thousand tab stops would be no use, so the keyboard reaches a tank by the search field instead.
@@ -75,6 +79,9 @@ view TankMark(tank: Tank, is_chosen: Bool, on.pick) {
     <title>{words.label(tank)}</title>
     <circle class="target" r="24"/>
     <Symbol status={tank.status}/>
+    <text class="tank-number" y={if tank.status is :working { "18" } else { "25" }}>
+      "{tank.number}"
+    </text>
   </g>
 }
 

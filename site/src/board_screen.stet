@@ -1,5 +1,6 @@
 // The first screen: the figures, the map, and beside it the ranking or what has been chosen.
 import router
+import extra/zoomable { Zoom }
 import ../../src/account
 import ../../src/board { Board }
 import ../../src/tanks { Status, Tank }
@@ -26,6 +27,7 @@ view BoardScreen(tank: Int? = none, trip: Text = "") at "/" in Shell {
 
 view Workspace(overview: Board, number: Int?, trip: List<Tank>) {
   var previewed: List<Int> = []
+  var zoom = Zoom()
   live chosen: List<Int> = if number is some(only) {
     [only]
   } else {
@@ -50,17 +52,29 @@ view Workspace(overview: Board, number: Int?, trip: List<Tank>) {
     router.step("/?trip={trips.write(trips.numbers_of(stops))}")
   }
 
+  // A tank that was found by name may be outside the part of the map that's showing.
+  fn find(tank: Tank) {
+    @zoom = Zoom()
+    pick(tank)
+  }
+
   <main class="workspace" class.has-choice={number is not none or not trip.is_empty()}>
     <h1 class="sr-only">"Board"</h1>
     <Figures overview={overview}/>
     <section class="map-pane" aria-label="Map">
       <div class="map-frame">
-        <ArrayMap board={overview} chosen={@chosen} restored={@restored} on.pick={pick(value)}/>
+        <ArrayMap
+          board={overview}
+          chosen={@chosen}
+          restored={@restored}
+          zoom={edit @zoom}
+          on.pick={pick(value)}
+        />
       </div>
       <Legend shows_restored={true}/>
     </section>
     <aside class="side-panel">
-      <TankFinder all={overview.tanks} on.pick={pick(value)}/>
+      <TankFinder all={overview.tanks} on.pick={find(value)}/>
       if number is some(wanted) {
         <BackToRanking/>
         if @chosen_tanks is [tank] {

@@ -2,7 +2,9 @@
 // rings round number 55, and so 19 hexagons.
 import test_tabs { css }
 import server/scenarios { becomes_true, wait }
+import ../layout
 import ../main { play }
+import ../tanks
 import ../team { claiming, lay_out, march, new_team, report_down, report_working, working_team }
 
 with scenarios, test_tabs
@@ -90,5 +92,41 @@ test "a claim whose day has passed is marked as overdue" {
     tab = team.bo.open_tab("/")
     expect tab.texts(css(".repairs .badge")) == ["ana, overdue since yesterday"]
     expect tab.texts(css(".repairs small")) == ["No. 55 · Battery · down 2 days"]
+  })
+}
+
+test "a long ranking is shown 25 repairs at a time" {
+  play(() => {
+    team = working_team()
+    report_down(team.ana, team.ana.send(Server.tanks.list()).map(tank => Int(tank.number)))
+    tab = team.ana.open_tab("/")
+    expect tab.count(css(".repairs li")) == 25
+    tab.click("Show more (12 left)")
+    expect tab.count(css(".repairs li")) == 37
+  })
+}
+
+test "a large map shows numbers once it's zoomed in, and a search zooms out again" {
+  play(() => {
+    team = new_team()
+    team.coordinator.send(Server.layout.load_sample())
+    tab = team.observer.open_tab("/")
+    expect tab.count(css(".numbered")) == 0
+    tab.click("Zoom in")
+    wait(1s)
+    expect tab.count(css(".numbered")) == 1
+    tab.type("Find a tank", "nandu gris")
+    tab.press_in("Find a tank", "enter")
+    expect tab.address() == "/?tank=104" and tab.count(css(".numbered")) == 0
+  })
+}
+
+test "a board that's left open sees a visit become overdue" {
+  play(() => {
+    team = working_team(down: [55])
+    team.ana.send(claiming([55], march(1)))
+    tab = team.bo.open_tab("/")
+    wait(19h)
+    expect tab.texts(css(".repairs .badge")) == ["ana, overdue since yesterday"]
   })
 }
