@@ -36,6 +36,7 @@ pub fn restored(working: Set<Site>, repaired: [Site]) -> Set<Site> {
     if lacks_only(working, repaired, center) { centers.add(center) }
   }
 
+  // No other hexagon can be restored, since it would have to have a repaired tank in it.
   prove every center: Site {
     if is_restored(working, repaired, center) { nearby.has(center) }
   } by {
@@ -74,9 +75,12 @@ pub proof fn gain_is_delivered(before: Set<Site>, repaired: [Site], after: Set<S
   require every site: Site { after.has(site) == (before.has(site) or repaired.has(site)) }
   claim complete(after).size == complete(before).size + restored(before, repaired).size
 
+  // Each hexagon that counts afterward either counted before or was gained, and never both.
   (had, gained, has) = (complete(before), restored(before, repaired), complete(after))
   prove every center: Site { has.has(center) == (had.has(center) or gained.has(center)) }
   prove every center: Site { not (had.has(center) and gained.has(center)) }
+
+  // Two lists with no repeats and the same items have the same size.
   both = had.keys() + gained.keys()
   pigeonhole(both, center => center, has.keys())
   pigeonhole(has.keys(), center => center, both)
