@@ -110,6 +110,9 @@ test "a visit is for today or the next 90 days, by the observatory's calendar" {
   play(() => {
     team = team_with_a_claim()
     wait(17h)  // It's March 2 in UTC, and just after 23:00 on March 1 in Argentina.
+    yesterday = march(1).plus_days(-1) else never
+    expect refusal(team.bo, claiming([56], yesterday))
+      == "That day has passed. Choose today or later."
     team.bo.send(claiming([56], march(1)))
     wait(1h)
     move_to = Server.visits.reschedule(seen_by(team.bo, 56), march(1))

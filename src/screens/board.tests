@@ -130,3 +130,31 @@ test "a board that's left open sees a visit become overdue" {
     expect tab.texts(css(".repairs .badge")) == ["ana, overdue since yesterday"]
   })
 }
+
+test "a pair isn't marked if one of its tanks helps alone" {
+  play(() => {
+    tab = working_team(down: [54, 55, 56]).ana.open_tab("/")
+    expect tab.is_visible("Pair · 3 + 0 apart, and 3 more together")
+    expect tab.count(css(".repairs .badge")) == 0
+  })
+}
+
+test "of equal gains, the tank that has been down longer comes first" {
+  play(() => {
+    team = working_team(down: [82])
+    wait(1h)
+    report_down(team.ana, [28])
+    expect team.ana.open_tab("/").texts(css(".repairs strong")) == ["T82", "T28"]
+  })
+}
+
+test "unreported tanks are counted as neither working nor down" {
+  play(() => {
+    team = new_team()
+    lay_out(team, 1)
+    report_working(team.ana, [45, 46, 54, 55])
+    report_down(team.ana, [56])
+    expect team.ana.open_tab("/").texts(css(".figures dd"))
+      == ["0 of 1", "4 of 7", "1 and 2 unreported", "0"]
+  })
+}

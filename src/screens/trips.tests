@@ -86,3 +86,20 @@ test "a tank lists the pairs that it's in" {
     expect tab.texts(css(".stops a")) == ["T55", "T56"]
   })
 }
+
+test "the suggestions are the unclaimed repairs that add most, best first" {
+  play(() => {
+    team = working_team(down: [28, 55, 56, 82])
+    team.bo.send(claiming([82]))
+    tab = team.ana.open_tab("/?trip=55")
+    expect tab.texts(css(".additions .worth")) == ["7 more", "1 more"]
+    expect tab.is_visible("Add T28") and not tab.is_visible("Add T82")
+  })
+}
+
+test "each stop has its own gain" {
+  play(() => {
+    tab = working_team(down: [55, 56, 58]).ana.open_tab("/?trip=55-56")
+    expect tab.texts(css(".stops .worth")) == ["3 alone", "2 alone"]
+  })
+}
