@@ -64,6 +64,8 @@ spec fn works_at(tank: state.Tank, site: Site) -> Bool {
 }
 
 fn down_tanks(db: State) -> List<DownTank> {
+  claim ranking.are_in_order(result)
+
   var down = List<DownTank>()
   for row in db.tanks.all() {
     tank = row.value()

@@ -37,6 +37,13 @@ test "of equal gains, a single tank comes before a pair" {
   expect ranked(6, [at(6, 0), at(6, -1), at(-6, 2)])[..2] == ["3: 2", "1+2: 2"]
 }
 
+test "of equal gains and outages, the lowest numbers come first" {
+  sites = [at(0, 0), at(-2, 0), at(2, 0)]
+  down = down_at(sites).map(tank => DownTank { ..tank, since: Moment.epoch() })
+  expect rank(patch(5, without: sites), down).map(summary)
+    == ["1+2: 12", "1+3: 12", "2: 6", "3: 6", "1: 5"]
+}
+
 // ## Against a slow model, which finds neighbors by their distance on the ground
 
 type Small = Int where -3 <= it <= 3

@@ -1,7 +1,7 @@
 #!/usr/bin/env python3
 """Runs the built server on an array of 1,801 tanks, a little more than the real one has.
 
-It checks the count and every gain against a recount, and that the largest requests fit.
+It checks the count and the whole ranking against a recount, and that the largest requests fit.
 """
 import json
 import os
@@ -64,15 +64,31 @@ def lay_out():
     assert call("layout/add_list", list="\n".join(["number,name,column,row", *lines])) == 1801
 
 
+def expected_ranking(tanks):
+    """Each repair's numbers and gain, best first. Every tank here went down at the same moment."""
+    working = {site_of(tank) for tank in tanks if tank["status"] == "working"}
+    down = {site_of(tank): tank["number"] for tank in tanks if tank["status"] == "down"}
+    repairs = {frozenset([site]) for site in down}
+    for c, r in map(site_of, tanks):
+        lacking = frozenset((c + dc, r + dr) for dc, dr in STEPS) - working
+        if len(lacking) == 2 and lacking.issubset(down):
+            repairs.add(lacking)
+
+    now = count(working)
+    ranked = [(sorted(map(down.get, sites)), count(working | sites) - now) for sites in repairs]
+    return sorted(ranked, key=lambda repair: (-repair[1], len(repair[0]), repair[0]))
+
+
 def check_ranking():
     board = call("board/overview")
     working = {site_of(tank) for tank in board["tanks"] if tank["status"] == "working"}
-    now = count(working)
-    assert len(board["complete"]) == now
+    assert len(board["complete"]) == count(working)
     assert any(repair.get("second") for repair in board["repairs"])
-    for repair in board["repairs"]:
-        sites = {site_of(tank) for tank in (repair["first"], repair.get("second")) if tank}
-        assert repair["gain"] == count(working | sites) - now, repair
+    listed = [
+        ([tank["number"] for tank in (repair["first"], repair.get("second")) if tank], repair["gain"])
+        for repair in board["repairs"]
+    ]
+    assert listed == expected_ranking(board["tanks"])
 
 
 def check():
