@@ -1,7 +1,7 @@
 // Everything that the board shows, read at one moment so that its figures agree.
 import time
 import server/backend { Now, User }
-import ../share/grid { Site }
+import ../share/grid { Site, touches }
 import ../share/hexagons
 import ../share/observatory
 import ./ranking { DownTank, Repair }
@@ -18,16 +18,43 @@ pub data Board {
 }
 
 export query overview(user: User, db: State, now: Now) -> Board {
+  claim succeeds and is_true_of(result, db)
+
   working = working_sites(db)
-  listed = tanks.all(db, user)
-  claimed = listed.filter(tank => tank.status is :claimed).map(tank => tank.site)
   Board {
     today: observatory.day_of(now),
-    tanks: listed,
+    tanks: tanks.all(db, user),
     complete: hexagons.complete(working).keys(),
-    possible: hexagons.complete(Set.of(listed.map(tank => tank.site))).keys(),
-    claimed_gain: hexagons.restored(working, claimed).size,
+    possible: hexagons.complete(occupied_sites(db)).keys(),
+    claimed_gain: hexagons.restored(working, claimed_sites(db)).size,
     repairs: ranking.rank(working, down_tanks(db)),
+  }
+}
+
+// Each function that this calls has claims that tie its answer to the saved tanks.
+spec fn is_true_of(board: Board, db: State) -> Bool {
+  tanks.shows_all(board.tanks, db)
+    and (every center: Site { board.complete.has(center) == has_seven_working(db, center) })
+    and (every center: Site { board.possible.has(center) == has_seven_tanks(db, center) })
+    and board.complete.all_distinct(center => center)
+    and board.possible.all_distinct(center => center)
+    and board.claimed_gain == hexagons.restored(working_sites(db), claimed_sites(db)).size
+    and ranking.is_ranking(board.repairs, working_sites(db), down_tanks(db))
+}
+
+spec fn has_seven_working(db: State, center: Site) -> Bool {
+  every site: Site {
+    if touches(center, site) {
+      any entry in db.tanks.entries() { works_at(entry.1, site) }
+    }
+  }
+}
+
+spec fn has_seven_tanks(db: State, center: Site) -> Bool {
+  every site: Site {
+    if touches(center, site) {
+      any entry in db.tanks.entries() { entry.1.site() == site }
+    }
   }
 }
 
@@ -63,16 +90,50 @@ spec fn works_at(tank: state.Tank, site: Site) -> Bool {
   tank.site() == site and tank.condition is :working(_)
 }
 
+fn occupied_sites(db: State) -> Set<Site> {
+  claim every site: Site {
+    result.has(site) == any entry in db.tanks.entries() { entry.1.site() == site }
+  }
+
+  Set.of(db.tanks.all().to_list().map(((_, tank)) => tank.site()))
+}
+
+spec fn is_claimed_at(tank: state.Tank, site: Site) -> Bool {
+  tank.site() == site and tank.visit() is not none
+}
+
+fn claimed_sites(db: State) -> List<Site> {
+  claim every site: Site {
+    result.has(site) == any entry in db.tanks.entries() { is_claimed_at(entry.1, site) }
+  }
+
+  saved = db.tanks.all().to_list()
+  saved.filter(((_, tank)) => tank.visit() is not none).map(((_, tank)) => tank.site())
+}
+
+// Claimed or not.
 fn down_tanks(db: State) -> List<DownTank> {
+  claim every tank in result {
+    any entry in db.tanks.entries() { as_down(entry.0, entry.1) == tank }
+  }
+
+  claim every entry in db.tanks.entries() {
+    if as_down(entry.0, entry.1) is some(tank) { result.has(tank) }
+  }
+
   claim ranking.are_in_order(result)
 
   var down = List<DownTank>()
-  for row in db.tanks.all() {
-    tank = row.value()
+  for (number, tank) in db.tanks.all().to_list() {
     if tank.condition is :down(outage) {
-      down.push(DownTank { number: row.key(), site: tank.site(), since: outage.since })
+      down.push(DownTank { number, site: tank.site(), since: outage.since })
     }
   }
 
   down
+}
+
+spec fn as_down(number: Int, saved: state.Tank) -> DownTank? {
+  :down(outage) = saved.condition else return none
+  DownTank { number, site: saved.site(), since: outage.since }
 }

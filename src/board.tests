@@ -37,3 +37,17 @@ test "a claimed repair adds nothing, to the count or to its neighbor's gain, unt
     expect count(team.bo) == 12 and gains(team.bo) == [7]
   })
 }
+
+test "two claims on a pair are worth what the pair is, and an unclaimed neighbor isn't included" {
+  play(() => {
+    team = working_team(down: [54, 55, 56])
+    team.ana.send(claiming([55]))
+    team.bo.send(claiming([56]))
+    promised = team.bo.send(Server.board.overview()).claimed_gain
+    expect promised == 6 and count(team.bo) == 6
+
+    team.ana.send(Server.visits.confirm(Seen.of(tank(team.ana, 55)), ""))
+    team.bo.send(Server.visits.confirm(Seen.of(tank(team.bo, 56)), ""))
+    expect count(team.bo) == 12
+  })
+}

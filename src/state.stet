@@ -29,9 +29,17 @@ pub data Tank {
   condition: Condition = :unreported,
 }
 
-pub fn Tank.site(self) -> Site { Site { column: @column, row: @row } }
+// The rules and claims call these two as the code does, so only their own claims would catch a
+// slip.
+pub fn Tank.site(self) -> Site {
+  claim result.column == @column and result.row == @row
+
+  Site { column: @column, row: @row }
+}
 
 pub fn Tank.visit(self) -> Visit? {
+  claim if @condition is :down(outage) { result == outage.visit } else { result is none }
+
   if @condition is :down(outage) { outage.visit } else { none }
 }
 

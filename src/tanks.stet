@@ -27,6 +27,8 @@ pub data Tank {
 }
 
 pub fn shown(db: State, user: User, number: TankNumber, saved: state.Tank) -> Tank {
+  claim shows(result, number, saved)
+
   tank = Tank { number, name: saved.name, site: saved.site(), allowed: access.allowed(user, saved) }
   match saved.condition {
     :unreported => tank
@@ -42,6 +44,22 @@ pub fn shown(db: State, user: User, number: TankNumber, saved: state.Tank) -> Ta
   }
 }
 
+// The page works out gains from these fields, so a claimed tank must never be shown as working.
+pub spec fn shows(tank: Tank, number: Int, saved: state.Tank) -> Bool {
+  is_in_place = tank.site.column == saved.column and tank.site.row == saved.row
+  tank.number == number and is_in_place and match tank.status {
+    :working => saved.condition is :working(_)
+    :down => saved.condition is :down(outage) and outage.visit is none
+    :claimed => saved.condition is :down(outage) and outage.visit is not none
+    :unreported => saved.condition is :unreported
+  }
+}
+
+pub spec fn shows_all(listed: [Tank], db: State) -> Bool {
+  saved = db.tanks.entries()
+  listed.size == saved.size and every i, tank in listed { shows(tank, saved[i].0, saved[i].1) }
+}
+
 fn shown_visit(db: State, user: User, saved: state.Visit) -> Visit {
   holder = account.name_of(db, saved.holder_id)
   Visit { holder, is_mine: saved.holder_id == user.id, day: saved.day }
@@ -49,10 +67,16 @@ fn shown_visit(db: State, user: User, saved: state.Visit) -> Visit {
 
 // In the order of their numbers.
 pub fn all(db: State, user: User) -> List<Tank> {
-  db.tanks.all().map(row => shown(db, user, row.key(), row.value()))
+  claim shows_all(result, db)
+
+  db.tanks.all().to_list().map(((number, saved)) => shown(db, user, number, saved))
 }
 
-export query list(user: User, db: State) -> List<Tank> { all(db, user) }
+export query list(user: User, db: State) -> List<Tank> {
+  claim succeeds and shows_all(result, db)
+
+  all(db, user)
+}
 
 // The numbers of the tanks that someone chose, provided that they're still as that person saw them.
 pub fn unchanged(db: State, user: User, seen: calls.Seen<List<Tank>>) -> List<TankNumber> {
