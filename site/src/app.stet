@@ -1,6 +1,7 @@
 // The page. Each screen is a view with an address, in one of the files that's imported here.
 import calls { CallError }
 import site
+import ../../share/hexagons
 import ./frame { Layout }
 import ./account_screen
 import ./board_screen
@@ -10,7 +11,11 @@ import ./people_screen
 import ./reset_screens
 import ./sign_in { SignInForm }
 import ./tanks_screen
+import ./trips
 import ./visits_screen
+
+// No screen works out a gain in a way of its own, which the claims in trips.stet wouldn't cover.
+claim never uses hexagons.restored except [trips.restored_by]
 
 // The page's settings.
 const config = site.Config {}
