@@ -9,6 +9,7 @@ import server/password_reset
 import ./account { UserName }
 import ./account_mail
 import ./roles { Role }
+import ./rules
 import ./state { database, State }
 import ./visits
 
@@ -71,6 +72,8 @@ export mutation withdraw(staff: Staff, edit db: State, edit tx: Tx, id: Text) {
 }
 
 export mutation set_role(staff: Staff, edit db: State, edit tx: Tx, id: Text, role: Role) {
+  claim if succeeds and role is :observer { rules.holds_nothing(db, id) }
+
   members.set_role(edit tx, id, role.rank(), members.as_staff(staff), database)
   if role is :observer { visits.release_all(edit db, edit tx, id) }
 }
@@ -83,6 +86,8 @@ export mutation set_disabled(
   id: Text,
   is_disabled: Bool,
 ) {
+  claim if succeeds and is_disabled { rules.holds_nothing(db, id) }
+
   if is_disabled {
     members.disable(edit tx, id, members.as_staff(staff), database)
     visits.release_all(edit db, edit tx, id)

@@ -1,7 +1,9 @@
 // What `State.rules` asks of each change to a tank. `before` is none for a tank that's being added,
 // and `after` for one that's being removed.
 import time
+import server/members { Members }
 import ../share/tank_fields { TankNumber }
+import ./roles { Role }
 import ./state { Condition, State, Tank, Visit }
 
 pub fn keeps_layout(before: Tank?, after: Tank?) -> Bool {
@@ -38,6 +40,16 @@ pub fn plans_ahead(before: Tank?, after: Tank?, today: time.Date) -> Bool {
   before?.visit() == visit or visit.day >= today
 }
 
+pub fn can_be_confirmed(tank: Tank, accounts: Members) -> Bool {
+  visit = tank.visit() else return true
+  holder = accounts.get(visit.holder_id) else return false
+  holder.role >= Role.technician.rank() and not holder.disabled
+}
+
+pub spec fn holds_nothing(db: State, user_id: Str) -> Bool {
+  every number: TankNumber { db.tanks.row(number)?.visit()?.holder_id != user_id }
+}
+
 // ## What the mutations that loop over tanks have done so far, for their proofs
 
 pub spec fn only_reported(before: State, after: State) -> Bool {
@@ -51,13 +63,6 @@ pub spec fn only_claimed(before: State, after: State, visit: Visit) -> Bool {
   every number: TankNumber {
     (was, now) = (before.tanks.row(number), after.tanks.row(number))
     now == was or (was?.visit() is none and now == was?.with_visit(visit))
-  }
-}
-
-pub spec fn only_released(before: State, after: State) -> Bool {
-  every number: TankNumber {
-    (was, now) = (before.tanks.row(number), after.tanks.row(number))
-    now == was or now == was?.with_visit(none)
   }
 }
 

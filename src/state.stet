@@ -152,6 +152,11 @@ pub State is saved_state.Stored {
     kept_in_place = tx.keeps_rule("a claimed tank isn't moved or removed", stays)
     proved require kept_in_place
 
+    // A change to an account edits no tank, so this looks at every claim.
+    claimed = tanks.all_by(it => it.holder).values()
+    can_all_confirm = claimed.all(tank => rules.can_be_confirmed(tank, tx.members))
+    tx.guard_rule("a claim is only held by someone who can confirm it", can_all_confirm)
+
     today = observatory.day_of(tx.now)
     is_ahead = tanks.all_changes(before.tanks, (_, was, now) => rules.plans_ahead(was, now, today))
     kept_days = tx.keeps_rule("no visit is planned for a day that has passed", is_ahead)

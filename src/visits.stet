@@ -60,10 +60,19 @@ export mutation release(user: User, edit db: State, edit tx: Tx, seen: Seen<Tank
 
 // For someone who can no longer make their visits.
 pub fn release_all(edit db: State, edit tx: Tx, holder_id: Str) {
+  claim every number: TankNumber {
+    was = (old db).tanks.row(number)
+    db.tanks.row(number)
+      == if was?.visit()?.holder_id == holder_id { was?.with_visit(none) } else { was }
+  }
+
   numbers = db.tanks.all_with_key(it => it.holder, holder_id).keys()
   if numbers.is_empty() { return }
-  for number in numbers {
-    invariant rules.only_released(old db, db)
+  for at, number in numbers {
+    invariant every other: TankNumber {
+      was = (old db).tanks.row(other)
+      db.tanks.row(other) == if numbers[..at].has(other) { was?.with_visit(none) } else { was }
+    }
 
     saved = db.tanks.get(number) else panic("the index has just given it")
     db.tanks.put(number, saved.with_visit(none))

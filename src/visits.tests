@@ -156,3 +156,15 @@ test "someone who is disabled or made an observer loses their claims, and nobody
     expect tank(team.bo, 55).status is :down and tank(team.bo, 56).status is :claimed
   })
 }
+
+test "an invitation can't be used to demote or remove someone who holds a claim" {
+  play(() => {
+    team = team_with_a_claim()
+    call = each(
+      Server.people.invite("ana", "ana@example.com", :observer),
+      Server.people.withdraw(id_of(team.coordinator, "ana")),
+    )
+    expect team.coordinator.post_call(call).status() == 409
+    team.ana.send(Server.visits.confirm(seen_by(team.ana, 55), ""))
+  })
+}
