@@ -5,7 +5,7 @@ import ../share/grid { Site, touches }
 import ../share/hexagons
 import ../share/observatory
 import ./ranking { DownTank, Repair }
-import ./state { State }
+import ./state { State, Tanks }
 import ./tanks { Tank }
 
 pub data Board {
@@ -20,7 +20,7 @@ pub data Board {
 export query overview(user: User, db: State, now: Now) -> Board {
   claim succeeds and is_true_of(result, db)
 
-  working = working_sites(db)
+  working = working_sites(db.tanks)
   Board {
     today: observatory.day_of(now),
     tanks: tanks.all(db, user),
@@ -38,8 +38,8 @@ spec fn is_true_of(board: Board, db: State) -> Bool {
     and (every center: Site { board.possible.has(center) == has_seven_tanks(db, center) })
     and board.complete.all_distinct(center => center)
     and board.possible.all_distinct(center => center)
-    and board.claimed_gain == hexagons.restored(working_sites(db), claimed_sites(db)).size
-    and ranking.is_ranking(board.repairs, working_sites(db), down_tanks(db))
+    and board.claimed_gain == hexagons.restored(working_sites(db.tanks), claimed_sites(db)).size
+    and ranking.is_ranking(board.repairs, working_sites(db.tanks), down_tanks(db))
 }
 
 spec fn has_seven_working(db: State, center: Site) -> Bool {
@@ -59,18 +59,18 @@ spec fn has_seven_tanks(db: State, center: Site) -> Bool {
 }
 
 // Every count and gain on the server starts from this.
-pub fn working_sites(db: State) -> Set<Site> {
+pub fn working_sites(array: Tanks) -> Set<Site> {
   claim every site: Site {
-    result.has(site) == any entry in db.tanks.entries() { works_at(entry.1, site) }
+    result.has(site) == any entry in array.entries() { works_at(entry.1, site) }
   }
 
   // A claimed repair adds nothing: a site only counts for a tank that nobody has a claim on.
   claim every site in result {
-    any entry in db.tanks.entries() { entry.1.site() == site and entry.1.visit() is none }
+    any entry in array.entries() { entry.1.site() == site and entry.1.visit() is none }
   }
 
   var sites = Set<Site>()
-  saved = db.tanks.all().to_list()
+  saved = array.all().to_list()
   for at, (_, tank) in saved {
     invariant every site in sites {
       any i in 0..at { works_at(saved[i].1, site) }

@@ -38,8 +38,8 @@ export mutation load_sample(_: Staff, edit db: State, edit tx: Tx) {
   }
 
   listed = sample.tanks()
-  for tank in listed {
-    invariant rules.only_added(old db, db)
+  for at, tank in listed {
+    invariant rules.only_added(old db, db, listed[..at])
 
     insert(edit db, tank, sample.condition_at(Site { column: tank.column, row: tank.row }, tx.now))
   }
@@ -54,8 +54,8 @@ export mutation load_sample(_: Staff, edit db: State, edit tx: Tx) {
 }
 
 fn add_all(edit db: State, edit tx: Tx, listed: [NewTank]) {
-  for tank in listed {
-    invariant rules.only_added(old db, db)
+  for at, tank in listed {
+    invariant rules.only_added(old db, db, listed[..at])
 
     insert(edit db, tank, :unreported)
   }
@@ -102,8 +102,9 @@ export mutation update(
 export mutation remove(staff: Staff, edit db: State, edit tx: Tx, seen: Seen<List<Tank>>) {
   numbers = tanks.unchanged(db, User.of_staff(staff), seen)
   removed = logbook.mentions(db, numbers)
-  for number in numbers {
+  for at, number in numbers {
     invariant rules.only_removed(old db, db)
+    invariant rules.only_did(old db, db, :removed, numbers[..at])
 
     check_unclaimed(db, access.tank(db, number))
     db.tanks.remove(number)

@@ -6,7 +6,7 @@ import ../share/observatory { day_of }
 import ../share/tank_fields { TankNumber }
 import ./account
 import ./board
-import ./state { Event, Mention, State }
+import ./state { Event, Logbook, Mention, State }
 
 // An import can be about a thousand tanks, so `tanks` has only the first few.
 pub data Entry {
@@ -29,7 +29,7 @@ const page_size = 30
 const most_tanks_named = 3
 const trend_days = 30
 
-// Call this after making the change, since it counts the hexagons.
+// Call this once, after making the change, since it counts the hexagons.
 pub fn record(
   edit db: State,
   edit tx: Tx,
@@ -37,8 +37,7 @@ pub fn record(
   take tanks: List<Mention>,
   note: Str = "",
 ) {
-  count = hexagons.complete(board.working_sites(db)).size
-  earlier = db.logbook.all().reversed().limit(1).values().first()?.hexagons else 0
+  count = hexagons.complete(board.working_sites(db.tanks)).size
   entry = state.Entry {
     at: tx.now,
     author_id: tx.user_id,
@@ -46,10 +45,18 @@ pub fn record(
     tanks,
     note,
     hexagons: count,
-    change: count - earlier,
+    change: count - latest_count(db.logbook),
   }
 
   db.logbook.insert(tx.new_id(), entry)
+}
+
+// Ids are in the order that entries were made, so this is the count before the next change.
+pub fn latest_count(entries: Logbook) -> Int {
+  claim result == (entries.entries().last()?.1.hexagons else 0)
+
+  for row in entries.all().reversed() { return row.value().hexagons }
+  0
 }
 
 pub fn mentions(db: State, numbers: [TankNumber]) -> List<Mention> {

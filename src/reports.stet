@@ -10,8 +10,8 @@ import ./tanks { Tank }
 
 export mutation working(user: User, edit db: State, edit tx: Tx, seen: Seen<List<Tank>>) {
   numbers = tanks.unchanged(db, user, seen)
-  for number in numbers {
-    invariant rules.only_reported(old db, db)
+  for at, number in numbers {
+    invariant rules.only_did(old db, db, :reported_working, numbers[..at])
 
     saved = access.tank_for(db, user, number, :report_working)
     db.tanks.put(number, state.Tank { ..saved, condition: :working(tx.now) })
@@ -29,8 +29,8 @@ export mutation down(
   note: Note,
 ) {
   numbers = tanks.unchanged(db, user, seen)
-  for number in numbers {
-    invariant rules.only_reported(old db, db)
+  for at, number in numbers {
+    invariant rules.only_did(old db, db, :reported_down(fault), numbers[..at])
 
     saved = access.tank_for(db, user, number, :report_down)
     outage = match saved.condition {

@@ -2,9 +2,13 @@
 // and `after` for one that's being removed.
 import time
 import server/members { Members }
+import ../share/hexagons
 import ../share/tank_fields { TankNumber }
+import ./board
+import ./layout { NewTank }
+import ./logbook
 import ./roles { Role }
-import ./state { Condition, State, Tank, Visit }
+import ./state { Condition, Entry, Event, State, Tank, Visit }
 
 pub fn keeps_layout(before: Tank?, after: Tank?) -> Bool {
   before?.name == after?.name and before?.site() == after?.site()
@@ -50,14 +54,46 @@ pub spec fn holds_nothing(db: State, user_id: Str) -> Bool {
   every number: TankNumber { db.tanks.row(number)?.visit()?.holder_id != user_id }
 }
 
-// ## What the mutations that loop over tanks have done so far, for their proofs
+// ## What's asked of each new entry in the logbook
 
-pub spec fn only_reported(before: State, after: State) -> Bool {
-  every number: TankNumber {
-    (was, now) = (before.tanks.row(number), after.tanks.row(number))
-    keeps_layout(was, now) and was?.visit() == now?.visit()
+pub fn mentions_every_change(before: State, after: State, entry: Entry) -> Bool {
+  mentioned = Set.of(entry.tanks.map(mention => mention.number))
+  after.tanks.all_changes(before.tanks, (number, _, _) => mentioned.has(number))
+}
+
+pub fn says_what_happened(before: State, after: State, entry: Entry, now: Moment) -> Bool {
+  entry.at == now and entry.tanks.all(mention => {
+    (was, tank) = (before.tanks.get(mention.number), after.tanks.get(mention.number))
+    is_event(entry.event, was, tank) and mention.name == (tank?.name else was?.name else "")
+  })
+}
+
+// Whether `event`, and nothing more, is what happened to a tank.
+pub fn is_event(event: Event, before: Tank?, after: Tank?) -> Bool {
+  was = before else return event is :added and after is not none and after?.visit() is none
+  now = after else return event is :removed
+  if not keeps_layout(before, after) { return event is :edited and now.condition == was.condition }
+
+  is_claimed = was.visit() is not none
+  has_only_new_visit = now == was.with_visit(now.visit())
+  match event {
+    :added | :edited | :removed => false
+    :reported_working => not is_claimed and now.condition is :working(_)
+    :confirmed => is_claimed and now.condition is :working(_)
+    :reported_down(fault) =>
+      now.condition is :down(outage) and outage.fault == fault and now.visit() == was.visit()
+    :claimed(day) => not is_claimed and now.visit()?.day == day and has_only_new_visit
+    :rescheduled(day) => is_claimed and now.visit()?.day == day and has_only_new_visit
+    :released => is_claimed and now.visit() is none and has_only_new_visit
   }
 }
+
+pub fn has_true_count(before: State, after: State, entry: Entry) -> Bool {
+  entry.hexagons == hexagons.complete(board.working_sites(after.tanks)).size
+    and entry.change == entry.hexagons - logbook.latest_count(before.logbook)
+}
+
+// ## What the mutations that loop over tanks have done so far, for their proofs
 
 pub spec fn only_claimed(before: State, after: State, visit: Visit) -> Bool {
   every number: TankNumber {
@@ -66,10 +102,15 @@ pub spec fn only_claimed(before: State, after: State, visit: Visit) -> Bool {
   }
 }
 
-pub spec fn only_added(before: State, after: State) -> Bool {
-  every number: TankNumber {
-    (was, now) = (before.tanks.row(number), after.tanks.row(number))
-    now == was or (was is none and now?.visit() is none)
+pub spec fn only_added(before: State, after: State, listed: [NewTank]) -> Bool {
+  are_new = every tank in listed {
+    (was, now) = (before.tanks.row(tank.number), after.tanks.row(tank.number))
+    is_event(:added, was, now) and now?.name == tank.name
+  }
+
+  are_new and every number: TankNumber {
+    identical(after.tanks.row(number), before.tanks.row(number))
+      or any tank in listed { tank.number == number }
   }
 }
 
@@ -77,5 +118,13 @@ pub spec fn only_removed(before: State, after: State) -> Bool {
   every number: TankNumber {
     (was, now) = (before.tanks.row(number), after.tanks.row(number))
     now == was or (was?.visit() is none and now is none)
+  }
+}
+
+// The event has happened to each of these tanks, and nothing has happened to any other.
+pub spec fn only_did(before: State, after: State, event: Event, numbers: [TankNumber]) -> Bool {
+  every number: TankNumber {
+    (was, now) = (before.tanks.row(number), after.tanks.row(number))
+    if numbers.has(number) { is_event(event, was, now) } else { identical(now, was) }
   }
 }

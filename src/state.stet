@@ -88,9 +88,18 @@ pub data EntryIndexes { tank: store.Index<Int> }
 
 pub EntryIndexes is store.Indexes<Text, Entry> {
   fn add_keys(edit self, _id: Text, entry: Entry) {
+    // A tank's history is read from this index.
+    claim every number: Int {
+      @tank.has(number)
+        == ((old @tank).has(number) or any mention in entry.tanks { mention.number == number })
+    }
+
     for mention in entry.tanks { @tank.add(mention.number) }
   }
 }
+
+pub type Tanks = store.Table<TankNumber, Tank, store.InMemory, TankIndexes>
+pub type Logbook = store.Table<Text, Entry, store.InMemory, EntryIndexes>
 
 // Everyone who has been invited may see all of these rows, so none is private.
 pub type State {
@@ -162,16 +171,32 @@ pub State is saved_state.Stored {
     kept_days = tx.keeps_rule("no visit is planned for a day that has passed", is_ahead)
     proved require kept_days
 
-    is_logged = tanks.all_changes(before.tanks, (number, _, _) => {
-      logbook.count_by(it => it.tank, number) > before.logbook.count_by(it => it.tank, number)
-    })
-
-    tx.guard_rule("every change to a tank is in the logbook", is_logged)
-
     is_only_added_to = logbook.all_old_rows(before.logbook, _ => false)
       and logbook.all_new_values(before.logbook, entry => entry.author_id, id => id == tx.user_id)
     kept_logbook =
       tx.keeps_rule("the logbook is only added to, in the user's own name", is_only_added_to)
     proved require kept_logbook
+
+    has_entry = tanks.all_changes(before.tanks, (_, _, _) => logbook.size() > before.logbook.size())
+    is_logged = has_entry and logbook.all_changes(before.logbook, (_, _, entry) => {
+      rules.mentions_every_change(before, after, entry else return true)
+    })
+
+    kept_logged = tx.keeps_rule("every change to a tank is in the logbook", is_logged)
+    proved require kept_logged
+
+    says_what_happened = logbook.all_changes(before.logbook, (_, _, entry) => {
+      rules.says_what_happened(before, after, entry else return true, tx.now)
+    })
+
+    kept_events = tx.keeps_rule("an entry says what happened, and when", says_what_happened)
+    proved require kept_events
+
+    has_true_count = logbook.all_changes(before.logbook, (_, _, entry) => {
+      rules.has_true_count(before, after, entry else return true)
+    })
+
+    kept_counts = tx.keeps_rule("an entry has the true count of hexagons", has_true_count)
+    proved require kept_counts
   }
 }

@@ -37,55 +37,71 @@ fn down(visit: Visit?) -> Condition {
   :down(Outage { fault: :battery, note: "", since: Moment.epoch(), visit })
 }
 
-fn entry_by(author: Person) -> Entry {
-  numbers: List<TankNumber> = [1, 2, 3, 9]
-  tanks = numbers.map(number => Mention { number, name: "Tank" })
-  Entry {
-    at: Moment.epoch(),
-    author_id: author.id(),
-    event: :edited,
-    tanks,
-    note: "",
-    hexagons: 0,
-    change: 0,
-  }
+const noon = march(5).start_of_day() + 12h
+
+// It says that the count is still 1.
+fn entry_by(author: Person, event: Event, tanks: List<Mention> = []) -> Entry {
+  Entry { at: noon, author_id: author.id(), event, tanks, note: "", hexagons: 1, change: 0 }
 }
 
-// It's March 5. Tank 1 is unreported, 2 is down, and 3 has Ana's claim, for a day that has passed.
-// Returns the first rule that the change breaks, or "".
+// Tank 1 is unreported, 2 is down, and 3 has Ana's claim, for a day that has passed. Further off,
+// 10 to 16 are a complete hexagon.
+fn array() -> State {
+  var db = State {}
+  db.tanks.insert(1, Tank { name: "Alba", column: 0, row: 0 })
+  db.tanks.insert(2, Tank { name: "Beto", column: 1, row: 0, condition: down(none) })
+  db.tanks.insert(3, Tank { name: "Cora", column: 2, row: 0, condition: down(visit_by(:ana)) })
+  for i, site in (Site { column: 20, row: 20 }).hexagon() {
+    db.tanks.insert(10 + i, Tank {
+      name: "Far",
+      column: site.column,
+      row: site.row,
+      condition: working,
+    })
+  }
+
+  db.logbook.insert("first", entry_by(:coordinator, :added))
+  db
+}
+
+// Returns the first rule that a change breaks, or "". It's made at noon on March 5.
 fn broken_by_change(user: Person, change: fn(edit State, edit saved_state.Tx)) -> Text {
-  var before = State {}
-  before.tanks.insert(1, Tank { name: "Alba", column: 0, row: 0 })
-  before.tanks.insert(2, Tank { name: "Beto", column: 1, row: 0, condition: down(none) })
-  before.tanks.insert(3, Tank { name: "Cora", column: 2, row: 0, condition: down(visit_by(:ana)) })
-  before.logbook.insert("first", entry_by(:coordinator))
+  before = array()
   var after = copy before
-  var tx = saved_state.fake_tx(user.id(), march(5).start_of_day() + 12h, user.role.rank())
+  var tx = saved_state.fake_tx(user.id(), noon, user.role.rank())
   tx.members = accounts()
   change(edit after, edit tx)
   saved_state.run_rules(before, after, edit tx)
   if tx.broken_rule is some(rule) { "{rule.text()}" } else { "" }
 }
 
-// The same for an edit that's put in the logbook.
-fn broken_by(user: Person, make_edit: fn(edit State)) -> Text {
+// The same for giving one tank a new row, or none, and putting that in the logbook as `event`.
+fn broken_by(user: Person, event: Event, number: TankNumber, tank: Tank?) -> Text {
   broken_by_change(user, (db, _) => {
-    make_edit(edit db)
-    db.logbook.insert("second", entry_by(user))
+    name = tank?.name else saved(number).name
+    if tank is some(row) { db.tanks.put(number, row) } else { db.tanks.remove(number) }
+    db.logbook.insert("second", entry_by(user, event, [Mention { number, name }]))
   })
 }
 
-fn set_condition(edit db: State, number: TankNumber, condition: Condition) {
-  _ = db.tanks.update(number, tank => { tank.condition = condition })
+fn saved(number: TankNumber) -> Tank { array().tanks.get(number) else panic("no such tank") }
+
+fn broken_by_condition(
+  user: Person,
+  event: Event,
+  number: TankNumber,
+  condition: Condition,
+) -> Text {
+  broken_by(user, event, number, Tank { ..saved(number), condition })
 }
 
-fn rename(edit db: State, number: TankNumber) {
-  _ = db.tanks.update(number, tank => { tank.name = "Renamed" })
+fn broken_by_claim(user: Person, number: TankNumber, holder: Person, day: Int) -> Text {
+  event: Event = if number == 3 { :rescheduled(march(day)) } else { :claimed(march(day)) }
+  broken_by_condition(user, event, number, down(visit_by(holder, day)))
 }
 
-fn move(edit db: State, number: TankNumber) {
-  _ = db.tanks.update(number, tank => { tank.row = 5 })
-}
+fn renamed(number: TankNumber) -> Tank { Tank { ..saved(number), name: "Renamed" } }
+fn moved(number: TankNumber) -> Tank { Tank { ..saved(number), row: 5 } }
 
 const working = Condition.working(Moment.epoch())
 const new_tank = Tank { name: "New", column: 9, row: 9 }
@@ -99,26 +115,26 @@ test "only a coordinator sets someone else's name" {
 test "only a coordinator changes the layout" {
   user = each(Person.coordinator, :ana, :olga)
   expected = if user is :coordinator { "" } else { "only a coordinator changes the layout" }
-  expect broken_by(user, db => db.tanks.put(9, new_tank)) == expected
-  expect broken_by(user, db => db.tanks.remove(1)) == expected
-  expect broken_by(user, db => move(edit db, 1)) == expected
-  expect broken_by(user, db => rename(edit db, 1)) == expected
+  expect broken_by(user, :added, 9, new_tank) == expected
+  expect broken_by(user, :removed, 1, none) == expected
+  expect broken_by(user, :edited, 1, moved(1)) == expected
+  expect broken_by(user, :edited, 1, renamed(1)) == expected
 }
 
 test "an observer reports and claims nothing" {
   rule = "an observer reports and claims nothing"
-  expect broken_by(:ana, db => set_condition(edit db, 1, working)) == ""
-  expect broken_by(:olga, db => set_condition(edit db, 1, working)) == rule
-  expect broken_by(:olga, db => set_condition(edit db, 2, down(visit_by(:olga, 5)))) == rule
+  expect broken_by_condition(:ana, :reported_working, 1, working) == ""
+  expect broken_by_condition(:olga, :reported_working, 1, working) == rule
+  expect broken_by_claim(:olga, 2, holder: :olga, day: 5) == rule
 }
 
 test "only one technician holds a tank's claim" {
   rule = "only one technician holds a tank's claim"
-  expect broken_by(:bo, db => set_condition(edit db, 2, down(visit_by(:bo, 5)))) == ""
-  expect broken_by(:bo, db => set_condition(edit db, 2, down(visit_by(:ana, 5)))) == rule
-  expect broken_by(:bo, db => set_condition(edit db, 1, down(visit_by(:bo, 5)))) == rule
+  expect broken_by_claim(:bo, 2, holder: :bo, day: 5) == ""
+  expect broken_by_claim(:bo, 2, holder: :ana, day: 5) == rule
+  expect broken_by_claim(:bo, 1, holder: :bo, day: 5) == rule
   anyone = each(Person.ana, :bo, :coordinator)
-  expect broken_by(anyone, db => set_condition(edit db, 3, down(visit_by(:bo, 5)))) == rule
+  expect broken_by_claim(anyone, 3, holder: :bo, day: 5) == rule
 }
 
 test "only its holder confirms or changes a claim, though a coordinator can release it" {
@@ -126,17 +142,16 @@ test "only its holder confirms or changes a claim, though a coordinator can rele
     (each(Person.ana, :bo, :coordinator), "only its holder confirms or changes a claim")
   (unless_holder, if_rival) =
     (if user is :ana { "" } else { rule }, if user is :bo { rule } else { "" })
-  expect broken_by(user, db => set_condition(edit db, 3, working)) == unless_holder
-  expect broken_by(user, db => set_condition(edit db, 3, down(visit_by(:ana, 6)))) == unless_holder
-  expect broken_by(user, db => set_condition(edit db, 3, down(none))) == if_rival
+  expect broken_by_condition(user, :confirmed, 3, working) == unless_holder
+  expect broken_by_claim(user, 3, holder: :ana, day: 6) == unless_holder
+  expect broken_by_condition(user, :released, 3, down(none)) == if_rival
 }
 
 test "a claimed tank isn't moved or removed" {
   rule = "a claimed tank isn't moved or removed"
-  expect broken_by(:coordinator, db => rename(edit db, 3)) == ""
-  expect broken_by(:coordinator, db => move(edit db, 3)) == rule
-  expect broken_by(:coordinator, db => db.tanks.remove(3))
-    == "only its holder confirms or changes a claim"
+  expect broken_by(:coordinator, :edited, 3, renamed(3)) == ""
+  expect broken_by(:coordinator, :edited, 3, moved(3)) == rule
+  expect broken_by(:coordinator, :removed, 3, none) == "only its holder confirms or changes a claim"
 }
 
 type Departure = demoted | disabled | removed
@@ -159,21 +174,80 @@ test "a claim is only held by someone who can confirm it" {
 
 test "no visit is planned for a day that has passed" {
   rule = "no visit is planned for a day that has passed"
-  expect broken_by(:bo, db => set_condition(edit db, 2, down(visit_by(:bo, 4)))) == rule
-  expect broken_by(:ana, db => set_condition(edit db, 3, down(visit_by(:ana, 4)))) == rule
-}
-
-test "every change to a tank is in the logbook" {
-  rule = "every change to a tank is in the logbook"
-  expect broken_by_change(:ana, (db, _) => set_condition(edit db, 1, down(none))) == rule
-  expect broken_by(:coordinator, db => db.tanks.put(8, new_tank)) == rule
+  expect broken_by_claim(:bo, 2, holder: :bo, day: 4) == rule
+  expect broken_by_claim(:ana, 3, holder: :ana, day: 4) == rule
 }
 
 test "the logbook is only added to, in the user's own name" {
   rule = "the logbook is only added to, in the user's own name"
-  expect broken_by(:ana, db => db.logbook.put("more", entry_by(:ana))) == ""
-  expect broken_by(:bo, db => db.logbook.put("more", entry_by(:ana))) == rule
-  expect broken_by(:coordinator, db => db.logbook.remove("first")) == rule
-  reworded = Entry { ..entry_by(:coordinator), note: "Never happened" }
-  expect broken_by(:coordinator, db => db.logbook.put("first", reworded)) == rule
+  expect broken_by_change(:ana, (db, _) => db.logbook.put("more", entry_by(:ana, :edited))) == ""
+  expect broken_by_change(:bo, (db, _) => db.logbook.put("more", entry_by(:ana, :edited))) == rule
+  expect broken_by_change(:coordinator, (db, _) => db.logbook.remove("first")) == rule
+  reworded = Entry { ..entry_by(:coordinator, :added), note: "Never happened" }
+  expect broken_by_change(:coordinator, (db, _) => db.logbook.put("first", reworded)) == rule
+}
+
+// Ana reports tank 10 down, which breaks the hexagon.
+fn broken_by_entry(entry: Entry?) -> Text {
+  broken_by_change(:ana, (db, _) => {
+    db.tanks.put(10, Tank { ..saved(10), condition: down(none) })
+    if entry is some(written) { db.logbook.insert("second", written) }
+  })
+}
+
+fn true_entry() -> Entry {
+  tanks = [Mention { number: 10, name: "Far" }]
+  Entry { ..entry_by(:ana, :reported_down(:battery), tanks), hexagons: 0, change: -1 }
+}
+
+test "every change to a tank is in the logbook" {
+  rule = "every change to a tank is in the logbook"
+  expect broken_by_entry(true_entry()) == ""
+  expect broken_by_entry(none) == rule
+  expect broken_by_entry(Entry { ..true_entry(), tanks: [Mention { number: 2, name: "Beto" }] })
+    == rule
+}
+
+test "an entry has the true time, the true names, and no tank that it didn't happen to" {
+  (rule, entry) = ("an entry says what happened, and when", true_entry())
+  expect broken_by_entry(Entry { ..entry, at: noon - 1h }) == rule
+  expect broken_by_entry(Entry { ..entry, tanks: [Mention { number: 10, name: "Near" }] }) == rule
+  one_too_many = entry.tanks + [Mention { number: 11, name: "Far" }]
+  expect broken_by_entry(Entry { ..entry, tanks: one_too_many }) == rule
+}
+
+test "of all the events, only the true one is accepted for each change" {
+  changes: List<(Event, TankNumber, Tank?)> = [
+    (:added, 9, new_tank),
+    (:edited, 1, moved(1)),
+    (:removed, 1, none),
+    (:reported_working, 2, Tank { ..saved(2), condition: working }),
+    (:reported_down(:battery), 1, Tank { ..saved(1), condition: down(none) }),
+    (:claimed(march(6)), 2, saved(2).with_visit(visit_by(:ana, 6))),
+    (:rescheduled(march(6)), 3, saved(3).with_visit(visit_by(:ana, 6))),
+    (:released, 3, saved(3).with_visit(none)),
+    (:confirmed, 3, Tank { ..saved(3), condition: working }),
+  ]
+
+  near_misses: List<Event> = [:reported_down(:radio), :claimed(march(7)), :rescheduled(march(7))]
+  (true_event, number, tank) = changes[each(0..9)]
+  user: Person = if true_event is :added | :edited | :removed { :coordinator } else { :ana }
+  for event in changes.map(change => change.0) + near_misses {
+    expected = if event == true_event { "" } else { "an entry says what happened, and when" }
+    expect broken_by(user, event, number, tank) == expected
+  }
+}
+
+test "an entry can't pass over a second change to its tank" {
+  rule = "an entry says what happened, and when"
+  both = Tank { ..moved(1), condition: working }
+  expect broken_by(:coordinator, each(Event.edited, :reported_working), 1, both) == rule
+  reworded = Outage { fault: :radio, note: "", since: Moment.epoch() }
+  expect broken_by_condition(:ana, :released, 3, :down(reworded)) == rule
+}
+
+test "an entry has the true count of hexagons" {
+  rule = "an entry has the true count of hexagons"
+  expect broken_by_entry(Entry { ..true_entry(), hexagons: 1, change: 0 }) == rule
+  expect broken_by_entry(Entry { ..true_entry(), change: 0 }) == rule
 }

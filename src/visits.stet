@@ -23,8 +23,9 @@ export mutation claim_tanks(
   tanks.check_choice(numbers)
   check_day(day, tx.now)
   visit = Visit { holder_id: user.id, day }
-  for number in numbers {
+  for at, number in numbers {
     invariant rules.only_claimed(old db, db, visit)
+    invariant rules.only_did(old db, db, :claimed(day), numbers[..at])
 
     saved = access.tank_for(db, user, number, :take_claim)
     db.tanks.put(number, saved.with_visit(visit))
