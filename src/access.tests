@@ -6,7 +6,7 @@ import ./account { joined, signed_in }
 import ./layout { NewTank }
 import ./main { play }
 import ./people { invited }
-import ./team { claiming, march, report_down, report_working }
+import ./team { as_seen, claiming, march, report_down, report_working }
 import ./tanks
 import ./visits
 
@@ -26,29 +26,49 @@ test "each route keeps users apart" with scenarios {
 test "only a coordinator can tell what a member's email address is" with scenarios {
   set_time_limit(5m)
   two_worlds.run(play, worlds => {
-    (admin, (bo, _)) = (signed_in("admin"), invited("bo"))
+    (admin, (bo, _), (olga, _)) = (signed_in("admin"), invited("bo", :technician), invited("olga"))
     _ = worlds.secretly_either(
       owner: admin,
-      outsiders: [bo, anonymous()],
-      () => admin.post_call(Server.people.invite("Ann", "ann@example.com", :observer)),
-      () => admin.post_call(Server.people.invite("Ann", "amy@example.com", :observer)),
+      outsiders: [bo, olga, anonymous()],
+      () => admin.post_call(Server.people.invite("Ann", "ann@example.com", :technician)),
+      () => admin.post_call(Server.people.invite("Ann", "amy@example.com", :technician)),
     )
+
+    // It can't make up the arguments for these.
+    work_on_a_tank(admin, bo)
+    (list, seen) = ("number,name,column,row\n9,ann@example.com,9,9", as_seen(bo, [1]))
+    for outsider in [copy bo, copy olga, anonymous()] {
+      _ = outsider.post_call(Server.layout.add_list(list))
+      _ = outsider.post_call(Server.layout.load_sample())
+      _ = outsider.post_call(Server.layout.remove(seen))
+    }
   })
 }
 
-// This is called for each of two users, on one server.
+// This is called for each of two users, on one server. Someone who has left is listed as `refused`,
+// since `leavers` may go on using whatever is `:shared`, which here is every tank.
 fn set_up_users(name: Str) -> Customer {
   (technician, observer) = (invited(name, :technician).0, invited("watching-{name}").0)
   (signed_out, coordinator) = (joined("old-{name}"), signed_in("admin"))
-  work_on_a_tank(coordinator, technician)
   expect signed_out.post("/_calls/sign_out", "").status() == 204
-  (leaver, leaver_id) = invited("left-{name}", :technician)
+  (disabled, disabled_id) = invited("left-{name}", :technician)
+  coordinator.send(Server.people.set_disabled(disabled_id, true))
+  (demoted, demoted_id) = invited("demoted-{name}", :technician)
+  coordinator.send(Server.people.set_role(demoted_id, :observer))
+  work_on_a_tank(coordinator, technician)
+
+  for_members = "/_calls/* except /_calls/account/sign_in /_calls/account/join /_calls/reset/*"
+  for_technicians = "/_calls/reports/* /_calls/visits/*"
   Customer {
     people: [technician, copy observer],
-    staff: [copy coordinator],
+    staff: [coordinator],
     staff_only: ["/_calls/people/*", "/_calls/layout/*"],
-    refused: [(signed_out, "/_calls/account/me"), (observer, "/_calls/reports/* /_calls/visits/*")],
-    leavers: [(leaver, coordinator.new_call(Server.people.set_disabled(leaver_id, true)))],
+    refused: [
+      (signed_out, for_members),
+      (disabled, for_members),
+      (observer, for_technicians),
+      (demoted, for_technicians),
+    ],
   }
 }
 
