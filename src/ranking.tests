@@ -9,7 +9,7 @@ fn down_at(sites: [Site]) -> List<DownTank> {
   })
 }
 
-fn summary(repair: Repair) -> Text {
+pub fn summary(repair: Repair) -> Text {
   partner = if repair.second is some(second) { "+{second.number}" } else { "" }
   "{repair.first.number}{partner}: {repair.gain}"
 }
