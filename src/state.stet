@@ -29,8 +29,7 @@ pub data Tank {
   condition: Condition = :unreported,
 }
 
-// The rules and claims call these two as the code does, so only their own claims would catch a
-// slip.
+// The rules call these three just as the code does, so only their own claims would catch a slip.
 pub fn Tank.site(self) -> Site {
   claim result.column == @column and result.row == @row
 
@@ -45,6 +44,14 @@ pub fn Tank.visit(self) -> Visit? {
 
 // A tank that isn't down has no visit to change, and stays as it is.
 pub fn Tank.with_visit(self, visit: Visit?) -> Tank {
+  claim result.name == @name and result.site() == @site()
+  claim match (@condition, result.condition) {
+    (:down(was), :down(now)) =>
+      now.visit == visit and (now.fault, now.note, now.since) == (was.fault, was.note, was.since)
+    (:down(_), _) => false
+    (was, now) => now == was
+  }
+
   :down(outage) = @condition else return self
   Tank { ..self, condition: :down(Outage { ..outage, visit }) }
 }

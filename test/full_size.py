@@ -3,6 +3,7 @@
 
 It checks the count and the whole ranking against a recount, and that the largest requests fit.
 """
+import datetime
 import json
 import os
 import random
@@ -91,6 +92,18 @@ def check_ranking():
     assert listed == expected_ranking(board["tanks"])
 
 
+def check_claims():
+    """Every save looks at every claim, so this is the most that the rules are ever given."""
+    lay_out()
+    call("reports/down", seen=call("tanks/list"), fault="radio", note="")
+    tomorrow = datetime.date.fromisoformat(call("board/overview")["today"]) + datetime.timedelta(1)
+    call("visits/claim_tanks", numbers=list(range(1, 1802)), day=str(tomorrow))
+    board = call("board/overview")
+    assert board["complete"] == [] and board["claimed_gain"] == 1657
+    call("visits/confirm", seen=board["tanks"][900], note="")
+    assert call("board/overview")["complete"] == []
+
+
 def check():
     call("account/sign_in", **ACCOUNT)
     lay_out()
@@ -105,6 +118,7 @@ def check():
     call("reports/down", seen=broken, fault="battery", note="")
     check_ranking()
     call("layout/remove", seen=call("tanks/list"))
+    check_claims()
 
 
 settings = {"ADMIN_EMAIL": ACCOUNT["email"], "ADMIN_PASSWORD": ACCOUNT["password"]}
