@@ -20,6 +20,7 @@ The brief is silent on these. Each has the answer that the app gives today.
 - A repair's gain is the number of hexagons that aren't complete now and would be after it.
 - The gain of a pair, or of a longer trip, never counts a hexagon twice.
 - A claimed repair adds nothing until it's confirmed, either to the count or to another repair's gain.
+- The ranking lists each tank that's down and each pair, once, and nothing else.
 
 ### Claims
 - Only one technician holds a tank's claim, and it never passes to another without being released.
@@ -27,11 +28,13 @@ The brief is silent on these. Each has the answer that the app gives today.
 - A claimed tank only becomes working when its holder confirms the repair.
 - Only its holder changes a claim, though a coordinator can release it.
 - A claimed tank isn't moved or removed.
+- A claim is only held by someone who can confirm it. So someone who is disabled, or made an observer, loses their claims.
 - No visit is planned for a day that has passed.
 
 ### Records
 - No two tanks share a number or a site.
-- Every change to a tank is in the logbook, under the name of whoever made it. Nothing in the logbook is ever changed or removed.
+- Every change to a tank is in the logbook, under the name of whoever made it. Each save has one entry, which says what happened to its tanks, when, and how many hexagons were complete afterward.
+- Nothing in the logbook is ever changed or removed.
 
 ## Other rules that you'd notice
 - Tanks that are claimed, reported or imported together are all saved, or none are.
@@ -39,7 +42,6 @@ The brief is silent on these. Each has the answer that the app gives today.
 - Repairs with the same gain are ranked by fewer tanks, then by the longest outage, then by the lowest numbers. A repair that restores nothing is still listed, last.
 - Days are the observatory's, three hours behind UTC. A visit can be planned up to 90 days ahead.
 - A claim doesn't expire. Once its day has passed, it's marked overdue.
-- Someone who is disabled, or made an observer, loses their claims.
 - Reporting a tank as down again updates its fault and note. Its claim, and the time that it went down, stay.
 - Reporting a selection of tanks as working leaves out those that are claimed or already working.
 - The sample array can only be loaded while there are no tanks.
