@@ -60,6 +60,14 @@ pub fn latest_count(entries: Logbook) -> Int {
 }
 
 pub fn mentions(db: State, numbers: [TankNumber]) -> List<Mention> {
+  claim every mention in result {
+    numbers.has(mention.number) and db.tanks.row(mention.number)?.name == mention.name
+  }
+
+  claim every number in numbers {
+    any mention in result { mention.number == number }
+  }
+
   numbers.map(number => Mention {
     number,
     name: db.tanks.get(number)?.name else panic("no such tank"),

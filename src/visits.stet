@@ -79,6 +79,8 @@ pub fn release_all(edit db: State, edit tx: Tx, holder_id: Str) {
     db.tanks.put(number, saved.with_visit(none))
   }
 
+  // The logbook's rules need this, and their proof only sometimes finds it by itself.
+  prove rules.only_did(old db, db, :released, numbers)
   record_release(edit db, edit tx, numbers, holder_id)
 }
 
