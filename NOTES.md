@@ -33,7 +33,7 @@ The brief is silent on these. Each has the answer that the app gives today.
 
 ### Records
 - No two tanks share a number or a site.
-- Every change to a tank is in the logbook, under the name of whoever made it. Each save has one entry, which says what happened to its tanks, when, and how many hexagons were complete afterward.
+- Every change to a tank is in the logbook, under the name of whoever made it. Tanks that change together share an entry, which says what happened to them, when, and how many hexagons were complete afterward.
 - Nothing in the logbook is ever changed or removed.
 
 ## Other rules that you'd notice
