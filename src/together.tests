@@ -8,7 +8,7 @@ import ./logbook
 import ./main { play }
 import ./people { id_of, invited }
 import ./reports
-import ./team { as_seen, claiming, small_team, tank, working_team }
+import ./team { as_seen, claiming, report_down, small_team, tank, working_team }
 import ./visits
 
 with scenarios
@@ -122,6 +122,18 @@ test "a report that's slow to arrive doesn't undo a newer one" with test_tabs {
     tab.set_network(:late_request(5s))
     tab.click("Report working")
     team.bo.send(Server.reports.down(as_seen(team.bo, [55]), :water_leak, "Still leaking"))
+    wait(30s)
+    expect tank(team.bo, 55).status is :down and tab.has_text(css("body"), "changed since")
+  })
+}
+
+test "a slow report doesn't undo a newer one that only says the tank is still down" with test_tabs {
+  play(() => {
+    team = small_team(down: [55])
+    tab = team.ana.open_tab("/?tank=55")
+    tab.set_network(:late_request(5s))
+    tab.click("Report working")
+    report_down(team.bo, [55])
     wait(30s)
     expect tank(team.bo, 55).status is :down and tab.has_text(css("body"), "changed since")
   })

@@ -106,6 +106,16 @@ test "a late confirmation or release doesn't touch the claim that someone has ma
   })
 }
 
+test "a late release doesn't free a new claim by the same technician, for the same day" {
+  play(() => {
+    team = team_with_a_claim()
+    late = Server.visits.release(seen_by(team.coordinator, 55))
+    team.ana.send(Server.visits.release(seen_by(team.ana, 55)))
+    team.ana.send(claiming([55]))
+    expect team.coordinator.send(late) fails e and e.code == "changed_elsewhere"
+  })
+}
+
 test "a visit is for today or the next 90 days, by the observatory's calendar" {
   play(() => {
     team = team_with_a_claim()
