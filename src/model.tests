@@ -155,10 +155,19 @@ fn is_accepted<T: Owned>(client: TestClient, call: ExportCall<T>) -> Bool {
 
 fn day_of_march(day: Int) -> time.Date { march(1).plus_days(day - 1) else never }
 
+// A tank that has been removed is made up.
+fn look_at(client: TestClient, which: Which) -> Tank {
+  (number, site) = (which.number, Site { column: which.column, row: 0 })
+  client.send(Server.tanks.list()).first_where(it => it.number == number)
+    else Tank { number, name: "T{number}", site, allowed: [] }
+}
+
 fn attempt(client: TestClient, deed: Deed, which: Which, today: Int) -> Bool {
+  attempt_as_seen(client, deed, which, look_at(client, which), today)
+}
+
+fn attempt_as_seen(client: TestClient, deed: Deed, which: Which, tank: Tank, today: Int) -> Bool {
   (number, name) = (which.number, "T{which.number}")
-  tank = client.send(Server.tanks.list()).first_where(it => it.number == number)
-    else Tank { number, name, site: Site { column: which.column, row: 0 }, allowed: [] }
   (one, list) = (Seen.of(tank), Seen.of(List.filled(1, tank)))
   match deed {
     :report_working => is_accepted(client, Server.reports.working(list))
@@ -252,5 +261,44 @@ test "the server allows just what the notes do, and shows what came of it" (step
       take_step(edit model, edit clients, step)
       expect_same(model, team.observer)
     }
+  })
+}
+
+// ## Decisions that arrive late
+
+// Most deeds are refused, so a shorter run would seldom do anything and then undo it.
+type Deeds = List<Deed> where 20 <= it.size <= 30
+
+const decisions: List<Deed> = [
+  :report_working, :report_down, :reschedule(:today), :confirm, :release, :remove,
+]
+
+test "a decision is refused if anything has been done to its tank since it was seen" (deeds: Deeds)
+    with scenarios {
+  set_time_limit(5m)
+  play(() => {
+    admin = small_team(down: [55, 56]).coordinator
+    var earlier_looks = List<Tank>()
+    for deed in deeds {
+      seen = look_at(admin, :middle)
+      if not attempt_as_seen(admin, deed, :middle, seen, today: 1) { continue }
+      earlier_looks.push(seen)
+      for outdated in earlier_looks {
+        for late in decisions {
+          expect not attempt_as_seen(admin, late, :middle, outdated, today: 1)
+        }
+      }
+    }
+  })
+}
+
+test "a decision isn't refused for what has been done to another tank" (deeds: Deeds)
+    with scenarios {
+  set_time_limit(5m)
+  play(() => {
+    admin = small_team(down: [55, 56]).coordinator
+    seen = look_at(admin, :middle)
+    for deed in deeds { _ = attempt(admin, deed, :east, today: 1) }
+    expect attempt_as_seen(admin, :report_working, :middle, seen, today: 1)
   })
 }
