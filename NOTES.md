@@ -38,7 +38,7 @@ The brief is silent on these. Each has the answer that the app gives today.
 
 ## Other rules that you'd notice
 - Tanks that are claimed, reported or imported together are all saved, or none are.
-- A report, a confirmation, a release or a removal is refused if the tank has changed since the person saw it.
+- A report, a confirmation, a change of day, a release or a removal is refused if anything has been done to the tank since the person saw it, even something that was undone or only repeated a report.
 - Repairs with the same gain are ranked by fewer tanks, then by the longest outage, then by the lowest numbers. A repair that restores nothing is still listed, last.
 - Days are the observatory's, three hours behind UTC. A visit can be planned up to 90 days ahead.
 - A claim doesn't expire. Once its day has passed, it's marked overdue.

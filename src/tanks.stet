@@ -24,12 +24,22 @@ pub data Tank {
   note: Text = "",
   visit: Visit? = none,
   allowed: List<Action>,
+  // How many entries in the logbook have its number. Without this, a tank would look unchanged
+  // after a change that was undone, or a report that repeats the last one.
+  revision: Int = 0,
 }
 
 pub fn shown(db: State, user: User, number: TankNumber, saved: state.Tank) -> Tank {
   claim shows(result, number, saved)
 
-  tank = Tank { number, name: saved.name, site: saved.site(), allowed: access.allowed(user, saved) }
+  tank = Tank {
+    number,
+    name: saved.name,
+    site: saved.site(),
+    allowed: access.allowed(user, saved),
+    revision: db.logbook.count_by(it => it.tank, number),
+  }
+
   match saved.condition {
     :unreported => tank
     :working(since) => Tank { ..tank, status: :working, since }
