@@ -115,6 +115,19 @@ test "the coordinator releases someone's claim, after being asked" {
   })
 }
 
+test "a confirmation is stopped if a second fault was reported just before its form was opened" {
+  play(() => {
+    team = working_team(down: [55])
+    team.ana.send(claiming([55]))
+    tab = team.ana.open_tab("/?tank=55")
+    team.bo.send(Server.reports.down(as_seen(team.bo, [55]), :water_leak, "It leaks too"))
+    expect becomes_true(15s, () => tab.count(css(".note")) == 1)
+    tab.click("Confirm repair")
+    tab.click("Yes, it's working")
+    expect tank(team.bo, 55).status is :claimed
+  })
+}
+
 test "a technician's own changes don't stop their next press" {
   play(() => {
     team = working_team(down: [55])

@@ -1,6 +1,6 @@
 // The table of tanks.
 import test_tabs { css }
-import server/scenarios
+import server/scenarios { becomes_true }
 import ../main { play }
 import ../tanks
 import ../team { claiming, lay_out, new_team, report_down, tank, working_team }
@@ -60,6 +60,19 @@ test "a report is stopped if a colleague has just reported one of its tanks down
     report_down(team.bo, [55])
     tab.click("Report 7 working")
     expect tab.has_text(css("body"), "changed since") and tank(team.ana, 55).status is :down
+  })
+}
+
+test "a report of a fault is stopped if a colleague has reported one since the tank was ticked" {
+  play(() => {
+    team = working_team()
+    tab = team.ana.open_tab("/tanks")
+    for name in ["T25", "T26"] { tab.click("Select {name}") }
+    report_down(team.bo, [26])
+    expect becomes_true(15s, () => tab.is_visible("Battery"))
+    tab.click("Report 2 down")
+    tab.click("Save report")
+    expect tank(team.bo, 26).fault == :battery and tank(team.bo, 25).status is :working
   })
 }
 
