@@ -1,0 +1,86 @@
+// A screen follows other people's changes, so the server can't tell whether one has been read. Each
+// button that decides something about a tank has to notice that for itself.
+import test_tabs
+import server/scenarios { TestClient, wait }
+import ../access { Action }
+import ../logbook
+import ../main { play }
+import ../team { claiming, report_down, small_team }
+
+with scenarios, test_tabs
+
+// Tank 55 is down. `presses` are the ones that make the decision, of which the last sends it.
+data Decision {
+  address: Text,
+  is_claimed: Bool = false,
+  chooses: Text? = none,
+  presses: List<Text>,
+}
+
+// An action that's added won't compile until it's listed here.
+fn decisions_for(action: Action) -> List<Decision> {
+  match action {
+    :report_working => [in_panel(["Report working"]), in_table(["Report 1 working"])]
+    :report_down => [
+      in_panel(["Edit fault", "Save report"]),
+      in_table(["Report 1 down", "Save report"]),
+    ]
+    :take_claim => []  // A claim replaces nothing.
+    :reschedule => on_a_claim(["Change day", "Save day"])
+    :confirm => on_a_claim(["Confirm repair", "Yes, it's working"])
+    :release => on_a_claim(["Release", "Release claim"])
+  }
+}
+
+fn in_panel(presses: [Text]) -> Decision { Decision { address: "/?tank=55", presses } }
+
+fn in_table(presses: [Text]) -> Decision {
+  Decision { address: "/tanks", chooses: "Select T55", presses }
+}
+
+fn on_a_claim(presses: [Text]) -> List<Decision> {
+  [
+    Decision { address: "/?tank=55", is_claimed: true, presses },
+    Decision { address: "/visits", is_claimed: true, presses },
+  ]
+}
+
+fn all_decisions() -> List<Decision> {
+  removal: List<Text> = ["Remove T55", "Remove"]
+  on_the_map = Decision { address: "/layout", chooses: "T55 (55), down", presses: removal }
+  Action.all.flat_map(decisions_for) + [in_table(removal), on_the_map]
+}
+
+fn entry_count(person: TestClient) -> Int { person.send(Server.logbook.of_tank(55)).size }
+
+test "a change that the screen has drawn stops a decision once, whenever it came" {
+  set_time_limit(5m)
+  decision = all_decisions()[each(0..all_decisions().size)]
+  changed_before = each(0..decision.presses.size)
+  play(() => {
+    team = small_team(down: [55])
+    if decision.is_claimed { team.coordinator.send(claiming([55])) }
+    tab = team.coordinator.open_tab(decision.address)
+    if decision.chooses is some(label) { tab.click(label) }
+
+    entries = entry_count(team.bo)
+    for at, label in decision.presses {
+      if at == changed_before {
+        report_down(team.bo, [55])
+        wait(5s)
+      }
+
+      tab.click(label)
+    }
+
+    expect entry_count(team.bo) == entries + 1
+
+    // A form stays open, but a question has to be asked again.
+    last = decision.presses.size - 1
+    for label in decision.presses[if tab.is_visible(decision.presses[last]) { last } else { 0 }..] {
+      tab.click(label)
+    }
+
+    expect entry_count(team.bo) == entries + 2
+  })
+}
