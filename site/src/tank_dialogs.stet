@@ -1,5 +1,6 @@
-// The forms that report, claim and confirm. Each is open for as long as it's drawn.
-import calls
+// The forms that report, claim and confirm. Each is open for as long as it's drawn. `seen` comes
+// from the view that shows the tanks, since a dialog would miss a change from before it opened.
+import calls { Seen }
 import time
 import widgets/dialog { Dialog }
 import widgets/toasts
@@ -11,19 +12,18 @@ import ../../src/visits
 import ./frame { Field }
 import ./words
 
-pub view ReportDownDialog(chosen: List<Tank>, on.done, on.close) {
-  live decision = calls.deciding_on(chosen)
-  live only = if chosen is [tank] { some(tank) } else { none }
+pub view ReportDownDialog(seen: Seen<List<Tank>>, on.done, on.close) {
+  live only = if seen.value is [tank] { some(tank) } else { none }
 
   <Dialog aria-label="Report a fault" on.close={on.close()}>
     <form
       on.submit={
-        await Server.reports.down(@decision.seen, form)
+        await Server.reports.down(seen, form)
         on.done()
         on.close()
       }
     >
-      <h2>"What's wrong with {words.several(chosen)}?"</h2>
+      <h2>"What's wrong with {words.several(seen.value)}?"</h2>
       <label>
         "Fault"
         <select name="fault" value={(@only?.fault else Fault.unknown).name}>
@@ -61,13 +61,13 @@ pub view ClaimDialog(chosen: List<Tank>, today: time.Date, on.close) {
   </Dialog>
 }
 
-pub view RescheduleDialog(tank: Tank, today: time.Date, on.close) {
-  live decision = calls.deciding_on(tank)
+pub view RescheduleDialog(seen: Seen<Tank>, today: time.Date, on.close) {
+  tank = seen.value
 
   <Dialog aria-label="Change the day" on.close={on.close()}>
     <form
       on.submit={
-        await Server.visits.reschedule(@decision.seen, form)
+        await Server.visits.reschedule(seen, form)
         on.close()
       }
     >
@@ -78,14 +78,14 @@ pub view RescheduleDialog(tank: Tank, today: time.Date, on.close) {
   </Dialog>
 }
 
-pub view ConfirmRepairDialog(tank: Tank, on.close) {
-  live decision = calls.deciding_on(tank)
+pub view ConfirmRepairDialog(seen: Seen<Tank>, on.close) {
+  tank = seen.value
 
   <Dialog aria-label="Confirm a repair" on.close={on.close()}>
     <form
       on.submit={
         name = copy tank.name
-        await Server.visits.confirm(@decision.seen, form)
+        await Server.visits.confirm(seen, form)
         toasts.show("{name} is working again.", kind: :success)
         on.close()
       }

@@ -12,7 +12,6 @@ import ./frame { Shell }
 import ./remove_tanks { RemoveTanks }
 import ./tank_dialogs { ReportDownDialog }
 import ./tank_parts { StatusBadge }
-import ./trips
 import ./words
 
 data Row {
@@ -88,7 +87,10 @@ view TanksScreen() at "/tanks" in Shell {
       }
       view buttons() {
         if not @selected.is_empty() {
+          // The buttons start over when a row is ticked, so that isn't taken for someone else's
+          // change.
           <SelectionActions
+            key={@table.selected.keys().join(" ")}
             selected={@selected}
             may_remove={@me.role is :coordinator}
             on.done={@table.clear_selection()}
@@ -101,23 +103,24 @@ view TanksScreen() at "/tanks" in Shell {
 
 view SelectionActions(selected: List<Tank>, may_remove: Bool, on.done) {
   var is_reporting_down = false
+  live decision = calls.deciding_on(selected)
   live reportable = selected.filter(tank => tank.allowed.has(:report_working))
 
   if not @reportable.is_empty() {
-    <ReportWorking key={selection_key(selected)} tanks={@reportable} on.done={on.done()}/>
+    <ReportWorking tanks={@reportable} on.done={on.done()}/>
   }
   <button on.click={@is_reporting_down = true}>"Report {selected.size.with_commas()} down"</button>
   if may_remove {
-    <RemoveTanks key={selection_key(selected)} tanks={selected} on.done={on.done()}/>
+    <RemoveTanks tanks={selected} on.done={on.done()}/>
   }
   if @is_reporting_down {
-    <ReportDownDialog chosen={selected} on.done={on.done()} on.close={@is_reporting_down = false}/>
+    <ReportDownDialog
+      seen={@decision.seen}
+      on.done={on.done()}
+      on.close={@is_reporting_down = false}
+    />
   }
 }
-
-// The buttons start over when the person ticks a row, so that isn't taken for someone else's
-// change.
-fn selection_key(selected: [Tank]) -> Text { trips.write(trips.numbers_of(selected)) }
 
 view ReportWorking(tanks: List<Tank>, on.done) {
   live decision = calls.deciding_on(tanks)

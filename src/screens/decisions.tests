@@ -1,11 +1,14 @@
 // A screen follows other people's changes, so the server can't tell whether one has been read. Each
 // button that decides something about a tank has to notice that for itself.
-import test_tabs
+import calls { Seen }
+import test_tabs { css }
 import server/scenarios { TestClient, wait }
 import ../access { Action }
+import ../layout
 import ../logbook
 import ../main { play }
-import ../team { claiming, report_down, small_team }
+import ../team { as_seen, claiming, report_down, small_team, tank }
+import ../visits
 
 with scenarios, test_tabs
 
@@ -76,11 +79,47 @@ test "a change that the screen has drawn stops a decision once, whenever it came
     expect entry_count(team.bo) == entries + 1
 
     // A form stays open, but a question has to be asked again.
-    last = decision.presses.size - 1
-    for label in decision.presses[if tab.is_visible(decision.presses[last]) { last } else { 0 }..] {
+    from = if tab.count(css("dialog form")) > 0 { decision.presses.size - 1 } else { 0 }
+    for label in decision.presses[from..] { tab.click(label) }
+    expect entry_count(team.bo) == entries + 2
+  })
+}
+
+test "a fault that was reported before someone claimed it doesn't stop their confirmation" {
+  play(() => {
+    team = small_team(down: [])
+    tab = team.ana.open_tab("/?tank=55")
+    report_down(team.bo, [55])
+    wait(5s)
+    for label in ["Claim this repair", "Claim", "Confirm repair", "Yes, it's working"] {
       tab.click(label)
     }
 
-    expect entry_count(team.bo) == entries + 2
+    expect tank(team.bo, 55).status is :working
+  })
+}
+
+test "a note on ticked tanks can still be read if one of them is removed meanwhile" {
+  play(() => {
+    team = small_team(down: [])
+    tab = team.ana.open_tab("/tanks")
+    for label in ["Select T55", "Select T56", "Report 2 down"] { tab.click(label) }
+    tab.type("Note for whoever goes", "Hail")
+    team.coordinator.send(Server.layout.remove(as_seen(team.coordinator, [56])))
+    wait(5s)
+    expect tab.has_text(css("body"), "Hail") and tab.is_visible("Report 1 down")
+  })
+}
+
+test "what was typed about a repair can still be read if its claim is released meanwhile" {
+  play(() => {
+    team = small_team(down: [55])
+    team.ana.send(claiming([55]))
+    tab = team.ana.open_tab(each("/?tank=55", "/visits"))
+    tab.click("Confirm repair")
+    tab.type("What you did", "New battery")
+    team.coordinator.send(Server.visits.release(Seen.of(tank(team.coordinator, 55))))
+    wait(5s)
+    expect tab.has_text(css("body"), "New battery")
   })
 }
