@@ -1,7 +1,10 @@
 // The logbook's screen, in the array of 37 that board.tests describes.
+import calls { Seen }
 import test_tabs { css }
 import server/scenarios { wait }
+import ../layout
 import ../main { play }
+import ../tanks
 import ../team { claiming, new_team, report_down, report_working, working_team }
 
 with scenarios, test_tabs
@@ -43,5 +46,21 @@ test "each day's bar is as high as its count" {
 test "a new logbook is empty" {
   play(() => {
     expect new_team().observer.open_tab("/logbook").is_visible("Nothing has been recorded yet.")
+  })
+}
+
+test "a real tank doesn't inherit the past of the sample tank that had its number" {
+  play(() => {
+    team = new_team()
+    team.coordinator.send(Server.layout.load_sample())
+    report_down(team.ana, [101])
+    team.coordinator.send(Server.layout.remove(Seen.of(team.coordinator.send(Server.tanks.list()))))
+    _ = team.coordinator.send(Server.layout.add_list("number,name,column,row\n101,Alba,0,0"))
+
+    tab = team.observer.open_tab("/?tank=101")
+    expect tab.texts(css(".entries .what")) == ["Coordinator added it."]
+    tab.click("Logbook")
+    expect tab.is_visible("ana reported Puma Azul down: battery.")
+    expect tab.texts(css(".entries a")) == ["Alba"]
   })
 }
