@@ -83,6 +83,9 @@ export query page(_user: User, db: State, before: Text?) -> EntryPage {
 
 // One tank's latest entries, newest first.
 export query of_tank(_user: User, db: State, number: TankNumber) -> List<Entry> {
+  // Nothing is from before the tank was added, when its number may have been another's.
+  claim succeeds and every i in 1..result.size { result[i - 1].event is not :added }
+
   latest = db.logbook.all_with_key(it => it.tank, number).reversed().limit(page_size)
   latest.map(row => shown(db, row.key(), row.value()))
 }

@@ -302,3 +302,21 @@ test "a decision isn't refused for what has been done to another tank" (deeds: D
     expect attempt_as_seen(admin, :report_working, :middle, seen, today: 1)
   })
 }
+
+// ## Histories
+
+test "a tank's history has just what has been done to it since it was added" (deeds: Deeds)
+    with scenarios {
+  set_time_limit(5m)
+  play(() => {
+    admin = small_team(down: [55, 56]).coordinator
+    var own_ids = admin.send(Server.logbook.of_tank(55)).map(entry => copy entry.id)
+    for deed in deeds + [Deed.release, :remove, :add] + deeds {
+      if not attempt(admin, deed, :middle, today: 1) { continue }
+      if deed is :add { own_ids.clear() }
+      own_ids.insert(0, copy admin.send(Server.logbook.page(none)).entries[0].id)
+      history = admin.send(Server.logbook.of_tank(55))
+      expect history.map(entry => copy entry.id) == own_ids[..min(own_ids.size, 30)]
+    }
+  })
+}
