@@ -47,3 +47,4 @@ The brief is silent on these. Each has the answer that the app gives today.
 - The sample array can only be loaded while there are no tanks.
 - A trip suggests up to three unclaimed repairs, within six steps of one of its tanks.
 - A tank keeps its reports when it's renamed or moved. Its number never changes.
+- A tank's panel shows its latest 30 entries. One that's given a removed tank's number starts with no history, and the other's entries stay in the logbook.

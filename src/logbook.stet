@@ -3,7 +3,7 @@ import time
 import server/backend { Now, Tx, User }
 import ../share/hexagons
 import ../share/observatory { day_of }
-import ../share/tank_fields { TankNumber }
+import ../share/tank_fields { TankName, TankNumber }
 import ./account
 import ./board
 import ./state { Event, Logbook, Mention, State }
@@ -14,11 +14,14 @@ pub data Entry {
   at: Moment,
   author: Text,
   event: Event,
-  tanks: List<Mention>,
+  tanks: List<NamedTank>,
   tank_count: Int,
   note: Text,
   change: Int,
 }
+
+// Once a tank has been removed, its number may be given to another.
+pub data NamedTank { number: TankNumber, name: TankName, is_removed: Bool }
 
 // `next` is what to pass as `before` for the following page, if there is one.
 pub data EntryPage { entries: List<Entry>, next: Text? }
@@ -86,8 +89,15 @@ export query of_tank(_user: User, db: State, number: TankNumber) -> List<Entry> 
   // Nothing is from before the tank was added, when its number may have been another's.
   claim succeeds and every i in 1..result.size { result[i - 1].event is not :added }
 
-  latest = db.logbook.all_with_key(it => it.tank, number).reversed().limit(page_size)
-  latest.map(row => shown(db, row.key(), row.value()))
+  var history = List<Entry>()
+  for row in db.logbook.all_with_key(it => it.tank, number).reversed().limit(page_size) {
+    invariant every entry in history { entry.event is not :added }
+
+    history.push(shown(db, row.key(), row.value()))
+    if row.value().event is :added { break }
+  }
+
+  history
 }
 
 // The count at the end of each recent day, oldest first. It starts no earlier than the logbook.
@@ -107,14 +117,21 @@ export query trend(_user: User, db: State, now: Now) -> List<DayCount> {
 }
 
 fn shown(db: State, id: Str, saved: state.Entry) -> Entry {
+  first_few = saved.tanks[..min(saved.tanks.size, most_tanks_named)]
   Entry {
     id,
     at: saved.at,
     author: account.name_of(db, saved.author_id),
     event: saved.event,
-    tanks: saved.tanks[..min(saved.tanks.size, most_tanks_named)],
+    tanks: first_few.map(mention => named(db, id, mention)),
     tank_count: saved.tanks.size,
     note: saved.note,
     change: saved.change,
   }
+}
+
+fn named(db: State, entry_id: Str, mention: Mention) -> NamedTank {
+  Mention { number, name } = mention
+  removals_since = db.logbook.all_with_key(it => it.removed_tank, number).from(entry_id).count()
+  NamedTank { number, name, is_removed: removals_since > 0 }
 }

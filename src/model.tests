@@ -317,6 +317,13 @@ test "a tank's history has just what has been done to it since it was added" (de
       own_ids.insert(0, copy admin.send(Server.logbook.page(none)).entries[0].id)
       history = admin.send(Server.logbook.of_tank(55))
       expect history.map(entry => copy entry.id) == own_ids[..min(own_ids.size, 30)]
+
+      // The logbook links a name to the tank only if it's still that one.
+      for entry in admin.send(Server.logbook.page(none)).entries {
+        for named in entry.tanks.filter(it => it.number == 55) {
+          expect named.is_removed == (deed is :remove or not own_ids.has(entry.id))
+        }
+      }
     }
   })
 }

@@ -91,7 +91,7 @@ pub data Entry {
   change: Int,
 }
 
-pub data EntryIndexes { tank: store.Index<Int> }
+pub data EntryIndexes { tank: store.Index<Int>, removed_tank: store.Index<Int> }
 
 pub EntryIndexes is store.Indexes<Text, Entry> {
   fn add_keys(edit self, _id: Text, entry: Entry) {
@@ -101,7 +101,10 @@ pub EntryIndexes is store.Indexes<Text, Entry> {
         == ((old @tank).has(number) or any mention in entry.tanks { mention.number == number })
     }
 
-    for mention in entry.tanks { @tank.add(mention.number) }
+    for mention in entry.tanks {
+      @tank.add(mention.number)
+      if entry.event is :removed { @removed_tank.add(mention.number) }
+    }
   }
 }
 

@@ -34,7 +34,7 @@ view Mentions(entry: Entry) {
     if i > 0 {
       if i == entry.tanks.size - 1 { " and " } else { ", " }
     }
-    if entry.event is :removed {
+    if mention.is_removed {
       {mention.name}
     } else {
       <a href="/?tank={mention.number}">{mention.name}</a>
