@@ -21,4 +21,14 @@ test "a mistake is reported with its line" {
     == "Start with a line of headings: number, name, column and row."
 }
 
+test "a spreadsheet may have a column of remarks, even if its last tank has none" {
+  text = "number\tname\tcolumn\trow\tremarks\n1\tAlba\t0\t0\tBy the gate\n2\tBeto\t1\t0\t\n"
+  expect problem_in(text) == ""
+}
+
+test "blank lines above the headings are counted in a mistake's line" {
+  expect problem_in("\n\nnumber,name,column,row\n1,Alba,east,0")
+    == "Check “column” on line 4: must be a whole number"
+}
+
 test "any text is either read or refused" (text: Text) { _ = problem_in(text) }
