@@ -31,4 +31,28 @@ test "blank lines above the headings are counted in a mistake's line" {
     == "Check “column” on line 4: must be a whole number"
 }
 
+// A tank, with what else a sheet may have round it.
+data Line { tank: NewTank, remark: Text?, follows_blank_row: Bool }
+
+test "every tank in a sheet is read, whatever cells and rows round them are empty" (
+  lines: List<Line>,
+) {
+  if lines.is_empty() { return }
+  var out = csv.Writer.for_programs(each(',', '\t', ';'))
+  (has_margin, has_blank_ends) = (each(true, false), each(true, false))
+  margin: List<Text> = if has_margin { [""] } else { [] }
+  blank_row = margin + ["", "", "", "", ""]
+  out.write_row(margin + ["number", "name", "column", "row", "remarks"])
+  for line in lines {
+    NewTank { number, name, column, row } = line.tank
+    if line.follows_blank_row { out.write_row(blank_row) }
+    out.write_row(margin + ["{number}", name, "{column}", "{row}", line.remark else ""])
+  }
+
+  if has_blank_ends { out.write_row(blank_row) }
+  ends = if has_blank_ends { " \n" } else { "" }
+  expect parse("{ends}{out.take_text()}{ends}")
+    == lines.map(line => NewTank { ..line.tank, name: line.tank.name.trim() })
+}
+
 test "any text is either read or refused" (text: Text) { _ = problem_in(text) }
