@@ -44,6 +44,7 @@ The brief is silent on these. Each has the answer that the app gives today.
 - A claim doesn't expire. Once its day has passed, it's marked overdue.
 - Reporting a tank as down again updates its fault and note. Its claim, and the time that it went down, stay.
 - Reporting a selection of tanks as working leaves out those that are claimed or already working.
+- A pasted list's blank rows, and any columns that it doesn't need, are ignored.
 - The sample array can only be loaded while there are no tanks.
 - A trip suggests up to three unclaimed repairs, within six steps of one of its tanks.
 - A tank keeps its reports when it's renamed or moved. Its number never changes.

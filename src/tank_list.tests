@@ -31,6 +31,11 @@ test "blank lines above the headings are counted in a mistake's line" {
     == "Check “column” on line 4: must be a whole number"
 }
 
+test "commas and line breaks in its cells don't hide that a list has tabs" {
+  row = "\t1\t\",\n\"\t0\t0\t\",\n\"\n"
+  expect parse("\tnumber\tname\tcolumn\trow\tremarks\n{row}{row}").size == 2
+}
+
 // A tank, with what else a sheet may have round it.
 data Line { tank: NewTank, remark: Text?, follows_blank_row: Bool }
 
