@@ -2,7 +2,7 @@
 // rings round number 55, and so 19 hexagons.
 import test_tabs { css }
 import server/scenarios { becomes_true, wait }
-import ../layout
+import ../layout { NewTank }
 import ../main { play }
 import ../tanks
 import ../team { claiming, lay_out, march, new_team, report_down, report_working, working_team }
@@ -118,6 +118,21 @@ test "a large map shows numbers once it's zoomed in, and a search zooms out agai
     tab.type("Find a tank", "nandu gris")
     tab.press_in("Find a tank", "enter")
     expect tab.address() == "/?tank=104" and tab.count(css(".numbered")) == 0
+  })
+}
+
+test "a tank is found by its name, though eight others have that name in theirs" {
+  play(() => {
+    team = new_team()
+    names = "Mariana Susana Juliana Diana Liliana Adriana Silvana Roxana Ana".words().list()
+    for i, name in names {
+      team.coordinator.send(Server.layout.add(NewTank { number: i + 1, name, column: i, row: 0 }))
+    }
+
+    tab = team.ana.open_tab("/")
+    tab.type("Find a tank", "Ana")
+    tab.press_in("Find a tank", "enter")
+    expect tab.address() == "/?tank=9"
   })
 }
 
