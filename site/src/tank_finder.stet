@@ -29,10 +29,16 @@ pub view TankFinder(all: List<Tank>, on.pick: Tank) {
   </div>
 }
 
-// The tanks are in order of number, so tank 12 comes before 112.
+// Enter picks the first, so that's the tank whose whole number or name was typed. The rest stay in
+// order of number.
 fn best_matches(all: [Tank], typed: Str) -> List<Tank> {
   if typed.is_empty() { return [] }
   var found = all.filter(tank => text_search.contains(words.label(tank), typed))
+  found.sort_by(tank => ("{tank.number}" != typed, not is_named(tank, typed)))
   found.truncate(most_matches)
   found
+}
+
+fn is_named(tank: Tank, typed: Str) -> Bool {
+  text_search.fold(tank.name.trim()) == text_search.fold(typed)
 }
