@@ -2,6 +2,7 @@
 import test_tabs { css }
 import server/scenarios
 import ../../share/hexagons { at }
+import ../layout { NewTank }
 import ../main { play }
 import ../team { lay_out, new_team, tank }
 
@@ -44,6 +45,15 @@ test "a tank is renamed and moved to a picked site, and then removed" {
     tab.click("Remove Alba")
     tab.click("Remove")
     expect tab.count(css(".tank")) == 6
+  })
+}
+
+test "no site is offered beyond the last row" {
+  play(() => {
+    coordinator = new_team().coordinator
+    coordinator.send(Server.layout.add(NewTank { number: 1, name: "Alba", column: 0, row: 200 }))
+    tab = coordinator.open_tab("/layout")
+    expect not tab.is_visible("Free site at column -1, row 201") and tab.count(css(".free")) == 4
   })
 }
 
