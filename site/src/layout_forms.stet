@@ -3,7 +3,6 @@ import editing { Draft }
 import widgets/dialog { Dialog }
 import widgets/toasts
 import ../../share/grid { Site }
-import ../../share/tank_fields { Coordinate }
 import ../../src/layout { Placement }
 import ../../src/tanks { Tank }
 import ./frame { Field }
@@ -39,8 +38,8 @@ pub view EditTankForm(tank: Tank, picked: Site?, on.close) {
     restart on picked
 
     site = picked else return
-    @draft.column.set(Coordinate.of(site.column) else return)
-    @draft.row.set(Coordinate.of(site.row) else return)
+    @draft.column.set(site.column)
+    @draft.row.set(site.row)
   }
 
   <form

@@ -1,5 +1,6 @@
 // Where the coordinator maintains the layout. The map's free sites can be picked too.
 import ../../share/grid { Site }
+import ../../share/tank_fields { Coordinate }
 import ../../src/board
 import ../../src/layout
 import ../../src/tanks { Tank }
@@ -82,5 +83,9 @@ view Start(is_empty: Bool, on.add) {
 fn free_sites(all: [Tank]) -> List<Site> {
   if all.is_empty() { return [Site { column: 0, row: 0 }] }
   taken = Set.of(all.map(tank => tank.site))
-  Set.of(all.flat_map(tank => tank.site.hexagon())).difference(taken).keys()
+  Set.of(all.flat_map(tank => tank.site.hexagon())).difference(taken).keys().filter(is_on_grid)
+}
+
+fn is_on_grid(site: Site) -> Bool {
+  Coordinate.of(site.column) is not none and Coordinate.of(site.row) is not none
 }

@@ -1,5 +1,3 @@
-import ../../share/tank_fields { Coordinate }
-
 fn tank_at(site: Site) -> Tank { Tank { number: 1, name: "Alba", site, allowed: [] } }
 
 test "the free sites are just those beside a tank where another could be added" (
