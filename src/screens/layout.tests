@@ -48,6 +48,18 @@ test "a tank is renamed and moved to a picked site, and then removed" {
   })
 }
 
+test "a new tank's name stays when another site is picked for it" {
+  play(() => {
+    team = new_team()
+    lay_out(team, 0)
+    tab = team.coordinator.open_tab("/layout")
+    tab.click("Add a tank")
+    tab.type("Name", "Alba")
+    tab.click("Free site at column -1, row 1")
+    expect tab.value("Name") == "Alba"
+  })
+}
+
 test "no site is offered beyond the last row" {
   play(() => {
     coordinator = new_team().coordinator
