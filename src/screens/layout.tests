@@ -100,3 +100,51 @@ test "a technician has no link to the screen, and is turned away from its addres
     expect tab.is_visible("Go to the board") and tab.count(css(".free")) == 0
   })
 }
+
+type Input = name | number | column | pick_north | pick_south
+type Inputs = List<Input> where 3 <= it.size <= 6
+
+test "in whatever order a tank's form is filled in, it keeps the last word on each field" (
+  inputs: Inputs,
+) {
+  set_time_limit(5m)
+  is_new = each(true, false)
+  play(() => {
+    team = new_team()
+    lay_out(team, 0)
+    tab = team.coordinator.open_tab("/layout")
+    tab.click(if is_new { "Free site at column 1, row 0" } else { "T55 (55), unreported" })
+    tab.type("Name", "Alba")
+    var expected = NewTank {
+      number: if is_new { 56 } else { 55 },
+      name: "Alba",
+      column: Int(is_new),
+      row: 0,
+    }
+
+    for input in inputs {
+      match input {
+        :name => {
+          tab.type("Name", "Beto")
+          expected.name = "Beto"
+        }
+        :number => if is_new {
+          tab.type("Number", "7")
+          expected.number = 7
+        }
+        :column => {
+          tab.type("Column", "9")
+          expected.column = 9
+        }
+        :pick_north | :pick_south => {
+          (expected.column, expected.row) = (0, if input is :pick_north { 1 } else { -1 })
+          tab.click("Free site at column 0, row {expected.row}")
+        }
+      }
+    }
+
+    tab.click(if is_new { "Add tank" } else { "Save" })
+    saved = tank(team.ana, expected.number)
+    expect saved.name == expected.name and saved.site == at(expected.column, expected.row)
+  })
+}
