@@ -8,7 +8,11 @@ import ../../src/tanks { Tank }
 import ./frame { Field }
 import ./remove_tanks { RemoveTanks }
 
-pub view AddTankForm(site: Site, number: Int, on.close) {
+// A free site that was picked on the map. The count makes a second pick of the same site take
+// effect, since its column or row may have been typed over.
+pub data Pick { site: Site, count: Int }
+
+pub view AddTankForm(picked: Pick, number: Int, on.close) {
   // allow(unchecked-edit): The number and the site are only suggestions, and replace nothing.
   <form
     on.submit={
@@ -19,9 +23,9 @@ pub view AddTankForm(site: Site, number: Int, on.close) {
     <h2>"Add a tank"</h2>
     <Field label="Name" name="name" required autocomplete="off" autofocus/>
     <Field label="Number" name="number" type="number" value="{number}" required/>
-    <div class="two-fields">
-      <Field label="Column" name="column" type="number" value="{site.column}" required/>
-      <Field label="Row" name="row" type="number" value="{site.row}" required/>
+    <div class="two-fields" key={picked.count}>
+      <Field label="Column" name="column" type="number" value="{picked.site.column}" required/>
+      <Field label="Row" name="row" type="number" value="{picked.site.row}" required/>
     </div>
     <footer>
       <button class="primary">"Add tank"</button>
@@ -30,14 +34,13 @@ pub view AddTankForm(site: Site, number: Int, on.close) {
   </form>
 }
 
-// `picked` is the free site that was last picked on the map.
-pub view EditTankForm(tank: Tank, picked: Site?, on.close) {
+pub view EditTankForm(tank: Tank, picked: Pick?, on.close) {
   var draft = Draft.of(Placement { name: tank.name, column: tank.site.column, row: tank.site.row })
 
   task follow_the_map {
     restart on picked
 
-    site = picked else return
+    site = picked?.site else return
     @draft.column.set(site.column)
     @draft.row.set(site.row)
   }

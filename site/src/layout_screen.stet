@@ -6,7 +6,7 @@ import ../../src/layout
 import ../../src/tanks { Tank }
 import ./array_map { ArrayMap, FreeSite }
 import ./frame { Shell }
-import ./layout_forms { AddListDialog, AddTankForm, EditTankForm }
+import ./layout_forms { AddListDialog, AddTankForm, EditTankForm, Pick }
 import ./tank_finder { TankFinder }
 
 view LayoutScreen() at "/layout" in Shell {
@@ -14,14 +14,16 @@ view LayoutScreen() at "/layout" in Shell {
   live next_number = await Server.layout.next_number()
   live overview = await Server.board.overview()
   var number: Int? = none
-  var site: Site? = none
+  var picked: Pick? = none
   live chosen = @overview.tanks.filter(tank => @number == tank.number)
   live free = free_sites(@overview.tanks)
 
   fn choose(tank: Tank?) {
     @number = tank?.number
-    @site = none
+    @picked = none
   }
+
+  fn pick(site: Site) { @picked = Pick { site, count: (@picked?.count else 0) + 1 } }
 
   <title>"Layout"</title>
   <main class="workspace">
@@ -34,7 +36,7 @@ view LayoutScreen() at "/layout" in Shell {
           on.pick={choose(value)}
         >
           for place in @free key place.label() {
-            <FreeSite site={place} is_chosen={@site == place} on.pick={@site = place}/>
+            <FreeSite site={place} is_chosen={@picked?.site == place} on.pick={pick(place)}/>
           }
         </ArrayMap>
       </div>
@@ -42,19 +44,17 @@ view LayoutScreen() at "/layout" in Shell {
     <aside class="side-panel">
       <h1>"Layout"</h1>
       if @chosen is [tank] {
-        <EditTankForm key={tank.number} tank={tank} picked={@site} on.close={choose(none)}/>
-      } else if @site is some(place) {
-        <AddTankForm
-          key={place.label()}
-          site={place}
-          number={@next_number}
-          on.close={choose(none)}
-        />
+        <EditTankForm key={tank.number} tank={tank} picked={@picked} on.close={choose(none)}/>
+      } else if @picked is some(picked) {
+        <AddTankForm picked={picked} number={@next_number} on.close={choose(none)}/>
       } else {
         if not @overview.tanks.is_empty() {
           <TankFinder all={@overview.tanks} on.pick={choose(value)}/>
         }
-        <Start is_empty={@overview.tanks.is_empty()} on.add={@site = @free.first()}/>
+        <Start
+          is_empty={@overview.tanks.is_empty()}
+          on.add={if @free.first() is some(site) { pick(site) }}
+        />
       }
     </aside>
   </main>

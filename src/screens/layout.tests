@@ -60,6 +60,16 @@ test "a new tank's name stays when another site is picked for it" {
   })
 }
 
+test "picking the same site again undoes a column that was typed" {
+  play(() => {
+    tab = new_team().coordinator.open_tab("/layout")
+    tab.click("Add a tank")
+    tab.type("Column", "9")
+    tab.press_in("Free site at column 0, row 0", "enter")
+    expect tab.value("Column") == "0"
+  })
+}
+
 test "no site is offered beyond the last row" {
   play(() => {
     coordinator = new_team().coordinator
@@ -113,7 +123,10 @@ test "in whatever order a tank's form is filled in, it keeps the last word on ea
     team = new_team()
     lay_out(team, 0)
     tab = team.coordinator.open_tab("/layout")
-    tab.click(if is_new { "Free site at column 1, row 0" } else { "T55 (55), unreported" })
+    tab.press_in(
+      if is_new { "Free site at column 1, row 0" } else { "T55 (55), unreported" },
+      "enter",
+    )
     tab.type("Name", "Alba")
     var expected = NewTank {
       number: if is_new { 56 } else { 55 },
@@ -138,7 +151,9 @@ test "in whatever order a tank's form is filled in, it keeps the last word on ea
         }
         :pick_north | :pick_south => {
           (expected.column, expected.row) = (0, if input is :pick_north { 1 } else { -1 })
-          tab.click("Free site at column 0, row {expected.row}")
+
+          // Two clicks in a row would zoom the map.
+          tab.press_in("Free site at column 0, row {expected.row}", "enter")
         }
       }
     }
