@@ -54,13 +54,21 @@ export mutation load_sample(_: Staff, edit db: State, edit tx: Tx) {
 }
 
 fn add_all(edit db: State, edit tx: Tx, listed: [NewTank]) {
+  // `State.rules` lets a tank be added in any condition, for the sample's sake.
+  claim if succeeds { are_unreported(db, listed) }
+
   for at, tank in listed {
     invariant rules.only_added(old db, db, listed[..at])
+    invariant are_unreported(db, listed[..at])
 
     insert(edit db, tank, :unreported)
   }
 
   logbook.record(edit db, edit tx, :added, mentions(listed))
+}
+
+spec fn are_unreported(db: State, listed: [NewTank]) -> Bool {
+  every tank in listed { db.tanks.row(tank.number)?.condition is some(:unreported) }
 }
 
 fn insert(edit db: State, tank: NewTank, condition: Condition) {
