@@ -7,6 +7,13 @@ The brief is silent on these. Each has the answer that the app gives today.
 - **How close are the tanks of a "neighboring pair"?** Close enough to share a hexagon, so they may be next to each other or two steps apart. A pair is ranked when some hexagon lacks only those two.
 - **Are pairs and single tanks ranked together?** Yes, by all the hexagons that each restores, so a pair usually comes above a single tank. The board can list either kind alone.
 - **Who may look?** Only people whom a coordinator has invited, since the board says where unattended equipment stands and when someone will be there.
+- **Should a report on many tanks replace the faults of those that are already down?** Today it does, with no warning. So when a radio tower fails, a tank's water leak becomes a radio fault, and the tank may then be reported working with the rest. The old note stays in its history. The report could leave such tanks out instead.
+- **Is a working tank still working once it's been moved?** Today it is, which suits correcting a typo, but it completes hexagons at its new site with no new report. A move could make it unreported instead.
+- **Should a pair's gain include a tank that someone else has claimed?** Today it does, and the row names the holder. The pair could be left out until that repair is confirmed.
+- **Should a claim be refused if the tank was moved, or its fault changed, while the form was open?** Today it's accepted, as long as the tank is still down and unclaimed.
+- **Should someone's invitations end when they're disabled?** Today they don't, so a coordinator who is leaving can invite a second address of their own. It's listed under People, where it can be withdrawn.
+- **If two coordinators change the same person's role or access at once, which wins?** The one that reaches the server last, with no warning.
+- **May two people have the same name?** Today they may, and the board and the logbook then can't tell them apart. Everyone whom ADMIN_EMAIL adds is "Coordinator", and no name can be changed after joining.
 
 ## Rules that always hold
 ### Who may do what
@@ -46,6 +53,8 @@ The brief is silent on these. Each has the answer that the app gives today.
 - Reporting a selection of tanks as working leaves out those that are claimed or already working.
 - A pasted list's blank rows, and any columns that it doesn't need, are ignored.
 - The sample array can only be loaded while there are no tanks.
+- An entry about more than three tanks only says how many. Each of them has it in its own history.
+- The search lists up to eight tanks, starting with one whose whole number or name was typed.
 - A trip suggests up to three unclaimed repairs, within six steps of one of its tanks.
 - A tank keeps its reports when it's renamed or moved. Its number never changes.
 - A tank's panel shows its latest 30 entries. One that's given a removed tank's number starts with no history, and the other's entries stay in the logbook.
