@@ -3,21 +3,13 @@
 ## Open questions
 The brief is silent on these. Each has the answer that the app gives today.
 
-- **Who confirms a repair?** The technician who holds its claim. No second person has to agree.
-- **How close are the tanks of a "neighboring pair"?** Close enough to share a hexagon, so they may be next to each other or two steps apart. A pair is ranked when some hexagon lacks only those two.
-- **Are pairs and single tanks ranked together?** Yes, by all the hexagons that each restores, so a pair usually comes above a single tank. The board can list either kind alone.
-- **Who may look?** Only people whom a coordinator has invited, since the board says where unattended equipment stands and when someone will be there.
 - **Should a report on many tanks replace the faults of those that are already down?** Today it does, with no warning. So when a radio tower fails, a tank's water leak becomes a radio fault, and the tank may then be reported working with the rest. The old note stays in its history. The report could leave such tanks out instead.
-- **Is a working tank still working once it's been moved?** Today it is, which suits correcting a typo, but it completes hexagons at its new site with no new report. A move could make it unreported instead.
-- **Should a pair's gain include a tank that someone else has claimed?** Today it does, and the row names the holder. The pair could be left out until that repair is confirmed.
 - **Should a claim be refused if the tank was moved, or its fault changed, while the form was open?** Today it's accepted, as long as the tank is still down and unclaimed.
 - **Should someone's invitations end when they're disabled?** Today they don't, so a coordinator who is leaving can invite a second address of their own. It's listed under People, where it can be withdrawn.
-- **If two coordinators change the same person's role or access at once, which wins?** The one that reaches the server last, with no warning.
-- **May two people have the same name?** Today they may, and the board and the logbook then can't tell them apart. Everyone whom ADMIN_EMAIL adds is "Coordinator", and no name can be changed after joining.
 
 ## Rules that always hold
 ### Who may do what
-- Someone who isn't signed in sees nothing and changes nothing.
+- Only invited people may look. Someone who isn't signed in sees nothing and changes nothing.
 - An **observer** sees the array, the ranking, the visits and the logbook, and changes none of them.
 - A **technician** also reports tanks as working or down, claims repair visits, and confirms, reschedules or releases their own.
 - A **coordinator** does all that a technician does. Only a coordinator adds, renames, moves or removes a tank, releases someone else's claim, invites people, gives roles, or sees email addresses.
@@ -27,12 +19,14 @@ The brief is silent on these. Each has the answer that the app gives today.
 - A repair's gain is the number of hexagons that aren't complete now and would be after it.
 - The gain of a pair, or of a longer trip, never counts a hexagon twice.
 - A claimed repair adds nothing until it's confirmed, either to the count or to another repair's gain.
-- The ranking lists each tank that's down and each pair, once, and nothing else.
+- A pair is two tanks that some hexagon lacks alone, so they may be next to each other or two steps apart.
+- The ranking lists each tank that's down and each pair, once, and nothing else. Pairs and single tanks are ranked together, by all the hexagons that each restores.
+- A pair with a claimed tank stays listed, with the gain of repairing both, and names the holder.
 
 ### Claims
 - Only one technician holds a tank's claim, and it never passes to another without being released.
 - Only a tank that's down can be claimed, and nobody claims one in someone else's name.
-- A claimed tank only becomes working when its holder confirms the repair.
+- A claimed tank only becomes working when its holder confirms the repair. The holder alone confirms it, and nobody else has to agree.
 - Only its holder changes a claim, though a coordinator can release it.
 - A claimed tank isn't moved or removed.
 - A claim is only held by someone who can confirm it. So someone who is disabled, or made an observer, loses their claims.
@@ -56,5 +50,7 @@ The brief is silent on these. Each has the answer that the app gives today.
 - An entry about more than three tanks only says how many. Each of them has it in its own history.
 - The search lists up to eight tanks, starting with one whose whole number or name was typed.
 - A trip suggests up to three unclaimed repairs, within six steps of one of its tanks.
-- A tank keeps its reports when it's renamed or moved. Its number never changes.
+- A tank keeps its report when it's renamed or moved, since a move corrects the map. Its number never changes.
 - A tank's panel shows its latest 30 entries. One that's given a removed tank's number starts with no history, and the other's entries stay in the logbook.
+- Of two coordinators' changes to one person, the later stands, with no warning.
+- Two people may share a name. Everyone whom ADMIN_EMAIL adds is "Coordinator", and no name can be changed after joining.
