@@ -1,9 +1,13 @@
 // The table of tanks.
-import test_tabs { css }
-import server/scenarios { becomes_true }
+import test_tabs { BrowserTab, css }
+import server/scenarios { TestClient, becomes_true, wait }
+import ../logbook
 import ../main { play }
+import ../reports
 import ../tanks
-import ../team { claiming, lay_out, new_team, report_down, tank, working_team }
+import ../team {
+  Team, as_seen, claiming, lay_out, new_team, report_down, small_team, tank, working_team,
+}
 
 with scenarios, test_tabs
 
@@ -85,5 +89,37 @@ test "the coordinator removes every tank, and not just those on the first page" 
     tab.click("Remove 37 tanks")
     tab.click("Remove")
     expect team.ana.send(Server.tanks.list()).is_empty()
+  })
+}
+
+// ## When a radio tower fails
+
+// A single hexagon, in which 56 leaks.
+fn team_with_a_leak() -> Team {
+  team = small_team(down: [])
+  team.ana.send(Server.reports.down(as_seen(team.ana, [56]), :water_leak, "Liner torn"))
+  team
+}
+
+fn tick_all(person: TestClient) -> BrowserTab {
+  tab = person.open_tab("/tanks")
+  tab.click(css("thead input[type=checkbox]"))
+  tab
+}
+
+test "a tower's failure leaves out a tank that's already down, and keeps its leak and its claim" {
+  play(() => {
+    team = team_with_a_leak()
+    team.bo.send(claiming([56]))
+    leaking = tank(team.ana, 56)
+    wait(5m)
+
+    tab = tick_all(team.ana)
+    tab.click("Report 7 down")
+    tab.type("Fault", "radio")
+    tab.click("Save report")
+    expect tank(team.ana, 56) == leaking and tank(team.ana, 55).fault == :radio
+    entry = team.ana.send(Server.logbook.page(none)).entries[0]
+    expect entry.event == :reported_down(:radio) and entry.tank_count == 6
   })
 }
