@@ -88,6 +88,15 @@ pub fn is_event(event: Event, before: Tank?, after: Tank?) -> Bool {
   }
 }
 
+// No other event can replace a fault, by `is_event`. So the tanks that are reported down together
+// either had none, or all had the same one.
+pub fn keeps_known_faults(before: State, entry: Entry) -> Bool {
+  if entry.event is not :reported_down(_) { return true }
+  first = entry.tanks.first() else return true
+  fault = before.tanks.get(first.number)?.fault()
+  entry.tanks.all(mention => before.tanks.get(mention.number)?.fault() == fault)
+}
+
 pub fn has_true_count(before: State, after: State, entry: Entry) -> Bool {
   entry.hexagons == hexagons.complete(board.working_sites(after.tanks)).size
     and entry.change == entry.hexagons - logbook.latest_count(before.logbook)

@@ -29,7 +29,7 @@ pub data Tank {
   condition: Condition = :unreported,
 }
 
-// The rules call these three just as the code does, so only their own claims would catch a slip.
+// The rules call these four just as the code does, so only their own claims would catch a slip.
 pub fn Tank.site(self) -> Site {
   claim result.column == @column and result.row == @row
 
@@ -40,6 +40,12 @@ pub fn Tank.visit(self) -> Visit? {
   claim if @condition is :down(outage) { result == outage.visit } else { result is none }
 
   if @condition is :down(outage) { outage.visit } else { none }
+}
+
+pub fn Tank.fault(self) -> Fault? {
+  claim if @condition is :down(outage) { result == outage.fault } else { result is none }
+
+  if @condition is :down(outage) { outage.fault } else { none }
 }
 
 // A tank that isn't down has no visit to change, and stays as it is.
@@ -201,6 +207,14 @@ pub State is saved_state.Stored {
 
     kept_events = tx.keeps_rule("an entry says what happened, and when", says_what_happened)
     proved require kept_events
+
+    keeps_faults = logbook.all_changes(before.logbook, (_, _, entry) => {
+      rules.keeps_known_faults(before, entry else return true)
+    })
+
+    kept_faults =
+      tx.keeps_rule("a report only replaces a fault that all its tanks had", keeps_faults)
+    proved require kept_faults
 
     has_true_count = logbook.all_changes(before.logbook, (_, _, entry) => {
       rules.has_true_count(before, after, entry else return true)

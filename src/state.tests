@@ -66,7 +66,10 @@ fn array() -> State {
 
 // Returns the first rule that a change breaks, or "". It's made at noon on March 5.
 fn broken_by_change(user: Person, change: fn(edit State, edit saved_state.Tx)) -> Text {
-  before = array()
+  broken_from(array(), user, change)
+}
+
+fn broken_from(before: State, user: Person, change: fn(edit State, edit saved_state.Tx)) -> Text {
   var after = copy before
   var tx = saved_state.fake_tx(user.id(), noon, user.role.rank())
   tx.members = accounts()
@@ -244,6 +247,32 @@ test "an entry can't pass over a second change to its tank" {
   expect broken_by(:coordinator, each(Event.edited, :reported_working), 1, both) == rule
   reworded = Outage { fault: :radio, note: "", since: Moment.epoch() }
   expect broken_by_condition(:ana, :released, 3, :down(reworded)) == rule
+}
+
+// Ana reports these tanks down for their radio link. Tank 4 had a leak.
+fn broken_by_report(numbers: [TankNumber]) -> Text {
+  var before = array()
+  leak = Outage { fault: :water_leak, note: "", since: Moment.epoch() }
+  before.tanks.insert(4, Tank { name: "Dora", column: 3, row: 0, condition: :down(leak) })
+  broken_from(before, :ana, (db, _) => {
+    var mentions = List<Mention>()
+    for number in numbers {
+      tank = before.tanks.get(number) else panic("no such tank")
+      outage = Outage { ..leak, fault: :radio, visit: tank.visit() }
+      db.tanks.put(number, Tank { ..tank, condition: :down(outage) })
+      mentions.push(Mention { number, name: tank.name })
+    }
+
+    db.logbook.insert("second", entry_by(:ana, :reported_down(:radio), mentions))
+  })
+}
+
+test "a report only replaces a fault that all its tanks had" {
+  rule = "a report only replaces a fault that all its tanks had"
+  expect broken_by_report([1]) == "" and broken_by_report([4]) == ""
+  expect broken_by_report([2, 3]) == ""
+  expect broken_by_report([1, 4]) == rule and broken_by_report([4, 1]) == rule
+  expect broken_by_report([2, 3, 4]) == rule
 }
 
 test "an entry has the true count of hexagons" {
