@@ -3,7 +3,6 @@
 ## Open questions
 The brief is silent on these. Each has the answer that the app gives today.
 
-- **Should a report on many tanks replace the faults of those that are already down?** Today it does, with no warning. So when a radio tower fails, a tank's water leak becomes a radio fault, and the tank may then be reported working with the rest. The old note stays in its history. The report could leave such tanks out instead.
 - **Should a claim be refused if the tank was moved, or its fault changed, while the form was open?** Today it's accepted, as long as the tank is still down and unclaimed.
 - **Should someone's invitations end when they're disabled?** Today they don't, so a coordinator who is leaving can invite a second address of their own. It's listed under People, where it can be withdrawn.
 
@@ -22,6 +21,9 @@ The brief is silent on these. Each has the answer that the app gives today.
 - A pair is two tanks that some hexagon lacks alone, so they may be next to each other or two steps apart.
 - The ranking lists each tank that's down and each pair, once, and nothing else. Pairs and single tanks are ranked together, by all the hexagons that each restores.
 - A pair with a claimed tank stays listed, with the gain of repairing both, and names the holder.
+
+### Faults
+- A tank's fault is replaced only by a report whose down tanks all share that fault.
 
 ### Claims
 - Only one technician holds a tank's claim, and it never passes to another without being released.
@@ -43,7 +45,8 @@ The brief is silent on these. Each has the answer that the app gives today.
 - Repairs with the same gain are ranked by fewer tanks, then by the longest outage, then by the lowest numbers. A repair that restores nothing is still listed, last.
 - Days are the observatory's, three hours behind UTC. A visit can be planned up to 90 days ahead.
 - A claim doesn't expire. Once its day has passed, it's marked overdue.
-- Reporting a tank as down again updates its fault and note. Its claim, and the time that it went down, stay.
+- A report of tanks down leaves out those that are already down, claimed or not. They stay exactly as they were, and aren't in its entry. The form says how many beforehand, and if that's all of them, nothing is saved.
+- The exception is a new diagnosis. When all the chosen tanks, one or several, are down with the same fault, the report replaces their fault and notes, and the form says so. Their claims, and the times that they went down, stay. "Cause unknown" is a fault like any other.
 - Reporting a selection of tanks as working leaves out those that are claimed or already working.
 - A pasted list's blank rows, and any columns that it doesn't need, are ignored.
 - The sample array can only be loaded while there are no tanks.

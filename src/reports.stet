@@ -1,7 +1,8 @@
 // Reporting tanks as working or down. A report can cover many, as when a radio tower fails.
 import calls { Seen }
 import server/backend { Tx, User }
-import ../share/tank_fields { Fault, Note }
+import ../share/faults
+import ../share/tank_fields { Fault, Note, TankNumber }
 import ./access
 import ./logbook
 import ./rules
@@ -28,7 +29,7 @@ export mutation down(
   fault: Fault,
   note: Note,
 ) {
-  numbers = tanks.unchanged(db, user, seen)
+  numbers = to_report_down(db, user, tanks.unchanged(db, user, seen))
   for at, number in numbers {
     invariant rules.only_did(old db, db, :reported_down(fault), numbers[..at])
 
@@ -42,4 +43,24 @@ export mutation down(
   }
 
   logbook.record(edit db, edit tx, :reported_down(fault), logbook.mentions(db, numbers), note)
+}
+
+// A tank that's already down keeps its own fault, unless the report is a new diagnosis.
+fn to_report_down(db: State, user: User, chosen: [TankNumber]) -> List<TankNumber> {
+  claim if succeeds {
+    every a in result {
+      every b in result { db.tanks.row(a)?.fault() == db.tanks.row(b)?.fault() }
+    }
+  }
+
+  known = chosen.map(number => access.tank_for(db, user, number, :report_down).fault())
+  if faults.is_new_diagnosis(known) { return chosen }
+  others = chosen.filter(number => db.tanks.get(number)?.fault() is none)
+  if others.is_empty() {
+    fail calls.invalid(
+      "Nothing was saved, since these tanks are already down with different faults."
+    )
+  }
+
+  others
 }

@@ -4,6 +4,7 @@ import calls { Seen }
 import time
 import widgets/dialog { Dialog }
 import widgets/toasts
+import ../../share/faults
 import ../../share/observatory { most_days_ahead }
 import ../../share/tank_fields { Fault }
 import ../../src/reports
@@ -14,6 +15,9 @@ import ./words
 
 pub view ReportDownDialog(seen: Seen<List<Tank>>, on.done, on.close) {
   live only = if seen.value is [tank] { some(tank) } else { none }
+  live is_diagnosis = faults.is_new_diagnosis(seen.value.map(tank => tank.fault))
+  live reported = seen.value.filter(tank => @is_diagnosis or tank.fault is none)
+  live left_out = seen.value.size - @reported.size
 
   <Dialog aria-label="Report a fault" on.close={on.close()}>
     <form
@@ -23,7 +27,20 @@ pub view ReportDownDialog(seen: Seen<List<Tank>>, on.done, on.close) {
         on.close()
       }
     >
-      <h2>"What's wrong with {words.several(seen.value)}?"</h2>
+      <h2>
+        "What's wrong with {words.several(if @reported.is_empty() { seen.value } else { @reported })}?"
+      </h2>
+      if @is_diagnosis {
+        <p class="alert warning">
+          if @only is none {
+            "This replaces their fault and notes."
+          } else {
+            "This replaces its fault and note."
+          }
+        </p>
+      } else if @left_out > 0 {
+        <p class="alert warning">{why_left_out(@left_out, seen.value.size)}</p>
+      }
       <label>
         "Fault"
         <select name="fault" value={(@only?.fault else Fault.unknown).name}>
@@ -34,6 +51,16 @@ pub view ReportDownDialog(seen: Seen<List<Tank>>, on.done, on.close) {
       <Buttons accept="Save report" on.cancel={on.close()}/>
     </form>
   </Dialog>
+}
+
+fn why_left_out(count: Int, chosen: Int) -> Text {
+  if count == 1 {
+    return "1 tank is left out, since it's already down. It keeps its fault and note."
+  }
+
+  tanks = "{count.with_commas()} tanks are left out, since they're already down"
+  if count < chosen { return "{tanks}. They keep their faults and notes." }
+  "All {tanks} with different faults. To change a fault, tick only tanks that share it."
 }
 
 pub view ClaimDialog(chosen: List<Tank>, today: time.Date, on.close) {

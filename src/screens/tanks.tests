@@ -34,6 +34,7 @@ test "a technician reports a whole new array working, and then two of its tanks 
     tab.click("Select T45")
     tab.click("Select T65")
     tab.click("Report 2 down")
+    expect warnings(tab).is_empty()
     tab.type("Fault", "radio")
     tab.click("Save report")
     expect tab.texts(css("tbody .badge")).join(" ")
@@ -107,6 +108,8 @@ fn tick_all(person: TestClient) -> BrowserTab {
   tab
 }
 
+fn warnings(tab: BrowserTab) -> List<Text> { tab.texts(css("dialog .alert")) }
+
 test "a tower's failure leaves out a tank that's already down, and keeps its leak and its claim" {
   play(() => {
     team = team_with_a_leak()
@@ -116,10 +119,58 @@ test "a tower's failure leaves out a tank that's already down, and keeps its lea
 
     tab = tick_all(team.ana)
     tab.click("Report 7 down")
+    expect tab.is_visible("What's wrong with 6 tanks?")
+    expect warnings(tab)
+      == ["1 tank is left out, since it's already down. It keeps its fault and note."]
     tab.type("Fault", "radio")
     tab.click("Save report")
     expect tank(team.ana, 56) == leaking and tank(team.ana, 55).fault == :radio
     entry = team.ana.send(Server.logbook.page(none)).entries[0]
     expect entry.event == :reported_down(:radio) and entry.tank_count == 6
+  })
+}
+
+test "the form counts each tank that it leaves out, even if those share a fault" {
+  play(() => {
+    tab = tick_all(small_team(down: [55, 56]).ana)
+    tab.click("Report 7 down")
+    expect warnings(tab)
+      == ["2 tanks are left out, since they're already down. They keep their faults and notes."]
+  })
+}
+
+test "tanks with the same fault get a new diagnosis, but not once their faults differ" {
+  play(() => {
+    team = small_team(down: [])
+    team.ana.send(Server.reports.down(as_seen(team.ana, [55, 56]), :unknown, "Silent"))
+    since = tank(team.ana, 55).since
+    wait(5m)
+
+    tab = team.ana.open_tab("/tanks")
+    for label in ["Select T55", "Select T56", "Report 2 down"] { tab.click(label) }
+    expect warnings(tab) == ["This replaces their fault and notes."]
+    tab.type("Fault", "battery")
+    tab.click("Save report")
+    for now in as_seen(team.ana, [55, 56]).value {
+      expect now.fault == :battery and now.note == "" and now.since == since
+    }
+
+    for label in ["Select T56", "Report 1 down"] { tab.click(label) }
+    expect warnings(tab) == ["This replaces its fault and note."]
+    tab.type("Fault", "water_leak")
+    tab.click("Save report")
+    entries = team.ana.send(Server.logbook.page(none))
+
+    for label in ["Select T55", "Select T56", "Report 2 down"] { tab.click(label) }
+    expect warnings(tab) == [
+      "All 2 tanks are left out, since they're already down with different faults. To change a fault, tick only tanks that share it.",
+    ]
+    tab.type("Fault", "radio")
+    tab.click("Save report")
+    expect tab.is_visible(
+      "Nothing was saved, since these tanks are already down with different faults."
+    )
+    expect team.ana.send(Server.logbook.page(none)) == entries
+    expect tank(team.ana, 55).fault == :battery and tank(team.ana, 56).fault == :water_leak
   })
 }
