@@ -174,3 +174,21 @@ test "tanks with the same fault get a new diagnosis, but not once their faults d
     expect tank(team.ana, 55).fault == :battery and tank(team.ana, 56).fault == :water_leak
   })
 }
+
+// The same, once the other six have been reported down for their radio link.
+fn team_without_a_tower() -> Team {
+  team = team_with_a_leak()
+  everything = as_seen(team.ana, [45, 46, 54, 55, 56, 64, 65])
+  team.ana.send(Server.reports.down(everything, :radio, ""))
+  team
+}
+
+test "a tower's return asks which faults are over, and leaves the leak as it was" {
+  play(() => {
+    team = team_without_a_tower()
+    leaking = tank(team.ana, 56)
+    tab = tick_all(team.ana)
+    tab.click("Report 7 working")
+    expect tank(team.ana, 56) == leaking
+  })
+}
