@@ -1,48 +1,75 @@
-// Reports on any mix of tanks, against a plain model that's written from NOTES.md.
+// Reports on every mix of up to three tanks, against a plain model that's written from NOTES.md.
+import calls { ExportCall, Seen }
 import server/scenarios { wait }
 import ../share/tank_fields { Fault }
+import ./layout
 import ./logbook
 import ./main { play }
 import ./reports
 import ./tanks { Tank }
-import ./team { Team, as_seen, claiming, lay_out, new_team, refusal, report_working }
+import ./team { Team, as_seen, claiming, new_team, report_working }
+import ./visits
 
 with scenarios
 
-// With so few, tanks often share one.
-table Known | fault: Fault {
-  radio     | :radio
-  leak      | :water_leak
-  unknown   | :unknown
+const known: List<Fault> = [:water_leak, :unknown]
+
+type Start = unreported | working | down(Fault) | claimed(Fault)
+
+fn mixes(size: Int) -> List<List<Start>> {
+  if size == 0 { return [[]] }
+  var starts: List<Start> = [:unreported, :working]
+  for fault in known { starts.extend([Start.down(fault), :claimed(fault)]) }
+  mixes(size - 1).flat_map(mix => starts.map(start => mix + [start]))
 }
 
-type Start = unreported | working | down(Known) | claimed(Known)
-type Starts = List<Start> where 1 <= it.size <= 4
+// Lays out the array afresh. Tanks 1, 2 and 3 get the starts. Tank 4 leaks, and is never chosen.
+fn start_over(team: Team, starts: [Start]) {
+  for tank in team.bo.send(Server.tanks.list()) {
+    if tank.status is :claimed { team.bo.send(Server.visits.release(Seen.of(tank))) }
+  }
 
-// The first few get the starts, and are chosen. The last is down too, and is never chosen.
-const numbers: List<Int> = [45, 46, 54, 55, 65]
+  earlier = team.coordinator.send(Server.tanks.list())
+  if not earlier.is_empty() {
+    team.coordinator.send(Server.layout.remove(Seen.of(earlier)))
+  }
 
-fn team_starting(starts: [Start]) -> Team {
-  team = new_team()
-  lay_out(team, 1)
-  team.bo.send(Server.reports.down(as_seen(team.bo, [65]), :radio, "Not chosen"))
+  list = "number,name,column,row\n1,A,1,0\n2,B,2,0\n3,C,3,0\n4,D,4,0"
+  _ = team.coordinator.send(Server.layout.add_list(list))
+  team.bo.send(Server.reports.down(as_seen(team.bo, [4]), :water_leak, "Not chosen"))
   for i, start in starts {
-    number = numbers[i]
+    number = i + 1
     if start is :working { report_working(team.bo, [number]) }
-    if start is :down(known) | :claimed(known) {
-      team.bo.send(Server.reports.down(as_seen(team.bo, [number]), known.fault, "About {number}"))
+    if start is :down(fault) | :claimed(fault) {
+      team.bo.send(Server.reports.down(as_seen(team.bo, [number]), fault, "About {number}"))
     }
 
     if start is :claimed(_) { team.bo.send(claiming([number])) }
   }
 
-  wait(5m)
-  team
+  wait(1s)
 }
 
-// Each tank is as it was, down to the size of its history, unless it's `reported`. Those are in one
-// new entry, and `is_right` is given each as it was and as it is.
-fn expect_only(team: Team, before: [Tank], reported: [Int], is_right: fn(Tank, Tank) -> Bool) {
+fn numbers_where(starts: [Start], is_wanted: fn(Start) -> Bool) -> List<Int> {
+  var numbers = List<Int>()
+  for i, start in starts {
+    if is_wanted(start) { numbers.push(i + 1) }
+  }
+
+  numbers
+}
+
+// Ana makes the call, which is refused if `reported` is empty. Those tanks are in one new entry,
+// and `is_right` is given each as it was and as it is. The rest are untouched, as are their
+// histories.
+fn expect_report(
+  team: Team,
+  call: ExportCall<()>,
+  reported: [Int],
+  is_right: fn(Tank, Tank) -> Bool,
+) {
+  before = team.ana.send(Server.tanks.list())
+  expect team.ana.post_call(call).status() == if reported.is_empty() { 400 } else { 200 }
   for i, now in team.ana.send(Server.tanks.list()) {
     was = before[i]
     if reported.has(now.number) {
@@ -56,26 +83,38 @@ fn expect_only(team: Team, before: [Tank], reported: [Int], is_right: fn(Tank, T
   expect (if latest.author == "ana" { latest.tank_count } else { 0 }) == reported.size
 }
 
-test "a report of a fault only replaces one that all the chosen tanks share" (
-  starts: Starts,
-  known: Known,
-) {
+test "a report of a fault only replaces one that all the chosen tanks share" {
   set_time_limit(5m)
+  (size, fault) = (each(1..=3), each(Fault.radio, :water_leak))
   play(() => {
-    (team, chosen) = (team_starting(starts), numbers[..starts.size])
-    before = team.ana.send(Server.tanks.list())
-    is_diagnosis = Known.all.any(one => starts.all(it => it == :down(one) or it == :claimed(one)))
-    var reported = List<Int>()
-    for i, start in starts {
-      if is_diagnosis or start is :unreported | :working { reported.push(numbers[i]) }
+    team = new_team()
+    for starts in mixes(size) {
+      start_over(team, starts)
+      is_diagnosis = known.any(one => starts.all(it => it == :down(one) or it == :claimed(one)))
+      reported = numbers_where(starts, it => is_diagnosis or it is :unreported | :working)
+      call = Server.reports.down(as_seen(team.ana, numbers_where(starts, _ => true)), fault, "New")
+      expect_report(team, call, reported, (was, now) => {
+        (now.fault, now.note, now.visit) == (some(fault), "New", was.visit)
+          and (now.since == was.since) == is_diagnosis
+      })
     }
+  })
+}
 
-    status = team.ana.post_call(Server.reports.down(as_seen(team.ana, chosen), known.fault, "New"))
-      .status()
-    expect status == if reported.is_empty() { 400 } else { 200 }
-    expect_only(team, before, reported, (was, now) => {
-      (now.fault, now.note, now.visit) == (some(known.fault), "New", was.visit)
-        and (now.since == was.since) == is_diagnosis
-    })
+// The page leaves out the tanks that are claimed or working.
+fn is_covered(start: Start) -> Bool { start is :unreported | :down(_) }
+
+test "tanks are only reported working with no question if they have one fault or none" {
+  set_time_limit(5m)
+  size = each(1..=3)
+  play(() => {
+    team = new_team()
+    for starts in mixes(size) {
+      start_over(team, starts)
+      has_several = known.count(fault => starts.has(:down(fault))) > 1
+      reported = numbers_where(starts, it => is_covered(it) and not has_several)
+      call = Server.reports.working(as_seen(team.ana, numbers_where(starts, is_covered)))
+      expect_report(team, call, reported, (_, now) => now.status is :working)
+    }
   })
 }

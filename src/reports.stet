@@ -10,6 +10,16 @@ import ./state { Outage, State }
 import ./tanks { Tank }
 
 export mutation working(user: User, edit db: State, edit tx: Tx, seen: Seen<List<Tank>>) {
+  // Nobody has said which fault is over, so there can only have been one.
+  claim if succeeds {
+    every a: TankNumber {
+      every b: TankNumber {
+        (one, other) = (lost_fault(old db, db, a), lost_fault(old db, db, b))
+        one is none or other is none or one == other
+      }
+    }
+  }
+
   numbers = tanks.unchanged(db, user, seen)
   for at, number in numbers {
     invariant rules.only_did(old db, db, :reported_working, numbers[..at])
@@ -19,6 +29,12 @@ export mutation working(user: User, edit db: State, edit tx: Tx, seen: Seen<List
   }
 
   logbook.record(edit db, edit tx, :reported_working, logbook.mentions(db, numbers))
+}
+
+// The fault that a tank had, if it no longer has it.
+spec fn lost_fault(before: State, after: State, number: TankNumber) -> Fault? {
+  fault = before.tanks.row(number)?.fault()
+  if after.tanks.row(number)?.fault() == fault { none } else { fault }
 }
 
 export mutation down(
