@@ -23,7 +23,7 @@ The brief is silent on these. Each has the answer that the app gives today.
 - A pair with a claimed tank stays listed, with the gain of repairing both, and names the holder.
 
 ### Faults
-- A tank's fault is replaced only by a report whose down tanks all share that fault.
+- A tank's fault is replaced or cleared only by a report whose down tanks all share that fault, by someone's saying that fault is over, or by its confirmed repair.
 
 ### Claims
 - Only one technician holds a tank's claim, and it never passes to another without being released.
@@ -47,7 +47,8 @@ The brief is silent on these. Each has the answer that the app gives today.
 - A claim doesn't expire. Once its day has passed, it's marked overdue.
 - A report of tanks down leaves out those that are already down, claimed or not. They stay exactly as they were, and aren't in its entry. The form says how many beforehand, and if that's all of them, nothing is saved.
 - The exception is a new diagnosis. When all the chosen tanks, one or several, are down with the same fault, the report replaces their fault and notes, and the form says so. Their claims, and the times that they went down, stay. "Cause unknown" is a fault like any other.
-- Reporting a selection of tanks as working leaves out those that are claimed or already working.
+- Reporting a selection of tanks as working leaves out those that are claimed or already working, and includes those that are unreported.
+- If the down tanks that such a report covers have more than one fault, it first asks which are over. Each is listed with its number of tanks, none is ticked, and at least one has to be. Tanks with the others stay as they are.
 - A pasted list's blank rows, and any columns that it doesn't need, are ignored.
 - The sample array can only be loaded while there are no tanks.
 - An entry about more than three tanks only says how many. Each of them has it in its own history.

@@ -6,6 +6,7 @@ import ./account { joined, signed_in }
 import ./layout { NewTank }
 import ./main { play }
 import ./people { invited }
+import ./reports
 import ./team { as_seen, claiming, march, report_down, report_working }
 import ./tanks
 import ./visits
@@ -77,6 +78,8 @@ fn work_on_a_tank(coordinator: TestClient, technician: TestClient) {
   number = coordinator.send(Server.tanks.list()).size + 1
   coordinator.send(Server.layout.add(NewTank { number, name: "Alba", column: number, row: 0 }))
   report_working(technician, [number])
+  report_down(technician, [number])
+  technician.send(Server.reports.faults_over(as_seen(technician, [number]), [:battery]))
   report_down(technician, [number])
   technician.send(claiming([number]))
   technician.send(Server.visits.reschedule(Seen.of(team.tank(technician, number)), march(3)))

@@ -118,3 +118,22 @@ test "tanks are only reported working with no question if they have one fault or
     }
   })
 }
+
+test "just the faults that someone says are over are cleared, and there has to be one" {
+  set_time_limit(5m)
+  answers: List<List<Fault>> = [[], [:water_leak], [:unknown, :radio], known]
+  (size, over) = (each(1..=3), answers[each(0..4)])
+  play(() => {
+    team = new_team()
+    for starts in mixes(size) {
+      start_over(team, starts)
+      is_answered = over.any(fault => starts.has(:down(fault)))
+      reported = numbers_where(starts, it => {
+        is_answered and (it is :unreported or over.any(fault => it == :down(fault)))
+      })
+
+      call = Server.reports.faults_over(as_seen(team.ana, numbers_where(starts, is_covered)), over)
+      expect_report(team, call, reported, (_, now) => now.status is :working)
+    }
+  })
+}

@@ -5,7 +5,7 @@ import calls { Edit, ExportCall, Seen }
 import time
 import server/scenarios { TestClient, kill, start, wait }
 import ../share/grid { Site }
-import ../share/tank_fields { TankNumber }
+import ../share/tank_fields { Fault, TankNumber }
 import ./account { signed_in }
 import ./board
 import ./layout { NewTank, Placement }
@@ -37,6 +37,7 @@ table When  | days: Int {
 
 type Deed =
   | report_working
+  | say_faults_are_over
   | report_down
   | take_claim(When)
   | reschedule(When)
@@ -87,6 +88,7 @@ fn Model.act(edit self, person: Person, deed: Deed, which: Which) -> Bool {
 
   match deed {
     :report_working if row.condition is :unreported | :down => row.condition = :working
+    :say_faults_are_over if row.condition is :down => row.condition = :working
     :report_down => if holder is none { row.condition = :down }
     :take_claim(when) if row.condition is :down and when.days >= 0 =>
       row.condition = :claimed(person, @today + when.days)
@@ -171,6 +173,7 @@ fn attempt_as_seen(client: TestClient, deed: Deed, which: Which, tank: Tank, tod
   (one, list) = (Seen.of(tank), Seen.of(List.filled(1, tank)))
   match deed {
     :report_working => is_accepted(client, Server.reports.working(list))
+    :say_faults_are_over => is_accepted(client, Server.reports.faults_over(list, Fault.all))
     :report_down => is_accepted(client, Server.reports.down(list, :radio, ""))
     :take_claim(when) => is_accepted(client, claiming([number], day_of_march(today + when.days)))
     :reschedule(when) =>
@@ -270,7 +273,8 @@ test "the server allows just what the notes do, and shows what came of it" (step
 type Deeds = List<Deed> where 20 <= it.size <= 30
 
 const decisions: List<Deed> = [
-  :report_working, :report_down, :reschedule(:today), :confirm, :release, :remove,
+  :report_working, :say_faults_are_over, :report_down, :reschedule(:today), :confirm, :release,
+  :remove,
 ]
 
 test "a decision is refused if anything has been done to its tank since it was seen" (deeds: Deeds)

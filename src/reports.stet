@@ -3,7 +3,7 @@ import calls { Seen }
 import server/backend { Tx, User }
 import ../share/faults
 import ../share/tank_fields { Fault, Note, TankNumber }
-import ./access
+import ./access { Action }
 import ./logbook
 import ./rules
 import ./state { Outage, State }
@@ -20,7 +20,39 @@ export mutation working(user: User, edit db: State, edit tx: Tx, seen: Seen<List
     }
   }
 
-  numbers = tanks.unchanged(db, user, seen)
+  chosen = tanks.unchanged(db, user, seen)
+  if faults.are_several(faults_of(db, user, chosen, :report_working)) {
+    fail calls.invalid("These tanks have more than one fault. Say which are over.")
+  }
+
+  set_working(edit db, edit tx, user, chosen)
+}
+
+// Like `working`, but a tank whose fault isn't in `over` stays as it is.
+export mutation faults_over(
+  user: User,
+  edit db: State,
+  edit tx: Tx,
+  seen: Seen<List<Tank>>,
+  over: List<Fault>,
+) {
+  claim if succeeds {
+    every number: TankNumber {
+      if lost_fault(old db, db, number) is some(fault) { over.has(fault) }
+    }
+  }
+
+  chosen = tanks.unchanged(db, user, seen)
+  known = faults_of(db, user, chosen, :report_working)
+  if not over.any(fault => known.has(fault)) {
+    fail calls.invalid("Tick at least one fault that's over.", field: "over")
+  }
+
+  numbers = chosen.filter(number => over.has(db.tanks.get(number)?.fault() else return true))
+  set_working(edit db, edit tx, user, numbers)
+}
+
+fn set_working(edit db: State, edit tx: Tx, user: User, numbers: [TankNumber]) {
   for at, number in numbers {
     invariant rules.only_did(old db, db, :reported_working, numbers[..at])
 
@@ -69,8 +101,7 @@ fn to_report_down(db: State, user: User, chosen: [TankNumber]) -> List<TankNumbe
     }
   }
 
-  known = chosen.map(number => access.tank_for(db, user, number, :report_down).fault())
-  if faults.is_new_diagnosis(known) { return chosen }
+  if faults.is_new_diagnosis(faults_of(db, user, chosen, :report_down)) { return chosen }
   others = chosen.filter(number => db.tanks.get(number)?.fault() is none)
   if others.is_empty() {
     fail calls.invalid(
@@ -79,4 +110,14 @@ fn to_report_down(db: State, user: User, chosen: [TankNumber]) -> List<TankNumbe
   }
 
   others
+}
+
+// Each tank's fault, if it's down. The user has to be allowed the action on all of them, even any
+// that the report then leaves out.
+fn faults_of(db: State, user: User, chosen: [TankNumber], action: Action) -> List<Fault?> {
+  claim if succeeds {
+    result == chosen.map(number => db.tanks.row(number)?.fault())
+  }
+
+  chosen.map(number => access.tank_for(db, user, number, action).fault())
 }

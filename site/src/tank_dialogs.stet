@@ -63,6 +63,38 @@ fn why_left_out(count: Int, chosen: Int) -> Text {
   "All {tanks} with different faults. To change a fault, tick only tanks that share it."
 }
 
+pub view FaultsOverDialog(seen: Seen<List<Tank>>, on.done, on.close) {
+  live known = seen.value.map(tank => tank.fault)
+  live unreported = @known.count(fault => fault is none)
+
+  <Dialog aria-label="Report tanks working" on.close={on.close()}>
+    <form
+      on.submit={
+        await Server.reports.faults_over(seen, form)
+        on.done()
+        on.close()
+      }
+    >
+      <h2>"Which faults are over?"</h2>
+      <p class="muted">
+        "Tanks with a fault that you don't tick stay down."
+        if @unreported > 0 {
+          " {@unreported.with_noun("unreported tank", "unreported tanks")} will be reported working too."
+        }
+      </p>
+      <fieldset name="over" aria-label="Faults that are over">
+        for fault in Fault.all if @known.has(fault) {
+          <label>
+            <input type="checkbox" name="over" value={fault.name}/>
+            "{fault.label} ({@known.count(it => it == fault).with_noun("tank", "tanks")})"
+          </label>
+        }
+      </fieldset>
+      <Buttons accept="Report working" on.cancel={on.close()}/>
+    </form>
+  </Dialog>
+}
+
 pub view ClaimDialog(chosen: List<Tank>, today: time.Date, on.close) {
   // These stay as they were when the dialog opened. If someone else claims one meanwhile, the
   // server says so, and doesn't quietly claim the rest.

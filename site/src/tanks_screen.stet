@@ -4,13 +4,14 @@ import fields
 import locale
 import time
 import extra/data_table { DataTable, FilterOption }
+import ../../share/faults
 import ../../share/observatory { day_of }
 import ../../src/account
 import ../../src/reports
 import ../../src/tanks { Status, Tank }
 import ./frame { Shell }
 import ./remove_tanks { RemoveTanks }
-import ./tank_dialogs { ReportDownDialog }
+import ./tank_dialogs { FaultsOverDialog, ReportDownDialog }
 import ./tank_parts { StatusBadge }
 import ./words
 
@@ -123,14 +124,22 @@ view SelectionActions(selected: List<Tank>, may_remove: Bool, on.done) {
 }
 
 view ReportWorking(tanks: List<Tank>, on.done) {
+  var is_asking = false
   live decision = calls.deciding_on(tanks)
 
   <button
     on.click={
-      await Server.reports.working(@decision.seen)
-      await on.done()
+      if faults.are_several(tanks.map(tank => tank.fault)) {
+        @is_asking = true
+      } else {
+        await Server.reports.working(@decision.seen)
+        await on.done()
+      }
     }
   >
     "Report {tanks.size.with_commas()} working"
   </button>
+  if @is_asking {
+    <FaultsOverDialog seen={@decision.seen} on.done={on.done()} on.close={@is_asking = false}/>
+  }
 }

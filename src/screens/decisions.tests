@@ -7,23 +7,33 @@ import ../access { Action }
 import ../layout
 import ../logbook
 import ../main { play }
+import ../reports
 import ../team { as_seen, claiming, report_down, small_team, tank }
 import ../visits
 
 with scenarios, test_tabs
 
-// Tank 55 is down. `presses` are the ones that make the decision, of which the last sends it.
+// Tank 55 is down, and 56 leaks. `presses` are the ones that make the decision, of which the last
+// sends it.
 data Decision {
   address: Text,
   is_claimed: Bool = false,
-  chooses: Text? = none,
+  chooses: List<Text> = [],
   presses: List<Text>,
 }
 
 // An action that's added won't compile until it's listed here.
 fn decisions_for(action: Action) -> List<Decision> {
   match action {
-    :report_working => [in_panel(["Report working"]), in_table(["Report 1 working"])]
+    :report_working => [
+      in_panel(["Report working"]),
+      in_table(["Report 1 working"]),
+      Decision {
+        address: "/tanks",
+        chooses: ["Select T55", "Select T56"],
+        presses: ["Report 2 working", "Battery (1 tank)", "Report working"],
+      },
+    ]
     :report_down => [
       in_panel(["Edit fault", "Save report"]),
       in_table(["Report 1 down", "Save report"]),
@@ -38,7 +48,7 @@ fn decisions_for(action: Action) -> List<Decision> {
 fn in_panel(presses: [Text]) -> Decision { Decision { address: "/?tank=55", presses } }
 
 fn in_table(presses: [Text]) -> Decision {
-  Decision { address: "/tanks", chooses: "Select T55", presses }
+  Decision { address: "/tanks", chooses: ["Select T55"], presses }
 }
 
 fn on_a_claim(presses: [Text]) -> List<Decision> {
@@ -50,7 +60,7 @@ fn on_a_claim(presses: [Text]) -> List<Decision> {
 
 fn all_decisions() -> List<Decision> {
   removal: List<Text> = ["Remove T55", "Remove"]
-  on_the_map = Decision { address: "/layout", chooses: "T55 (55), down", presses: removal }
+  on_the_map = Decision { address: "/layout", chooses: ["T55 (55), down"], presses: removal }
   Action.all.flat_map(decisions_for) + [in_table(removal), on_the_map]
 }
 
@@ -62,9 +72,10 @@ test "a change that the screen has drawn stops a decision once, whenever it came
   changed_before = each(0..decision.presses.size)
   play(() => {
     team = small_team(down: [55])
+    team.bo.send(Server.reports.down(as_seen(team.bo, [56]), :water_leak, ""))
     if decision.is_claimed { team.coordinator.send(claiming([55])) }
     tab = team.coordinator.open_tab(decision.address)
-    if decision.chooses is some(label) { tab.click(label) }
+    for label in decision.chooses { tab.click(label) }
 
     entries = entry_count(team.bo)
     for at, label in decision.presses {

@@ -6,7 +6,8 @@ import ../main { play }
 import ../reports
 import ../tanks
 import ../team {
-  Team, as_seen, claiming, lay_out, new_team, report_down, small_team, tank, working_team,
+  Team, as_seen, claiming, lay_out, new_team, report_down, report_working, small_team, tank,
+  working_team,
 }
 
 with scenarios, test_tabs
@@ -189,6 +190,93 @@ test "a tower's return asks which faults are over, and leaves the leak as it was
     leaking = tank(team.ana, 56)
     tab = tick_all(team.ana)
     tab.click("Report 7 working")
+    expect tab.texts(css("dialog label")) == ["Radio link (6 tanks)", "Water leak (1 tank)"]
+    expect tab.count(css("dialog input:checked")) == 0
+    tab.click("Report working")
+    expect tab.is_visible("Tick at least one fault that's over.")
+    expect tank(team.ana, 55).status is :down
+
+    tab.click("Radio link (6 tanks)")
+    tab.click("Report working")
+    expect tab.count(css("dialog")) == 0 and tab.count(css("tbody input:checked")) == 0
     expect tank(team.ana, 56) == leaking
+    tab.click("Board")
+    expect tab.texts(css(".figures dd"))[..2] == ["0 of 1", "6 of 7"]
+    expect tab.texts(css(".repairs strong")) == ["T56"]
+      and tab.texts(css(".repairs .gain")) == ["+1"]
+  })
+}
+
+test "if both faults are over, all seven tanks work, in one entry" {
+  play(() => {
+    tab = tick_all(team_without_a_tower().ana)
+    for label in [
+      "Report 7 working",
+      "Radio link (6 tanks)",
+      "Water leak (1 tank)",
+      "Report working",
+      "Logbook",
+    ] {
+      tab.click(label)
+    }
+
+    expect tab.texts(css(".entries .what"))[..2]
+      == ["ana reported 7 tanks working.", "ana reported 6 tanks down: radio link."]
+    expect tab.texts(css(".entries .badge"))[0] == "+1 hexagon"
+  })
+}
+
+test "nothing is asked about a claimed tank's fault, since it's left out" {
+  play(() => {
+    team = team_without_a_tower()
+    team.bo.send(claiming([56]))
+    tick_all(team.ana).click("Report 6 working")
+    expect tank(team.ana, 55).status is :working and tank(team.ana, 56).status is :claimed
+  })
+}
+
+test "an unreported tank is reported working whichever fault is over, and the form says so" {
+  play(() => {
+    team = new_team()
+    lay_out(team, 1)
+    report_down(team.ana, [55])
+    team.ana.send(Server.reports.down(as_seen(team.ana, [56]), :unknown, ""))
+    tab = tick_all(team.ana)
+    tab.click("Report 7 working")
+    expect tab.has_text(css("dialog"), "5 unreported tanks will be reported working too.")
+    for label in ["Cause unknown (1 tank)", "Report working"] { tab.click(label) }
+    expect tab.texts(css("tbody .badge")).join(" ")
+      == "Working Working Working Down Working Working Working"
+  })
+}
+
+test "a fault isn't taken to be over because it's the only one left while the form is open" {
+  play(() => {
+    team = team_without_a_tower()
+    tab = tick_all(team.ana)
+    for label in ["Report 7 working", "Radio link (6 tanks)"] { tab.click(label) }
+    report_working(team.bo, [45, 46, 54, 55, 64, 65])
+    wait(5s)
+    tab.click("Report working")
+    tab.click("Report working")
+    expect tab.is_visible("Tick at least one fault that's over.")
+    expect tank(team.ana, 56).fault == :water_leak
+  })
+}
+
+test "no fault is ticked to begin with, even if one was before" {
+  play(() => {
+    tab = tick_all(team_without_a_tower().ana)
+    for label in ["Report 7 working", "Water leak (1 tank)"] { tab.click(label) }
+    if each(true, false) {
+      tab.click("Cancel")
+    } else {
+      wait(5s)
+      tab.reload()
+      tab.click(css("thead input[type=checkbox]"))
+    }
+
+    tab.click("Report 7 working")
+    expect tab.count(css("dialog input")) == 2 and not tab.is_checked("Water leak (1 tank)")
   })
 }
