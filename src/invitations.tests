@@ -1,0 +1,74 @@
+// An invitation ends when whoever last sent it is disabled, or stops being a coordinator.
+import test_tabs
+import server/scenarios { TestClient, anonymous, checkpoint, kill, start, wait }
+import ./account { mailed_code, signed_in }
+import ./main { play }
+import ./people { invited }
+import ./reset
+import ./roles { Role }
+import ./team { refusal }
+
+with scenarios
+
+// Returns the code in the link that they're mailed.
+fn invite(sender: TestClient, name: Str, role: Role = :coordinator) -> Text {
+  since = checkpoint()
+  sender.send(Server.people.invite(name, "{name}@example.com", role))
+  mailed_code(name, since)
+}
+
+fn joins_by(code: Str) -> Bool {
+  refusal(anonymous(), Server.reset.set_password(code, "a-password")) == ""
+}
+
+fn is_listed(staff: TestClient, name: Str) -> Bool {
+  staff.send(Server.people.list()).any(person => person.email == "{name}@example.com")
+}
+
+fn expect_ended(staff: TestClient, name: Str, code: Str) {
+  expect not is_listed(staff, name) and not joins_by(code)
+  wait(15m)  // A link isn't sent again any sooner.
+  since = checkpoint()
+  anonymous().send(Server.reset.send_link("{name}@example.com"))
+  wait(1m)
+  expect since.outgoing_calls("MAIL {name}@example.com").is_empty()
+}
+
+fn restart() {
+  kill()
+  start([])
+}
+
+test "disabling a coordinator ends the invitations that they were the last to send, for good" {
+  role = each(Role.technician, :coordinator)
+  play(() => {
+    ((cora, cora_id), (dan, _)) = (invited("cora", :coordinator), invited("dan", :coordinator))
+    expect joins_by(invite(cora, "x", role))
+    _ = invite(cora, "y", role)
+    (dans_link, coras_link) = (invite(dan, "y", role), invite(cora, "z", role))
+
+    dan.send(Server.people.set_disabled(cora_id, true))
+    expect_ended(dan, "z", coras_link)
+    expect signed_in("x").send(Server.account.me()).name == "x" and joins_by(dans_link)
+
+    dan.send(Server.people.set_disabled(cora_id, false))
+    restart()
+    expect_ended(dan, "z", coras_link)
+    fresh_link = invite(dan, "z", role)
+    expect not joins_by(coras_link) and joins_by(fresh_link)
+  })
+}
+
+test "making a coordinator a technician ends an invitation from before a restart" with test_tabs {
+  play(() => {
+    ((cora, _), (dan, _)) = (invited("cora", :coordinator), invited("dan", :coordinator))
+    link = invite(cora, "z")
+    restart()
+    office = dan.open_tab("/people")
+    expect office.is_visible("z@example.com")
+    office.click("Make cora@example.com technician")
+    expect not office.is_visible("z@example.com")
+    office.click("Make cora@example.com coordinator")
+    expect_ended(dan, "z", link)
+  })
+}
