@@ -3,7 +3,7 @@ import test_tabs
 import server/scenarios { TestClient, anonymous, checkpoint, kill, start, wait }
 import ./account { mailed_code, signed_in }
 import ./main { play }
-import ./people { invited }
+import ./people { id_of, invited }
 import ./reset
 import ./roles { Role }
 import ./team { refusal }
@@ -70,5 +70,80 @@ test "making a coordinator a technician ends an invitation from before a restart
     expect not office.is_visible("z@example.com")
     office.click("Make cora@example.com coordinator")
     expect_ended(dan, "z", link)
+  })
+}
+
+// ## Any order of events, against a plain model that's written from NOTES.md
+
+type Sender = cora | dan
+type Guest = x | y | z
+
+// A sender is restored after each change to their account, so that the run can go on.
+type Step =
+  | invite(Sender, Guest, Role)
+  | join(Guest)
+  | withdraw(Guest)
+  | disable(Sender)
+  | enable(Sender)
+  | set_role(Sender, Role)
+  | restart
+
+// A shorter run would seldom send an invitation twice.
+type Steps = List<Step> where 20 <= it.size <= 30
+
+type Standing = waiting(sender: Sender, link: Text) | joined
+
+fn end_those_of(edit guests: Map<Guest, Standing>, leaver: Sender) {
+  guests.retain((_, standing) => standing is not :waiting(sender, _) or sender != leaver)
+}
+
+test "an invitation works until it's replaced or withdrawn, or its last sender leaves" (
+  steps: Steps,
+) {
+  set_time_limit(5m)
+  play(() => {
+    admin = signed_in("admin")
+    var senders = Sender.all.map(sender => invited(sender.name, :coordinator))
+    var guests = Map<Guest, Standing>(), links = List<Text>()
+    for step in steps {
+      match step {
+        :invite(sender, guest, role) => if guests.get(guest) is not some(:joined) {
+          link = invite(senders[Int(sender)].0, guest.name, role)
+          links.push(link)
+          guests[guest] = :waiting(sender, link)
+        }
+        :join(guest) => if guests.get(guest) is some(:waiting(_, link)) {
+          expect joins_by(link)
+          guests[guest] = :joined
+        }
+        :withdraw(guest) => if guests.get(guest) is some(:waiting(_, _)) {
+          admin.send(Server.people.withdraw(id_of(admin, guest.name)))
+          _ = guests.swap_remove(guest)
+        }
+        :disable(sender) => {
+          for is_disabled in [true, false] {
+            admin.send(Server.people.set_disabled(senders[Int(sender)].1, is_disabled))
+          }
+
+          senders[Int(sender)].0 = signed_in(sender.name)
+          end_those_of(edit guests, sender)
+        }
+        :enable(sender) => admin.send(Server.people.set_disabled(senders[Int(sender)].1, false))
+        :set_role(sender, role) => {
+          for next in [role, :coordinator] {
+            admin.send(Server.people.set_role(senders[Int(sender)].1, next))
+          }
+
+          if role is not :coordinator { end_those_of(edit guests, sender) }
+        }
+        :restart => restart()
+      }
+
+      for guest in Guest.all { expect is_listed(admin, guest.name) == guests.has(guest) }
+    }
+
+    for link in links {
+      expect joins_by(link) == guests.any((_, it) => it is :waiting(_, latest) and latest == link)
+    }
   })
 }
