@@ -4,7 +4,6 @@
 The brief is silent on these. Each has the answer that the app gives today.
 
 - **Should a claim be refused if the tank was moved, or its fault changed, while the form was open?** Today it's accepted, as long as the tank is still down and unclaimed.
-- **Should someone's invitations end when they're disabled?** Today they don't, so a coordinator who is leaving can invite a second address of their own. It's listed under People, where it can be withdrawn.
 
 ## Rules that always hold
 ### Who may do what
@@ -12,6 +11,7 @@ The brief is silent on these. Each has the answer that the app gives today.
 - An **observer** sees the array, the ranking, the visits and the logbook, and changes none of them.
 - A **technician** also reports tanks as working or down, claims repair visits, and confirms, reschedules or releases their own.
 - A **coordinator** does all that a technician does. Only a coordinator adds, renames, moves or removes a tank, releases someone else's claim, invites people, gives roles, or sees email addresses.
+- Nobody joins by a new invitation whose last sender has since been disabled or stopped being a coordinator.
 
 ### Counting
 - A hexagon counts only when all seven of its tanks are reported working. A tank that nobody has reported on yet isn't working, and nor is a gap in the layout.
@@ -56,5 +56,6 @@ The brief is silent on these. Each has the answer that the app gives today.
 - A trip suggests up to three unclaimed repairs, within six steps of one of its tanks.
 - A tank keeps its report when it's renamed or moved, since a move corrects the map. Its number never changes.
 - A tank's panel shows its latest 30 entries. One that's given a removed tank's number starts with no history, and the other's entries stay in the logbook.
+- When someone is disabled or stops being a coordinator, each unaccepted invitation that they were the last to send ends, as though withdrawn. Restoring them doesn't restore it, and people who have joined are unaffected.
 - Of two coordinators' changes to one person, the later stands, with no warning.
 - Two people may share a name. Everyone whom ADMIN_EMAIL adds is "Coordinator", and no name can be changed after joining.

@@ -1,4 +1,5 @@
 // An invitation ends when whoever last sent it is disabled, or stops being a coordinator.
+import tasks
 import test_tabs
 import server/scenarios { TestClient, anonymous, checkpoint, kill, start, wait }
 import ./account { mailed_code, signed_in }
@@ -70,6 +71,40 @@ test "making a coordinator a technician ends an invitation from before a restart
     expect not office.is_visible("z@example.com")
     office.click("Make cora@example.com coordinator")
     expect_ended(dan, "z", link)
+  })
+}
+
+test "an invitation that races its sender's leaving isn't left behind" {
+  play(() => {
+    ((cora, cora_id), admin) = (invited("cora", :coordinator), signed_in("admin"))
+    leaving =
+      each(Server.people.set_role(cora_id, :technician), Server.people.set_disabled(cora_id, true))
+    calls_made = [
+      (cora, Server.people.invite("z", "z@example.com", :coordinator)),
+      (copy admin, leaving),
+    ]
+    replies =
+      simulate(only: [], () => tasks.map_index(2, i => calls_made[i].0.post_call(calls_made[i].1)))
+
+    expect replies[0].status() is 200 | 401 | 403 and replies[1].status() == 200
+    expect not is_listed(admin, "z")
+  })
+}
+
+test "someone who joins as their sender is disabled is either in for good, or not at all" {
+  play(() => {
+    ((cora, cora_id), admin) = (invited("cora", :coordinator), signed_in("admin"))
+    calls_made = [
+      (anonymous(), Server.reset.set_password(invite(cora, "z"), "a-password")),
+      (copy admin, Server.people.set_disabled(cora_id, true)),
+    ]
+    replies =
+      simulate(only: [], () => tasks.map_index(2, i => calls_made[i].0.post_call(calls_made[i].1)))
+
+    has_joined = replies[0].status() == 200
+    signing_in = Server.account.sign_in("z@example.com", "a-password")
+    expect replies[1].status() == 200 and is_listed(admin, "z") == has_joined
+    expect (anonymous().post_call(signing_in).status() == 200) == has_joined
   })
 }
 

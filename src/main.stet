@@ -11,6 +11,7 @@ import server/config
 import server/earlier_pages
 import server/http
 import server/members
+import server/password_reset
 import server/saved_state
 import ./people
 import ./routes
@@ -20,6 +21,9 @@ import ./state { database }
 // gives a role to someone who has never signed in, and so holds none.
 claim never uses members.disable except [people.set_disabled]
 claim never uses members.set_role except [people.set_role, people.Invitation.save]
+
+// This is the one place that saves who sent an invitation, so that it can end if they leave.
+claim never uses password_reset.invite except [people.Invitation.save]
 
 fn main() {
   system.private_file_modes()  // so that this machine's other users can't read what it saves

@@ -62,23 +62,43 @@ Invitation is backend.Change {
     member = password_reset.invite(edit tx, @email, members.as_staff(staff), database)
     members.set_role(edit tx, member.id, @role.rank(), members.as_staff(staff), database)
     db.names.put(member.id, @name)
+    db.inviters.put(member.id, tx.user_id)
   }
 }
 
-// Removes someone who hasn't accepted, which ends their link and frees their address.
 export mutation withdraw(staff: Staff, edit db: State, edit tx: Tx, id: Text) {
+  end_invitation(staff, edit db, edit tx, id)
+}
+
+// Removes someone who hasn't accepted, which ends their link and frees their address.
+fn end_invitation(staff: Staff, edit db: State, edit tx: Tx, id: Str) {
   members.withdraw_invitation(edit tx, id, members.as_staff(staff), database)
   db.names.remove(id)
+  db.inviters.remove(id)
+}
+
+// A coordinator who leaves could otherwise come back by inviting a second address of their own.
+fn end_invitations_from(staff: Staff, edit db: State, edit tx: Tx, leaver_id: Str) {
+  for (id, inviter_id) in db.inviters.all().to_list() {
+    if inviter_id != leaver_id { continue }
+    if rules.is_invited(id, tx.members) {
+      end_invitation(staff, edit db, edit tx, id)
+    } else {
+      db.inviters.remove(id)
+    }
+  }
 }
 
 export mutation set_role(staff: Staff, edit db: State, edit tx: Tx, id: Text, role: Role) {
   claim if succeeds and role is :observer { rules.holds_nothing(db, id) }
 
   members.set_role(edit tx, id, role.rank(), members.as_staff(staff), database)
+  if role is not :coordinator { end_invitations_from(staff, edit db, edit tx, id) }
   if role is :observer { visits.release_all(edit db, edit tx, id) }
 }
 
-// For someone who has left. They're signed out and can't sign in, and their claims are freed.
+// For someone who has left. They're signed out and can't sign in, their claims are freed, and their
+// invitations end.
 export mutation set_disabled(
   staff: Staff,
   edit db: State,
@@ -90,6 +110,7 @@ export mutation set_disabled(
 
   if is_disabled {
     members.disable(edit tx, id, members.as_staff(staff), database)
+    end_invitations_from(staff, edit db, edit tx, id)
     visits.release_all(edit db, edit tx, id)
   } else {
     members.enable(edit tx, id, members.as_staff(staff), database)

@@ -54,6 +54,18 @@ pub spec fn holds_nothing(db: State, user_id: Str) -> Bool {
   every number: TankNumber { db.tanks.row(number)?.visit()?.holder_id != user_id }
 }
 
+// ## What's asked of invitations
+
+// Whether they have an invitation that they haven't accepted.
+pub fn is_invited(user_id: Str, accounts: Members) -> Bool {
+  accounts.get(user_id)?.invited == true
+}
+
+pub fn can_invite(user_id: Str, accounts: Members) -> Bool {
+  member = accounts.get(user_id) else return false
+  member.role >= Role.coordinator.rank() and not member.disabled
+}
+
 // ## What's asked of each new entry in the logbook
 
 pub fn mentions_every_change(before: State, after: State, entry: Entry) -> Bool {

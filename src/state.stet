@@ -117,12 +117,17 @@ pub EntryIndexes is store.Indexes<Text, Entry> {
 pub type Tanks = store.Table<TankNumber, Tank, store.InMemory, TankIndexes>
 pub type Logbook = store.Table<Text, Entry, store.InMemory, EntryIndexes>
 
-// Everyone who has been invited may see all of these rows, so none is private.
+// The whole team may see the names, the tanks and the logbook, and no query shows an inviter. So no
+// row is private.
 pub type State {
   // By user id. Show these to others, and not email addresses.
   pub names: store.Table<Text, UserName> = store.Table(),
   pub tanks: store.Table<TankNumber, Tank, store.InMemory, TankIndexes> = store.Table(),
   pub logbook: store.Table<Text, Entry, store.InMemory, EntryIndexes> = store.Table(),  // by id
+
+  // The id of whoever last invited each person, by that person's id. It's kept while the inviter is
+  // a coordinator, even once they've joined. Invitations from before this table have no row.
+  pub inviters: store.Table<Text, Text> = store.Table(),
 }
 
 pub State is store.Tables
@@ -145,11 +150,25 @@ pub State is saved_state.Stored {
 
   // This runs after every change, whatever made it. If a rule is broken, nothing is saved.
   fn rules(before: State, after: State, edit tx: saved_state.Tx) {
-    State { names, tanks, logbook } = after
+    State { names, tanks, logbook, inviters } = after
     is_coordinator = tx.role >= Role.coordinator.rank()
 
     only_own_name = names.all_changes(before.names, (member_id, _, _) => member_id == tx.user_id)
     tx.guard_rule("only a coordinator sets someone else's name", only_own_name or is_coordinator)
+
+    is_traced = inviters.all_changes(before.inviters, (member_id, _, inviter_id) => {
+      if inviter_id is some(id) {
+        id == tx.user_id
+      } else {
+        not rules.is_invited(member_id, tx.members)
+      }
+    })
+
+    tx.guard_rule("an invitation is in its sender's name until it ends", is_traced)
+
+    // A change to an account edits none of these rows, so this looks at them all.
+    can_all_invite = inviters.all().values().all(id => rules.can_invite(id, tx.members))
+    tx.guard_rule("an invitation only stands while its sender is a coordinator", can_all_invite)
 
     same_layout = tanks.all_changes(before.tanks, (_, was, now) => rules.keeps_layout(was, now))
     kept_layout =

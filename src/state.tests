@@ -9,6 +9,7 @@ table Person  | role: Role {
   ana         | :technician
   bo          | :technician
   olga        | :observer
+  pia         | :observer
 }
 
 // A fake's ids are the same each time.
@@ -173,6 +174,34 @@ test "a claim is only held by someone who can confirm it" {
   expect broken_by_change(:coordinator, (_, tx) => depart(edit tx, :bo, how)) == ""
   expect broken_by_change(:coordinator, (_, tx) => depart(edit tx, :ana, how))
     == "a claim is only held by someone who can confirm it"
+}
+
+// Pia has an invitation, which the coordinator sent.
+fn broken_with_invitation(user: Person, change: fn(edit State, edit saved_state.Tx)) -> Text {
+  var before = array()
+  before.inviters.insert(Person.pia.id(), Person.coordinator.id())
+  broken_from(before, user, change)
+}
+
+test "an invitation is in its sender's name until it ends" {
+  (rule, id) = ("an invitation is in its sender's name until it ends", Person.pia.id())
+  sender = Person.coordinator.id()
+  expect broken_by_change(:coordinator, (db, _) => db.inviters.put(id, sender)) == ""
+  expect broken_by_change(:ana, (db, _) => db.inviters.put(id, sender)) == rule
+  expect broken_with_invitation(:coordinator, (db, _) => db.inviters.remove(id)) == rule
+  expect broken_with_invitation(:coordinator, (db, tx) => {
+    depart(edit tx, :pia, :removed)
+    db.inviters.remove(id)
+  }) == ""
+}
+
+test "an invitation only stands while its sender is a coordinator" {
+  rule = "an invitation only stands while its sender is a coordinator"
+  how = each(Departure.demoted, :disabled, :removed)
+  expect broken_with_invitation(:bo, (_, tx) => depart(edit tx, :olga, how)) == ""
+  expect broken_with_invitation(:bo, (_, tx) => depart(edit tx, :coordinator, how)) == rule
+  expect broken_by_change(:ana, (db, _) => db.inviters.put(Person.pia.id(), Person.ana.id()))
+    == rule
 }
 
 test "no visit is planned for a day that has passed" {

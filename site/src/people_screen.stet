@@ -50,7 +50,9 @@ view InvitationForm() {
         for role in Role.all { <option value={role}>{describe(role)}</option> }
       </select>
     </label>
-    <p class="muted">"A coordinator can demote or disable any other, including you."</p>
+    <p class="muted">
+      "A coordinator can demote or disable any other, including you. That ends the invitations that they've sent and nobody has accepted."
+    </p>
     <button class="primary">"Invite"</button>
   </form>
 }
@@ -120,7 +122,7 @@ view PersonActions(person: Person) {
 fn may_free_claims(question: Str) -> Bool {
   await dialog.confirm(
     question,
-    detail: "Any repairs that they've claimed will be released.",
+    detail: "Any repairs that they've claimed will be released, and any invitations of theirs that are still waiting will end.",
     accept: "Go ahead",
   )
 }
