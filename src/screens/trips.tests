@@ -1,8 +1,11 @@
 // Pairs and longer trips, in the array of 37 that board.tests describes.
+import calls { Edit }
 import test_tabs { BrowserTab, css }
 import server/scenarios { wait }
+import ../layout { Placement }
 import ../main { play }
-import ../team { claiming, tank, working_team }
+import ../reports
+import ../team { Team, as_seen, claiming, report_down, small_team, tank, working_team }
 
 with scenarios, test_tabs
 
@@ -66,6 +69,64 @@ test "if half of a pair is taken while the form is open, neither is claimed" {
     wait(15s)
     tab.click("Claim")
     expect tab.is_visible("ana holds the claim on T56 (56).") and tank(team.bo, 55).status is :down
+  })
+}
+
+type Change = moved | new_fault
+
+fn change_56(team: Team, change: Change) {
+  was = Placement { name: "T56", column: 1, row: 0 }
+  match change {
+    :moved =>
+      _ = team.coordinator.send(Server.layout.update(56, Edit.of(was, Placement { ..was, row: 5 })))
+    :new_fault => team.bo.send(Server.reports.down(as_seen(team.bo, [56]), :water_leak, ""))
+  }
+}
+
+fn holders(team: Team) -> List<Text> {
+  [55, 56].map(number => tank(team.bo, number).visit?.holder else "nobody")
+}
+
+test "a trip isn't claimed if a tank changes while the form is open, until it's looked at again" {
+  (change, is_drawn, reopens) =
+    (each(Change.moved, :new_fault), each(true, false), each(true, false))
+  play(() => {
+    team = small_team(down: [55, 56])
+    tab = team.ana.open_tab("/?trip=55-56")
+    tab.click("Claim both")
+    if is_drawn {
+      change_56(team, change)
+      wait(5s)
+      tab.click("Claim")
+    } else {
+      tab.set_network(:late_request(5s))
+      tab.click("Claim")
+      change_56(team, change)
+      tab.set_network(:ok)
+      wait(30s)
+    }
+
+    expect holders(team) == ["nobody", "nobody"]
+      and tab.has_text(css(".form-error"), "changed since")
+
+    if reopens {
+      for label in ["Cancel", "Claim both"] { tab.click(label) }
+    }
+
+    tab.click("Claim")
+    expect holders(team) == ["ana", "ana"]
+  })
+}
+
+test "a change to a tank that isn't on the trip doesn't stop its claim" {
+  play(() => {
+    team = small_team(down: [55, 56])
+    tab = team.ana.open_tab("/?trip=55-56")
+    tab.click("Claim both")
+    report_down(team.bo, [54])
+    wait(5s)
+    tab.click("Claim")
+    expect holders(team) == ["ana", "ana"]
   })
 }
 
