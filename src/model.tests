@@ -273,8 +273,8 @@ test "the server allows just what the notes do, and shows what came of it" (step
 type Deeds = List<Deed> where 20 <= it.size <= 30
 
 const decisions: List<Deed> = [
-  :report_working, :say_faults_are_over, :report_down, :reschedule(:today), :confirm, :release,
-  :remove,
+  :report_working, :say_faults_are_over, :report_down, :take_claim(:today), :reschedule(:today),
+  :confirm, :release, :remove,
 ]
 
 test "a decision is refused if anything has been done to its tank since it was seen" (deeds: Deeds)

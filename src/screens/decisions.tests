@@ -38,7 +38,10 @@ fn decisions_for(action: Action) -> List<Decision> {
       in_panel(["Edit fault", "Save report"]),
       in_table(["Report 1 down", "Save report"]),
     ]
-    :take_claim => []  // A claim replaces nothing.
+    :take_claim => [
+      in_panel(["Claim this repair", "Claim"]),
+      Decision { address: "/?trip=55-56", presses: ["Claim both", "Claim"] },
+    ]
     :reschedule => on_a_claim(["Change day", "Save day"])
     :confirm => on_a_claim(["Confirm repair", "Yes, it's working"])
     :release => on_a_claim(["Release", "Release claim"])
