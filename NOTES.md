@@ -1,9 +1,7 @@
 # Notes
 
 ## Open questions
-The brief is silent on these. Each has the answer that the app gives today.
-
-- **Should a claim be refused if the tank was moved, or its fault changed, while the form was open?** Today it's accepted, as long as the tank is still down and unclaimed.
+None.
 
 ## Rules that always hold
 ### Who may do what
@@ -28,6 +26,7 @@ The brief is silent on these. Each has the answer that the app gives today.
 ### Claims
 - Only one technician holds a tank's claim, and it never passes to another without being released.
 - Only a tank that's down can be claimed, and nobody claims one in someone else's name.
+- Nobody claims a tank that has changed since they saw it.
 - A claimed tank only becomes working when its holder confirms the repair. The holder alone confirms it, and nobody else has to agree.
 - Only its holder changes a claim, though a coordinator can release it.
 - A claimed tank isn't moved or removed.
@@ -41,7 +40,8 @@ The brief is silent on these. Each has the answer that the app gives today.
 
 ## Other rules that you'd notice
 - Tanks that are claimed, reported or imported together are all saved, or none are.
-- A report, a confirmation, a change of day, a release or a removal is refused if anything has been done to the tank since the person saw it, even something that was undone or only repeated a report.
+- A report, a claim, a confirmation, a change of day, a release or a removal is refused if anything has been done to the tank since the person saw it, even something that was undone or only repeated a report.
+- A refused claim says why, and names whoever has claimed one of its tanks. Its form says where a changed tank now stands and what its fault is, and the trip can then be claimed as it is.
 - Repairs with the same gain are ranked by fewer tanks, then by the longest outage, then by the lowest numbers. A repair that restores nothing is still listed, last.
 - Days are the observatory's, three hours behind UTC. A visit can be planned up to 90 days ahead.
 - A claim doesn't expire. Once its day has passed, it's marked overdue.

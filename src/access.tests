@@ -7,7 +7,7 @@ import ./layout { NewTank }
 import ./main { play }
 import ./people { invited }
 import ./reports
-import ./team { as_seen, claiming, march, report_down, report_working }
+import ./team { as_seen, march, report_down, report_working, take_claim }
 import ./tanks
 import ./visits
 
@@ -81,9 +81,9 @@ fn work_on_a_tank(coordinator: TestClient, technician: TestClient) {
   report_down(technician, [number])
   technician.send(Server.reports.faults_over(as_seen(technician, [number]), [:battery]))
   report_down(technician, [number])
-  technician.send(claiming([number]))
+  take_claim(technician, [number])
   technician.send(Server.visits.reschedule(Seen.of(team.tank(technician, number)), march(3)))
   technician.send(Server.visits.release(Seen.of(team.tank(technician, number))))
-  technician.send(claiming([number]))
+  take_claim(technician, [number])
   technician.send(Server.visits.confirm(Seen.of(team.tank(technician, number)), ""))
 }

@@ -1,7 +1,7 @@
 import calls { Seen }
 import server/scenarios { TestClient }
 import ./main { play }
-import ./team { claiming, lay_out, new_team, report_working, tank, working_team }
+import ./team { lay_out, new_team, report_working, take_claim, tank, working_team }
 import ./visits
 
 with scenarios
@@ -29,7 +29,7 @@ test "a claimed repair adds nothing, to the count or to its neighbor's gain, unt
     team = working_team(down: [55, 56])
     expect count(team.bo) == 9 and gains(team.bo) == [10, 3, 3]
 
-    team.ana.send(claiming([55]))
+    take_claim(team.ana, [55])
     expect count(team.bo) == 9 and gains(team.bo) == [10, 3, 3]
     expect team.bo.send(Server.board.overview()).claimed_gain == 3
 
@@ -41,8 +41,8 @@ test "a claimed repair adds nothing, to the count or to its neighbor's gain, unt
 test "two claims on a pair are worth what the pair is, and an unclaimed neighbor isn't included" {
   play(() => {
     team = working_team(down: [54, 55, 56])
-    team.ana.send(claiming([55]))
-    team.bo.send(claiming([56]))
+    take_claim(team.ana, [55])
+    take_claim(team.bo, [56])
     promised = team.bo.send(Server.board.overview()).claimed_gain
     expect promised == 6 and count(team.bo) == 6
 

@@ -7,7 +7,7 @@ import ./logbook
 import ./main { play }
 import ./reports
 import ./tanks { Tank }
-import ./team { Team, as_seen, claiming, new_team, report_working }
+import ./team { Team, as_seen, new_team, report_working, take_claim }
 import ./visits
 
 with scenarios
@@ -44,7 +44,7 @@ fn start_over(team: Team, starts: [Start]) {
       team.bo.send(Server.reports.down(as_seen(team.bo, [number]), fault, "About {number}"))
     }
 
-    if start is :claimed(_) { team.bo.send(claiming([number])) }
+    if start is :claimed(_) { take_claim(team.bo, [number]) }
   }
 
   wait(1s)

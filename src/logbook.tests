@@ -3,7 +3,7 @@ import server/scenarios { wait }
 import ./account { signed_in }
 import ./layout
 import ./main { play }
-import ./team { as_seen, claiming, march, report_down, report_working, tank, working_team }
+import ./team { as_seen, march, report_down, report_working, take_claim, tank, working_team }
 import ./visits
 
 with scenarios
@@ -11,9 +11,9 @@ with scenarios
 test "a tank's history says who did what, and what it did to the count" {
   play(() => {
     team = working_team(down: [55])
-    team.ana.send(claiming([55]))
+    take_claim(team.ana, [55])
     team.coordinator.send(Server.visits.release(Seen.of(tank(team.coordinator, 55))))
-    team.bo.send(claiming([55], march(4)))
+    take_claim(team.bo, [55], march(4))
     team.bo.send(Server.visits.confirm(Seen.of(tank(team.bo, 55)), "New battery"))
     report_down(team.ana, [56])
     team.coordinator.send(Server.layout.remove(as_seen(team.coordinator, [55])))

@@ -16,7 +16,7 @@ import ./ranking
 import ./reports
 import ./roles { Role }
 import ./tanks { Tank }
-import ./team { claiming, march, small_team }
+import ./team { march, small_team }
 import ./visits
 
 type Person = admin | ana | bo
@@ -175,7 +175,8 @@ fn attempt_as_seen(client: TestClient, deed: Deed, which: Which, tank: Tank, tod
     :report_working => is_accepted(client, Server.reports.working(list))
     :say_faults_are_over => is_accepted(client, Server.reports.faults_over(list, Fault.all))
     :report_down => is_accepted(client, Server.reports.down(list, :radio, ""))
-    :take_claim(when) => is_accepted(client, claiming([number], day_of_march(today + when.days)))
+    :take_claim(when) =>
+      is_accepted(client, Server.visits.claim_tanks(list, day_of_march(today + when.days)))
     :reschedule(when) =>
       is_accepted(client, Server.visits.reschedule(one, day_of_march(today + when.days)))
     :confirm => is_accepted(client, Server.visits.confirm(one, ""))
@@ -204,7 +205,8 @@ fn take_step(edit model: Model, edit clients: List<TestClient>, step: Step) {
       is_allowed =
         both.act(person, :take_claim(:today), a) and both.act(person, :take_claim(:today), b)
       if is_allowed { model = both }
-      call = claiming([a.number, b.number], march(model.today))
+      pair = [a, b].map(which => look_at(clients[Int(person)], which))
+      call = Server.visits.claim_tanks(Seen.of(pair), march(model.today))
       expect is_accepted(clients[Int(person)], call) == is_allowed
     }
     :set_role(person, role) => {

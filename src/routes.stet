@@ -27,13 +27,13 @@ pub fn add(edit router: backend.Router) {
   people.add_routes(edit router)
   reset.add_routes(edit router)
   tanks.add_routes(edit router)
-  visits.add_routes(edit router)
 
   // These send back each tank as it was seen, which can be the whole array with a long note on
   // each.
   router.with(http.Options { max_body: 8_000_000 }, group => {
     layout.add_routes(edit group)
     reports.add_routes(edit group)
+    visits.add_routes(edit group)
   })
 
   backend.add_sign_out(edit router, database)

@@ -31,6 +31,8 @@ pub data Tank {
 
 pub fn shown(db: State, user: User, number: TankNumber, saved: state.Tank) -> Tank {
   claim shows(result, number, saved)
+  claim result.fault == saved.fault()
+    and result.revision == db.logbook.count_by(it => it.tank, number)
 
   tank = Tank {
     number,
@@ -88,15 +90,31 @@ export query list(user: User, db: State) -> List<Tank> {
   all(db, user)
 }
 
+// Every change to a tank adds an entry, so none has been made since this was shown.
+pub spec fn is_current(tank: Tank, db: State) -> Bool {
+  saved = db.tanks.row(tank.number) else return false
+  shows(tank, tank.number, saved)
+    and tank.fault == saved.fault()
+    and tank.revision == db.logbook.count_by(it => it.tank, tank.number)
+}
+
 // The numbers of the tanks that someone chose, provided that they're still as that person saw them.
 pub fn unchanged(db: State, user: User, seen: calls.Seen<List<Tank>>) -> List<TankNumber> {
+  claim if succeeds {
+    every number in result {
+      any tank in seen.value { tank.number == number and is_current(tank, db) }
+    }
+  }
+
   numbers = seen.value.map(tank => tank.number)
   check_choice(numbers)
-  seen.check_unchanged(numbers.map(number => shown(db, user, number, access.tank(db, number))))
+  current = numbers.map(number => shown(db, user, number, access.tank(db, number)))
+  prove every tank in current { is_current(tank, db) }
+  seen.check_unchanged(current)
   numbers
 }
 
-pub fn check_choice(numbers: [TankNumber]) {
+fn check_choice(numbers: [TankNumber]) {
   if numbers.is_empty() { fail calls.invalid("Choose at least one tank.") }
   if Set.of(numbers).size < numbers.size { fail calls.invalid("Choose each tank only once.") }
 }

@@ -3,7 +3,6 @@ import calls { CallError, ExportCall, Seen }
 import time
 import server/scenarios { TestClient }
 import ../share/hexagons { patch }
-import ../share/tank_fields { TankNumber }
 import ./account { signed_in }
 import ./layout { NewTank }
 import ./people { invited }
@@ -68,8 +67,13 @@ pub fn report_down(person: TestClient, numbers: [Int]) {
 // A scene starts on March 1.
 pub fn march(day: Int) -> time.Date { time.Date.of(2027, 3, day) else panic("not a day in March") }
 
-pub fn claiming(numbers: List<TankNumber>, day: time.Date = march(2)) -> ExportCall<()> {
-  Server.visits.claim_tanks(numbers, day)
+// A claim of the tanks as this person would be shown them now.
+pub fn claiming(person: TestClient, numbers: [Int], day: time.Date = march(2)) -> ExportCall<()> {
+  Server.visits.claim_tanks(as_seen(person, numbers), day)
+}
+
+pub fn take_claim(person: TestClient, numbers: [Int], day: time.Date = march(2)) {
+  person.send(claiming(person, numbers, day))
 }
 
 // What the person is told, or "" if the call works.

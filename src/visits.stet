@@ -17,10 +17,21 @@ export mutation claim_tanks(
   user: User,
   edit db: State,
   edit tx: Tx,
-  numbers: List<TankNumber>,
+  seen: Seen<List<Tank>>,
   day: time.Date,
 ) {
-  tanks.check_choice(numbers)
+  // Nobody claims a tank that has changed since they saw it.
+  claim if succeeds {
+    every number: TankNumber {
+      identical(db.tanks.row(number), (old db).tanks.row(number))
+        or any tank in seen.value { tank.number == number and tanks.is_current(tank, old db) }
+    }
+  }
+
+  // This comes first, since it's more use to be told who holds a claim than that a tank has
+  // changed.
+  for tank in seen.value { _ = access.tank_for(db, user, tank.number, :take_claim) }
+  numbers = tanks.unchanged(db, user, seen)
   check_day(day, tx.now)
   visit = Visit { holder_id: user.id, day }
   for at, number in numbers {

@@ -3,7 +3,8 @@ import ./layout { Placement }
 import ./main { play }
 import ./people { id_of }
 import ./team {
-  Team, as_seen, claiming, lay_out, march, new_team, refusal, report_down, report_working, tank,
+  Team, as_seen, claiming, lay_out, march, new_team, refusal, report_down, report_working,
+  take_claim, tank,
 }
 import ./reports
 
@@ -15,7 +16,7 @@ fn team_with_a_claim() -> Team {
   lay_out(team, 1)
   report_working(team.ana, [54])
   report_down(team.ana, [55, 56])
-  team.ana.send(claiming([55]))
+  take_claim(team.ana, [55])
   team
 }
 
@@ -38,11 +39,26 @@ test "a technician claims a repair, moves the visit, and confirms it" {
 test "a pair isn't claimed at all if one of its tanks can't be" {
   play(() => {
     team = team_with_a_claim()
-    expect refusal(team.bo, claiming([56, 55])) == "ana holds the claim on T55 (55)."
-    expect refusal(team.bo, claiming([56, 54]))
+    expect refusal(team.bo, claiming(team.bo, [56, 55])) == "ana holds the claim on T55 (55)."
+    expect refusal(team.bo, claiming(team.bo, [56, 54]))
       == "T54 (54) isn't reported down, so there's no repair to claim."
-    expect refusal(team.bo, claiming([56, 7])) == "There's no tank 7 in the array."
+    with_one_gone = claiming(team.bo, [56, 65])
+    team.coordinator.send(Server.layout.remove(as_seen(team.coordinator, [65])))
+    expect refusal(team.bo, with_one_gone) == "There's no tank 65 in the array."
     expect tank(team.bo, 56).status is :down
+  })
+}
+
+test "a late claim names whoever has taken one of its tanks, even if another has changed too" {
+  play(() => {
+    team = team_with_a_claim()
+    report_down(team.ana, [54])
+    late = claiming(team.bo, [54, 56])
+    report_down(team.ana, [54])
+    expect team.bo.send(late) fails e and e.code == "changed_elsewhere"
+    take_claim(team.ana, [56])
+    expect refusal(team.bo, late) == "ana holds the claim on T56 (56)."
+    expect tank(team.bo, 54).status is :down
   })
 }
 
@@ -75,7 +91,7 @@ fn attempt(person: TestClient, number: Int, action: Action) -> Text {
   refusal(person, match action {
     :report_working => Server.reports.working(list)
     :report_down => Server.reports.down(list, :radio, "")
-    :take_claim => claiming([number])
+    :take_claim => claiming(person, [number])
     :reschedule => Server.visits.reschedule(one, march(9))
     :confirm => Server.visits.confirm(one, "")
     :release => Server.visits.release(one)
@@ -98,7 +114,7 @@ test "a late confirmation or release doesn't touch the claim that someone has ma
     expect refusal(team.ana, Server.visits.confirm(anas_screen, ""))
       == "Nobody holds a claim on T55 (55) now."
 
-    team.bo.send(claiming([55]))
+    take_claim(team.bo, [55])
     expect refusal(team.ana, Server.visits.confirm(anas_screen, ""))
       == "bo holds the claim on T55 (55)."
     expect team.coordinator.send(Server.visits.release(office_screen)) fails e
@@ -111,7 +127,7 @@ test "a late release doesn't free a new claim by the same technician, for the sa
     team = team_with_a_claim()
     late = Server.visits.release(seen_by(team.coordinator, 55))
     team.ana.send(Server.visits.release(seen_by(team.ana, 55)))
-    team.ana.send(claiming([55]))
+    take_claim(team.ana, [55])
     expect team.coordinator.send(late) fails e and e.code == "changed_elsewhere"
   })
 }
@@ -121,9 +137,9 @@ test "a visit is for today or the next 90 days, by the observatory's calendar" {
     team = team_with_a_claim()
     wait(17h)  // It's March 2 in UTC, and just after 23:00 on March 1 in Argentina.
     yesterday = march(1).plus_days(-1) else never
-    expect refusal(team.bo, claiming([56], yesterday))
+    expect refusal(team.bo, claiming(team.bo, [56], yesterday))
       == "That day has passed. Choose today or later."
-    team.bo.send(claiming([56], march(1)))
+    take_claim(team.bo, [56], march(1))
     wait(1h)
     move_to = Server.visits.reschedule(seen_by(team.bo, 56), march(1))
     expect refusal(team.bo, move_to) == "That day has passed. Choose today or later."
@@ -155,7 +171,7 @@ test "a claimed tank can be renamed, but not moved or removed" {
 test "someone who is disabled or made an observer loses their claims, and nobody else does" {
   play(() => {
     team = team_with_a_claim()
-    team.bo.send(claiming([56]))
+    take_claim(team.bo, [56])
     ana_id = id_of(team.coordinator, "ana")
     team.coordinator.send(Server.people.set_role(ana_id, :coordinator))
     expect tank(team.bo, 55).status is :claimed

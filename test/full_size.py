@@ -95,9 +95,9 @@ def check_ranking():
 def check_claims():
     """Every save looks at every claim, so this is the most that the rules are ever given."""
     lay_out()
-    call("reports/down", seen=call("tanks/list"), fault="radio", note="")
+    call("reports/down", seen=call("tanks/list"), fault="radio", note="ñ" * 500)
     tomorrow = datetime.date.fromisoformat(call("board/overview")["today"]) + datetime.timedelta(1)
-    call("visits/claim_tanks", numbers=list(range(1, 1802)), day=str(tomorrow))
+    call("visits/claim_tanks", seen=call("tanks/list"), day=str(tomorrow))
     board = call("board/overview")
     assert board["complete"] == [] and board["claimed_gain"] == 1657
     call("visits/confirm", seen=board["tanks"][900], note="")

@@ -6,31 +6,28 @@ import ../../src/access { Action }
 import ../../src/reports
 import ../../src/tanks { Tank }
 import ../../src/visits
-import ./tank_dialogs { ClaimDialog, ConfirmRepairDialog, ReportDownDialog, RescheduleDialog }
+import ./claim_button { ClaimButton }
+import ./tank_dialogs { ConfirmRepairDialog, ReportDownDialog, RescheduleDialog }
 
 pub view TankActions(tank: Tank, today: time.Date, offers_reports: Bool = true) {
-  var opened: Action? = none
+  var is_reporting_down = false
   live as_list: List<Tank> = [tank]
   live decision = calls.deciding_on(@as_list)
 
   <div class="row actions">
-    if tank.allowed.has(:take_claim) {
-      <button class="primary" on.click={@opened = :take_claim}>"Claim this repair"</button>
-    }
+    <ClaimButton tanks={@as_list} label="Claim this repair" today={today}/>
     if tank.visit is not none { <VisitActions tank={tank} today={today}/> }
     if offers_reports and tank.allowed.has(:report_working) {
       <button on.click={await Server.reports.working(@decision.seen)}>"Report working"</button>
     }
     if offers_reports and tank.allowed.has(:report_down) {
-      <button on.click={@opened = :report_down}>
+      <button on.click={@is_reporting_down = true}>
         if tank.fault is none { "Report down" } else { "Edit fault" }
       </button>
     }
   </div>
-  match @opened {
-    some(:take_claim) => <ClaimDialog chosen={@as_list} today={today} on.close={@opened = none}/>
-    some(:report_down) => <ReportDownDialog seen={@decision.seen} on.close={@opened = none}/>
-    else => {}
+  if @is_reporting_down {
+    <ReportDownDialog seen={@decision.seen} on.close={@is_reporting_down = false}/>
   }
 }
 

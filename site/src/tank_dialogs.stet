@@ -11,6 +11,7 @@ import ../../src/reports
 import ../../src/tanks { Tank }
 import ../../src/visits
 import ./frame { Field }
+import ./trips
 import ./words
 
 pub view ReportDownDialog(seen: Seen<List<Tank>>, on.done, on.close) {
@@ -95,22 +96,30 @@ pub view FaultsOverDialog(seen: Seen<List<Tank>>, on.done, on.close) {
   </Dialog>
 }
 
-pub view ClaimDialog(chosen: List<Tank>, today: time.Date, on.close) {
-  // These stay as they were when the dialog opened. If someone else claims one meanwhile, the
-  // server says so, and doesn't quietly claim the rest.
-  var numbers = chosen.map(tank => tank.number)
-  var names = words.several(chosen)
+// `at_first` has the tanks as they were when it opened.
+pub view ClaimDialog(seen: Seen<List<Tank>>, at_first: List<Tank>, today: time.Date, on.close) {
+  live still_free = seen.value.filter(trips.can_claim)
+  live revisions = Map.of(at_first, tank => (tank.number, tank.revision))
+  live changed = @still_free.filter(tank => @revisions.get(tank.number) != tank.revision)
+
+  // The page's own refusal can't say who has taken a tank, so the server is left to refuse that.
+  // allow(unchecked-edit): No refresh changes `at_first`, so the server sees that it's out of date.
+  live to_claim = if @still_free.size == at_first.size { seen } else { Seen.of(at_first) }
 
   <Dialog aria-label="Claim a repair" on.close={on.close()}>
-    // allow(unchecked-edit): The day is only a suggestion, and replaces nothing.
     <form
       on.submit={
-        await Server.visits.claim_tanks(@numbers, form)
+        await Server.visits.claim_tanks(@to_claim, form)
         toasts.show("Claimed. It's under Visits.", kind: :success)
         on.close()
       }
     >
-      <h2>"Claim {@names}"</h2>
+      <h2>"Claim {words.several(at_first)}"</h2>
+      for tank in @changed {
+        <p class="alert warning">
+          "{words.label(tank)} has changed since you opened this. It's at {tank.site.label()}, and its fault is: {tank.fault?.label.lower_ascii() else ""}. {tank.note}"
+        </p>
+      }
       <p class="muted">
         "The visit will be yours alone. A repair only counts once you've confirmed it."
       </p>

@@ -3,16 +3,15 @@ import icons { Icon }
 import ../../share/grid { Site }
 import ../../src/board { Board }
 import ../../src/tanks { Tank }
-import ./tank_dialogs { ClaimDialog }
+import ./claim_button { ClaimButton }
 import ./tank_parts { ClaimBadge, Gain, OutageLine }
 import ./trips
 
 // `on.toggle` has a tank to add to the trip, or to take out of it.
 pub view TripPanel(board: Board, working: Set<Site>, trip: List<Tank>, on.toggle: Tank) {
-  var is_claiming = false
   live gain = trips.restored_by(working, trip).size
   live alone = trip.map(tank => trips.restored_by(working, [tank]).size)
-  live claimable = trip.filter(tank => tank.allowed.has(:take_claim))
+  live claimable = trip.filter(trips.can_claim)
 
   <hgroup>
     <h2>"A trip to {trip.size.with_noun("tank", "tanks")}"</h2>
@@ -41,12 +40,7 @@ pub view TripPanel(board: Board, working: Set<Site>, trip: List<Tank>, on.toggle
       </li>
     }
   </ul>
-  if not @claimable.is_empty() {
-    <button class="primary" on.click={@is_claiming = true}>{claim_label(@claimable, trip)}</button>
-  }
-  if @is_claiming {
-    <ClaimDialog chosen={@claimable} today={board.today} on.close={@is_claiming = false}/>
-  }
+  <ClaimButton tanks={trip} label={claim_label(@claimable, trip)} today={board.today}/>
   <Additions board={board} working={working} trip={trip} on.add={on.toggle(value)}/>
 }
 

@@ -26,6 +26,8 @@ pub fn address_of(tanks: [Tank]) -> Href {
 
 pub fn is_down(tank: Tank) -> Bool { tank.status is :down | :claimed }
 
+pub fn can_claim(tank: Tank) -> Bool { tank.allowed.has(:take_claim) }
+
 pub fn working_sites(all: [Tank]) -> Set<Site> {
   claim every site: Site {
     result.has(site) == any tank in all { tank.site == site and tank.status is :working }

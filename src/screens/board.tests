@@ -5,14 +5,14 @@ import server/scenarios { becomes_true, wait }
 import ../layout { NewTank }
 import ../main { play }
 import ../tanks
-import ../team { claiming, lay_out, march, new_team, report_down, report_working, working_team }
+import ../team { lay_out, march, new_team, report_down, report_working, take_claim, working_team }
 
 with scenarios, test_tabs
 
 test "the figures and the map agree, and a claim changes neither count" {
   play(() => {
     team = working_team(down: [55, 56, 28])
-    team.ana.send(claiming([55]))
+    take_claim(team.ana, [55])
     tab = team.observer.open_tab("/")
     expect tab.texts(css(".figures dd"))
       == ["8 of 19", "34 of 37", "3", "1 worth +3 once confirmed"]
@@ -43,7 +43,7 @@ test "an open board follows what others report" {
 test "the ranking has each repair's gain, best first, and can be narrowed" {
   play(() => {
     team = working_team(down: [55, 56, 82])
-    team.ana.send(claiming([55], march(4)))
+    take_claim(team.ana, [55], march(4))
     tab = team.bo.open_tab("/")
     expect tab.texts(css(".repairs strong")) == ["T55 + T56", "T55", "T56", "T82"]
     expect tab.texts(css(".repairs .gain")) == ["+10", "+3", "+3", "+1"]
@@ -85,7 +85,7 @@ test "pointing at a repair lights up the hexagons that it would restore" {
 test "a claim whose day has passed is marked as overdue" {
   play(() => {
     team = working_team(down: [55])
-    team.ana.send(claiming([55], march(2)))
+    take_claim(team.ana, [55], march(2))
     wait(24h)
     expect team.ana.open_tab("/").texts(css(".repairs .badge")) == ["You, today"]
     wait(24h)
@@ -139,7 +139,7 @@ test "a tank is found by its name, though eight others have that name in theirs"
 test "a board that's left open sees a visit become overdue" {
   play(() => {
     team = working_team(down: [55])
-    team.ana.send(claiming([55], march(1)))
+    take_claim(team.ana, [55], march(1))
     tab = team.bo.open_tab("/")
     wait(19h)
     expect tab.texts(css(".repairs .badge")) == ["ana, overdue since yesterday"]

@@ -8,7 +8,7 @@ import ../layout
 import ../logbook
 import ../main { play }
 import ../reports
-import ../team { as_seen, claiming, report_down, small_team, tank }
+import ../team { as_seen, report_down, small_team, take_claim, tank }
 import ../visits
 
 with scenarios, test_tabs
@@ -76,7 +76,7 @@ test "a change that the screen has drawn stops a decision once, whenever it came
   play(() => {
     team = small_team(down: [55])
     team.bo.send(Server.reports.down(as_seen(team.bo, [56]), :water_leak, ""))
-    if decision.is_claimed { team.coordinator.send(claiming([55])) }
+    if decision.is_claimed { take_claim(team.coordinator, [55]) }
     tab = team.coordinator.open_tab(decision.address)
     for label in decision.chooses { tab.click(label) }
 
@@ -128,7 +128,7 @@ test "a note on ticked tanks can still be read if one of them is removed meanwhi
 test "what was typed about a repair can still be read if its claim is released meanwhile" {
   play(() => {
     team = small_team(down: [55])
-    team.ana.send(claiming([55]))
+    take_claim(team.ana, [55])
     tab = team.ana.open_tab(each("/?tank=55", "/visits"))
     tab.click("Confirm repair")
     tab.type("What you did", "New battery")

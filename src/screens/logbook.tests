@@ -5,14 +5,14 @@ import server/scenarios { wait }
 import ../layout
 import ../main { play }
 import ../tanks
-import ../team { claiming, new_team, report_down, report_working, working_team }
+import ../team { new_team, report_down, report_working, take_claim, working_team }
 
 with scenarios, test_tabs
 
 test "the logbook says who did what, newest first, and goes on to older entries" {
   play(() => {
     team = working_team(down: [55, 56])
-    team.bo.send(claiming([55]))
+    take_claim(team.bo, [55])
     tab = team.observer.open_tab("/logbook")
     expect tab.texts(css(".entries .what"))[..3] == [
       "bo claimed T55 for Mar 2.",

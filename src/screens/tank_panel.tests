@@ -3,7 +3,7 @@ import test_tabs { BrowserTab, css }
 import server/scenarios { becomes_true }
 import ../main { play }
 import ../reports
-import ../team { as_seen, claiming, lay_out, new_team, tank, working_team }
+import ../team { as_seen, lay_out, new_team, take_claim, tank, working_team }
 
 with scenarios, test_tabs
 
@@ -46,7 +46,7 @@ test "a technician reports a fault, claims the repair, and confirms it" {
 test "each person gets just the buttons that they can use" {
   play(() => {
     team = working_team(down: [55])
-    team.ana.send(claiming([55]))
+    take_claim(team.ana, [55])
     expect buttons(team.ana.open_tab("/?tank=55"))
       == ["Confirm repair", "Change day", "Release", "Edit fault"]
     expect buttons(team.bo.open_tab("/?tank=55")) == ["Edit fault"]
@@ -105,7 +105,7 @@ test "of two technicians who both open the form, the second is told who holds th
 test "the coordinator releases someone's claim, after being asked" {
   play(() => {
     team = working_team(down: [55])
-    team.ana.send(claiming([55]))
+    take_claim(team.ana, [55])
     (office, field) = (team.coordinator.open_tab("/?tank=55"), team.ana.open_tab("/?tank=55"))
     office.click("Release")
     expect office.is_visible("Release ana's claim on T55?")
@@ -118,7 +118,7 @@ test "the coordinator releases someone's claim, after being asked" {
 test "a confirmation is stopped if a second fault was reported just before its form was opened" {
   play(() => {
     team = working_team(down: [55])
-    team.ana.send(claiming([55]))
+    take_claim(team.ana, [55])
     tab = team.ana.open_tab("/?tank=55")
     team.bo.send(Server.reports.down(as_seen(team.bo, [55]), :water_leak, "It leaks too"))
     expect becomes_true(15s, () => tab.count(css(".note")) == 1)

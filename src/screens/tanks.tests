@@ -6,7 +6,7 @@ import ../main { play }
 import ../reports
 import ../tanks
 import ../team {
-  Team, as_seen, claiming, lay_out, new_team, report_down, report_working, small_team, tank,
+  Team, as_seen, lay_out, new_team, report_down, report_working, small_team, take_claim, tank,
   working_team,
 }
 
@@ -15,7 +15,7 @@ with scenarios, test_tabs
 test "a row has its tank's status, fault, claim and site" {
   play(() => {
     team = working_team(down: [46])
-    team.ana.send(claiming([46]))
+    take_claim(team.ana, [46])
     tab = team.observer.open_tab("/tanks")
     tab.type(css("input[type=search]"), "T46")
     expect tab.texts(css("tbody tr > *"))
@@ -47,7 +47,7 @@ test "a technician reports a whole new array working, and then two of its tanks 
 test "reporting a selection working leaves out a tank that someone has claimed" {
   play(() => {
     team = working_team(down: [25, 26, 27])
-    team.bo.send(claiming([26]))
+    take_claim(team.bo, [26])
     tab = team.ana.open_tab("/tanks")
     for name in ["T25", "T26", "T27"] { tab.click("Select {name}") }
     expect not tab.is_visible("Remove 3 tanks")
@@ -114,7 +114,7 @@ fn warnings(tab: BrowserTab) -> List<Text> { tab.texts(css("dialog .alert")) }
 test "a tower's failure leaves out a tank that's already down, and keeps its leak and its claim" {
   play(() => {
     team = team_with_a_leak()
-    team.bo.send(claiming([56]))
+    take_claim(team.bo, [56])
     leaking = tank(team.ana, 56)
     wait(5m)
 
@@ -229,7 +229,7 @@ test "if both faults are over, all seven tanks work, in one entry" {
 test "nothing is asked about a claimed tank's fault, since it's left out" {
   play(() => {
     team = team_without_a_tower()
-    team.bo.send(claiming([56]))
+    take_claim(team.bo, [56])
     tick_all(team.ana).click("Report 6 working")
     expect tank(team.ana, 55).status is :working and tank(team.ana, 56).status is :claimed
   })

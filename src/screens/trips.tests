@@ -5,7 +5,9 @@ import server/scenarios { wait }
 import ../layout { Placement }
 import ../main { play }
 import ../reports
-import ../team { Team, as_seen, claiming, report_down, small_team, tank, working_team }
+import ../team {
+  Team, as_seen, report_down, report_working, small_team, take_claim, tank, working_team,
+}
 
 with scenarios, test_tabs
 
@@ -51,7 +53,7 @@ test "a trip grows by the map or by a suggestion, and counts each hexagon once" 
 test "only the free half of a pair is offered, and an observer is offered neither" {
   play(() => {
     team = working_team(down: [55, 56])
-    team.ana.send(claiming([55]))
+    take_claim(team.ana, [55])
     expect team.observer.open_tab("/?trip=55-56").count(css(".side-panel button.primary")) == 0
     tab = team.bo.open_tab("/?trip=55-56")
     tab.click("Claim T56")
@@ -65,10 +67,15 @@ test "if half of a pair is taken while the form is open, neither is claimed" {
     team = working_team(down: [55, 56])
     tab = team.bo.open_tab("/?trip=55-56")
     tab.click("Claim both")
-    team.ana.send(claiming([56]))
+    take_claim(team.ana, [56])
     wait(15s)
     tab.click("Claim")
     expect tab.is_visible("ana holds the claim on T56 (56).") and tank(team.bo, 55).status is :down
+    tab.click("Claim")
+    expect tank(team.bo, 55).status is :down
+
+    for label in ["Cancel", "Claim T55", "Claim"] { tab.click(label) }
+    expect holders(team) == ["bo", "ana"]
   })
 }
 
@@ -109,6 +116,15 @@ test "a trip isn't claimed if a tank changes while the form is open, until it's 
     expect holders(team) == ["nobody", "nobody"]
       and tab.has_text(css(".form-error"), "changed since")
 
+    now = if change is :moved {
+      "row 5, and its fault is: battery."
+    } else {
+      "row 0, and its fault is: water leak."
+    }
+
+    expect tab.texts(css("dialog .alert"))
+      == ["T56 (56) has changed since you opened this. It's at column 1, {now}"]
+
     if reopens {
       for label in ["Cancel", "Claim both"] { tab.click(label) }
     }
@@ -127,6 +143,34 @@ test "a change to a tank that isn't on the trip doesn't stop its claim" {
     wait(5s)
     tab.click("Claim")
     expect holders(team) == ["ana", "ana"]
+  })
+}
+
+test "if half of a pair is repaired while the form is open, the other isn't claimed" {
+  play(() => {
+    team = small_team(down: [55, 56])
+    tab = team.ana.open_tab("/?trip=55-56")
+    tab.click("Claim both")
+    report_working(team.bo, [56])
+    wait(5s)
+    tab.click("Claim")
+    expect tab.is_visible("T56 (56) isn't reported down, so there's no repair to claim.")
+    expect holders(team) == ["nobody", "nobody"]
+  })
+}
+
+test "a claim isn't stopped by the technician's own changes to the trip or the fault" {
+  (address, presses): (Text, List<Text>) = each(
+    ("/?trip=55", ["Add T56", "Claim both", "Claim"]),
+    ("/?trip=54-55-56", ["Take out T54", "Claim both", "Claim"]),
+    ("/?tank=55", ["Edit fault", "Save report", "Claim this repair", "Claim"]),
+  )
+
+  play(() => {
+    team = working_team(down: [54, 55, 56])
+    tab = team.ana.open_tab(address)
+    for label in presses { tab.click(label) }
+    expect holders(team)[0] == "ana"
   })
 }
 
@@ -151,7 +195,7 @@ test "a tank lists the pairs that it's in" {
 test "the suggestions are the unclaimed repairs that add most, best first" {
   play(() => {
     team = working_team(down: [28, 55, 56, 82])
-    team.bo.send(claiming([82]))
+    take_claim(team.bo, [82])
     tab = team.ana.open_tab("/?trip=55")
     expect tab.texts(css(".additions .worth")) == ["7 more", "1 more"]
     expect tab.is_visible("Add T28") and not tab.is_visible("Add T82")

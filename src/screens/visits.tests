@@ -2,16 +2,16 @@
 import test_tabs { css }
 import server/scenarios
 import ../main { play }
-import ../team { claiming, march, tank, working_team }
+import ../team { march, take_claim, tank, working_team }
 
 with scenarios, test_tabs
 
 test "a technician sees their own visits apart from the team's, soonest first" {
   play(() => {
     team = working_team(down: [55, 56, 28, 82, 58])
-    team.ana.send(claiming([55], march(9)))
-    team.ana.send(claiming([56], march(2)))
-    team.bo.send(claiming([82], march(1)))
+    take_claim(team.ana, [55], march(9))
+    take_claim(team.ana, [56], march(2))
+    take_claim(team.bo, [82], march(1))
     tab = team.ana.open_tab("/visits")
     expect tab.texts(css(".my-visits h3")) == ["T56", "T55"]
     expect tab.texts(css(".my-visits .badge")) == ["You, tomorrow", "You, Tue Mar 9"]
@@ -31,7 +31,7 @@ test "a technician sees their own visits apart from the team's, soonest first" {
 test "a technician moves a visit, but not into the past, and then confirms it" {
   play(() => {
     team = working_team(down: [55])
-    team.ana.send(claiming([55]))
+    take_claim(team.ana, [55])
     tab = team.ana.open_tab("/visits")
     tab.click("Change day")
     expect tab.value("Day of the visit") == "2027-03-02"
