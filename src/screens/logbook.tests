@@ -1,11 +1,13 @@
 // The logbook's screen, in the array of 37 that board.tests describes.
 import calls { Seen }
-import test_tabs { css }
+import test_tabs { BrowserTab, css }
 import server/scenarios { wait }
 import ../layout
 import ../main { play }
 import ../tanks
-import ../team { new_team, report_down, report_working, take_claim, working_team }
+import ../team {
+  as_seen, new_team, report_down, report_working, small_team, take_claim, working_team,
+}
 
 with scenarios, test_tabs
 
@@ -62,5 +64,26 @@ test "a real tank doesn't inherit the past of the sample tank that had its numbe
     tab.click("Logbook")
     expect tab.is_visible("ana reported Puma Azul down: battery.")
     expect tab.texts(css(".entries a")) == ["Alba"]
+  })
+}
+
+// ## Opening an entry about many tanks
+
+// Each row's number and name.
+fn listed(tab: BrowserTab) -> List<Text> {
+  tab.texts(css("tbody tr > *")).chunks(2).map(cells => cells.join(" "))
+}
+
+test "a removal of five tanks can be opened, and none leads to a tank that has its number now" {
+  play(() => {
+    team = small_team(down: [])
+    team.coordinator.send(Server.layout.remove(as_seen(team.coordinator, [64, 46, 54, 65, 56])))
+    _ = team.coordinator.send(Server.layout.add_list("number,name,column,row\n46,Alba,1,-1"))
+
+    tab = team.observer.open_tab("/logbook")
+    tab.click("5 tanks")
+    expect tab.is_visible("Coordinator removed 5 tanks.")
+    expect listed(tab) == ["46 T46", "54 T54", "56 T56", "64 T64", "65 T65"]
+    expect tab.count(css("tbody a")) == 0
   })
 }
