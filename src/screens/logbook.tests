@@ -2,8 +2,10 @@
 import calls { Seen }
 import test_tabs { BrowserTab, css }
 import server/scenarios { wait }
+import ../../share/tank_fields { TankNumber }
 import ../layout
 import ../main { play }
+import ../people { id_of }
 import ../tanks
 import ../team {
   as_seen, new_team, report_down, report_working, small_team, take_claim, working_team,
@@ -85,5 +87,33 @@ test "a removal of five tanks can be opened, and none leads to a tank that has i
     expect tab.is_visible("Coordinator removed 5 tanks.")
     expect listed(tab) == ["46 T46", "54 T54", "56 T56", "64 T64", "65 T65"]
     expect tab.count(css("tbody a")) == 0
+  })
+}
+
+type Numbers = List<TankNumber> where 4 <= it.size <= 12 and Set.of(it).size == it.size
+
+test "every entry about more than three tanks lists them by number, as they were named" (
+  numbers: Numbers,
+) {
+  set_time_limit(5m)
+  play(() => {
+    team = new_team()
+    (office, chosen) = (team.coordinator, numbers.map(number => Int(number)))
+    lines = List.filled_by(chosen.size, i => "{chosen[i]},Tank {i},{i},0")
+    _ = office.send(Server.layout.add_list("number,name,column,row\n{lines.join("\n")}"))
+    report_working(team.ana, chosen)
+    report_down(team.ana, chosen)
+    take_claim(team.ana, chosen)
+    office.send(Server.people.set_role(id_of(office, "ana"), :observer))
+    office.send(Server.layout.remove(as_seen(office, chosen[1..] + chosen[..1])))
+    _ = office.send(Server.layout.add_list("number,name,column,row\n{chosen[0]},Newcomer,0,0"))
+
+    expected = chosen.sorted().map(number => "{number} Tank {chosen.find(number) else never}")
+    tab = team.observer.open_tab("/logbook")
+    for place in 2..=7 {
+      tab.click(css(".entries li:nth-child({place}) a"))
+      expect listed(tab) == expected and tab.count(css("tbody a")) == 0
+      tab.back()
+    }
   })
 }
