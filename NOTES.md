@@ -51,7 +51,7 @@ None.
 - If the down tanks that such a report covers have more than one fault, it first asks which are over. Each is listed with its number of tanks, none is ticked, and at least one has to be. Tanks with the others stay as they are.
 - A pasted list's blank rows, and any columns that it doesn't need, are ignored.
 - The sample array can only be loaded while there are no tanks.
-- An entry about more than three tanks only says how many. Each of them has it in its own history.
+- An entry about more than three tanks says how many, and each of them has it in its own history. Anyone who is signed in can open it, from either place, and read every tank's number with the name it had then, in order of number. A tank that has since been removed isn't a link.
 - The search lists up to eight tanks, starting with one whose whole number or name was typed.
 - A trip suggests up to three unclaimed repairs, within six steps of one of its tanks.
 - A tank keeps its report when it's renamed or moved, since a move corrects the map. Its number never changes.

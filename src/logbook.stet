@@ -1,4 +1,5 @@
 // The record of every change to a tank, and of what each did to the count of hexagons.
+import calls
 import time
 import server/backend { Now, Tx, User }
 import ../share/hexagons
@@ -25,6 +26,9 @@ pub data NamedTank { number: TankNumber, name: TankName, is_removed: Bool }
 
 // `next` is what to pass as `before` for the following page, if there is one.
 pub data EntryPage { entries: List<Entry>, next: Text? }
+
+// `tanks` has all of the entry's, in order of number.
+pub data OpenedEntry { entry: Entry, tanks: List<NamedTank> }
 
 pub data DayCount { day: time.Date, hexagons: Int }
 
@@ -82,6 +86,26 @@ export query page(_user: User, db: State, before: Text?) -> EntryPage {
   found =
     db.logbook.all().reversed().page(before else "", page_size, (id, saved) => shown(db, id, saved))
   EntryPage { entries: found.items, next: found.next }
+}
+
+export query open(_user: User, db: State, id: Text) -> OpenedEntry {
+  claim succeeds == (db.logbook.row(id) is not none)
+  claim if succeeds and db.logbook.row(id) is some(saved) { lists_all(result.tanks, saved.tanks) }
+
+  saved = db.logbook.get(id) else fail calls.not_found("There's no such entry in the logbook.")
+  in_order = saved.tanks.sorted_by(mention => mention.number)
+  OpenedEntry {
+    entry: shown(db, id, saved),
+    tanks: in_order.map(mention => named(db, id, mention)),
+  }
+}
+
+spec fn lists_all(listed: [NamedTank], mentioned: [Mention]) -> Bool {
+  listed.size == mentioned.size
+    and (every mention in mentioned {
+      any tank in listed { tank.number == mention.number and tank.name == mention.name }
+    })
+    and (every i in 1..listed.size { listed[i - 1].number <= listed[i].number })
 }
 
 // One tank's latest entries, newest first.

@@ -5,6 +5,7 @@ import ../../share/hexagons
 import ./frame { Layout }
 import ./account_screen
 import ./board_screen
+import ./entry_screen
 import ./layout_screen
 import ./logbook_screen
 import ./people_screen

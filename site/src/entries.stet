@@ -4,7 +4,7 @@ import widgets/relative_time { RelativeTime }
 import ../../src/logbook { Entry }
 
 // In one tank's own history, there's no need to name it each time.
-pub view EntryList(entries: List<Entry>, names_tanks: Bool) {
+pub view EntryList(entries: List<Entry>, names_tanks: Bool, is_opened: Bool = false) {
   <ol class="list entries">
     for entry in entries {
       (verb, ending) = phrase(entry)
@@ -12,7 +12,18 @@ pub view EntryList(entries: List<Entry>, names_tanks: Bool) {
         <div>
           <p class="what">
             "{entry.author} {verb} "
-            if names_tanks { <Mentions entry={entry}/> } else { {it_and_others(entry)} }
+            if entry.tank_count > entry.tanks.size {
+              many = if names_tanks {
+                "{entry.tank_count.with_commas()} tanks"
+              } else {
+                it_and_others(entry)
+              }
+              if is_opened { {many} } else { <a href="/logbook/{entry.id}">{many}</a> }
+            } else if names_tanks {
+              <Mentions entry={entry}/>
+            } else {
+              {it_and_others(entry)}
+            }
             "{ending}."
           </p>
           if not entry.note.is_blank() { <p class="muted remark">{entry.note}</p> }
@@ -25,21 +36,17 @@ pub view EntryList(entries: List<Entry>, names_tanks: Bool) {
 }
 
 view Mentions(entry: Entry) {
-  if entry.tank_count > entry.tanks.size {
-    "{entry.tank_count.with_commas()} tanks"
-    return
-  }
-
   for i, mention in entry.tanks key i {
     if i > 0 {
       if i == entry.tanks.size - 1 { " and " } else { ", " }
     }
-    if mention.is_removed {
-      {mention.name}
-    } else {
-      <a href="/?tank={mention.number}">{mention.name}</a>
-    }
+    <TankLink number={mention.number} name={mention.name} is_removed={mention.is_removed}/>
   }
+}
+
+// A removed tank's number may be another's now, so it isn't a link.
+pub view TankLink(number: Int, name: Str, is_removed: Bool) {
+  if is_removed { {name} } else { <a href="/?tank={number}">{name}</a> }
 }
 
 view Change(hexagons: Int) {

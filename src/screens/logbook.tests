@@ -1,9 +1,10 @@
 // The logbook's screen, in the array of 37 that board.tests describes.
-import calls { Seen }
+import calls { Edit, Seen }
 import test_tabs { BrowserTab, css }
 import server/scenarios { wait }
 import ../../share/tank_fields { TankNumber }
-import ../layout
+import ../layout { Placement }
+import ../logbook
 import ../main { play }
 import ../people { id_of }
 import ../tanks
@@ -65,7 +66,7 @@ test "a real tank doesn't inherit the past of the sample tank that had its numbe
     expect tab.texts(css(".entries .what")) == ["Coordinator added it."]
     tab.click("Logbook")
     expect tab.is_visible("ana reported Puma Azul down: battery.")
-    expect tab.texts(css(".entries a")) == ["Alba"]
+    expect tab.texts(css(".entries a")) == ["Alba", "209 tanks", "209 tanks"]
   })
 }
 
@@ -87,6 +88,51 @@ test "a removal of five tanks can be opened, and none leads to a tank that has i
     expect tab.is_visible("Coordinator removed 5 tanks.")
     expect listed(tab) == ["46 T46", "54 T54", "56 T56", "64 T64", "65 T65"]
     expect tab.count(css("tbody a")) == 0
+  })
+}
+
+test "an entry opens from a tank's history too, and a renamed tank has the name that it had" {
+  play(() => {
+    team = small_team(down: [])
+    was = Placement { name: "T45", column: 0, row: -1 }
+    _ = team.coordinator.send(Server.layout.update(45, Edit.of(was, Placement {
+      ..was,
+      name: "Alba",
+    })))
+
+    tab = team.observer.open_tab("/?tank=55")
+    tab.click("it and 6 others")
+    expect listed(tab)[0] == "45 T45" and tab.count(css("tbody a")) == 7
+    tab.click("T45")
+    expect tab.address() == "/?tank=45"
+    tab.visit("/logbook/nonsense")
+    expect tab.is_visible("There's no such entry in the logbook.")
+  })
+}
+
+test "a paste of 1,801 tanks is one short entry, and each can be read on a phone" {
+  set_time_limit(5m)
+  play(() => {
+    team = new_team()
+    lines = List.filled_by(1801, i => "{1801 - i},{"Ñ".repeat(35)}{1801 - i},{i % 50},{i / 50}")
+    _ = team.coordinator.send(Server.layout.add_list("number,name,column,row\n{lines.join("\n")}"))
+    expect team.observer.post_call(Server.logbook.page(none)).body.size < 1000
+
+    tab = team.observer.open_tab("/logbook")
+    tab.resize(390, 800)
+    expect tab.texts(css(".entries .what")) == ["Coordinator added 1,801 tanks."]
+    tab.click("1,801 tanks")
+    var read = listed(tab)
+    while tab.is_enabled("Next page") {
+      tab.click("Next page")
+      read.extend(listed(tab))
+    }
+
+    expect read == List.filled_by(1801, i => "{i + 1} {"Ñ".repeat(35)}{i + 1}")
+    tab.type(css("input[type=search]"), "1234")
+    expect listed(tab) == [read[1233]]
+    name = tab.bounding_box(css("tbody a"))
+    expect name.x + name.width <= 390.0
   })
 }
 
