@@ -104,6 +104,19 @@ def check_claims():
     assert call("board/overview")["complete"] == []
 
 
+def check_tower():
+    """A tower fails for the whole array and comes back, while one tank leaks."""
+    call("reports/down", seen=call("tanks/list")[900:901], fault="water_leak", note="Liner torn")
+    leaking = call("tanks/list")[900]
+    call("reports/down", seen=call("tanks/list"), fault="radio", note="ñ" * 500)
+    call("reports/faults_over", seen=call("tanks/list"), over=["radio"])
+    assert [tank for tank in call("tanks/list") if tank["status"] != "working"] == [leaking]
+
+    opened = call("logbook/open", id=call("logbook/page")["entries"][0]["id"])
+    assert [tank["number"] for tank in opened["tanks"]] == [n for n in range(1, 1802) if n != 901]
+    call("reports/working", seen=[leaking])
+
+
 def check():
     call("account/sign_in", **ACCOUNT)
     lay_out()
@@ -113,6 +126,7 @@ def check():
     assert len(call("board/overview")["repairs"]) == 1801
     call("reports/working", seen=call("tanks/list"))
     assert len(call("board/overview")["complete"]) == 1657
+    check_tower()
 
     broken = random.Random(1).sample(call("tanks/list"), 120)
     call("reports/down", seen=broken, fault="battery", note="")
