@@ -72,7 +72,7 @@ pub view FaultsOverDialog(seen: Seen<List<Tank>>, on.done, on.close) {
     <form
       on.submit={
         await Server.reports.faults_over(seen, form)
-        on.done()
+        await on.done()
         on.close()
       }
     >

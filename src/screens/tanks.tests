@@ -215,11 +215,12 @@ test "if both faults are over, all seven tanks work, in one entry" {
       "Radio link (6 tanks)",
       "Water leak (1 tank)",
       "Report working",
-      "Logbook",
     ] {
       tab.click(label)
     }
 
+    expect tab.count(css("tbody input:checked")) == 0
+    tab.click("Logbook")
     expect tab.texts(css(".entries .what"))[..2]
       == ["ana reported 7 tanks working.", "ana reported 6 tanks down: radio link."]
     expect tab.texts(css(".entries .badge"))[0] == "+1 hexagon"
