@@ -1,7 +1,9 @@
 # Notes
 
 ## Open questions
-None.
+This has the answer that the app gives today.
+
+- **Should a tank that was left out of a tower's report count as working once its own repair is confirmed?** Today it does, even while the tower is still down, since a tank has only one fault and nothing records that its radio link failed too. Someone has to report it down again.
 
 ## Rules that always hold
 ### Who may do what
@@ -39,7 +41,7 @@ None.
 - Nothing in the logbook is ever changed or removed.
 
 ## Other rules that you'd notice
-- Tanks that are claimed, reported or imported together are all saved, or none are.
+- Tanks that are claimed, reported or imported together are all saved, or none are, apart from those that a report leaves out.
 - A report, a claim, a confirmation, a change of day, a release or a removal is refused if anything has been done to the tank since the person saw it, even something that was undone or only repeated a report.
 - A refused claim says why, and names whoever has claimed one of its tanks. Its form says where a changed tank now stands and what its fault is, and the trip can then be claimed as it is.
 - Repairs with the same gain are ranked by fewer tanks, then by the longest outage, then by the lowest numbers. A repair that restores nothing is still listed, last.
@@ -56,6 +58,6 @@ None.
 - A trip suggests up to three unclaimed repairs, within six steps of one of its tanks.
 - A tank keeps its report when it's renamed or moved, since a move corrects the map. Its number never changes.
 - A tank's panel shows its latest 30 entries. One that's given a removed tank's number starts with no history, and the other's entries stay in the logbook.
-- When someone is disabled or stops being a coordinator, each unaccepted invitation that they were the last to send ends, as though withdrawn. Restoring them doesn't restore it, and people who have joined are unaffected.
+- When someone is disabled or stops being a coordinator, each unaccepted invitation that they were the last to send ends, as though withdrawn. Restoring them doesn't restore it, and people who have joined are unaffected. One that was sent before senders were recorded stays until it's withdrawn.
 - Of two coordinators' changes to one person, the later stands, with no warning.
 - Two people may share a name. Everyone whom ADMIN_EMAIL adds is "Coordinator", and no name can be changed after joining.
