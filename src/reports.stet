@@ -60,6 +60,8 @@ fn set_working(edit db: State, edit tx: Tx, user: User, numbers: [TankNumber]) {
     db.tanks.put(number, state.Tank { ..saved, condition: :working(tx.now) })
   }
 
+  // The logbook's rules need this, and their proof only sometimes finds it by itself.
+  prove rules.only_did(old db, db, :reported_working, numbers)
   logbook.record(edit db, edit tx, :reported_working, logbook.mentions(db, numbers))
 }
 
