@@ -1,16 +1,14 @@
 # Notes
 
 ## Open questions
-This has the answer that the app gives today.
-
-- **Should a tank that was left out of a tower's report count as working once its own repair is confirmed?** Today it does, even while the tower is still down, since a tank has only one fault and nothing records that its radio link failed too. Someone has to report it down again.
+There are none.
 
 ## Rules that always hold
 ### Who may do what
 - Only invited people may look. Someone who isn't signed in sees nothing and changes nothing.
-- An **observer** sees the array, the ranking, the visits and the logbook, and changes none of them.
+- An **observer** sees the array, the ranking, the visits and the logbook, and changes none of them. They can ask for an outing, like anyone who is signed in.
 - A **technician** also reports tanks as working or down, claims repair visits, and confirms, reschedules or releases their own.
-- A **coordinator** does all that a technician does. Only a coordinator adds, renames, moves or removes a tank, releases someone else's claim, invites people, gives roles, or sees email addresses.
+- A **coordinator** does all that a technician does. Only a coordinator adds, renames, moves or removes a tank, sets or moves the base, releases someone else's claim, invites people, gives roles, or sees email addresses.
 - Nobody joins by a new invitation whose last sender has since been disabled or stopped being a coordinator.
 
 ### Counting
@@ -18,12 +16,14 @@ This has the answer that the app gives today.
 - A repair's gain is the number of hexagons that aren't complete now and would be after it.
 - The gain of a pair, or of a longer trip, never counts a hexagon twice.
 - A claimed repair adds nothing until it's confirmed, either to the count or to another repair's gain.
+- Every gain shown is exactly what the count would rise by if only those repairs were confirmed.
 - A pair is two tanks that some hexagon lacks alone, so they may be next to each other or two steps apart.
 - The ranking lists each tank that's down and each pair, once, and nothing else. Pairs and single tanks are ranked together, by all the hexagons that each restores.
 - A pair with a claimed tank stays listed, with the gain of repairing both, and names the holder.
 
 ### Faults
 - A tank's fault is replaced or cleared only by a report whose down tanks all share that fault, by someone's saying that fault is over, or by its confirmed repair.
+- Confirming a repair says that the whole tank works, even one that was left out of a tower's report.
 
 ### Claims
 - Only one technician holds a tank's claim, and it never passes to another without being released.
@@ -34,6 +34,11 @@ This has the answer that the app gives today.
 - A claimed tank isn't moved or removed.
 - A claim is only held by someone who can confirm it. So someone who is disabled, or made an observer, loses their claims.
 - No visit is planned for a day that has passed.
+
+### Routes and outings
+- A route visits each stop once, its total is the sum of its legs, and no other order is shorter.
+- A proposed outing has only unclaimed tanks that are down with a ticked fault, and never exceeds the stops or steps asked for.
+- Planning saves and reserves nothing.
 
 ### Records
 - No two tanks share a number or a site.
@@ -56,6 +61,15 @@ This has the answer that the app gives today.
 - An entry about more than three tanks says how many, and each of them has it in its own history. Anyone who is signed in can open it, from either place, and read every tank's number with the name it had then, in order of number. A tank that has since been removed isn't a link.
 - The search lists up to eight tanks, starting with one whose whole number or name was typed.
 - A trip suggests up to three unclaimed repairs, within six steps of one of its tanks.
+- The base can be at any site that a tank could have, occupied or not. It's marked on the maps, affects no hexagon, and isn't in the logbook. Until it's set, there are no routes, and the planner says that it needs one.
+- Distance is in steps from neighbor to neighbor, across gaps too.
+- A trip of up to eight tanks is listed in driving order, from the base and back. Of equally short orders, it takes the one with the lower number at the first stop where they differ. Each stop shows its place, the steps to reach it, its fault and note, and the hexagons restored so far. Then come the steps home, the total, and a count of each fault. The map draws the route and numbers its stops. A longer trip says that it's too long to order.
+- The planner is given the most stops (1 to 5, at first 4), the most steps there and back (1 to 999, at first 60), and the faults that the person is equipped for (at least one, at first all). It refuses anything else, saying why.
+- The best outing restores the most hexagons. Ties go to fewer stops, then fewer steps, then the longest outage, then the lowest numbers. If nothing within the limits restores a hexagon, the planner says so and proposes nothing.
+- With up to 60 tanks to choose from within half the steps of the base, the proposal is the best. With more it says that it may not be, and restores at least as much as any row of the ranking that it could have chosen. It comes within three seconds with 1,801 tanks, however many are down.
+- A proposal opens as an ordinary trip. Going back to the planner keeps what was entered.
+- Visits groups each person's claims by day, soonest first. Each day has its own route and gain, and opens that route on the map.
+- Today's route starts from the tank whose repair that person last confirmed today, if it's still in the array, and otherwise from the base. Every route ends at the base.
 - A tank keeps its report when it's renamed or moved, since a move corrects the map. Its number never changes.
 - A tank's panel shows its latest 30 entries. One that's given a removed tank's number starts with no history, and the other's entries stay in the logbook.
 - When someone is disabled or stops being a coordinator, each unaccepted invitation that they were the last to send ends, as though withdrawn. Restoring them doesn't restore it, and people who have joined are unaffected. One that was sent before senders were recorded stays until it's withdrawn.
