@@ -7,7 +7,7 @@ import ./layout { NewTank }
 import ./main { play }
 import ./people { invited }
 import ./reports
-import ./team { as_seen, march, report_down, report_working, take_claim }
+import ./team { as_seen, march, report_down, report_working, setting_base, take_claim }
 import ./tanks
 import ./visits
 
@@ -57,6 +57,7 @@ fn set_up_users(name: Str) -> Customer {
   (demoted, demoted_id) = invited("demoted-{name}", :technician)
   coordinator.send(Server.people.set_role(demoted_id, :observer))
   work_on_a_tank(coordinator, technician)
+  _ = coordinator.send(setting_base(coordinator, 0, -5))
 
   for_members = "/_calls/* except /_calls/account/sign_in /_calls/account/join /_calls/reset/*"
   for_technicians = "/_calls/reports/* /_calls/visits/*"

@@ -15,6 +15,7 @@ pub data Board {
   possible: List<Site>,  // and of those that would, if every tank worked
   claimed_gain: Int,     // what confirming every claim would add
   repairs: List<Repair>,
+  base: Site?,
 }
 
 export query overview(user: User, db: State, now: Now) -> Board {
@@ -28,6 +29,7 @@ export query overview(user: User, db: State, now: Now) -> Board {
     possible: hexagons.complete(occupied_sites(db)).keys(),
     claimed_gain: hexagons.restored(working, claimed_sites(db)).size,
     repairs: ranking.rank(working, down_tanks(db)),
+    base: db.base?.site(),
   }
 }
 
@@ -40,6 +42,7 @@ spec fn is_true_of(board: Board, db: State) -> Bool {
     and board.possible.all_distinct(center => center)
     and board.claimed_gain == hexagons.restored(working_sites(db.tanks), claimed_sites(db)).size
     and ranking.is_ranking(board.repairs, working_sites(db.tanks), down_tanks(db))
+    and board.base == db.base?.site()
 }
 
 spec fn has_seven_working(db: State, center: Site) -> Bool {

@@ -9,7 +9,7 @@ import ./account
 import ./logbook
 import ./rules
 import ./sample
-import ./state { Condition, Mention, State }
+import ./state { Base, Condition, Mention, State }
 import ./tank_list
 import ./tanks { Tank }
 
@@ -17,6 +17,8 @@ pub data NewTank { number: TankNumber, name: TankName, column: Coordinate, row: 
 pub NewTank is csv.Csv
 
 pub data Placement { name: TankName, column: Coordinate, row: Coordinate }
+
+pub data Position { column: Coordinate, row: Coordinate }
 
 // A number to suggest for the next tank.
 export query next_number(_: Staff, db: State) -> Int { (db.tanks.all().keys().last() else 0) + 1 }
@@ -119,6 +121,14 @@ export mutation remove(staff: Staff, edit db: State, edit tx: Tx, seen: Seen<Lis
   }
 
   logbook.record(edit db, edit tx, :removed, removed)
+}
+
+// Sets the base, or moves it. No tank changes, so nothing goes in the logbook.
+export mutation set_base(_: Staff, edit db: State, change: Edit<Position?>) -> Position? {
+  earlier = db.base.map(base => Position { column: base.column, row: base.row })
+  position = change.over(earlier) else fail calls.invalid("Enter the base's column and row.")
+  db.base = Base { column: position.column, row: position.row }
+  position
 }
 
 fn check_site_is_free(db: State, number: TankNumber, column: Int, row: Int) {

@@ -71,6 +71,15 @@ pub TankIndexes is store.Indexes<TankNumber, Tank> {
   }
 }
 
+// Where routes start and end. A tank may stand there too.
+pub data Base { column: Coordinate, row: Coordinate }
+
+pub fn Base.site(self) -> Site {
+  claim result.column == @column and result.row == @row
+
+  Site { column: @column, row: @row }
+}
+
 pub type Event =
   | added
   | edited
@@ -117,8 +126,8 @@ pub EntryIndexes is store.Indexes<Text, Entry> {
 pub type Tanks = store.Table<TankNumber, Tank, store.InMemory, TankIndexes>
 pub type Logbook = store.Table<Text, Entry, store.InMemory, EntryIndexes>
 
-// The whole team may see the names, the tanks and the logbook, and no query shows an inviter. So no
-// row is private.
+// The whole team may see the names, the tanks, the logbook and the base, and no query shows an
+// inviter. So no row is private.
 pub type State {
   // By user id. Show these to others, and not email addresses.
   pub names: store.Table<Text, UserName> = store.Table(),
@@ -128,6 +137,8 @@ pub type State {
   // The id of whoever last invited each person, by that person's id. It's kept while the inviter is
   // a coordinator, even once they've joined. Invitations from before this table have no row.
   pub inviters: store.Table<Text, Text> = store.Table(),
+
+  pub base: Base? = none,
 }
 
 pub State is store.Tables
@@ -150,7 +161,7 @@ pub State is saved_state.Stored {
 
   // This runs after every change, whatever made it. If a rule is broken, nothing is saved.
   fn rules(before: State, after: State, edit tx: saved_state.Tx) {
-    State { names, tanks, logbook, inviters } = after
+    State { names, tanks, logbook, inviters, base } = after
     is_coordinator = tx.role >= Role.coordinator.rank()
 
     only_own_name = names.all_changes(before.names, (member_id, _, _) => member_id == tx.user_id)
@@ -174,6 +185,10 @@ pub State is saved_state.Stored {
     kept_layout =
       tx.keeps_rule("only a coordinator changes the layout", same_layout or is_coordinator)
     proved require kept_layout
+
+    kept_base =
+      tx.keeps_rule("only a coordinator sets the base", base == before.base or is_coordinator)
+    proved require kept_base
 
     no_reports = tanks.all_changes(before.tanks, (_, was, now) => rules.keeps_condition(was, now))
     may_report = tx.role >= Role.technician.rank()

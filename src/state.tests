@@ -125,6 +125,14 @@ test "only a coordinator changes the layout" {
   expect broken_by(user, :edited, 1, renamed(1)) == expected
 }
 
+test "only a coordinator sets the base" {
+  user = each(Person.coordinator, :ana, :olga)
+  expected = if user is :coordinator { "" } else { "only a coordinator sets the base" }
+  var before = array()
+  before.base = each(none, some(Base { column: 9, row: 9 }))
+  expect broken_from(before, user, (db, _) => db.base = Base { column: 0, row: 0 }) == expected
+}
+
 test "an observer reports and claims nothing" {
   rule = "an observer reports and claims nothing"
   expect broken_by_condition(:ana, :reported_working, 1, working) == ""

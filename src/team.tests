@@ -1,10 +1,11 @@
 // The people and the small array that most scenes start with.
-import calls { CallError, ExportCall, Seen }
+import calls { CallError, Edit, ExportCall, Seen }
 import time
 import server/scenarios { TestClient }
 import ../share/hexagons { patch }
 import ./account { signed_in }
-import ./layout { NewTank }
+import ./board
+import ./layout { NewTank, Position }
 import ./people { invited }
 import ./tanks { Tank }
 import ./visits
@@ -74,6 +75,17 @@ pub fn claiming(person: TestClient, numbers: [Int], day: time.Date = march(2)) -
 
 pub fn take_claim(person: TestClient, numbers: [Int], day: time.Date = march(2)) {
   person.send(claiming(person, numbers, day))
+}
+
+// A move of the base from where this person would be shown it now.
+pub fn setting_base(person: TestClient, column: Int, row: Int) -> ExportCall<Position?> {
+  was = person.send(Server.board.overview()).base
+    .map(it => Position { column: it.column, row: it.row })
+  Server.layout.set_base(Edit.of(was, some(Position { column, row })))
+}
+
+pub fn set_base(team: Team, column: Int, row: Int) {
+  _ = team.coordinator.send(setting_base(team.coordinator, column, row))
 }
 
 // What the person is told, or "" if the call works.
