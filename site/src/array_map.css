@@ -1,4 +1,4 @@
-.array { display: block; width: 100%; height: 100% }
+.array { display: block; width: 100%; height: 100%; overflow: visible }
 
 .tile, .swatch { fill: var(--tile-lost); stroke: var(--tile-lost-edge); stroke-width: 1.5; transition: fill 0.2s }
 .complete { fill: var(--tile-complete); stroke: none }
@@ -18,6 +18,14 @@
 .mark-down { fill: var(--down) }
 .mark-claimed { fill: var(--claimed) }
 .glyph { fill: none; stroke: var(--ground); stroke-width: 3; stroke-linecap: round; stroke-linejoin: round }
+
+/* These marks grow with the array, so that they can be made out without zooming in. */
+.legible { scale: max(1, var(--crowding)) }
+@media (width < 56rem) { .legible { scale: max(1, 2 * var(--crowding)) } }
+
+.base { pointer-events: none }
+.house { fill: var(--ground); fill-opacity: 0.7; stroke: var(--foreground); stroke-width: 3; stroke-linejoin: round }
+.legend .house { stroke-width: 7 }
 
 .legend { display: flex; flex-wrap: wrap; gap: 0.25rem 1rem; margin: 0; padding: 0.6rem 1rem; list-style: none; font-size: 0.8rem; color: var(--muted-foreground) }
 .legend li { display: flex; align-items: center; gap: 0.3rem; margin: 0 }

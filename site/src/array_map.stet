@@ -15,6 +15,9 @@ fn place(site: Site) -> Text { "translate({x_of(site)} {y_of(site)})" }
 const tile_corners = "0,-33 28.5,-16.5 28.5,16.5 0,33 -28.5,16.5 -28.5,-16.5"
 const neighbor_corners = "60,0 30,-52 -30,-52 -60,0 -30,52 30,52"
 
+// It's wide enough to go round a tank that stands on the same site.
+const house_outline = "M0-31l23 18v35h-46v-35z"
+
 // `restored` has the hexagons to light up. `children` are drawn under the tanks.
 pub view ArrayMap(
   board: Board,
@@ -25,14 +28,18 @@ pub view ArrayMap(
   on.pick: Tank,
 ) {
   live complete = Set.of(board.complete)
-  live across = span(board.tanks.map(tank => x_of(tank.site)))
-  live down = span(board.tanks.map(tank => y_of(tank.site)))
-  live has_room_for_numbers = F64(max(@across.length, @down.length)) / @zoom.scale <= 900.0
+  live sites = sites_on(board)
+  live across = span(@sites.map(x_of))
+  live down = span(@sites.map(y_of))
+
+  // How many times too small the marks are to be read, at this zoom.
+  live crowding = F64(max(@across.length, @down.length)) / @zoom.scale / 900.0
 
   <Zoomable label="Map of the array" fills={true} most={12.0} zoom={edit @zoom}>
     <svg
       class="array"
-      class.numbered={@has_room_for_numbers}
+      class.numbered={@crowding <= 1.0}
+      style.--crowding={@crowding}
       viewBox="{@across.start} {@down.start} {@across.length} {@down.length}"
     >
       for center in board.possible key center.label() {
@@ -45,6 +52,11 @@ pub view ArrayMap(
         />
       }
       children()
+      if board.base is some(base) {
+        <g class="base" role="img" aria-label="Base at {base.label()}" transform={place(base)}>
+          <path class="house legible" d={house_outline}/>
+        </g>
+      }
       for tank in board.tanks if chosen == [tank.number] {
         <polygon class="neighbors" points={neighbor_corners} transform={place(tank.site)}/>
       }
@@ -53,6 +65,13 @@ pub view ArrayMap(
       }
     </svg>
   </Zoomable>
+}
+
+// The base may be outside the array.
+fn sites_on(board: Board) -> List<Site> {
+  var sites = board.tanks.map(tank => tank.site)
+  if board.base is some(base) { sites.push(base) }
+  sites
 }
 
 data Span { start: Int, length: Int }
@@ -118,7 +137,7 @@ view Symbol(status: Status) {
   }
 }
 
-pub view Legend(shows_restored: Bool) {
+pub view Legend(shows_restored: Bool, shows_base: Bool) {
   <ul class="legend" aria-label="Legend">
     for status in Status.all {
       <li>
@@ -130,6 +149,12 @@ pub view Legend(shows_restored: Bool) {
     <li><Swatch class="swatch"/>"Incomplete"</li>
     if shows_restored {
       <li><Swatch class="swatch restored"/>"Would be restored"</li>
+    }
+    if shows_base {
+      <li>
+        <svg viewBox="-36 -38 72 72" aria-hidden="true"><path class="house" d={house_outline}/></svg>
+        "Base"
+      </li>
     }
   </ul>
 }

@@ -71,7 +71,7 @@ view Workspace(overview: Board, number: Int?, trip: List<Tank>) {
           on.pick={pick(value)}
         />
       </div>
-      <Legend shows_restored={true}/>
+      <Legend shows_restored={true} shows_base={overview.base is not none}/>
     </section>
     <aside class="side-panel">
       <TankFinder all={overview.tanks} on.pick={find(value)}/>

@@ -3,12 +3,12 @@ import editing { Draft }
 import widgets/dialog { Dialog }
 import widgets/toasts
 import ../../share/grid { Site }
-import ../../src/layout { Placement }
+import ../../src/layout { Placement, Position }
 import ../../src/tanks { Tank }
 import ./frame { Field }
 import ./remove_tanks { RemoveTanks }
 
-// A free site that was picked on the map. The count makes a second pick of the same site take
+// A site that was picked on the map. The count makes a second pick of the same site take
 // effect, since its column or row may have been typed over.
 pub data Pick { site: Site, count: Int }
 
@@ -66,6 +66,38 @@ pub view EditTankForm(tank: Tank, picked: Pick?, on.close) {
     </footer>
   </form>
   <div class="row"><RemoveTanks tanks={[tank]} on.done={on.close()}/></div>
+}
+
+pub view BaseForm(base: Site?, picked: Pick?, on.close) {
+  var draft = Draft.of(base.map(site => Position { column: site.column, row: site.row }))
+
+  task follow_the_map {
+    restart on picked
+
+    site = picked?.site else return
+    @draft.column.set(site.column)
+    @draft.row.set(site.row)
+  }
+
+  <form
+    edits={edit @draft}
+    key={1}
+    on.submit={
+      await Server.layout.set_base(form)
+      on.close()
+    }
+  >
+    <h2>"The base"</h2>
+    <div class="two-fields">
+      <Field label="Column" type="number" value={edit @draft.column} required/>
+      <Field label="Row" type="number" value={edit @draft.row} required/>
+    </div>
+    <p class="muted">"You can also pick a free site on the map, or a tank's."</p>
+    <footer>
+      <button class="primary">"Save base"</button>
+      <button type="button" on.click={on.close()}>"Cancel"</button>
+    </footer>
+  </form>
 }
 
 pub view AddListDialog(on.close) {

@@ -6,7 +6,7 @@ import ../../src/layout
 import ../../src/tanks { Tank }
 import ./array_map { ArrayMap, FreeSite }
 import ./frame { Shell }
-import ./layout_forms { AddListDialog, AddTankForm, EditTankForm, Pick }
+import ./layout_forms { AddListDialog, AddTankForm, BaseForm, EditTankForm, Pick }
 import ./tank_finder { TankFinder }
 
 view LayoutScreen() at "/layout" in Shell {
@@ -15,12 +15,14 @@ view LayoutScreen() at "/layout" in Shell {
   live overview = await Server.board.overview()
   var number: Int? = none
   var picked: Pick? = none
-  live chosen = @overview.tanks.filter(tank => @number == tank.number)
+  var is_setting_base = false
+  live chosen = @overview.tanks.filter(tank => @number == tank.number or (@is_setting_base and @picked?.site == tank.site))
   live free = free_sites(@overview.tanks)
 
   fn choose(tank: Tank?) {
     @number = tank?.number
     @picked = none
+    @is_setting_base = false
   }
 
   fn pick(site: Site) { @picked = Pick { site, count: (@picked?.count else 0) + 1 } }
@@ -33,7 +35,7 @@ view LayoutScreen() at "/layout" in Shell {
           board={@overview}
           chosen={@chosen.map(tank => Int(tank.number))}
           restored={Set<Site>()}
-          on.pick={choose(value)}
+          on.pick={if @is_setting_base { pick(value.site) } else { choose(value) }}
         >
           for place in @free key place.label() {
             <FreeSite site={place} is_chosen={@picked?.site == place} on.pick={pick(place)}/>
@@ -43,7 +45,9 @@ view LayoutScreen() at "/layout" in Shell {
     </section>
     <aside class="side-panel">
       <h1>"Layout"</h1>
-      if @chosen is [tank] {
+      if @is_setting_base {
+        <BaseForm base={@overview.base} picked={@picked} on.close={choose(none)}/>
+      } else if @chosen is [tank] {
         <EditTankForm key={tank.number} tank={tank} picked={@picked} on.close={choose(none)}/>
       } else if @picked is some(picked) {
         <AddTankForm picked={picked} number={@next_number} on.close={choose(none)}/>
@@ -55,6 +59,7 @@ view LayoutScreen() at "/layout" in Shell {
           is_empty={@overview.tanks.is_empty()}
           on.add={if @free.first() is some(site) { pick(site) }}
         />
+        <BaseSummary base={@overview.base} on.set={@is_setting_base = true}/>
       }
     </aside>
   </main>
@@ -77,6 +82,20 @@ view Start(is_empty: Bool, on.add) {
   </p>
   <p class="muted">"A new tank counts toward nothing until someone reports it working."</p>
   if @is_pasting { <AddListDialog on.close={@is_pasting = false}/> }
+}
+
+view BaseSummary(base: Site?, on.set) {
+  <h3>"The base"</h3>
+  <p class="muted">
+    if base is some(site) {
+      "Routes start and end at {site.label()}, which the map marks with a house."
+    } else {
+      "No base has been set, so there are no routes, and nobody can plan an outing."
+    }
+  </p>
+  <div class="row">
+    <button on.click={on.set()}>if base is none { "Set the base" } else { "Move the base" }</button>
+  </div>
 }
 
 // The empty sites next to a tank, or the origin if there are no tanks yet.
