@@ -28,9 +28,16 @@ pub fn Site.hexagon(self) -> List<Site> {
   ]
 }
 
+// A move changes each of these three by one at most. The claims about routes are written with this.
+pub spec fn distance(a: Site, b: Site) -> Int {
+  (east, north) = (a.column - b.column, a.row - b.row)
+  max(max(east.abs(), north.abs()), (east + north).abs())
+}
+
 // How many moves from neighbor to neighbor it takes to get there.
 pub fn Site.steps_to(self, other: Site) -> Int {
   claim (result <= 1) == touches(self, other)
+  claim result == distance(self, other)
 
   (east, north) = (other.column - @column, other.row - @row)
   (east.abs() + north.abs() + (east + north).abs()) / 2
