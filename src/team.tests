@@ -39,7 +39,14 @@ pub fn working_team(down: [Int] = []) -> Team { team_with_array(3, down) }
 // The same with a single hexagon, for a scene that's played many times.
 pub fn small_team(down: [Int]) -> Team { team_with_array(1, down) }
 
-fn team_with_array(rings: Int, down: [Int]) -> Team {
+// An array of 61 tanks, with the base just south of it.
+pub fn team_with_base(down: [Int]) -> Team {
+  team = team_with_array(4, down)
+  set_base(team, 0, -5)
+  team
+}
+
+pub fn team_with_array(rings: Int, down: [Int]) -> Team {
   team = new_team()
   lay_out(team, rings)
   report_working(team.ana, team.ana.send(Server.tanks.list()).map(it => Int(it.number)))

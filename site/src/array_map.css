@@ -23,7 +23,10 @@
 .legible { scale: max(1, var(--crowding)) }
 @media (width < 56rem) { .legible { scale: max(1, 2 * var(--crowding)) } }
 
-.base { pointer-events: none }
+.base, .route-line, .stop-mark { pointer-events: none }
+.route-line { fill: none; stroke: var(--foreground); stroke-width: 2.5; stroke-linejoin: round; opacity: 0.75; vector-effect: non-scaling-stroke }
+.stop-mark circle { fill: var(--foreground); stroke: var(--ground); stroke-width: 2 }
+.stop-mark text { font-size: 17px; font-weight: 700; text-anchor: middle; fill: var(--ground); user-select: none }
 .house { fill: var(--ground); fill-opacity: 0.7; stroke: var(--foreground); stroke-width: 3; stroke-linejoin: round }
 .legend .house { stroke-width: 7 }
 

@@ -4,6 +4,7 @@ import extra/zoomable { Zoom, Zoomable }
 import ../../share/grid { Site }
 import ../../src/board { Board }
 import ../../src/tanks { Status, Tank }
+import ./trip_routes { TripRoute }
 import ./words
 
 // Neighbors are 60 units apart, which puts rows 52 apart.
@@ -24,6 +25,7 @@ pub view ArrayMap(
   chosen: List<Int>,
   restored: Set<Site>,
   children: view(),
+  route: TripRoute? = none,
   edit zoom: Zoom = Zoom(),
   on.pick: Tank,
 ) {
@@ -52,6 +54,7 @@ pub view ArrayMap(
         />
       }
       children()
+      if route is some(found) { <polyline class="route-line" points={corners_of(found)}/> }
       if board.base is some(base) {
         <g class="base" role="img" aria-label="Base at {base.label()}" transform={place(base)}>
           <path class="house legible" d={house_outline}/>
@@ -63,8 +66,16 @@ pub view ArrayMap(
       for tank in board.tanks {
         <TankMark tank={tank} is_chosen={chosen.has(tank.number)} on.pick={on.pick(tank)}/>
       }
+      if route is some(found) {
+        for i, tank in found.tanks { <StopMark tank={tank} position={i + 1}/> }
+      }
     </svg>
   </Zoomable>
+}
+
+fn corners_of(route: TripRoute) -> Text {
+  sites = [route.base] + route.tanks.map(tank => tank.site) + [route.base]
+  sites.map(site => "{x_of(site)},{y_of(site)}").join(" ")
 }
 
 // The base may be outside the array.
@@ -101,6 +112,21 @@ view TankMark(tank: Tank, is_chosen: Bool, on.pick) {
     <text class="tank-number" y={if tank.status is :working { "18" } else { "25" }}>
       "{tank.number}"
     </text>
+  </g>
+}
+
+// It sits on the tank's shoulder, so that the tank's own mark still shows.
+view StopMark(tank: Tank, position: Int) {
+  <g
+    class="stop-mark"
+    role="img"
+    aria-label="Stop {position}: {words.label(tank)}"
+    transform={place(tank.site)}
+  >
+    <g class="legible">
+      <circle cx="15" cy="-15" r="13"/>
+      <text x="15" y="-9">"{position}"</text>
+    </g>
   </g>
 }
 
@@ -152,7 +178,9 @@ pub view Legend(shows_restored: Bool, shows_base: Bool) {
     }
     if shows_base {
       <li>
-        <svg viewBox="-36 -38 72 72" aria-hidden="true"><path class="house" d={house_outline}/></svg>
+        <svg viewBox="-36 -38 72 72" aria-hidden="true">
+          <path class="house" d={house_outline}/>
+        </svg>
         "Base"
       </li>
     }

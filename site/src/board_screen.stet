@@ -11,6 +11,7 @@ import ./ranking_panel { RankingPanel }
 import ./tank_finder { TankFinder }
 import ./tank_panel { BackToRanking, TankPanel }
 import ./trip_panel { TripPanel }
+import ./trip_routes
 import ./trips
 
 // The address says what's beside the map, so a tank or a trip can be sent to a colleague.
@@ -37,6 +38,11 @@ view Workspace(overview: Board, number: Int?, trip: List<Tank>) {
   live chosen_tanks = overview.tanks.filter(tank => @chosen.has(tank.number))
   live working = trips.working_sites(overview.tanks)
   live restored = trips.restored_by(@working, @chosen_tanks)
+  live route = if number is none {
+    trip_routes.route_of(trip, @working, overview.base)
+  } else {
+    none
+  }
 
   // The row that was pointed at has gone, with no event to say that the pointer left it.
   task end_preview {
@@ -67,6 +73,7 @@ view Workspace(overview: Board, number: Int?, trip: List<Tank>) {
           board={overview}
           chosen={@chosen}
           restored={@restored}
+          route={@route}
           zoom={edit @zoom}
           on.pick={pick(value)}
         />
@@ -84,7 +91,13 @@ view Workspace(overview: Board, number: Int?, trip: List<Tank>) {
         }
       } else if not trip.is_empty() {
         <BackToRanking/>
-        <TripPanel board={overview} working={@working} trip={trip} on.toggle={pick(value)}/>
+        <TripPanel
+          board={overview}
+          working={@working}
+          trip={trip}
+          route={@route}
+          on.toggle={pick(value)}
+        />
       } else {
         <RankingPanel board={overview} on.preview={@previewed = value}/>
       }

@@ -16,7 +16,9 @@ view LayoutScreen() at "/layout" in Shell {
   var number: Int? = none
   var picked: Pick? = none
   var is_setting_base = false
-  live chosen = @overview.tanks.filter(tank => @number == tank.number or (@is_setting_base and @picked?.site == tank.site))
+  live chosen = @overview.tanks.filter(
+    tank => @number == tank.number or (@is_setting_base and @picked?.site == tank.site)
+  )
   live free = free_sites(@overview.tanks)
 
   fn choose(tank: Tank?) {
@@ -94,7 +96,9 @@ view BaseSummary(base: Site?, on.set) {
     }
   </p>
   <div class="row">
-    <button on.click={on.set()}>if base is none { "Set the base" } else { "Move the base" }</button>
+    <button on.click={on.set()}>
+      if base is none { "Set the base" } else { "Move the base" }
+    </button>
   </div>
 }
 

@@ -4,11 +4,19 @@ import ../../share/grid { Site }
 import ../../src/board { Board }
 import ../../src/tanks { Tank }
 import ./claim_button { ClaimButton }
-import ./tank_parts { ClaimBadge, Gain, OutageLine }
+import ./stop_list { StopList }
+import ./tank_parts { Gain, OutageLine }
+import ./trip_routes { TripRoute }
 import ./trips
 
 // `on.toggle` has a tank to add to the trip, or to take out of it.
-pub view TripPanel(board: Board, working: Set<Site>, trip: List<Tank>, on.toggle: Tank) {
+pub view TripPanel(
+  board: Board,
+  working: Set<Site>,
+  trip: List<Tank>,
+  route: TripRoute?,
+  on.toggle: Tank,
+) {
   live gain = trips.restored_by(working, trip).size
   live alone = trip.map(tank => trips.restored_by(working, [tank]).size)
   live claimable = trip.filter(trips.can_claim)
@@ -21,25 +29,13 @@ pub view TripPanel(board: Board, working: Set<Site>, trip: List<Tank>, on.toggle
     <Gain hexagons={@gain}/>
     <p>{summary(@gain, @alone)}</p>
   </div>
-  <ul class="list stops">
-    for i, tank in trip {
-      <li>
-        <div>
-          <a href="/?tank={tank.number}">{tank.name}</a>
-          <small><OutageLine tank={tank} today={board.today}/></small>
-          <ClaimBadge tank={tank} today={board.today}/>
-        </div>
-        <span class="muted worth">"{@alone[i]} alone"</span>
-        <button
-          class="ghost icon small"
-          aria-label="Take out {tank.name}"
-          on.click={on.toggle(tank)}
-        >
-          <Icon name={icons.x}/>
-        </button>
-      </li>
+  <StopList trip={trip} route={route} working={working} today={board.today}>
+    view buttons(tank) {
+      <button class="ghost icon small" aria-label="Take out {tank.name}" on.click={on.toggle(tank)}>
+        <Icon name={icons.x}/>
+      </button>
     }
-  </ul>
+  </StopList>
   <ClaimButton tanks={trip} label={claim_label(@claimable, trip)} today={board.today}/>
   <Additions board={board} working={working} trip={trip} on.add={on.toggle(value)}/>
 }
