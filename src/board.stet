@@ -4,6 +4,7 @@ import server/backend { Now, User }
 import ../share/grid { Site, touches }
 import ../share/hexagons
 import ../share/observatory
+import ./logbook { LastRepair }
 import ./ranking { DownTank, Repair }
 import ./state { State, Tanks }
 import ./tanks { Tank }
@@ -16,20 +17,22 @@ pub data Board {
   claimed_gain: Int,     // what confirming every claim would add
   repairs: List<Repair>,
   base: Site?,
+  last_repairs: List<LastRepair>,  // where today's routes start
 }
 
 export query overview(user: User, db: State, now: Now) -> Board {
   claim succeeds and is_true_of(result, db)
 
-  working = working_sites(db.tanks)
+  (working, today) = (working_sites(db.tanks), observatory.day_of(now))
   Board {
-    today: observatory.day_of(now),
+    today,
     tanks: tanks.all(db, user),
     complete: hexagons.complete(working).keys(),
     possible: hexagons.complete(occupied_sites(db)).keys(),
     claimed_gain: hexagons.restored(working, claimed_sites(db)).size,
     repairs: ranking.rank(working, down_tanks(db)),
     base: db.base?.site(),
+    last_repairs: logbook.last_repairs(db, today),
   }
 }
 

@@ -1,7 +1,12 @@
 import calls { Seen }
-import server/scenarios { TestClient }
+import server/scenarios { TestClient, wait }
+import ./layout { NewTank }
 import ./main { play }
-import ./team { lay_out, new_team, report_working, take_claim, tank, working_team }
+import ./people { id_of }
+import ./team {
+  Team, as_seen, confirm, lay_out, new_team, report_down, report_working, small_team, take_claim,
+  tank, working_team,
+}
 import ./visits
 
 with scenarios
@@ -49,5 +54,53 @@ test "two claims on a pair are worth what the pair is, and an unclaimed neighbor
     team.ana.send(Server.visits.confirm(Seen.of(tank(team.ana, 55)), ""))
     team.bo.send(Server.visits.confirm(Seen.of(tank(team.bo, 56)), ""))
     expect count(team.bo) == 12
+  })
+}
+
+// ## Where today's routes start
+
+fn last_repair(team: Team, name: Str) -> Int? {
+  (id, shown) = (id_of(team.coordinator, name), team.observer.send(Server.board.overview()))
+  shown.last_repairs.first_where(it => it.technician_id == id)?.number
+}
+
+test "a person's last repair is the latest that they confirmed, whatever has happened to others" {
+  play(() => {
+    team = small_team(down: [45, 54, 55, 56])
+    take_claim(team.ana, [54, 55])
+    take_claim(team.bo, [56])
+    expect last_repair(team, "ana") is none
+
+    for number in [55, 54] { confirm(team.ana, number) }
+    confirm(team.bo, 56)
+    report_working(team.ana, [45])
+    report_down(team.bo, [54])
+    expect last_repair(team, "ana") == 54 and last_repair(team, "bo") == 56
+  })
+}
+
+test "a last repair lasts until midnight at the observatory" {
+  play(() => {
+    team = small_team(down: [55])
+    take_claim(team.ana, [55])
+    confirm(team.ana, 55)
+
+    // A scene starts just after six in the morning there.
+    wait(17h + 50m)
+    expect last_repair(team, "ana") == 55
+    wait(10m)
+    expect last_repair(team, "ana") is none
+  })
+}
+
+test "there's no last repair once its tank is removed, even if another is given its number" {
+  play(() => {
+    team = small_team(down: [54, 55])
+    take_claim(team.ana, [54, 55])
+    for number in [54, 55] { confirm(team.ana, number) }
+    team.coordinator.send(Server.layout.remove(as_seen(team.coordinator, [55])))
+    expect last_repair(team, "ana") is none
+    team.coordinator.send(Server.layout.add(NewTank { number: 55, name: "New", column: 9, row: 9 }))
+    expect last_repair(team, "ana") is none
   })
 }

@@ -32,6 +32,8 @@ pub data OpenedEntry { entry: Entry, tanks: List<NamedTank> }
 
 pub data DayCount { day: time.Date, hexagons: Int }
 
+pub data LastRepair { technician_id: Text, number: TankNumber }
+
 const page_size = 30
 const most_tanks_named = 3
 const trend_days = 30
@@ -138,6 +140,21 @@ export query trend(_user: User, db: State, now: Now) -> List<DayCount> {
   }
 
   counts.reversed()
+}
+
+// The repair that each person last confirmed today, unless its tank has since been removed.
+pub fn last_repairs(db: State, today: time.Date) -> List<LastRepair> {
+  var latest = Map<Text, NamedTank>()
+  for row in db.logbook.all().reversed() {
+    entry = row.value()
+    if day_of(entry.at) < today { break }
+    if entry.event is :confirmed and not latest.has(entry.author_id) {
+      latest[entry.author_id] = named(db, row.key(), entry.tanks[0])
+    }
+  }
+
+  latest.retain((_, tank) => not tank.is_removed)
+  latest.map((technician_id, tank) => LastRepair { technician_id, number: tank.number })
 }
 
 fn shown(db: State, id: Str, saved: state.Entry) -> Entry {

@@ -84,6 +84,10 @@ pub fn take_claim(person: TestClient, numbers: [Int], day: time.Date = march(2))
   person.send(claiming(person, numbers, day))
 }
 
+pub fn confirm(person: TestClient, number: Int) {
+  person.send(Server.visits.confirm(Seen.of(tank(person, number)), ""))
+}
+
 // A move of the base from where this person would be shown it now.
 pub fn setting_base(person: TestClient, column: Int, row: Int) -> ExportCall<Position?> {
   was = person.send(Server.board.overview()).base
