@@ -11,7 +11,8 @@ import ./state { State }
 // A claimed tank is still down.
 pub type Status = working | down | claimed | unreported
 
-pub data Visit { holder: Text, is_mine: Bool, day: time.Date }
+// Two people may share a name, so it takes `holder_id` to tell whose visits go together.
+pub data Visit { holder_id: Text, holder: Text, is_mine: Bool, day: time.Date }
 
 // A mutation that decides something about a tank is given this back, and refuses if it has changed.
 pub data Tank {
@@ -74,7 +75,7 @@ pub spec fn shows_all(listed: [Tank], db: State) -> Bool {
 
 fn shown_visit(db: State, user: User, saved: state.Visit) -> Visit {
   holder = account.name_of(db, saved.holder_id)
-  Visit { holder, is_mine: saved.holder_id == user.id, day: saved.day }
+  Visit { holder_id: saved.holder_id, holder, is_mine: saved.holder_id == user.id, day: saved.day }
 }
 
 // In the order of their numbers.

@@ -74,7 +74,7 @@ pub view ArrayMap(
 }
 
 fn corners_of(route: TripRoute) -> Text {
-  sites = [route.base] + route.tanks.map(tank => tank.site) + [route.base]
+  sites = [route.start?.site else route.base] + route.tanks.map(tank => tank.site) + [route.base]
   sites.map(site => "{x_of(site)},{y_of(site)}").join(" ")
 }
 

@@ -15,18 +15,23 @@ import ./trip_routes
 import ./trips
 
 // The address says what's beside the map, so a tank or a trip can be sent to a colleague.
-view BoardScreen(tank: Int? = none, trip: Text = "") at "/" in Shell {
+view BoardScreen(tank: Int? = none, trip: Text = "", driver: Text? = none) at "/" in Shell {
   live me = await Server.account.me()
   live overview = await Server.board.overview()
 
   if @overview.tanks.is_empty() {
     <NoTanks may_lay_out={@me.role is :coordinator}/>
   } else {
-    <Workspace overview={@overview} number={tank} trip={trips.read(trip, @overview.tanks)}/>
+    <Workspace
+      overview={@overview}
+      number={tank}
+      trip={trips.read(trip, @overview.tanks)}
+      driver={driver}
+    />
   }
 }
 
-view Workspace(overview: Board, number: Int?, trip: List<Tank>) {
+view Workspace(overview: Board, number: Int?, trip: List<Tank>, driver: Text?) {
   var previewed: List<Int> = []
   var zoom = Zoom()
   live chosen: List<Int> = if number is some(only) {
@@ -38,8 +43,9 @@ view Workspace(overview: Board, number: Int?, trip: List<Tank>) {
   live chosen_tanks = overview.tanks.filter(tank => @chosen.has(tank.number))
   live working = trips.working_sites(overview.tanks)
   live restored = trips.restored_by(@working, @chosen_tanks)
+  live start = if driver is some(id) { trip_routes.start_for(overview, id) } else { none }
   live route = if number is none {
-    trip_routes.route_of(trip, @working, overview.base)
+    trip_routes.route_of(trip, @working, @start, overview.base)
   } else {
     none
   }
@@ -55,7 +61,7 @@ view Workspace(overview: Board, number: Int?, trip: List<Tank>) {
     if trip.is_empty() or not trips.is_down(tank) { return router.step("/?tank={tank.number}") }
     others = trip.filter(stop => stop.number != tank.number)
     stops = if others.size < trip.size { others } else { others + [tank] }
-    router.step("/?trip={trips.write(trips.numbers_of(stops))}")
+    router.step(trips.trip_address(stops, driver))
   }
 
   // A tank that was found by name may be outside the part of the map that's showing.

@@ -7,6 +7,7 @@ import ../../src/tanks { Tank }
 import ./tank_parts { ClaimBadge, OutageLine }
 import ./trip_routes { TripRoute }
 import ./trips
+import ./words
 
 // `buttons` is drawn for each stop.
 pub view StopList(
@@ -20,8 +21,14 @@ pub view StopList(
   live alone = @listed.map(tank => trips.restored_by(working, [tank]).size)
 
   <div class="itinerary">
-    if route is not none {
-      <p class="muted route-start">"From the base"</p>
+    if route is some(found) {
+      <p class="muted route-start">
+        if found.start is some(tank) {
+          "From {words.label(tank)}, the last repair today"
+        } else {
+          "From the base"
+        }
+      </p>
     } else if trip_routes.is_too_long(trip) {
       <p class="muted no-route">
         "This trip is too long to order. A route has up to {driving.most_stops} stops."

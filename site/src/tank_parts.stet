@@ -34,12 +34,9 @@ pub view OutageLine(tank: Tank, today: time.Date) {
 // Draws nothing if the tank isn't claimed.
 pub view ClaimBadge(tank: Tank, today: time.Date, names_tank: Bool = false) {
   visit = tank.visit else return
-  is_overdue = visit.day < today
 
-  <span class="badge claim" class.overdue={is_overdue}>
+  <span class="badge claim" class.overdue={visit.day < today}>
     if names_tank { "{tank.name}: " }
-    "{if visit.is_mine { "You" } else { visit.holder }}, "
-    if is_overdue { "overdue since " }
-    {words.day(visit.day, today)}
+    {words.visit(visit, today)}
   </span>
 }

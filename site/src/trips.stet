@@ -21,7 +21,14 @@ pub fn numbers_of(tanks: [Tank]) -> List<Int> { tanks.map(tank => Int(tank.numbe
 
 // One tank has a panel of its own, and more are shown as a trip.
 pub fn address_of(tanks: [Tank]) -> Href {
-  if tanks is [tank] { "/?tank={tank.number}" } else { "/?trip={write(numbers_of(tanks))}" }
+  if tanks is [tank] { "/?tank={tank.number}" } else { trip_address(tanks) }
+}
+
+// This is a trip however many tanks it has. With a `driver`, it starts where their route for today
+// does.
+pub fn trip_address(tanks: [Tank], driver: Text? = none) -> Href {
+  trip = write(numbers_of(tanks))
+  if driver is some(id) { "/?trip={trip}&driver={id}" } else { "/?trip={trip}" }
 }
 
 pub fn is_down(tank: Tank) -> Bool { tank.status is :down | :claimed }

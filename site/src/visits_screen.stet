@@ -1,23 +1,25 @@
-// The repairs that have been claimed, soonest first.
+// The repairs that have been claimed, by person and day, soonest first.
 import time
 import ../../share/grid { Site }
 import ../../src/account
-import ../../src/board
-import ../../src/tanks { Tank }
+import ../../src/board { Board }
+import ../../src/tanks { Tank, Visit }
 import ./frame { Shell }
+import ./stop_list { StopList }
 import ./tank_actions { TankActions }
-import ./tank_parts { ClaimBadge, Gain, OutageLine }
+import ./tank_parts { Gain }
+import ./trip_routes
 import ./trips
+import ./words
 
 view VisitsScreen() at "/visits" in Shell {
   live me = await Server.account.me()
   live overview = await Server.board.overview()
   live working = trips.working_sites(@overview.tanks)
-  live claimed = @overview.tanks
-    .filter(tank => tank.status is :claimed)
-    .sorted_by(tank => tank.visit?.day else @overview.today)
-  live mine = @claimed.filter(tank => tank.visit?.is_mine == true)
-  live others = @claimed.filter(tank => tank.visit?.is_mine == false)
+  live days = day_trips(@overview.tanks)
+  live mine = @days.filter(day => day.visit.is_mine)
+  live others = @days.filter(day => not day.visit.is_mine)
+  live my_tanks = @mine.flat_map(day => day.tanks)
 
   <title>"Visits"</title>
   <main class="flow">
@@ -36,11 +38,11 @@ view VisitsScreen() at "/visits" in Shell {
           </p>
         } else if @mine.size > 1 {
           <p class="together">
-            "Together they'd restore {trips.restored_by(@working, @mine).size.with_noun("hexagon", "hexagons")}. "
-            <a href={trips.address_of(@mine)}>"See them on the map"</a>
+            "Together they'd restore {trips.restored_by(@working, @my_tanks).size.with_noun("hexagon", "hexagons")}. "
+            <a href={trips.address_of(@my_tanks)}>"See them on the map"</a>
           </p>
         }
-        <VisitCards tanks={@mine} working={@working} today={@overview.today}/>
+        <DayCards days={@mine} board={@overview} working={@working}/>
       </section>
     }
     <section class="other-visits">
@@ -48,26 +50,54 @@ view VisitsScreen() at "/visits" in Shell {
         if @me.role is :observer { "The team's" } else { "The rest of the team's" }
       </h2>
       if @others.is_empty() { <p class="empty">"No visits are planned."</p> }
-      <VisitCards tanks={@others} working={@working} today={@overview.today}/>
+      <DayCards days={@others} board={@overview} working={@working}/>
     </section>
   </main>
 }
 
-view VisitCards(tanks: List<Tank>, working: Set<Site>, today: time.Date) {
+// One person's claims for one day.
+data DayTrip { visit: Visit, tanks: List<Tank> }
+
+// Soonest first.
+fn day_trips(all: [Tank]) -> List<DayTrip> {
+  var days = Map<(Text, time.Date), DayTrip>()
+  for tank in all {
+    visit = tank.visit else continue
+    days.get_or_insert((visit.holder_id, visit.day), DayTrip { visit, tanks: [] }).tanks.push(tank)
+  }
+
+  days.values().sorted_by(day => (day.visit.day, day.visit.holder[..]))
+}
+
+view DayCards(days: List<DayTrip>, board: Board, working: Set<Site>) {
   <ul class="visits" tabindex="-1">
-    for tank in tanks {
-      <li class="card stack">
-        <div class="outlook">
-          <Gain hexagons={trips.restored_by(working, [tank]).size}/>
-          <div class="about">
-            <h3><a href="/?tank={tank.number}">{tank.name}</a></h3>
-            <small class="muted"><OutageLine tank={tank} today={today}/></small>
-            <ClaimBadge tank={tank} today={today}/>
-          </div>
-        </div>
-        if not tank.note.is_blank() { <p class="note">{tank.note}</p> }
-        <TankActions tank={tank} today={today} offers_reports={false}/>
-      </li>
+    for day in days key "{day.visit.holder_id} {day.visit.day}" {
+      <DayCard visit={day.visit} trip={day.tanks} board={board} working={working}/>
     }
   </ul>
+}
+
+view DayCard(visit: Visit, trip: List<Tank>, board: Board, working: Set<Site>) {
+  live driver = if visit.day == board.today { some(visit.holder_id) } else { none }
+  live start = if @driver is some(id) { trip_routes.start_for(board, id) } else { none }
+  live route = trip_routes.route_of(trip, working, @start, board.base)
+  live gain = trips.restored_by(working, trip).size
+  live title = words.visit(visit, board.today)
+
+  <li class="card stack">
+    <div class="outlook">
+      <Gain hexagons={@gain}/>
+      <div class="about">
+        <h3>{@title}</h3>
+        <a href={trips.trip_address(trip, @driver)} aria-label="Open on the map: {@title}">
+          "Open on the map"
+        </a>
+      </div>
+    </div>
+    <StopList trip={trip} route={@route} working={working} today={board.today}>
+      view buttons(tank) {
+        <TankActions tank={tank} today={board.today} offers_reports={false}/>
+      }
+    </StopList>
+  </li>
 }

@@ -1,7 +1,7 @@
 // How the screens put things.
 import locale
 import time
-import ../../src/tanks { Status, Tank }
+import ../../src/tanks { Status, Tank, Visit }
 
 pub fn label(tank: Tank) -> Text { "{tank.name} ({tank.number})" }
 
@@ -19,6 +19,11 @@ pub fn day(date: time.Date, today: time.Date) -> Text {
     1 => "tomorrow"
     else => "{locale.weekday_name(date.weekday(), short: true)} {locale.date(date, :month_and_day)}"
   }
+}
+
+pub fn visit(planned: Visit, today: time.Date) -> Text {
+  who = if planned.is_mine { "You" } else { planned.holder }
+  "{who}, {if planned.day < today { "overdue since " } else { "" }}{day(planned.day, today)}"
 }
 
 pub fn time_down(since: time.Date, today: time.Date) -> Text {
