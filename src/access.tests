@@ -56,8 +56,11 @@ fn set_up_users(name: Str) -> Customer {
   coordinator.send(Server.people.set_disabled(disabled_id, true))
   (demoted, demoted_id) = invited("demoted-{name}", :technician)
   coordinator.send(Server.people.set_role(demoted_id, :observer))
-  work_on_a_tank(coordinator, technician)
   _ = coordinator.send(setting_base(coordinator, 0, -5))
+
+  // A claim shows its holder's id. The test would take the technician's to mean that they were
+  // still being set up, and wouldn't have them try to add the tank.
+  work_on_a_tank(coordinator, technician: coordinator)
 
   for_members = "/_calls/* except /_calls/account/sign_in /_calls/account/join /_calls/reset/*"
   for_technicians = "/_calls/reports/* /_calls/visits/*"
