@@ -6,6 +6,7 @@ import ./account { joined, signed_in }
 import ./layout { NewTank }
 import ./main { play }
 import ./people { invited }
+import ./planner
 import ./reports
 import ./team { as_seen, march, report_down, report_working, setting_base, take_claim }
 import ./tanks
@@ -18,6 +19,7 @@ test "each route keeps users apart" with scenarios {
   access_test.run(play, set_up_users, [
     :shared("/_calls/account/join"),
     :shared("/_calls/reset/*"),
+    :shared("/_calls/planner/*"),
     :shared("/_calls/board/* /_calls/logbook/* /_calls/tanks/* /_calls/reports/* /_calls/visits/*"),
   ])
 }
@@ -37,11 +39,13 @@ test "only a coordinator can tell what a member's email address is" with scenari
 
     // It can't make up the arguments for these.
     work_on_a_tank(admin, bo)
+    _ = admin.send(setting_base(admin, 0, -5))
     (list, seen) = ("number,name,column,row\n9,ann@example.com,9,9", as_seen(bo, [1]))
     for outsider in [copy bo, copy olga, anonymous()] {
       _ = outsider.post_call(Server.layout.add_list(list))
       _ = outsider.post_call(Server.layout.load_sample())
       _ = outsider.post_call(Server.layout.remove(seen))
+      _ = outsider.post_call(Server.planner.propose(4, 60, [:battery]))
     }
   })
 }

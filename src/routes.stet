@@ -7,6 +7,7 @@ import ./board
 import ./layout
 import ./logbook
 import ./people
+import ./planner
 import ./reports
 import ./reset
 import ./state { database }
@@ -25,6 +26,7 @@ pub fn add(edit router: backend.Router) {
   board.add_routes(edit router)
   logbook.add_routes(edit router)
   people.add_routes(edit router)
+  planner.add_routes(edit router)
   reset.add_routes(edit router)
   tanks.add_routes(edit router)
 
