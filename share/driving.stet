@@ -12,6 +12,7 @@ pub data Route { stops: List<Stop>, legs: List<Int>, total: Int }
 // The shortest way from `start`, through every stop, to `base`. Of equally short orders, it's the
 // one with the lower number at the first stop where they differ.
 pub fn route(start: Site, stops: [Stop], base: Site) -> Route {
+  require stops.size <= most_stops
   claim is_shortest(result, start, stops, base)
 
   by_number = stops.sorted_by(stop => stop.number)
@@ -51,6 +52,7 @@ data Way { order: List<Stop>, steps: Int }
 // The shortest way that takes fewer than `limit` steps, if there is one. A later order only
 // replaces an earlier one if it's shorter, so ties go by the order of `left`.
 fn shortest_under(limit: Int, from: Site, left: [Stop], base: Site) -> Way? {
+  claim terminates
   claim if result is some(way) {
     is_permutation(way.order, left)
       and way.steps == length(from, way.order, base)
@@ -98,6 +100,7 @@ fn shortest_under(limit: Int, from: Site, left: [Stop], base: Site) -> Way? {
       if is_permutation(order, left) and order[0] == next { is_permutation(order[1..], others) }
     }
 
+    // allow(deep-input): It goes one deeper for each stop, and a route has eight at most.
     rest = shortest_under((best?.steps else limit) - leg, next.site, others, base) else continue
     best = Way { order: [next] + rest.order, steps: leg + rest.steps }
   }
@@ -106,9 +109,12 @@ fn shortest_under(limit: Int, from: Site, left: [Stop], base: Site) -> Way? {
 }
 
 fn legs_of(start: Site, order: [Stop], base: Site) -> List<Int> {
+  claim terminates
   claim are_legs(result, start, order, base) and result.sum() == length(start, order, base)
 
   first = order.first() else return [start.steps_to(base)]
+
+  // allow(deep-input): It goes one deeper for each stop, and a route has eight at most.
   [start.steps_to(first.site)] + legs_of(first.site, order[1..], base)
 }
 

@@ -65,6 +65,8 @@ fn Search.add_each(edit self, from: Int, gain: Int, steps: Int) {
     }
 
     @chosen.push(next)
+
+    // allow(may-not-terminate): Each call has one more stop, and `most_stops` is the last.
     @try_chosen(next, gain_with_next, steps)
     _ = @chosen.pop()
     for hexagon in @candidates[next].hexagons { @lacking[hexagon] += 1 }

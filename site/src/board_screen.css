@@ -3,6 +3,7 @@
 .figures dd { margin: 0; font-size: 0.85rem; color: var(--muted-foreground) }
 .figures strong { font-size: 1.75rem; line-height: 1.15; font-weight: 650; color: var(--foreground) }
 .figures .headline strong { color: var(--primary-text) }
+.ways-back { justify-content: space-between }
 
 @media (width < 56rem) {
   .figures { display: grid; grid-template-columns: 1fr 1.25fr; gap: 0.5rem 1rem; padding-inline: 1rem }

@@ -7,6 +7,7 @@ import ../../src/tanks { Status, Tank }
 import ./array_map { ArrayMap, Legend }
 import ./emblem { Emblem }
 import ./frame { Shell }
+import ./planner_panel { PlannerLink, PlannerPanel }
 import ./ranking_panel { RankingPanel }
 import ./tank_finder { TankFinder }
 import ./tank_panel { BackToRanking, TankPanel }
@@ -15,7 +16,14 @@ import ./trip_routes
 import ./trips
 
 // The address says what's beside the map, so a tank or a trip can be sent to a colleague.
-view BoardScreen(tank: Int? = none, trip: Text = "", driver: Text? = none) at "/" in Shell {
+// `driver` is whose route for today the trip is, and `rough` marks a proposal that may fall short.
+view BoardScreen(
+  tank: Int? = none,
+  trip: Text = "",
+  driver: Text? = none,
+  rough: Bool = false,
+  plan: Bool = false,
+) at "/" in Shell {
   live me = await Server.account.me()
   live overview = await Server.board.overview()
 
@@ -27,11 +35,20 @@ view BoardScreen(tank: Int? = none, trip: Text = "", driver: Text? = none) at "/
       number={tank}
       trip={trips.read(trip, @overview.tanks)}
       driver={driver}
+      may_fall_short={rough}
+      is_planning={plan}
     />
   }
 }
 
-view Workspace(overview: Board, number: Int?, trip: List<Tank>, driver: Text?) {
+view Workspace(
+  overview: Board,
+  number: Int?,
+  trip: List<Tank>,
+  driver: Text?,
+  may_fall_short: Bool,
+  is_planning: Bool,
+) {
   var previewed: List<Int> = []
   var zoom = Zoom()
   live chosen: List<Int> = if number is some(only) {
@@ -52,7 +69,7 @@ view Workspace(overview: Board, number: Int?, trip: List<Tank>, driver: Text?) {
 
   // The row that was pointed at has gone, with no event to say that the pointer left it.
   task end_preview {
-    restart on number, trip
+    restart on number, trip, is_planning
 
     @previewed = []
   }
@@ -70,7 +87,10 @@ view Workspace(overview: Board, number: Int?, trip: List<Tank>, driver: Text?) {
     pick(tank)
   }
 
-  <main class="workspace" class.has-choice={number is not none or not trip.is_empty()}>
+  <main
+    class="workspace"
+    class.has-choice={number is not none or not trip.is_empty() or is_planning}
+  >
     <h1 class="sr-only">"Board"</h1>
     <Figures overview={overview}/>
     <section class="map-pane" aria-label="Map">
@@ -96,7 +116,12 @@ view Workspace(overview: Board, number: Int?, trip: List<Tank>, driver: Text?) {
           <p class="empty">"There's no tank {wanted} in the array."</p>
         }
       } else if not trip.is_empty() {
-        <BackToRanking/>
+        <div class="row ways-back"><BackToRanking/><PlannerLink class="back" label="Planner"/></div>
+        if may_fall_short {
+          <p class="alert warning">
+            "This outing may not be the best, since too many tanks were in reach to try them all."
+          </p>
+        }
         <TripPanel
           board={overview}
           working={@working}
@@ -104,7 +129,11 @@ view Workspace(overview: Board, number: Int?, trip: List<Tank>, driver: Text?) {
           route={@route}
           on.toggle={pick(value)}
         />
+      } else if is_planning {
+        <BackToRanking/>
+        <PlannerPanel has_base={overview.base is not none}/>
       } else {
+        <PlannerLink class="button" label="Plan an outing"/>
         <RankingPanel board={overview} on.preview={@previewed = value}/>
       }
     </aside>
