@@ -2,8 +2,10 @@
 """Runs the built server on an array of 1,801 tanks, a little more than the real one has.
 
 It checks the count and the whole ranking against a recount, and that the largest requests fit.
+It also times the planner, and searches for a better outing than the one that it proposes.
 """
 import datetime
+import itertools
 import json
 import os
 import random
@@ -15,6 +17,7 @@ import uuid
 
 RINGS = 24
 STEPS = [(0, 0), (1, 0), (0, 1), (-1, 1), (-1, 0), (0, -1), (1, -1)]
+BASE = (0, 0)
 ACCOUNT = {"email": "admin@example.com", "password": "a-long-password"}
 cookies = {}
 
@@ -117,6 +120,80 @@ def check_tower():
     call("reports/working", seen=[leaking])
 
 
+def distance(a, b):
+    east, north = a[0] - b[0], a[1] - b[1]
+    return max(abs(east), abs(north), abs(east + north))
+
+
+def steps_round(sites):
+    ways = ([BASE, *order, BASE] for order in itertools.permutations(sites))
+    return min(sum(map(distance, way, way[1:])) for way in ways)
+
+
+def plan_with(sites, most_steps):
+    """Reports just these sites down together, and returns the tanks and the proposal."""
+    down = [tank for tank in call("tanks/list") if tank["status"] == "down"]
+    if down:
+        call("reports/working", seen=down)
+    chosen = [tank for tank in call("tanks/list") if site_of(tank) in sites]
+    call("reports/down", seen=chosen, fault="battery", note="")
+    started = time.monotonic()
+    proposal = call("planner/propose", most_stops=5, most_steps=most_steps, faults=["battery"])
+    assert time.monotonic() - started < 3
+    return call("tanks/list"), proposal
+
+
+def check_is_best(tanks, route, most_steps):
+    """Tries every outing, leaving off only where it can no longer match the proposed one."""
+    working = {site_of(tank) for tank in tanks if tank["status"] == "working"}
+    down = {site_of(tank): tank["number"] for tank in tanks if tank["status"] == "down"}
+    stops = sorted(map(site_of, route["stops"]), key=down.get)
+    gain, steps = count(working | set(stops)) - count(working), steps_round(stops)
+    assert route["total"] == steps <= most_steps and 0 < len(stops) <= 5
+    proposed = (-gain, len(stops), steps, [down[site] for site in stops])
+
+    def around(site):
+        return {(site[0] + dc, site[1] + dr) for dc, dr in STEPS}
+
+    # For each tank, what each of its hexagons lacks.
+    lacking = {site: [around(center) - working for center in around(site)] for site in down}
+
+    def try_adding(chosen, so_far, later):
+        for at, site in enumerate(later):
+            more = chosen | {site}
+            restored = so_far + sum(map(more.issuperset, lacking[site]))
+            most = restored + 7 * (5 - len(more))
+            if most < gain or (most == gain and steps_round(more) > steps):
+                continue
+            if restored >= gain and (length := steps_round(more)) <= most_steps:
+                assert (-restored, len(more), length, sorted(map(down.get, more))) >= proposed
+            if len(more) < 5:
+                try_adding(more, restored, later[at + 1 :])
+
+    try_adding(set(), 0, list(down))
+
+
+def check_outings():
+    call("layout/set_base", change={"was": None, "now": {"column": BASE[0], "row": BASE[1]}})
+    sites = sorted(map(site_of, call("tanks/list")), key=lambda site: distance(site, BASE))
+    scattered = random.Random(2).sample(sites, 60)
+
+    # Every five of these restore 35, so the steps have to decide between five million outings.
+    far_apart = [(c, r) for c, r in sites if c % 3 == r % 3 == 0 and distance((c, r), BASE) < 23][-60:]
+    for down, most_steps in [(scattered, 999), (scattered, 60), (sites[:60], 999), (far_apart, 999)]:
+        tanks, proposal = plan_with(set(down), most_steps)
+        assert not proposal["may_fall_short"]
+        check_is_best(tanks, proposal["route"], most_steps)
+
+    assert plan_with(set(sites), 999)[1].get("route") is None
+
+    tanks, proposal = plan_with(set(random.Random(3).sample(sites, 400)), 999)
+    working = {site_of(tank) for tank in tanks if tank["status"] == "working"}
+    gain = count(working | set(map(site_of, proposal["route"]["stops"]))) - count(working)
+    assert proposal["may_fall_short"] and gain >= call("board/overview")["repairs"][0]["gain"]
+    call("reports/working", seen=[tank for tank in tanks if tank["status"] == "down"])
+
+
 def check():
     call("account/sign_in", **ACCOUNT)
     lay_out()
@@ -127,6 +204,7 @@ def check():
     call("reports/working", seen=call("tanks/list"))
     assert len(call("board/overview")["complete"]) == 1657
     check_tower()
+    check_outings()
 
     broken = random.Random(1).sample(call("tanks/list"), 120)
     call("reports/down", seen=broken, fault="battery", note="")
