@@ -46,6 +46,11 @@ pub spec fn keeps_to(route: Route, base: Site, most_stops: Int, most_steps: Int)
 }
 
 fn route_round(base: Site, tanks: [DownTank]) -> Route {
+  claim result.total == driving.length(base, result.stops, base)
+  claim every stop in result.stops {
+    any tank in tanks { tank.number == stop.number and tank.site == stop.site }
+  }
+
   driving.route(base, tanks.map(tank => Stop { number: tank.number, site: tank.site }), base)
 }
 

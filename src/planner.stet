@@ -1,8 +1,8 @@
 // Anyone who is signed in can ask for an outing. It's a query, so it saves and reserves nothing.
 import calls
 import server/backend { User }
-import ../share/driving { Stop }
-import ../share/tank_fields { Fault }
+import ../share/grid { Site }
+import ../share/tank_fields { Fault, TankNumber }
 import ./board
 import ./outings { Proposal }
 import ./ranking { DownTank }
@@ -23,7 +23,7 @@ export query propose(
   claim succeeds == (db.base is not none)
   claim if succeeds and result.route is some(route) and db.base is some(base) {
     outings.keeps_to(route, base.site(), most_stops, most_steps) and every stop in route.stops {
-      any entry in db.tanks.entries() { is_free_repair(stop, entry.0, entry.1, faults) }
+      any entry in db.tanks.entries() { is_free_repair(stop.number, stop.site, entry, faults) }
     }
   }
 
@@ -33,16 +33,22 @@ export query propose(
   outings.propose(working, base.site(), choices(db, faults), most_stops, most_steps)
 }
 
-// Whether a stop is this tank, which is down with one of the faults, and unclaimed.
-spec fn is_free_repair(stop: Stop, number: Int, saved: Tank, faults: [Fault]) -> Bool {
-  :down(outage) = saved.condition else return false
-  stop.number == number
-    and stop.site == saved.site()
-    and outage.visit is none
-    and faults.has(outage.fault)
+// Whether a stop is at this saved tank, which is unclaimed, and down with one of the faults.
+spec fn is_free_repair(
+  number: Int,
+  site: Site,
+  saved: (TankNumber, Tank),
+  faults: [Fault],
+) -> Bool {
+  :down(outage) = saved.1.condition else return false
+  number == saved.0 and site == saved.1.site() and outage.visit is none and faults.has(outage.fault)
 }
 
 fn choices(db: State, faults: [Fault]) -> List<DownTank> {
+  claim every tank in result {
+    any entry in db.tanks.entries() { is_free_repair(tank.number, tank.site, entry, faults) }
+  }
+
   var found = List<DownTank>()
   for (number, tank) in db.tanks.all().to_list() {
     :down(outage) = tank.condition else continue
