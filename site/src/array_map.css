@@ -20,14 +20,16 @@
 .glyph { fill: none; stroke: var(--ground); stroke-width: 3; stroke-linecap: round; stroke-linejoin: round }
 
 /* These marks grow with the array, so that they can be made out without zooming in. */
-.legible { scale: max(1, var(--crowding)) }
-@media (width < 56rem) { .legible { scale: max(1, 2 * var(--crowding)) } }
+.array { --growth: var(--crowding) }
+@media (width < 56rem) { .array { --growth: calc(1.8 * var(--crowding)) } }
+.counter { scale: max(1, var(--growth)) }
+.base .house { scale: max(1, 0.55 * var(--growth)) }
 
 .base, .route-line, .stop-mark { pointer-events: none }
 .route-line { fill: none; stroke: var(--foreground); stroke-width: 2.5; stroke-linejoin: round; opacity: 0.75; vector-effect: non-scaling-stroke }
 .stop-mark circle { fill: var(--foreground); stroke: var(--ground); stroke-width: 2 }
 .stop-mark text { font-size: 17px; font-weight: 700; text-anchor: middle; fill: var(--ground); user-select: none }
-.house { fill: var(--ground); fill-opacity: 0.7; stroke: var(--foreground); stroke-width: 3; stroke-linejoin: round }
+.house { fill: none; stroke: var(--foreground); stroke-width: 4; stroke-linejoin: round }
 .legend .house { stroke-width: 7 }
 
 .legend { display: flex; flex-wrap: wrap; gap: 0.25rem 1rem; margin: 0; padding: 0.6rem 1rem; list-style: none; font-size: 0.8rem; color: var(--muted-foreground) }

@@ -57,7 +57,7 @@ pub view ArrayMap(
       if route is some(found) { <polyline class="route-line" points={corners_of(found)}/> }
       if board.base is some(base) {
         <g class="base" role="img" aria-label="Base at {base.label()}" transform={place(base)}>
-          <path class="house legible" d={house_outline}/>
+          <path class="house" d={house_outline}/>
         </g>
       }
       for tank in board.tanks if chosen == [tank.number] {
@@ -123,9 +123,8 @@ view StopMark(tank: Tank, position: Int) {
     aria-label="Stop {position}: {words.label(tank)}"
     transform={place(tank.site)}
   >
-    <g class="legible">
-      <circle cx="15" cy="-15" r="13"/>
-      <text x="15" y="-9">"{position}"</text>
+    <g transform="translate(16 -16)">
+      <g class="counter"><circle r="13"/><text y="6">"{position}"</text></g>
     </g>
   </g>
 }

@@ -81,12 +81,12 @@ pub view PlannerPanel(has_base: Bool) {
         </label>
       }
     </fieldset>
-    <footer><button class="primary">"Find the best outing"</button></footer>
     if @found_nothing {
       <p class="alert warning" role="alert">
         "No outing was found. Nothing within your limits restores a hexagon."
       </p>
     }
+    <footer><button class="primary">"Find the best outing"</button></footer>
   </form>
 }
 

@@ -21,6 +21,6 @@
 }
 
 .totals { display: grid; gap: 0.2rem; margin: 0; padding-top: 0.6rem; border-top: 1px solid var(--border); font-size: 0.9rem }
-.totals > div { display: flex; justify-content: space-between; gap: 1rem }
+.totals > div { display: flex; align-items: baseline; justify-content: space-between; gap: 1rem }
 .totals dt { flex: none; font-weight: 400; color: var(--muted-foreground) }
 .totals dd { margin: 0; font-weight: 600; text-align: end }
