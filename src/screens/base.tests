@@ -68,3 +68,12 @@ test "a form that was begun before another coordinator moved the base doesn't un
     expect base(team.ana) == at(4, 4)
   })
 }
+
+test "the map takes in a distant base, along with the site for the first tank" {
+  play(() => {
+    team = new_team()
+    set_base(team, 20, 0)
+    expect team.coordinator.open_tab("/layout").attribute(css(".array"), "viewBox")
+      == "-90 -240 1380 480"
+  })
+}

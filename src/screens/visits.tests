@@ -6,7 +6,9 @@ import ../account { mailed_code, signed_in }
 import ../main { play }
 import ../people
 import ../reset
-import ../team { confirm, march, small_team, take_claim, tank, team_with_base, working_team }
+import ../team {
+  confirm, march, set_base, small_team, take_claim, tank, team_with_base, working_team,
+}
 import ../visits
 import ./routes { expect_route, expect_trip }
 
@@ -153,5 +155,22 @@ test "a claim that's moved to another day while a coordinator is releasing it is
     expect not tab.is_visible("Release claim") and tank(team.ana, 55).visit?.day == march(3)
     for label in ["Release", "Release claim"] { tab.click(label) }
     expect tank(team.ana, 55).status is :down
+  })
+}
+
+test "a repair's form stays open, and about its own tank, when the route is put in a new order" {
+  play(() => {
+    team = team_with_base(down: [27, 35, 48])
+    take_claim(team.ana, [27, 35, 48], march(1))
+    tab = team.ana.open_tab("/visits")
+    expect tab.texts(css(".stops a")) == ["T27", "T48", "T35"]
+    tab.click(css(".stops li:nth-child(2) button", text: "Confirm repair"))
+    tab.type("What you did", "New battery")
+    set_base(team, 0, 5)
+    wait(5s)
+    expect tab.texts(css(".stops a")) == ["T35", "T27", "T48"]
+    expect tab.value("What you did") == "New battery"
+    tab.click("Yes, it's working")
+    expect tank(team.bo, 48).status is :working
   })
 }
