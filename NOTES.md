@@ -61,15 +61,15 @@ There are none.
 - An entry about more than three tanks says how many, and each of them has it in its own history. Anyone who is signed in can open it, from either place, and read every tank's number with the name it had then, in order of number. A tank that has since been removed isn't a link.
 - The search lists up to eight tanks, starting with one whose whole number or name was typed.
 - A trip suggests up to three unclaimed repairs, within six steps of one of its tanks.
-- The base can be at any site that a tank could have, occupied or not. It's marked on the maps, affects no hexagon, and isn't in the logbook. Until it's set, there are no routes, and the planner says that it needs one.
+- The base can be at any site that a tank could have, occupied or not. It's marked on the maps, affects no hexagon, and isn't in the logbook. It can be moved, but not taken away. Until it's set, there are no routes, and the planner says that it needs one.
 - Distance is in steps from neighbor to neighbor, across gaps too.
 - A trip of up to eight tanks is listed in driving order, from the base and back. Of equally short orders, it takes the one with the lower number at the first stop where they differ. Each stop shows its place, the steps to reach it, its fault and note, and the hexagons restored so far. Then come the steps home, the total, and a count of each fault. The map draws the route and numbers its stops. A longer trip says that it's too long to order.
 - The planner is given the most stops (1 to 5, at first 4), the most steps there and back (1 to 999, at first 60), and the faults that the person is equipped for (at least one, at first all). It refuses anything else, saying why.
 - The best outing restores the most hexagons. Ties go to fewer stops, then fewer steps, then the longest outage, then the lowest numbers. If nothing within the limits restores a hexagon, the planner says so and proposes nothing.
 - With up to 60 tanks to choose from within half the steps of the base, the proposal is the best. With more it says that it may not be, and restores at least as much as any row of the ranking that it could have chosen. It comes within three seconds with 1,801 tanks, however many are down.
-- A proposal opens as an ordinary trip. Going back to the planner keeps what was entered.
-- Visits groups each person's claims by day, soonest first. Each day has its own route and gain, and opens that route on the map.
-- Today's route starts from the tank whose repair that person last confirmed today, if it's still in the array, and otherwise from the base. Every route ends at the base.
+- A proposal opens as an ordinary trip. Going back to the planner keeps what was entered, until the page is reloaded. The warning that it may not be the best is part of its address, and goes once the trip is changed.
+- Visits groups each person's claims by day, soonest first. Each day has its own route and gain, and opens that route on the map. An overdue day stays apart from today, and starts from the base.
+- Today's route starts from the tank whose repair that person last confirmed today, if it's still in the array, and otherwise from the base. On the map it follows their later repairs, and keeps its start when it's changed. Every route ends at the base.
 - A tank keeps its report when it's renamed or moved, since a move corrects the map. Its number never changes.
 - A tank's panel shows its latest 30 entries. One that's given a removed tank's number starts with no history, and the other's entries stay in the logbook.
 - When someone is disabled or stops being a coordinator, each unaccepted invitation that they were the last to send ends, as though withdrawn. Restoring them doesn't restore it, and people who have joined are unaffected. One that was sent before senders were recorded stays until it's withdrawn.

@@ -78,7 +78,8 @@ fn corners_of(route: TripRoute) -> Text {
   sites.map(site => "{x_of(site)},{y_of(site)}").join(" ")
 }
 
-// The base may be far from the tanks, or from the origin, where the first of them is offered a site.
+// The base may be far from the tanks, or from the origin, where the first of them is offered a
+// site.
 fn sites_on(board: Board) -> List<Site> {
   var sites = board.tanks.map(tank => tank.site)
   if sites.is_empty() { sites.push(Site { column: 0, row: 0 }) }

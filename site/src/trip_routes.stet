@@ -26,7 +26,8 @@ pub fn start_for(board: Board, person_id: Str) -> Tank? {
 pub fn route_of(trip: [Tank], working: Set<Site>, start: Tank?, base: Site?) -> TripRoute? {
   claim (result is not none) == (base is not none and 1 <= trip.size <= 8)
   claim if result is some(found) {
-    base == found.base
+    found.start == start
+      and base == found.base
       and driving.is_shortest(found.way, start?.site else found.base, trip.map(stop_at), found.base)
   }
 
