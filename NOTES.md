@@ -1,7 +1,7 @@
 # Notes
 
 ## Open questions
-There are none.
+- **Should a corrected name also show in the logbook's earlier entries?** The ticket on names doesn't mention the logbook, and nothing in it is ever changed. So for now an entry keeps the name that its author had then, as it does a tank's. That keeps anyone from passing off their past entries as someone else's, but a typing mistake, or "Coordinator", stays in those entries.
 
 ## Rules that always hold
 ### Who may do what
@@ -9,6 +9,8 @@ There are none.
 - An **observer** sees the array, the ranking, the visits and the logbook, and changes none of them. They can ask for an outing, like anyone who is signed in.
 - A **technician** also reports tanks as working or down, claims repair visits, and confirms, reschedules or releases their own.
 - A **coordinator** does all that a technician does. Only a coordinator adds, renames, moves or removes a tank, sets or moves the base, releases someone else's claim, invites people, gives roles, or sees email addresses.
+- A name is only changed by that person or by a coordinator.
+- Changing a name never changes who holds a claim, or what anyone may do.
 - Nobody joins by a new invitation whose last sender has since been disabled or stopped being a coordinator.
 
 ### Counting
@@ -74,4 +76,8 @@ There are none.
 - A tank's panel shows its latest 30 entries. One that's given a removed tank's number starts with no history, and the other's entries stay in the logbook.
 - When someone is disabled or stops being a coordinator, each unaccepted invitation that they were the last to send ends, as though withdrawn. Restoring them doesn't restore it, and people who have joined are unaffected. One that was sent before senders were recorded stays until it's withdrawn.
 - Of two coordinators' changes to one person, the later stands, with no warning.
-- Two people may share a name. Everyone whom ADMIN_EMAIL adds is "Coordinator", and no name can be changed after joining.
+- A name can't be blank or longer than 100 characters. Anything else is saved as it was typed, and two people may share one. Everyone whom ADMIN_EMAIL adds starts as "Coordinator".
+- Anyone who is signed in can change their own name under Your account, with no password. Under People, a coordinator can change anyone's, even if they're disabled or only invited. That sends no mail, and the invitation keeps its link and its sender.
+- Of two changes to one person's name, the later stands, with no warning. Saving the same name again is harmless.
+- A new name shows at the top of that person's page, under People and on their claims, without a reload. The logbook only uses it for what happens afterward.
+- A holder's new name isn't a change to their tanks, so no decision about one is refused for it.
