@@ -1,8 +1,9 @@
 // What coordinators do to other people's accounts, including each other's. Nobody can change their
-// own, so a coordinator is always left.
+// own role or disable themselves, so a coordinator is always left.
 //
 // Nothing here sets a password or an address, since whoever can do that can sign in as anyone.
 // People choose their own passwords, by a link that's mailed to them.
+import calls
 import server/backend { After, Staff, Tx }
 import server/members
 import server/password_reset
@@ -64,6 +65,12 @@ Invitation is backend.Change {
     db.names.put(member.id, @name)
     db.inviters.put(member.id, tx.user_id)
   }
+}
+
+// This is for anyone who is listed, even if they're disabled or only invited.
+export mutation rename(_: Staff, edit db: State, id: Text, name: UserName) {
+  if not db.names.has(id) { fail calls.not_found("That person is no longer on the team.") }
+  db.names.put(id, name)
 }
 
 export mutation withdraw(staff: Staff, edit db: State, edit tx: Tx, id: Text) {

@@ -1,0 +1,85 @@
+// Changing a name, by asking the server directly. screens/names.tests has the forms.
+import calls { Seen }
+import tasks
+import server/scenarios { TestClient, anonymous, checkpoint, wait }
+import ./account { signed_in, UserName }
+import ./main { play }
+import ./people { id_of, invited, Person }
+import ./reset
+import ./team { new_team, refusal }
+
+with scenarios
+
+fn own_name(person: TestClient) -> Text { person.send(Server.account.me()).name }
+
+fn listed(staff: TestClient, id: Str) -> Person {
+  staff.send(Server.people.list()).first_where(it => it.id == id) else panic("not listed")
+}
+
+test "only Bo or a coordinator changes Bo's name, and he can't once he's disabled" {
+  play(() => {
+    (team, (cora, _)) = (new_team(), invited("cora", :coordinator))
+    (bo_id, everyone) = (id_of(cora, "bo"), cora.send(Server.people.list()))
+    renaming = Server.people.rename(bo_id, "Bob")
+    expect team.ana.send(renaming) fails e and e.kind is :forbidden
+    expect team.observer.send(renaming) fails e and e.kind is :forbidden
+    expect anonymous().send(renaming) fails e and e.kind is :signed_out
+    expect anonymous().send(Server.account.rename("Bob")) fails e and e.kind is :signed_out
+    expect cora.send(Server.people.list()) == everyone
+
+    cora.send(Server.people.set_disabled(bo_id, true))
+    expect team.bo.send(Server.account.rename("Bob")) fails e and e.kind is :signed_out
+    was = listed(cora, bo_id)
+    expect was.name == "bo" and was.is_disabled
+    cora.send(Server.people.rename(bo_id, "Bo Lind"))
+    expect listed(cora, bo_id) == Person { ..was, name: "Bo Lind" }
+  })
+}
+
+test "any name that's neither blank nor too long is saved as it was typed" {
+  play(() => {
+    ((ana, ana_id), admin) = (invited("ana"), signed_in("admin"))
+    for name in ["x", " Ana ", "Coordinator", "<b>\"A\"</b>\t\\", "🔭".repeat(100)] {
+      ana.send(Server.account.rename(UserName.of(name) else never))
+      expect own_name(ana) == name
+    }
+
+    for name in ["", "   ", "\u{a0}", "a".repeat(101)] {
+      own = ana.post("/_calls/account/rename", "\{\"name\":\"{name}\"}")
+      other = admin.post("/_calls/people/rename", "\{\"id\":\"{ana_id}\",\"name\":\"{name}\"}")
+      for reply in [own, other] {
+        expect reply.status() == 400 and reply.contains("Enter a name of up to 100 characters.")
+      }
+    }
+
+    expect own_name(ana) == "🔭".repeat(100)
+  })
+}
+
+test "correcting an invitation's name doesn't make the corrector its sender" {
+  play(() => {
+    ((cora, cora_id), admin) = (invited("cora", :coordinator), signed_in("admin"))
+    cora.send(Server.people.invite("Dnai", "dani@example.com", :technician))
+    dani_id = id_of(admin, "dani")
+    admin.send(Server.people.rename(dani_id, "Dani"))
+    admin.send(Server.people.set_disabled(cora_id, true))
+    expect refusal(admin, Server.people.rename(dani_id, "Daniela"))
+      == "That person is no longer on the team."
+  })
+}
+
+test "three changes to one name race, and none is refused" {
+  play(() => {
+    ((ana, ana_id), (cora, _)) = (invited("ana"), invited("cora", :coordinator))
+    calls_made = [
+      (copy ana, Server.account.rename("Anita")),
+      (copy cora, Server.people.rename(ana_id, "Ana Ruiz")),
+      (signed_in("admin"), Server.people.rename(ana_id, "Ana R.")),
+    ]
+    replies =
+      simulate(only: [], () => tasks.map_index(3, i => calls_made[i].0.post_call(calls_made[i].1)))
+
+    expect replies.all(reply => reply.status() == 200)
+    expect own_name(ana) is "Anita" | "Ana Ruiz" | "Ana R."
+  })
+}
