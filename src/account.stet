@@ -10,6 +10,26 @@ pub type UserName = state.UserName
 
 pub fn name_of(db: State, user_id: Str) -> Text { db.names.get(user_id) else "" }
 
+// The name that someone had when they made an entry in the logbook.
+pub fn name_at(db: State, user_id: Str, entry_id: Str) -> Text {
+  for row in db.former_names.all().under(user_id).from((user_id, entry_id)) { return row.value() }
+  name_of(db, user_id)
+}
+
+// Nothing in the logbook is ever changed, so the entries that they've made keep the old name.
+pub fn set_name(edit db: State, user_id: Str, name: UserName) {
+  former = db.names.get(user_id) else fail calls.not_found("That person is no longer on the team.")
+  if name == former { return }
+
+  for entry_id in db.logbook.all_with_key(it => it.author, user_id).reversed().limit(1).keys() {
+    // If they've made no entry since their last change, none has the name that's being replaced.
+    key = (user_id, entry_id)
+    if not db.former_names.has(key) { db.former_names.insert(key, former) }
+  }
+
+  db.names.put(user_id, name)
+}
+
 pub data Me { name: Text, role: Role }
 
 export query me(user: User, db: State) -> Me {
@@ -17,7 +37,7 @@ export query me(user: User, db: State) -> Me {
 }
 
 // Of two changes to a name the later stands, so this takes no Edit.
-export mutation rename(user: User, edit db: State, name: UserName) { db.names.put(user.id, name) }
+export mutation rename(user: User, edit db: State, name: UserName) { set_name(edit db, user.id, name) }
 
 // The page calls this twice: the first call mails a code, and the second brings it. Without that, a
 // stranger could take someone's address, and be given their records by those who go by it. The

@@ -162,7 +162,7 @@ fn shown(db: State, id: Str, saved: state.Entry) -> Entry {
   Entry {
     id,
     at: saved.at,
-    author: account.name_of(db, saved.author_id),
+    author: account.name_at(db, saved.author_id, id),
     event: saved.event,
     tanks: first_few.map(mention => named(db, id, mention)),
     tank_count: saved.tanks.size,

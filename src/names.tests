@@ -1,12 +1,13 @@
 // Changing a name, by asking the server directly. screens/names.tests has the forms.
 import calls { Seen }
 import tasks
-import server/scenarios { TestClient, anonymous, checkpoint, wait }
+import server/scenarios { kill, start, TestClient, anonymous, checkpoint, wait }
 import ./account { signed_in, UserName }
 import ./main { play }
 import ./people { id_of, invited, Person }
 import ./reset
-import ./team { new_team, refusal }
+import ./logbook
+import ./team { new_team, refusal, report_down, small_team }
 
 with scenarios
 
@@ -81,5 +82,63 @@ test "three changes to one name race, and none is refused" {
 
     expect replies.all(reply => reply.status() == 200)
     expect own_name(ana) is "Anita" | "Ana Ruiz" | "Ana R."
+  })
+}
+
+// ## The logbook
+
+type Technician = ana | bo
+type Name = ana | bo | cy
+type Step = report(Technician) | rename(Technician, Name) | be_renamed(Technician, Name) | crash
+
+// With the entries that the scene starts with, the logbook still fits on one page.
+type Steps = List<Step> where 10 <= it.size <= 20
+
+test "every entry keeps the name that its author had then" (steps: Steps) {
+  set_time_limit(5m)
+  play(() => {
+    team = small_team(down: [55])
+    clients = [team.ana, team.bo]
+    var names: List<Text> = ["ana", "bo"], authors = logbook_authors(team.observer)
+    for step in steps {
+      match step {
+        :report(who) => {
+          report_down(clients[Int(who)], [55])
+          authors.insert(0, names[Int(who)])
+        }
+        :rename(who, name) => {
+          clients[Int(who)].send(Server.account.rename(name.name))
+          names[Int(who)] = name.name
+        }
+        :be_renamed(who, name) => {
+          team.coordinator.send(Server.people.rename(id_of(team.coordinator, who.name), name.name))
+          names[Int(who)] = name.name
+        }
+        :crash => {
+          kill()
+          start([])
+        }
+      }
+
+      expect clients.map(own_name) == names and logbook_authors(team.observer) == authors
+    }
+  })
+}
+
+fn logbook_authors(person: TestClient) -> List<Text> {
+  person.send(Server.logbook.page(none)).entries.map(entry => entry.author)
+}
+
+test "someone who takes another's name doesn't make their earlier entries look like the other's" {
+  play(() => {
+    team = small_team(down: [55])
+    for name in ["Anita", "bo"] { team.ana.send(Server.account.rename(name)) }
+    report_down(team.ana, [55])
+    team.ana.send(Server.account.rename("Ana Ruiz"))
+    report_down(team.ana, [55])
+
+    history = team.bo.send(Server.logbook.of_tank(55))
+    expect history.map(entry => entry.author) == ["Ana Ruiz", "bo", "ana", "ana", "Coordinator"]
+    expect history.all(entry => team.bo.send(Server.logbook.open(entry.id)).entry == entry)
   })
 }

@@ -3,7 +3,6 @@
 //
 // Nothing here sets a password or an address, since whoever can do that can sign in as anyone.
 // People choose their own passwords, by a link that's mailed to them.
-import calls
 import server/backend { After, Staff, Tx }
 import server/members
 import server/password_reset
@@ -69,8 +68,7 @@ Invitation is backend.Change {
 
 // This is for anyone who is listed, even if they're disabled or only invited.
 export mutation rename(_: Staff, edit db: State, id: Text, name: UserName) {
-  if not db.names.has(id) { fail calls.not_found("That person is no longer on the team.") }
-  db.names.put(id, name)
+  account.set_name(edit db, id, name)
 }
 
 export mutation withdraw(staff: Staff, edit db: State, edit tx: Tx, id: Text) {

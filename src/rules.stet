@@ -4,6 +4,7 @@ import time
 import server/members { Members }
 import ../share/hexagons
 import ../share/tank_fields { TankNumber }
+import ./account
 import ./board
 import ./layout { NewTank }
 import ./logbook
@@ -64,6 +65,15 @@ pub fn is_invited(user_id: Str, accounts: Members) -> Bool {
 pub fn can_invite(user_id: Str, accounts: Members) -> Bool {
   member = accounts.get(user_id) else return false
   member.role >= Role.coordinator.rank() and not member.disabled
+}
+
+// ## What's asked of a change of name
+
+// Whether the entries that this person had already made still show the same name.
+pub fn keeps_author(before: State, after: State, user_id: Str) -> Bool {
+  before.logbook.all_with_key(it => it.author, user_id).keys().all(entry_id => {
+    account.name_at(after, user_id, entry_id) == account.name_at(before, user_id, entry_id)
+  })
 }
 
 // ## What's asked of each new entry in the logbook

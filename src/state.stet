@@ -106,7 +106,11 @@ pub data Entry {
   change: Int,
 }
 
-pub data EntryIndexes { tank: store.Index<Int>, removed_tank: store.Index<Int> }
+pub data EntryIndexes {
+  tank: store.Index<Int>,
+  removed_tank: store.Index<Int>,
+  author: store.Index<Text>,
+}
 
 pub EntryIndexes is store.Indexes<Text, Entry> {
   fn add_keys(edit self, _id: Text, entry: Entry) {
@@ -116,6 +120,7 @@ pub EntryIndexes is store.Indexes<Text, Entry> {
         == ((old @tank).has(number) or any mention in entry.tanks { mention.number == number })
     }
 
+    @author.add(entry.author_id)
     for mention in entry.tanks {
       @tank.add(mention.number)
       if entry.event is :removed { @removed_tank.add(mention.number) }
@@ -139,6 +144,10 @@ pub type State {
   pub inviters: store.Table<Text, Text> = store.Table(),
 
   pub base: Base? = none,
+
+  // The names that the logbook still shows for people who have changed theirs. The key is the
+  // person's id, and the id of the last entry that they made under that name.
+  pub former_names: store.Table<(Text, Text), UserName> = store.Table(),
 }
 
 pub State is store.Tables
@@ -161,7 +170,7 @@ pub State is saved_state.Stored {
 
   // This runs after every change, whatever made it. If a rule is broken, nothing is saved.
   fn rules(before: State, after: State, edit tx: saved_state.Tx) {
-    State { names, tanks, logbook, inviters, base } = after
+    State { names, tanks, logbook, inviters, base, former_names } = after
     is_coordinator = tx.role >= Role.coordinator.rank()
 
     only_own_name = names.all_changes(before.names, (member_id, _, _) => member_id == tx.user_id)
@@ -226,6 +235,16 @@ pub State is saved_state.Stored {
     kept_logbook =
       tx.keeps_rule("the logbook is only added to, in the user's own name", is_only_added_to)
     proved require kept_logbook
+
+    keeps_authors = names.all_changes(
+      before.names,
+      (id, _, _) => rules.keeps_author(before, after, id),
+    )
+      and former_names.all_changes(
+        before.former_names,
+        (key, _, _) => rules.keeps_author(before, after, key.0),
+      )
+    tx.guard_rule("an entry keeps the name that its author had then", keeps_authors)
 
     has_entry = tanks.all_changes(before.tanks, (_, _, _) => logbook.size() > before.logbook.size())
     is_logged = has_entry and logbook.all_changes(before.logbook, (_, _, entry) => {

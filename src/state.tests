@@ -116,6 +116,22 @@ test "only a coordinator sets someone else's name" {
   expect broken_by_change(user, (db, _) => db.names.put(Person.ana.id(), "Ana")) == expected
 }
 
+test "an entry keeps the name that its author had then" {
+  (id, rule) = (Person.coordinator.id(), "an entry keeps the name that its author had then")
+  var before = array()
+  before.names.put(id, "Coordinator")
+  expect broken_from(before, :coordinator, (db, _) => db.names.put(id, "Inés")) == rule
+  expect broken_from(before, :coordinator, (db, _) => db.names.remove(id)) == rule
+  expect broken_from(before, :ana, (db, _) => db.former_names.put((id, "first"), "Bo")) == rule
+  expect broken_from(before, :coordinator, (db, _) => {
+    db.former_names.put((id, "first"), "Coordinator")
+    db.names.put(id, "Inés")
+  }) == ""
+
+  before.former_names.put((id, "first"), "Admin")
+  expect broken_from(before, :coordinator, (db, _) => db.former_names.remove((id, "first"))) == rule
+}
+
 test "only a coordinator changes the layout" {
   user = each(Person.coordinator, :ana, :olga)
   expected = if user is :coordinator { "" } else { "only a coordinator changes the layout" }
