@@ -37,7 +37,9 @@ export query me(user: User, db: State) -> Me {
 }
 
 // Of two changes to a name the later stands, so this takes no Edit.
-export mutation rename(user: User, edit db: State, name: UserName) { set_name(edit db, user.id, name) }
+export mutation rename(user: User, edit db: State, name: UserName) {
+  set_name(edit db, user.id, name)
+}
 
 // The page calls this twice: the first call mails a code, and the second brings it. Without that, a
 // stranger could take someone's address, and be given their records by those who go by it. The

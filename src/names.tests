@@ -1,13 +1,14 @@
 // Changing a name, by asking the server directly. screens/names.tests has the forms.
 import calls { Seen }
 import tasks
-import server/scenarios { kill, start, TestClient, anonymous, checkpoint, wait }
-import ./account { signed_in, UserName }
-import ./main { play }
-import ./people { id_of, invited, Person }
-import ./reset
+import server/scenarios { TestClient, anonymous, kill, start }
+import ./account { UserName, signed_in }
 import ./logbook
-import ./team { new_team, refusal, report_down, small_team }
+import ./main { play }
+import ./people { Person, id_of, invited }
+import ./reports
+import ./team { as_seen, march, new_team, refusal, report_down, small_team, take_claim, tank }
+import ./visits
 
 with scenarios
 
@@ -140,5 +141,41 @@ test "someone who takes another's name doesn't make their earlier entries look l
     history = team.bo.send(Server.logbook.of_tank(55))
     expect history.map(entry => entry.author) == ["Ana Ruiz", "bo", "ana", "ana", "Coordinator"]
     expect history.all(entry => team.bo.send(Server.logbook.open(entry.id)).entry == entry)
+  })
+}
+
+// ## Claims
+
+test "a decision about a claimed tank isn't refused for its holder's new name" {
+  play(() => {
+    team = small_team(down: [55])
+    take_claim(team.ana, [55])
+    (own, others) = (Seen.of(tank(team.ana, 55)), Seen.of(tank(team.coordinator, 55)))
+    as_list = as_seen(team.bo, [55])
+    team.ana.send(Server.account.rename("Anita"))
+    (person, call) = each(
+      (copy team.ana, Server.visits.confirm(own, "")),
+      (copy team.ana, Server.visits.reschedule(own, march(3))),
+      (copy team.ana, Server.visits.release(own)),
+      (copy team.coordinator, Server.visits.release(others)),
+      (copy team.bo, Server.reports.down(as_list, :radio, "")),
+    )
+    expect refusal(person, call) == ""
+  })
+}
+
+test "a confirmation races its holder's new name, and both are saved" {
+  play(() => {
+    team = small_team(down: [55])
+    take_claim(team.ana, [55])
+    calls_made = [
+      (copy team.ana, Server.visits.confirm(Seen.of(tank(team.ana, 55)), "")),
+      (copy team.coordinator, Server.people.rename(id_of(team.coordinator, "ana"), "Anita")),
+    ]
+    replies =
+      simulate(only: [], () => tasks.map_index(2, i => calls_made[i].0.post_call(calls_made[i].1)))
+
+    expect replies.all(reply => reply.status() == 200)
+    expect tank(team.bo, 55).status is :working and own_name(team.ana) == "Anita"
   })
 }

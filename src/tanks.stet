@@ -111,8 +111,17 @@ pub fn unchanged(db: State, user: User, seen: calls.Seen<List<Tank>>) -> List<Ta
   check_choice(numbers)
   current = numbers.map(number => shown(db, user, number, access.tank(db, number)))
   prove every tank in current { is_current(tank, db) }
-  seen.check_unchanged(current)
+  check_unchanged(seen.value, current)
   numbers
+}
+
+// A holder's new name isn't a change to the tank, and `holder_id` still says who they are.
+pub fn check_unchanged(seen: [Tank], current: [Tank]) {
+  calls.Seen.of(seen.map(without_holder_name)).check_unchanged(current.map(without_holder_name))
+}
+
+fn without_holder_name(tank: Tank) -> Tank {
+  Tank { ..tank, visit: tank.visit.map(visit => Visit { ..visit, holder: "" }) }
 }
 
 fn check_choice(numbers: [TankNumber]) {

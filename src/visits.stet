@@ -108,7 +108,7 @@ fn record_release(edit db: State, edit tx: Tx, numbers: [TankNumber], holder_id:
 fn chosen_tank(db: State, user: User, seen: Seen<Tank>, action: Action) -> state.Tank {
   number = seen.value.number
   saved = access.tank_for(db, user, number, action)
-  seen.check_unchanged(tanks.shown(db, user, number, saved))
+  tanks.check_unchanged([seen.value], [tanks.shown(db, user, number, saved)])
   saved
 }
 

@@ -2,11 +2,12 @@ import calls
 import widgets/dialog
 import ../../src/layout
 import ../../src/tanks { Tank }
+import ./decisions { without_holder_name }
 import ./words
 
 // The coordinator's button to take tanks out of the array. It asks first.
 pub view RemoveTanks(tanks: List<Tank>, on.done) {
-  live decision = calls.deciding_on(tanks)
+  live decision = calls.deciding_on(tanks.map(without_holder_name))
 
   <button
     class="ghost danger"

@@ -7,12 +7,13 @@ import ../../src/reports
 import ../../src/tanks { Tank }
 import ../../src/visits
 import ./claim_button { ClaimButton }
+import ./decisions { without_holder_name }
 import ./tank_dialogs { ConfirmRepairDialog, ReportDownDialog, RescheduleDialog }
 
 pub view TankActions(tank: Tank, today: time.Date, offers_reports: Bool = true) {
   var is_reporting_down = false
   live as_list: List<Tank> = [tank]
-  live decision = calls.deciding_on(@as_list)
+  live decision = calls.deciding_on(@as_list.map(without_holder_name))
 
   <div class="row actions">
     <ClaimButton tanks={@as_list} label="Claim this repair" today={today}/>
@@ -34,7 +35,7 @@ pub view TankActions(tank: Tank, today: time.Date, offers_reports: Bool = true) 
 // This begins with the claim, so a change from before that doesn't stop its buttons.
 view VisitActions(tank: Tank, today: time.Date) {
   var opened: Action? = none
-  live decision = calls.deciding_on(tank)
+  live decision = calls.deciding_on(without_holder_name(tank))
 
   if tank.allowed.has(:confirm) {
     <button class="primary" on.click={@opened = :confirm}>"Confirm repair"</button>

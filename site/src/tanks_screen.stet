@@ -9,6 +9,7 @@ import ../../share/observatory { day_of }
 import ../../src/account
 import ../../src/reports
 import ../../src/tanks { Status, Tank }
+import ./decisions { without_holder_name }
 import ./frame { Shell }
 import ./remove_tanks { RemoveTanks }
 import ./tank_dialogs { FaultsOverDialog, ReportDownDialog }
@@ -104,7 +105,7 @@ view TanksScreen() at "/tanks" in Shell {
 
 view SelectionActions(selected: List<Tank>, may_remove: Bool, on.done) {
   var is_reporting_down = false
-  live decision = calls.deciding_on(selected)
+  live decision = calls.deciding_on(selected.map(without_holder_name))
   live reportable = selected.filter(tank => tank.allowed.has(:report_working))
 
   if not @reportable.is_empty() {

@@ -4,6 +4,7 @@ import calls { Seen }
 import test_tabs { css }
 import server/scenarios { TestClient, wait }
 import ../access { Action }
+import ../account
 import ../layout
 import ../logbook
 import ../main { play }
@@ -96,6 +97,45 @@ test "a change that the screen has drawn stops a decision once, whenever it came
     from = if tab.count(css("dialog form")) > 0 { decision.presses.size - 1 } else { 0 }
     for label in decision.presses[from..] { tab.click(label) }
     expect entry_count(team.bo) == entries + 2
+  })
+}
+
+test "a holder's new name stops no decision, whenever it came" {
+  set_time_limit(5m)
+  decisions = [Action.report_down, :reschedule, :confirm, :release].flat_map(decisions_for)
+  decision = decisions[each(0..decisions.size)]
+  renamed_before = each(0..decision.presses.size)
+  play(() => {
+    team = small_team(down: [55])
+    take_claim(team.coordinator, [55])
+    tab = team.coordinator.open_tab(decision.address)
+    for label in decision.chooses { tab.click(label) }
+
+    entries = entry_count(team.bo)
+    for at, label in decision.presses {
+      if at == renamed_before {
+        team.coordinator.send(Server.account.rename("Inés"))
+        wait(5s)
+        expect tab.has_text(css(".account-name"), "Inés")
+      }
+
+      tab.click(label)
+    }
+
+    expect entry_count(team.bo) == entries + 1
+  })
+}
+
+test "removing a claimed tank is refused for its claim, and not for its holder's new name" {
+  play(() => {
+    team = small_team(down: [55])
+    take_claim(team.ana, [55])
+    tab = team.coordinator.open_tab("/tanks")
+    tab.click("Select T55")
+    team.ana.send(Server.account.rename("Anita"))
+    wait(5s)
+    for label in ["Remove T55", "Remove"] { tab.click(label) }
+    expect tab.has_text(css("body"), "Anita has claimed T55.")
   })
 }
 
