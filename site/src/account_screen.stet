@@ -3,6 +3,7 @@ import ../../src/account
 import ./frame { Field, Shell }
 
 view AccountScreen() at "/account" in Shell {
+  live me = await Server.account.me()
   var is_changed = false
 
   <title>"Your account"</title>
@@ -10,6 +11,7 @@ view AccountScreen() at "/account" in Shell {
     <header>
       <h1>"Your account"</h1>
     </header>
+    <NameForm name={@me.name}/>
     <form
       class="card"
       on.submit={
@@ -39,4 +41,32 @@ view AccountScreen() at "/account" in Shell {
       </p>
     </form>
   </main>
+}
+
+view NameForm(name: Str) {
+  var is_saved = false
+
+  // allow(unchecked-edit): Of two changes to a name, the later stands with no warning.
+  <form
+    class="card"
+    key={1}
+    on.submit={
+      @is_saved = false
+      await Server.account.rename(form)
+      form.reset()  // so that the field follows their name again
+      @is_saved = true
+    }
+  >
+    <Field
+      label="Your name"
+      name="name"
+      value={name}
+      autocomplete="name"
+      on.input={@is_saved = false}
+    />
+    <button class="primary">"Save name"</button>
+    <p role="status">
+      if @is_saved { "Your name has been saved." }
+    </p>
+  </form>
 }
