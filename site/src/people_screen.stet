@@ -1,7 +1,7 @@
 // The coordinator's list of accounts. For anyone else the query is refused, and they get the error
 // page.
 import avatar { Avatar }
-import widgets/dialog
+import widgets/dialog { Dialog }
 import widgets/toasts
 import ../../src/people { Person }
 import ../../src/roles { Role }
@@ -58,6 +58,8 @@ view InvitationForm() {
 }
 
 view PersonRow(person: Person) {
+  var is_renaming = false
+
   <li tabindex="-1">
     <Avatar name={person.name}/>
     <div>
@@ -67,56 +69,81 @@ view PersonRow(person: Person) {
       if person.is_disabled { " " <span class="badge danger">"disabled"</span> }
       <small>{person.email}</small>
     </div>
-    if person.may_change { <PersonActions person={person}/> }
+    <span class="row actions">
+      <button class="small ghost" aria-label="Rename {person.email}" on.click={@is_renaming = true}>
+        "Rename"
+      </button>
+      if person.may_change { <PersonActions person={person}/> }
+    </span>
+    if @is_renaming { <RenameDialog person={person} on.close={@is_renaming = false}/> }
   </li>
 }
 
+view RenameDialog(person: Person, on.close) {
+  <Dialog aria-label="Change a name" on.close={on.close()}>
+    // allow(unchecked-edit): Of two changes to a name, the later stands with no warning.
+    <form
+      on.submit={
+        await Server.people.rename(person.id, form)
+        toasts.show("The name has been saved.", kind: :success)
+        on.close()
+      }
+    >
+      <h2>"Change a name"</h2>
+      <p class="muted">{person.email}</p>
+      <Field label="Name" name="name" value={person.name} autocomplete="off" autofocus/>
+      <footer>
+        <button class="primary">"Save name"</button>
+        <button type="button" on.click={on.close()}>"Cancel"</button>
+      </footer>
+    </form>
+  </Dialog>
+}
+
 view PersonActions(person: Person) {
-  <span class="row actions">
-    for role in Role.all if role != person.role {
-      <button
-        class="small ghost"
-        aria-label="Make {person.email} {role.name}"
-        on.click={
-          if role is :observer and not await may_free_claims("Make {person.name} an observer?") {
-            return
-          }
-          await Server.people.set_role(person.id, role)
+  for role in Role.all if role != person.role {
+    <button
+      class="small ghost"
+      aria-label="Make {person.email} {role.name}"
+      on.click={
+        if role is :observer and not await may_free_claims("Make {person.name} an observer?") {
+          return
         }
-      >
-        "Make {role.name}"
-      </button>
-    }
-    if person.is_invited {
-      <button
-        class="small"
-        aria-label="Withdraw {person.email}"
-        on.click={await Server.people.withdraw(person.id)}
-      >
-        "Withdraw"
-      </button>
-    } else if person.is_disabled {
-      <button
-        class="small"
-        aria-label="Enable {person.email}"
-        on.click={await Server.people.set_disabled(person.id, false)}
-      >
-        "Enable"
-      </button>
-    } else {
-      <button
-        class="small"
-        aria-label="Disable {person.email}"
-        on.click={
-          if await may_free_claims("Disable {person.name}?") {
-            await Server.people.set_disabled(person.id, true)
-          }
+        await Server.people.set_role(person.id, role)
+      }
+    >
+      "Make {role.name}"
+    </button>
+  }
+  if person.is_invited {
+    <button
+      class="small"
+      aria-label="Withdraw {person.email}"
+      on.click={await Server.people.withdraw(person.id)}
+    >
+      "Withdraw"
+    </button>
+  } else if person.is_disabled {
+    <button
+      class="small"
+      aria-label="Enable {person.email}"
+      on.click={await Server.people.set_disabled(person.id, false)}
+    >
+      "Enable"
+    </button>
+  } else {
+    <button
+      class="small"
+      aria-label="Disable {person.email}"
+      on.click={
+        if await may_free_claims("Disable {person.name}?") {
+          await Server.people.set_disabled(person.id, true)
         }
-      >
-        "Disable"
-      </button>
-    }
-  </span>
+      }
+    >
+      "Disable"
+    </button>
+  }
 }
 
 fn may_free_claims(question: Str) -> Bool {

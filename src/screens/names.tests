@@ -1,10 +1,11 @@
 // The forms that change a name, and the screens that then show it.
 import calls { Seen }
 import test_tabs { BrowserTab, css }
-import server/scenarios { TestClient, kill, start, wait }
-import ../account { Me, signed_in }
+import server/scenarios { TestClient, anonymous, checkpoint, kill, start, wait }
+import ../account { Me, mailed_code, signed_in }
 import ../main { play }
 import ../people { id_of, invited }
+import ../reset
 import ../team { Team, march, refusal, take_claim, tank, team_with_base }
 import ../visits
 
@@ -51,7 +52,7 @@ test "an observer changes her name, and nothing else about her account" {
     (office, tab) = (cora.open_tab("/people"), team.observer.open_tab("/account"))
     save_own_name(tab, "Olga Núñez")
     wait(5s)
-    expect office.has_text(css("li", showing: "olga@example.com"), "Olga Núñez")
+    expect row_says(office, "olga", "Olga Núñez")
     for olga in [copy team.observer, signed_in("olga")] {
       expect olga.send(Server.account.me()) == Me { name: "Olga Núñez", role: :observer }
     }
@@ -127,5 +128,89 @@ test "a save that's sent again doesn't undo a later change" {
     signed_in("admin").send(Server.people.rename(ana_id, "Ana Ruiz"))
     wait(45s)
     expect name_at_top(tab) == "Ana Ruiz" and tab.value("Your name") == "Ana Ruiz"
+  })
+}
+
+// ## Under People
+
+fn rename(office: BrowserTab, account: Str, name: Str) {
+  office.click("Rename {account}@example.com")
+  office.type("Name", name)
+  office.click("Save name")
+}
+
+fn row_says(office: BrowserTab, account: Str, text: Str) -> Bool {
+  office.has_text(css("li", showing: "{account}@example.com"), text)
+}
+
+test "a coordinator changes a name, which open pages then show on that person's claims" {
+  play(() => {
+    (team, cora) = team_and_cora()
+    (office, own) = (cora.open_tab("/people"), team.ana.open_tab("/"))
+    (board, plans) = (team.bo.open_tab("/"), team.bo.open_tab("/visits"))
+    rename(office, "ana", "Ana Ruiz")
+    wait(5s)
+    expect row_says(office, "ana", "Ana Ruiz") and office.count(css("dialog")) == 0
+    expect name_at_top(own) == "Ana Ruiz"
+
+    take_claim(team.ana, [27], march(1))
+    wait(5s)
+    expect board.is_visible("Ana Ruiz, today")
+    expect plans.texts(css(".visits h3")) == ["Ana Ruiz, today"]
+
+    // She already holds the claim this time.
+    table = team.bo.open_tab("/tanks")
+    rename(office, "ana", "Anita")
+    wait(5s)
+    expect board.is_visible("Anita, today") and plans.texts(css(".visits h3")) == ["Anita, today"]
+    expect table.has_text(css("tr", showing: "T27"), "Anita")
+  })
+}
+
+test "a coordinator changes their own name, and that of someone who is disabled" {
+  play(() => {
+    ((_, bo_id), admin) = (invited("bo", :technician), signed_in("admin"))
+    admin.send(Server.people.set_disabled(bo_id, true))
+    office = admin.open_tab("/people")
+    rename(office, "bo", "Bo Lind")
+    expect row_says(office, "bo", "Bo Lind technician disabled")
+    rename(office, "admin", "Inés")
+    expect name_at_top(office) == "Inés" and row_says(office, "admin", "Inés coordinator")
+  })
+}
+
+test "correcting an invitation's name sends no mail, and its link still works" {
+  play(() => {
+    (cora, since) = (team_and_cora().1, checkpoint())
+    cora.send(Server.people.invite("Dnai", "dani@example.com", :technician))
+    link = mailed_code("dani", since)
+    wait(15m)  // A link isn't sent again any sooner.
+    (office, correction) = (cora.open_tab("/people"), checkpoint())
+    rename(office, "dani", "Dani")
+    wait(1m)
+    expect row_says(office, "dani", "Dani technician invited")
+    expect correction.outgoing_calls("MAIL dani@example.com").is_empty()
+
+    anonymous().send(Server.reset.set_password(link, "a-password"))
+    expect signed_in("dani").send(Server.account.me()) == Me { name: "Dani", role: :technician }
+  })
+}
+
+test "a coordinator's form keeps a refused name, and saves over a change with no warning" {
+  play(() => {
+    (ana, office) = (invited("ana").0, signed_in("admin").open_tab("/people"))
+    office.click("Rename ana@example.com")
+    expect office.value("Name") == "ana"
+    for typed in ["", "   ", "a".repeat(101)] {
+      office.type("Name", typed)
+      office.click("Save name")
+      expect office.texts(css(".field-error")) == [why_not] and office.value("Name") == typed
+    }
+
+    office.type("Name", "Ana Ruiz")
+    ana.send(Server.account.rename("Anita"))
+    wait(5s)
+    office.click("Save name")
+    expect ana.send(Server.account.me()).name == "Ana Ruiz"
   })
 }
