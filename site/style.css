@@ -31,6 +31,9 @@ fieldset[name=code] { display: contents }
 .account-link { display: flex; align-items: center; gap: 0.5rem; color: inherit; text-decoration: none }
 .account-name { max-width: 12rem; overflow: hidden; text-overflow: ellipsis; white-space: nowrap }
 
+/* A question or a refusal may quote a long name that has no spaces. */
+dialog, #notices { overflow-wrap: anywhere }
+
 /* On a tablet the links need the whole bar. On a phone they move to the bottom. */
 @media (width < 68rem) { .account-name { display: none } }
 @media (48rem <= width < 58rem) { .brand-name { display: none } }

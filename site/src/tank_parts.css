@@ -11,5 +11,5 @@
 }
 .gain.nothing { background: var(--muted); color: var(--muted-foreground) }
 
-.claim { --tone: var(--claimed); color: var(--tone); background: color-mix(in srgb, var(--tone) 12%, transparent); white-space: normal }
+.claim { --tone: var(--claimed); color: var(--tone); background: color-mix(in srgb, var(--tone) 12%, transparent); white-space: normal; max-width: 100% }
 .claim.overdue { --tone: var(--down) }

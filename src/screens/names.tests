@@ -2,7 +2,7 @@
 import calls { Seen }
 import test_tabs { BrowserTab, css }
 import server/scenarios { TestClient, anonymous, checkpoint, kill, start, wait }
-import ../account { Me, mailed_code, signed_in }
+import ../account { Me, UserName, mailed_code, signed_in }
 import ../main { play }
 import ../people { id_of, invited }
 import ../reset
@@ -212,5 +212,31 @@ test "a coordinator's form keeps a refused name, and saves over a change with no
     wait(5s)
     office.click("Save name")
     expect ana.send(Server.account.me()).name == "Ana Ruiz"
+  })
+}
+
+test "every screen still fits a phone when a name has 100 letters" {
+  set_time_limit(3m)
+  play(() => {
+    (team, cora) = team_and_cora()
+    team.ana.send(Server.account.rename(UserName.of("ñ".repeat(100)) else never))
+    take_claim(team.ana, [27], march(1))
+    (own, office) = (team.ana.open_tab("/account"), cora.open_tab("/people"))
+    for tab in [copy own, copy office] {
+      tab.resize(390, 800)
+      expect not tab.overflows_horizontally(css("html"))
+      for address in ["/", "/?tank=27", "/?trip=27", "/tanks", "/logbook", "/visits"] {
+        tab.visit(address)
+        expect not tab.overflows_horizontally(css("html"))
+      }
+    }
+
+    office.click("Release")
+    expect not office.overflows_horizontally(css("dialog"))
+    office.click("Cancel")
+    office.visit("/tanks")
+    for label in ["Select T27", "Remove T27", "Remove"] { office.click(label) }
+    expect office.has_text(css("#notices"), "has claimed T27")
+    expect not office.overflows_horizontally(css("#notices"))
   })
 }
