@@ -6,7 +6,7 @@ import time
 import server/scenarios { TestClient, kill, start, wait }
 import ../share/grid { Site }
 import ../share/tank_fields { Fault, TankNumber }
-import ./account { signed_in }
+import ./account { UserName, signed_in }
 import ./board
 import ./layout { NewTank, Placement }
 import ./logbook
@@ -53,6 +53,8 @@ type Step =
   | claim_pair(Person, Which, Which)
   | set_role(Person, Role)
   | disable_for_a_while(Person)
+  | take_name_of(Person, Person)
+  | rename(Person, Person)
   | next_day
   | crash
 
@@ -69,6 +71,7 @@ data Row { condition: Condition, is_away: Bool = false }
 data Model {
   rows: Map<Which, Row>,
   roles: List<Role> = [:coordinator, :technician, :technician],
+  names: List<Text> = ["Coordinator", "ana", "bo"],
   today: Int = 1,
 }
 
@@ -126,7 +129,7 @@ fn Model.count(self, repaired: [Which] = []) -> Int {
 
 fn Model.statuses(self) -> List<Text> {
   Which.all.filter_map(which => @rows.get(which).map(row => match row.condition {
-    :claimed(holder, day) => "{which.number} claimed by {holder.name} for {march(day)}"
+    :claimed(holder, day) => "{which.number} claimed by {@names[Int(holder)]} for {march(day)}"
     :unreported => "{which.number} unreported"
     :working => "{which.number} working"
     :down => "{which.number} down"
@@ -144,8 +147,7 @@ fn Model.repairs(self) -> List<Text> {
 
 fn status_of(tank: Tank) -> Text {
   visit = tank.visit else return "{tank.number} {tank.status.name}"
-  holder = if visit.holder == "Coordinator" { "admin" } else { visit.holder }
-  "{tank.number} {tank.status.name} by {holder} for {visit.day}"
+  "{tank.number} {tank.status.name} by {visit.holder} for {visit.day}"
 }
 
 // A refusal has to be the mutation's own, and not a 500 from a rule or a panic.
@@ -223,6 +225,18 @@ fn take_step(edit model: Model, edit clients: List<TestClient>, step: Step) {
       model.free_claims_of(person)
       clients[0].send(Server.people.set_disabled(id, false))
       clients[Int(person)] = signed_in(person.name)
+    }
+    :take_name_of(person, other) => {
+      name = UserName.of(model.names[Int(other)]) else never
+      expect is_accepted(clients[Int(person)], Server.account.rename(name))
+      model.names[Int(person)] = name
+    }
+    :rename(user, person) => {
+      name = UserName.of("named by {user.name}") else never
+      call = Server.people.rename(id_of(clients[0], person.name), name)
+      is_allowed = model.roles[Int(user)] is :coordinator
+      expect is_accepted(clients[Int(user)], call) == is_allowed
+      if is_allowed { model.names[Int(person)] = name }
     }
     :next_day => {
       wait(24h)

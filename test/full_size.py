@@ -107,6 +107,21 @@ def check_claims():
     assert call("board/overview")["complete"] == []
 
 
+def check_names():
+    """The longest name goes on 1,800 claims, and doesn't stop a report on what was seen before."""
+    call("account/rename", name="ñ" * 100)
+    seen = call("tanks/list")
+    for tank in seen:
+        tank.get("visit", {}).update(holder="")  # as the page does
+    call("people/rename", id=call("people/list")[0]["id"], name="🔭" * 100)
+    visits = [tank["visit"] for tank in call("board/overview")["tanks"] if tank.get("visit")]
+    assert [visit["holder"] for visit in visits] == ["🔭" * 100] * 1800
+
+    call("reports/down", seen=seen, fault="battery", note="")
+    authors = [entry["author"] for entry in call("logbook/page")["entries"]]
+    assert authors == ["🔭" * 100] + ["Coordinator"] * (len(authors) - 1)
+
+
 def check_tower():
     """A tower fails for the whole array and comes back, while one tank leaks."""
     call("reports/down", seen=call("tanks/list")[900:901], fault="water_leak", note="Liner torn")
@@ -211,6 +226,7 @@ def check():
     check_ranking()
     call("layout/remove", seen=call("tanks/list"))
     check_claims()
+    check_names()
 
 
 settings = {"ADMIN_EMAIL": ACCOUNT["email"], "ADMIN_PASSWORD": ACCOUNT["password"]}
