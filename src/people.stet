@@ -68,6 +68,9 @@ Invitation is backend.Change {
 
 // This is for anyone who is listed, even if they're disabled or only invited.
 export mutation rename(_: Staff, edit db: State, id: Text, name: UserName) {
+  claim succeeds == ((old db).names.row(id) is not none)
+  claim if succeeds { rules.only_renamed(old db, db, id, name) }
+
   account.set_name(edit db, id, name)
 }
 

@@ -76,6 +76,16 @@ pub fn keeps_author(before: State, after: State, user_id: Str) -> Bool {
   })
 }
 
+// This person now has that name. No other name has changed, and nor has any tank, claim, entry or
+// invitation, or the base.
+pub spec fn only_renamed(before: State, after: State, user_id: Text, name: Text) -> Bool {
+  after.names.row(user_id) == name
+    and (every other: Text {
+      other == user_id or after.names.row(other) == before.names.row(other)
+    })
+    and identical(after, State { ..before, names: after.names, former_names: after.former_names })
+}
+
 // ## What's asked of each new entry in the logbook
 
 pub fn mentions_every_change(before: State, after: State, entry: Entry) -> Bool {

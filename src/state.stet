@@ -174,7 +174,9 @@ pub State is saved_state.Stored {
     is_coordinator = tx.role >= Role.coordinator.rank()
 
     only_own_name = names.all_changes(before.names, (member_id, _, _) => member_id == tx.user_id)
-    tx.guard_rule("only a coordinator sets someone else's name", only_own_name or is_coordinator)
+    kept_names =
+      tx.keeps_rule("only a coordinator sets someone else's name", only_own_name or is_coordinator)
+    proved require kept_names
 
     is_traced = inviters.all_changes(before.inviters, (member_id, _, inviter_id) => {
       if inviter_id is some(id) {

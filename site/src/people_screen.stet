@@ -75,7 +75,9 @@ view PersonRow(person: Person) {
       </button>
       if person.may_change { <PersonActions person={person}/> }
     </span>
-    if @is_renaming { <RenameDialog person={person} on.close={@is_renaming = false}/> }
+    if @is_renaming {
+      <RenameDialog person={person} on.close={@is_renaming = false}/>
+    }
   </li>
 }
 
