@@ -62,3 +62,54 @@ I saw each of these. They follow the rules as they're written, but could hurt so
 - Killing the server, restarting it during a confirmation, and restarting it once the first coordinator had been demoted.
 - Names that are blank, too long or HTML, an address invited again in capitals, and lists with a byte order mark, CRLF, repeated tanks or bad numbers.
 - 1,801 tanks with 600 down. The board, a trip of 100, Tanks, Layout and the logbook each opened within three seconds.
+
+## 2027-01-09, a second look, at b94f836
+The code is as it was for the review above, so that one's bugs are still open. I ran the built server and its page in Chromium, and used scenes where time had to pass or the network fail. Ana, Bo and the 61 tanks are the same.
+
+### Bugs, worst first
+These break the same rule as bug 1 above. But that one needs Ana to tick another tank, and here she does nothing between Bo's changes and her decision. So try them too once it's fixed. Leave a second or two between Bo's steps, so that her page gets each one.
+
+#### 4. A report clears a colleague's newer fault, if he has also claimed the tank or reported one working
+**Input.** T25 is down with "Radio link".
+1. Under Tanks, Ana ticks T25 and goes to the second page.
+2. Bo claims T25, edits its fault to a water leak with the note "Liner torn", and releases it. Ana's screen ends up just as it was.
+3. Ana presses "Report 1 working".
+
+**Right answer.** It's refused, and T25 stays down. NOTES.md says that a report "is refused if anything has been done to the tank since the person saw it, even something that was undone". It is refused if Bo only edits the fault.
+
+**What it did.** It saved the leaking tank as working, with no question or warning.
+
+These went through too:
+- In step 2, Bo instead reports the tank working, and then down with the leak.
+- T17, T18 and T19 are down with "Radio link". Ana searches for "radio" and ticks all three. Bo changes T18's note to "Own antenna snapped", and then reports T17 working. Ana's "Report 2 working" cleared T18. Without Bo's report on T17, she's refused.
+
+#### 5. A claim takes a tank whose fault has changed, if a colleague has also made a claim
+**Input.** T54, T55 and T56 are down with "Battery".
+1. Ana opens the trip `/?trip=54-55-56`.
+2. Bo edits T55's fault to a water leak, and then claims T56.
+3. Ana presses "Claim the other 2", and then "Claim".
+
+**Right answer.** It's refused once, as it is if Bo only edits the fault. NOTES.md says "Nobody claims a tank that has changed since they saw it."
+
+**What it did.** It claimed both, with no warning in the form or afterward. The trip's list does show the new fault, but unless she rereads it she takes a battery to a leak.
+
+The same happens in one tank's panel, if Bo claims that tank, edits its fault and releases it before she presses "Claim this repair".
+
+### For the owner to decide
+I saw each of these. No written rule forbids them, but they could hurt someone.
+- **Should ticks last through a search?** Under Tanks, Ana searched for 17 and ticked it, and then did the same for 55. She was offered "Report 1 down", and nothing said that T17 had been unticked. "Reset" unticks too. So a tower's tanks can't be gathered by number, except by paging through the array.
+- **Should "Make technician" ask first, as "Make observer" does?** One press on a coordinator ended the invitation that she had sent, and the invited person left People with no message. "Make coordinator" doesn't ask either, though that person can then disable whoever pressed it.
+- **Should People say that an invitation has expired?** After eight days the link was refused, but the person was still just marked "invited".
+- **Should finding a tank take it off a trip?** Picking one in "Find a tank" that was already on the trip removed it, with no message.
+
+### Tried, with nothing wrong
+- What the page draws, against a separate recount, for 12 random sets of outages in an array with gaps. That was 60 trips with their order, legs, gains and suggestions, each set's route under Visits, and its whole ranking, ties included.
+- A logbook of 12,302 entries among 1,801 tanks, written by four people at once as they changed their names. Its pages had every entry once, under the right name, and its changes added up to the count. It was the same after killing the server, which restarted in under a second.
+- Midnight with Visits and a claim's form open, a visit 90 days ahead, and devices in the farthest time zones.
+- A stale report made offline, and signing in again with a half-typed note.
+- Joining in a browser where someone else is signed in, a used link, and changing a password.
+- Mail with no settings, with the relay down until after a restart, and with a SITE_URL that has a port, a path or a final slash. An invitation that was withdrawn while it waited wasn't sent.
+- An ADMIN_EMAIL that's a member's or an invited person's, two servers on one folder, and a missing folder with DATA_THERE. With its data file cut short, the server starts without the later changes, and its log says so.
+- A tank that's moved or removed while its form is open, two coordinators adding one number, odd addresses, and the board and Tanks on a phone with 1,801 tanks.
+
+I couldn't try a backup, or `stet release`'s `--verify`, since this copy of Stet lacks the tools for `stet deploy docker` and for verifying.
