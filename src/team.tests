@@ -3,6 +3,7 @@ import calls { CallError, Edit, ExportCall, Seen }
 import time
 import server/scenarios { TestClient }
 import ../share/hexagons { patch }
+import ../share/tank_fields { Fault, Note }
 import ./account { signed_in }
 import ./board
 import ./layout { NewTank, Position }
@@ -72,6 +73,10 @@ pub fn report_down(person: TestClient, numbers: [Int]) {
   person.send(Server.reports.down(as_seen(person, numbers), :battery, ""))
 }
 
+pub fn report_fault(person: TestClient, numbers: [Int], fault: Fault, note: Note = "") {
+  person.send(Server.reports.down(as_seen(person, numbers), fault, note))
+}
+
 // A scene starts on March 1.
 pub fn march(day: Int) -> time.Date { time.Date.of(2027, 3, day) else panic("not a day in March") }
 
@@ -86,6 +91,10 @@ pub fn take_claim(person: TestClient, numbers: [Int], day: time.Date = march(2))
 
 pub fn confirm(person: TestClient, number: Int) {
   person.send(Server.visits.confirm(Seen.of(tank(person, number)), ""))
+}
+
+pub fn release(person: TestClient, number: Int) {
+  person.send(Server.visits.release(Seen.of(tank(person, number))))
 }
 
 // A move of the base from where this person would be shown it now.
