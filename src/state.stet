@@ -110,6 +110,7 @@ pub data EntryIndexes {
   tank: store.Index<Int>,
   removed_tank: store.Index<Int>,
   author: store.Index<Text>,
+  tank_and_author: store.Index<(Int, Text)>,
 }
 
 pub EntryIndexes is store.Indexes<Text, Entry> {
@@ -123,6 +124,7 @@ pub EntryIndexes is store.Indexes<Text, Entry> {
     @author.add(entry.author_id)
     for mention in entry.tanks {
       @tank.add(mention.number)
+      @tank_and_author.add((mention.number, copy entry.author_id))
       if entry.event is :removed { @removed_tank.add(mention.number) }
     }
   }

@@ -28,12 +28,16 @@ pub data Tank {
   // How many entries in the logbook have its number. Without this, a tank would look unchanged
   // after a change that was undone, or a report that repeats the last one.
   revision: Int = 0,
+  // How many of those someone else made. A page sends back the count that its user has been told
+  // of, so a change that it has only drawn stops their decision too.
+  changes_by_others: Int = 0,
 }
 
 pub fn shown(db: State, user: User, number: TankNumber, saved: state.Tank) -> Tank {
   claim shows(result, number, saved)
   claim result.fault == saved.fault()
     and result.revision == db.logbook.count_by(it => it.tank, number)
+    and result.changes_by_others == changes_by_others(db, user, number)
 
   tank = Tank {
     number,
@@ -41,6 +45,7 @@ pub fn shown(db: State, user: User, number: TankNumber, saved: state.Tank) -> Ta
     site: saved.site(),
     allowed: access.allowed(user, saved),
     revision: db.logbook.count_by(it => it.tank, number),
+    changes_by_others: changes_by_others(db, user, number),
   }
 
   match saved.condition {
@@ -55,6 +60,11 @@ pub fn shown(db: State, user: User, number: TankNumber, saved: state.Tank) -> Ta
       visit: outage.visit.map(visit => shown_visit(db, user, visit)),
     }
   }
+}
+
+fn changes_by_others(db: State, user: User, number: TankNumber) -> Int {
+  own = db.logbook.count_by(it => it.tank_and_author, (number, user.id))
+  db.logbook.count_by(it => it.tank, number) - own
 }
 
 // The page works out gains from these fields, so a claimed tank must never be shown as working.

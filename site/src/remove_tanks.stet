@@ -1,14 +1,11 @@
-import calls
 import widgets/dialog
 import ../../src/layout
 import ../../src/tanks { Tank }
-import ./decisions { without_holder_name }
+import ./decisions { choice }
 import ./words
 
 // The coordinator's button to take tanks out of the array. It asks first.
-pub view RemoveTanks(tanks: List<Tank>, on.done) {
-  live decision = calls.deciding_on(tanks.map(without_holder_name))
-
+pub view RemoveTanks(tanks: List<Tank>, chosen: choice, on.done) {
   <button
     class="ghost danger"
     on.click={
@@ -19,7 +16,7 @@ pub view RemoveTanks(tanks: List<Tank>, on.done) {
         is_destructive: true,
       )
       if not is_sure { return }
-      await Server.layout.remove(@decision.seen)
+      await chosen.decide(tanks, seen => await Server.layout.remove(seen))
       await on.done()
     }
   >

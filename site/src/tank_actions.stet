@@ -7,19 +7,26 @@ import ../../src/reports
 import ../../src/tanks { Tank }
 import ../../src/visits
 import ./claim_button { ClaimButton }
-import ./decisions { without_holder_name }
+import ./decisions { choice, without_holder_name }
 import ./tank_dialogs { ConfirmRepairDialog, ReportDownDialog, RescheduleDialog }
 
 pub view TankActions(tank: Tank, today: time.Date, offers_reports: Bool = true) {
   var is_reporting_down = false
   live as_list: List<Tank> = [tank]
-  live decision = calls.deciding_on(@as_list.map(without_holder_name))
+  live chosen = choice(@as_list)
+
+  // Nobody has chosen to report a tank working before that's offered.
+  live reportable = choice(@as_list.filter(it => it.allowed.has(:report_working)), remembers: true)
 
   <div class="row actions">
     <ClaimButton tanks={@as_list} label="Claim this repair" today={today}/>
     if tank.visit is not none { <VisitActions tank={tank} today={today}/> }
     if offers_reports and tank.allowed.has(:report_working) {
-      <button on.click={await Server.reports.working(@decision.seen)}>"Report working"</button>
+      <button
+        on.click={await @reportable.decide(@as_list, seen => await Server.reports.working(seen))}
+      >
+        "Report working"
+      </button>
     }
     if offers_reports and tank.allowed.has(:report_down) {
       <button on.click={@is_reporting_down = true}>
@@ -28,7 +35,7 @@ pub view TankActions(tank: Tank, today: time.Date, offers_reports: Bool = true) 
     }
   </div>
   if @is_reporting_down {
-    <ReportDownDialog seen={@decision.seen} on.close={@is_reporting_down = false}/>
+    <ReportDownDialog tanks={@as_list} chosen={@chosen} on.close={@is_reporting_down = false}/>
   }
 }
 

@@ -1,35 +1,48 @@
-// The forms that report, claim and confirm. Each is open for as long as it's drawn. `seen` comes
-// from the view that shows the tanks, since a dialog would miss a change from before it opened.
+// The forms that report, claim and confirm. Each is open for as long as it's drawn. `chosen` and
+// `seen` come from the view that shows the tanks, since a dialog would miss a change from before it
+// opened.
 import calls { Seen }
 import time
 import widgets/dialog { Dialog }
 import widgets/toasts
 import ../../share/faults
 import ../../share/observatory { most_days_ahead }
-import ../../share/tank_fields { Fault }
+import ../../share/tank_fields { Fault, Note }
 import ../../src/reports
 import ../../src/tanks { Tank }
 import ../../src/visits
+import ./decisions { choice }
 import ./frame { Field }
 import ./trips
 import ./words
 
-pub view ReportDownDialog(seen: Seen<List<Tank>>, on.done, on.close) {
-  live only = if seen.value is [tank] { some(tank) } else { none }
-  live is_diagnosis = faults.is_new_diagnosis(seen.value.map(tank => tank.fault))
-  live reported = seen.value.filter(tank => @is_diagnosis or tank.fault is none)
-  live left_out = seen.value.size - @reported.size
+pub view ReportDownDialog(tanks: List<Tank>, chosen: choice, on.done, on.close) {
+  var as_it_stood = chosen.as_known(tanks)
+  live only = if tanks is [tank] { some(tank) } else { none }
+  live is_diagnosis = faults.is_new_diagnosis(tanks.map(tank => tank.fault))
+  live reported = tanks.filter(tank => @is_diagnosis or tank.fault is none)
+  live left_out = tanks.size - @reported.size
+
+  fn save(fault: Fault, note: Note) {
+    // If a tank has gone from under the open form, the report may now replace faults that it was
+    // to leave out. So it's first sent as it stood, to be refused for that tank's change.
+    are_same = trips.numbers_of(tanks) == trips.numbers_of(@as_it_stood)
+    sent = if are_same { copy tanks } else { copy @as_it_stood }
+    @as_it_stood = chosen.as_known(tanks)
+    await chosen.decide(sent, seen => await Server.reports.down(seen, fault, note))
+  }
 
   <Dialog aria-label="Report a fault" on.close={on.close()}>
+    // allow(unchecked-edit): `decide` refuses it if someone else has changed the fault or the note.
     <form
       on.submit={
-        await Server.reports.down(seen, form)
+        await save(form)
         on.done()
         on.close()
       }
     >
       <h2>
-        "What's wrong with {words.several(if @reported.is_empty() { seen.value } else { @reported })}?"
+        "What's wrong with {words.several(if @reported.is_empty() { tanks } else { @reported })}?"
       </h2>
       if @is_diagnosis {
         <p class="alert warning">
@@ -40,7 +53,7 @@ pub view ReportDownDialog(seen: Seen<List<Tank>>, on.done, on.close) {
           }
         </p>
       } else if @left_out > 0 {
-        <p class="alert warning">{why_left_out(@left_out, seen.value.size)}</p>
+        <p class="alert warning">{why_left_out(@left_out, tanks.size)}</p>
       }
       <label>
         "Fault"
@@ -64,14 +77,18 @@ fn why_left_out(count: Int, chosen: Int) -> Text {
   "All {tanks} with different faults. To change a fault, tick only tanks that share it."
 }
 
-pub view FaultsOverDialog(seen: Seen<List<Tank>>, on.done, on.close) {
-  live known = seen.value.map(tank => tank.fault)
+pub view FaultsOverDialog(tanks: List<Tank>, chosen: choice, on.done, on.close) {
+  live known = tanks.map(tank => tank.fault)
   live unreported = @known.count(fault => fault is none)
+
+  fn save(over: List<Fault>) {
+    await chosen.decide(tanks, seen => await Server.reports.faults_over(seen, over))
+  }
 
   <Dialog aria-label="Report tanks working" on.close={on.close()}>
     <form
       on.submit={
-        await Server.reports.faults_over(seen, form)
+        await save(form)
         await on.done()
         on.close()
       }

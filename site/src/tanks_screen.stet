@@ -1,5 +1,4 @@
 // Every tank in a table, where several can be reported on at once.
-import calls
 import fields
 import locale
 import time
@@ -9,7 +8,7 @@ import ../../share/observatory { day_of }
 import ../../src/account
 import ../../src/reports
 import ../../src/tanks { Status, Tank }
-import ./decisions { without_holder_name }
+import ./decisions { choice }
 import ./frame { Shell }
 import ./remove_tanks { RemoveTanks }
 import ./tank_dialogs { FaultsOverDialog, ReportDownDialog }
@@ -68,6 +67,7 @@ view TanksScreen() at "/tanks" in Shell {
     selectable: @me.role is not :observer,
   )
   live selected = @all.filter(tank => @table.selected.has("{tank.number}"))
+  live ticks = choice(@selected)
 
   <title>"Tanks"</title>
   <main class="flow">
@@ -89,11 +89,9 @@ view TanksScreen() at "/tanks" in Shell {
       }
       view buttons() {
         if not @selected.is_empty() {
-          // The buttons start over when a row is ticked, so that isn't taken for someone else's
-          // change.
           <SelectionActions
-            key={@table.selected.keys().join(" ")}
             selected={@selected}
+            ticks={@ticks}
             may_remove={@me.role is :coordinator}
             on.done={@table.clear_selection()}
           />
@@ -103,37 +101,36 @@ view TanksScreen() at "/tanks" in Shell {
   </main>
 }
 
-view SelectionActions(selected: List<Tank>, may_remove: Bool, on.done) {
+view SelectionActions(selected: List<Tank>, ticks: choice, may_remove: Bool, on.done) {
   var is_reporting_down = false
-  live decision = calls.deciding_on(selected.map(without_holder_name))
   live reportable = selected.filter(tank => tank.allowed.has(:report_working))
 
   if not @reportable.is_empty() {
-    <ReportWorking tanks={@reportable} on.done={on.done()}/>
+    <ReportWorking tanks={@reportable} ticks={ticks} on.done={on.done()}/>
   }
   <button on.click={@is_reporting_down = true}>"Report {selected.size.with_commas()} down"</button>
   if may_remove {
-    <RemoveTanks tanks={selected} on.done={on.done()}/>
+    <RemoveTanks tanks={selected} chosen={ticks} on.done={on.done()}/>
   }
   if @is_reporting_down {
     <ReportDownDialog
-      seen={@decision.seen}
+      tanks={selected}
+      chosen={ticks}
       on.done={on.done()}
       on.close={@is_reporting_down = false}
     />
   }
 }
 
-view ReportWorking(tanks: List<Tank>, on.done) {
+view ReportWorking(tanks: List<Tank>, ticks: choice, on.done) {
   var is_asking = false
-  live decision = calls.deciding_on(tanks)
 
   <button
     on.click={
       if faults.are_several(tanks.map(tank => tank.fault)) {
         @is_asking = true
       } else {
-        await Server.reports.working(@decision.seen)
+        await ticks.decide(tanks, seen => await Server.reports.working(seen))
         await on.done()
       }
     }
@@ -141,6 +138,11 @@ view ReportWorking(tanks: List<Tank>, on.done) {
     "Report {tanks.size.with_commas()} working"
   </button>
   if @is_asking {
-    <FaultsOverDialog seen={@decision.seen} on.done={on.done()} on.close={@is_asking = false}/>
+    <FaultsOverDialog
+      tanks={tanks}
+      chosen={ticks}
+      on.done={on.done()}
+      on.close={@is_asking = false}
+    />
   }
 }

@@ -38,3 +38,11 @@ pub fn several(tanks: [Tank]) -> Text {
     locale.list(tanks.map(tank => Text(tank.name)))
   }
 }
+
+// Why a decision about these tanks was refused.
+pub fn changed(tanks: [Tank]) -> Text {
+  var names = tanks[..min(tanks.size, 3)].map(label)
+  if tanks.size > 3 { names.push("{(tanks.size - 3).with_commas()} more") }
+  (have, them) = if tanks.size == 1 { ("has", "it") } else { ("have", "them") }
+  "Nothing was saved, because {locale.list(names)} {have} changed since you chose {them}. Check {them} and try again."
+}

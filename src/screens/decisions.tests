@@ -9,7 +9,7 @@ import ../layout
 import ../logbook
 import ../main { play }
 import ../reports
-import ../team { as_seen, report_down, small_team, take_claim, tank }
+import ../team { as_seen, report_down, report_working, small_team, take_claim, tank }
 import ../visits
 
 with scenarios, test_tabs
@@ -153,7 +153,31 @@ test "a fault that was reported before someone claimed it doesn't stop their con
   })
 }
 
-test "a note on ticked tanks can still be read if one of them is removed meanwhile" {
+test "a tank that goes down while its panel is open is reported working with one press" {
+  play(() => {
+    team = small_team(down: [])
+    tab = team.ana.open_tab("/?tank=55")
+    report_down(team.bo, [55])
+    wait(5s)
+    tab.click("Report working")
+    expect tank(team.bo, 55).status is :working
+  })
+}
+
+test "a panel's report is stopped by a change, even if its button went away and came back" {
+  play(() => {
+    team = small_team(down: [55])
+    tab = team.ana.open_tab("/?tank=55")
+    report_working(team.bo, [55])
+    wait(5s)
+    report_down(team.bo, [55])
+    wait(5s)
+    tab.click("Report working")
+    expect tank(team.bo, 55).status is :down and tab.has_text(css("body"), "T55 (55) has changed")
+  })
+}
+
+test "a note on ticked tanks stays in its form if one of them is removed meanwhile" {
   play(() => {
     team = small_team(down: [])
     tab = team.ana.open_tab("/tanks")
@@ -161,7 +185,11 @@ test "a note on ticked tanks can still be read if one of them is removed meanwhi
     tab.type("Note for whoever goes", "Hail")
     team.coordinator.send(Server.layout.remove(as_seen(team.coordinator, [56])))
     wait(5s)
-    expect tab.has_text(css("body"), "Hail") and tab.is_visible("Report 1 down")
+    expect tab.value("Note for whoever goes") == "Hail" and tab.is_visible("Report 1 down")
+    tab.click("Save report")
+    expect tab.is_visible("There's no tank 56 in the array.")
+    tab.click("Save report")
+    expect tank(team.bo, 55).note == "Hail"
   })
 }
 

@@ -118,3 +118,40 @@ test "a report doesn't clear a newer note, even if another ticked tank has left 
     expect is_refused_for(tab, "T18 (18)")
   })
 }
+
+test "a refusal names three of the changed tanks, and says how many more" {
+  (changed, names): (List<Int>, Text) = each(
+    ([15, 17, 19], "T15 (15), T17 (17), and T19 (19)"),
+    ([15, 17, 19, 25, 95], "T15 (15), T17 (17), T19 (19), and 2 more"),
+  )
+
+  play(() => {
+    team = team_with_radio_faults([])
+    tab = team.ana.open_tab("/tanks")
+    press(tab, [css("thead input[type=checkbox]"), "Select all 61"])
+    report_fault(team.bo, changed, :water_leak)
+    wait(5s)
+    tab.click("Report 61 working")
+    expect tab.has_text(css("body"), "because {names} have changed since you chose them.")
+    tab.click("Report 61 working")
+    expect team.bo.send(Server.tanks.list()).all(it => it.status is :working)
+  })
+}
+
+test "an open form doesn't replace a fault that it left out, once another tank leaves the search" {
+  play(() => {
+    team = team_with_radio_faults([18])
+    report_fault(team.bo, [17], :battery)
+    tab = team.ana.open_tab("/tanks")
+    tab.type(css("input[type=search]"), "down")
+    press(tab, ["Select T17", "Select T18", "Report 2 down"])
+    tab.type("Note for whoever goes", "Lightning")
+    report_working(team.bo, [17])
+    wait(5s)
+    tab.click("Save report")
+    expect tank(team.bo, 18).fault == :radio and is_refused_for(tab, "T17 (17)")
+    expect tab.is_visible("This replaces its fault and note.")
+    tab.click("Save report")
+    expect tank(team.bo, 18).note == "Lightning" and tank(team.bo, 17).status is :working
+  })
+}
