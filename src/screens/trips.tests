@@ -6,7 +6,8 @@ import ../layout { Placement }
 import ../main { play }
 import ../reports
 import ../team {
-  Team, as_seen, report_down, report_working, small_team, take_claim, tank, working_team,
+  Team, as_seen, release, report_down, report_fault, report_working, small_team, take_claim, tank,
+  working_team,
 }
 
 with scenarios, test_tabs
@@ -131,6 +132,40 @@ test "a trip isn't claimed if a tank changes while the form is open, until it's 
 
     tab.click("Claim")
     expect holders(team) == ["ana", "ana"]
+  })
+}
+
+// What Bo does besides changing the fault of 55.
+type Extra = claims_another | nothing | holds_it_meanwhile | repairs_it_first
+
+test "a claim is refused once for a new fault, whatever else has happened since it was offered" {
+  (address, extra, presses): (Text, Extra, List<Text>) = each(
+    ("/?trip=54-55-56", :claims_another, ["Claim the other 2"]),
+    ("/?trip=55", :nothing, ["Add T56", "Claim both"]),
+    ("/?tank=55", :holds_it_meanwhile, ["Claim this repair"]),
+    ("/?trip=55", :repairs_it_first, ["Claim T55"]),
+  )
+
+  play(() => {
+    team = working_team(down: [54, 55, 56])
+    tab = team.ana.open_tab(address)
+    if extra is :holds_it_meanwhile { take_claim(team.bo, [55]) }
+    if extra is :repairs_it_first { report_working(team.bo, [55]) }
+    wait(5s)
+    report_fault(team.bo, [55], :water_leak)
+    wait(5s)
+    if extra is :claims_another { take_claim(team.bo, [56]) }
+    if extra is :holds_it_meanwhile { release(team.bo, 55) }
+    wait(5s)
+
+    for label in presses + ["Claim"] { tab.click(label) }
+    expect [54, 55, 56].all(number => tank(team.bo, number).visit?.holder != "ana")
+    expect tab.texts(css("dialog .alert")) == [
+      "T55 (55) has changed since you opened this. It's at column 0, row 0, and its fault is: water leak.",
+    ]
+
+    tab.click("Claim")
+    expect holders(team)[0] == "ana"
   })
 }
 
