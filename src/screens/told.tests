@@ -186,3 +186,68 @@ test "a report or a removal is refused just when there's a change to tell of" (
     }
   })
 }
+
+// ## On a trip, and in a tank's panel
+
+type ClaimStep = pick(Number) | by_colleague(Change, Number) | by_user(Change, Number) | new_name
+
+// A tank is changed, anything else happens, and then whatever is offered is claimed.
+data ClaimRound { number: Number, change: Change, then: Few<ClaimStep>, overtaken: Number? }
+
+// The tanks that the trip or the panel shows. It's all in the address.
+fn Scene.shown(self) -> List<Int> {
+  numbers.filter(number => {
+    @tab.address().contains("{number}") and tank(@team.bo, number).status is not :working
+  })
+}
+
+fn Scene.offered(self) -> List<Int> {
+  @shown().filter(number => tank(@team.bo, number).status is :down)
+}
+
+// Adds a tank to the trip, or takes it out, unless that would close the trip.
+fn Scene.pick(self, number: Int) {
+  status = tank(@team.bo, number).status
+  if status is :working or @shown().all(other => other == number) { return }
+  if @shown().has(number) {
+    @tab.click("Take out T{number}")
+  } else {
+    @tab.click("T{number} ({number}), {status.name}")
+  }
+}
+
+fn Scene.claim_offered(edit self, overtaken: Number?) {
+  offered = @offered()
+  if offered.is_empty() { return }
+  @tab.click(css(".side-panel button.primary"))
+  if not @send("Claim", offered, overtaken) { return }
+  for number in offered { @make(:released, number, is_own: true) }
+}
+
+test "a claim is refused just when there's a change to tell of" (rounds: Many<ClaimRound>) {
+  set_time_limit(5m)
+  address = each("/?trip=55", "/?trip=54-55-56", "/?tank=55")
+  play(() => {
+    var scene = Scene.open(address)
+    var ever_offered = Set.of(scene.offered())
+    for round in rounds {
+      for step in [ClaimStep.by_colleague(round.change, round.number)] + round.then {
+        match step {
+          :pick(number) => if address.contains("trip") { scene.pick(number) }
+          :by_colleague(change, number) => scene.make(change, number, is_own: false)
+          :by_user(change, number) => scene.make(change, number, is_own: true)
+          :new_name => scene.rename_colleague()
+        }
+
+        for number in scene.offered() {
+          if not ever_offered.has(number) { _ = scene.untold.swap_remove(number) }
+          ever_offered.add(number)
+        }
+      }
+
+      // Any other might be offered for the first time when it's reported down.
+      was_offered = round.overtaken is some(number) and ever_offered.has(number)
+      scene.claim_offered(if was_offered { round.overtaken } else { none })
+    }
+  })
+}
