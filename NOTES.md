@@ -55,7 +55,8 @@
 - A report or a removal is refused if someone else has done anything to one of its tanks since the person chose that tank, even something that was undone or only repeated a report. The refusal names the changed tanks, or three of them and how many more. The ticks and anything typed stay, and the same changes don't refuse it again.
 - Under Tanks, a tank is chosen when it's ticked, so unticking it and ticking it again starts afresh for that tank alone. Elsewhere it's chosen when its panel first offers that report or removal.
 - The tanks of "Report working" are just those that its button counts. Those of a report down include any that it leaves out. If one is removed or leaves the search while that form is open, the form stays, and is refused once.
-- A claim, a confirmation, a change of day or a release is refused if anything has been done to the tank since the person saw it.
+- A claim is refused once if someone else has done anything to one of its tanks since the open trip or panel first offered that tank to claim. Taking it off the trip and adding it again doesn't start afresh, but leaving the trip and opening it again does.
+- A confirmation, a change of day or a release is refused if anything has been done to the tank since the person saw it.
 - A change to a tank that wasn't chosen stops nothing. Nor does the person's own, unless it was made on another device and hasn't reached this page.
 - A refused claim says why, and names whoever has claimed one of its tanks. Its form says where a changed tank now stands and what its fault is, and the trip can then be claimed as it is.
 - Repairs with the same gain are ranked by fewer tanks, then by the longest outage, then by the lowest numbers. A repair that restores nothing is still listed, last.

@@ -102,25 +102,26 @@ export query list(user: User, db: State) -> List<Tank> {
 }
 
 // Every change to a tank adds an entry, so none has been made since this was shown.
-pub spec fn is_current(tank: Tank, db: State) -> Bool {
+pub spec fn is_current(tank: Tank, db: State, user: User) -> Bool {
   saved = db.tanks.row(tank.number) else return false
   shows(tank, tank.number, saved)
     and tank.fault == saved.fault()
     and tank.revision == db.logbook.count_by(it => it.tank, tank.number)
+    and tank.changes_by_others == changes_by_others(db, user, tank.number)
 }
 
 // The numbers of the tanks that someone chose, provided that they're still as that person saw them.
 pub fn unchanged(db: State, user: User, seen: calls.Seen<List<Tank>>) -> List<TankNumber> {
   claim if succeeds {
     every number in result {
-      any tank in seen.value { tank.number == number and is_current(tank, db) }
+      any tank in seen.value { tank.number == number and is_current(tank, db, user) }
     }
   }
 
   numbers = seen.value.map(tank => tank.number)
   check_choice(numbers)
   current = numbers.map(number => shown(db, user, number, access.tank(db, number)))
-  prove every tank in current { is_current(tank, db) }
+  prove every tank in current { is_current(tank, db, user) }
   check_unchanged(seen.value, current)
   numbers
 }

@@ -23,8 +23,9 @@ export mutation claim_tanks(
   // Nobody claims a tank that has changed since they saw it.
   claim if succeeds {
     every number: TankNumber {
-      identical(db.tanks.row(number), (old db).tanks.row(number))
-        or any tank in seen.value { tank.number == number and tanks.is_current(tank, old db) }
+      identical(db.tanks.row(number), (old db).tanks.row(number)) or any tank in seen.value {
+        tank.number == number and tanks.is_current(tank, old db, user)
+      }
     }
   }
 

@@ -5,6 +5,7 @@ import ../../src/account
 import ../../src/board { Board }
 import ../../src/tanks { Status, Tank }
 import ./array_map { ArrayMap, Legend }
+import ./decisions { choice }
 import ./emblem { Emblem }
 import ./frame { Shell }
 import ./planner_panel { PlannerLink, PlannerPanel }
@@ -26,6 +27,10 @@ view BoardScreen(
 ) at "/" in Shell {
   live me = await Server.account.me()
   live overview = await Server.board.overview()
+  live stops = trips.read(trip, @overview.tanks)
+
+  // A trip is open for as long as the address has one, though its panel goes if every tank works.
+  live offered = choice(@stops.filter(trips.can_claim), remembers: not trip.is_empty())
 
   if @overview.tanks.is_empty() {
     <NoTanks may_lay_out={@me.role is :coordinator}/>
@@ -33,7 +38,8 @@ view BoardScreen(
     <Workspace
       overview={@overview}
       number={tank}
-      trip={trips.read(trip, @overview.tanks)}
+      trip={@stops}
+      offered={@offered}
       driver={driver}
       may_fall_short={rough}
       is_planning={plan}
@@ -45,6 +51,7 @@ view Workspace(
   overview: Board,
   number: Int?,
   trip: List<Tank>,
+  offered: choice,
   driver: Text?,
   may_fall_short: Bool,
   is_planning: Bool,
@@ -126,6 +133,7 @@ view Workspace(
           board={overview}
           working={@working}
           trip={trip}
+          offered={offered}
           route={@route}
           on.toggle={pick(value)}
         />

@@ -48,7 +48,7 @@ pub helper choice(chosen: List<Tank>, remembers: Bool = false) {
 }
 
 // Those of `now` that someone else has changed since they were as in `earlier`.
-fn changed_since(earlier: [Tank], now: [Tank]) -> List<Tank> {
+pub fn changed_since(earlier: [Tank], now: [Tank]) -> List<Tank> {
   counts = Map.of(earlier, tank => (tank.number, tank.changes_by_others))
   now.filter(tank => counts.get(tank.number) is some(count) and count < tank.changes_by_others)
 }

@@ -9,17 +9,19 @@ import ../../src/visits
 import ./claim_button { ClaimButton }
 import ./decisions { choice, without_holder_name }
 import ./tank_dialogs { ConfirmRepairDialog, ReportDownDialog, RescheduleDialog }
+import ./trips
 
 pub view TankActions(tank: Tank, today: time.Date, offers_reports: Bool = true) {
   var is_reporting_down = false
   live as_list: List<Tank> = [tank]
   live chosen = choice(@as_list)
 
-  // Nobody has chosen to report a tank working before that's offered.
+  // Nobody has chosen to claim a tank, or to report it working, before that's offered.
+  live claimable = choice(@as_list.filter(trips.can_claim), remembers: true)
   live reportable = choice(@as_list.filter(it => it.allowed.has(:report_working)), remembers: true)
 
   <div class="row actions">
-    <ClaimButton tanks={@as_list} label="Claim this repair" today={today}/>
+    <ClaimButton tanks={@as_list} offered={@claimable} label="Claim this repair" today={today}/>
     if tank.visit is not none { <VisitActions tank={tank} today={today}/> }
     if offers_reports and tank.allowed.has(:report_working) {
       <button

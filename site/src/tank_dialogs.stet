@@ -11,7 +11,7 @@ import ../../share/tank_fields { Fault, Note }
 import ../../src/reports
 import ../../src/tanks { Tank }
 import ../../src/visits
-import ./decisions { choice }
+import ./decisions { changed_since, choice }
 import ./frame { Field }
 import ./trips
 import ./words
@@ -113,20 +113,29 @@ pub view FaultsOverDialog(tanks: List<Tank>, chosen: choice, on.done, on.close) 
   </Dialog>
 }
 
-// `at_first` has the tanks as they were when it opened.
-pub view ClaimDialog(seen: Seen<List<Tank>>, at_first: List<Tank>, today: time.Date, on.close) {
-  live still_free = seen.value.filter(trips.can_claim)
-  live revisions = Map.of(at_first, tank => (tank.number, tank.revision))
-  live changed = @still_free.filter(tank => @revisions.get(tank.number) != tank.revision)
+// `at_first` has its tanks as they were known when it opened, and `claimable` is up to date.
+pub view ClaimDialog(
+  at_first: List<Tank>,
+  claimable: List<Tank>,
+  offered: choice,
+  today: time.Date,
+  on.close,
+) {
+  live numbers = trips.numbers_of(at_first)
+  live still_free = claimable.filter(tank => @numbers.has(tank.number))
+  live changed = changed_since(at_first, @still_free)
 
-  // The page's own refusal can't say who has taken a tank, so the server is left to refuse that.
-  // allow(unchecked-edit): No refresh changes `at_first`, so the server sees that it's out of date.
-  live to_claim = if @still_free.size == at_first.size { seen } else { Seen.of(at_first) }
+  fn save(day: time.Date) {
+    // A tank that's no longer free is still sent, so that the server says who has taken it.
+    sent = if @still_free.size == at_first.size { copy @still_free } else { copy at_first }
+    await offered.decide(sent, seen => await Server.visits.claim_tanks(seen, day))
+  }
 
   <Dialog aria-label="Claim a repair" on.close={on.close()}>
+    // allow(unchecked-edit): Today is only a suggestion, and replaces nothing.
     <form
       on.submit={
-        await Server.visits.claim_tanks(@to_claim, form)
+        await save(form)
         toasts.show("Claimed. It's under Visits.", kind: :success)
         on.close()
       }

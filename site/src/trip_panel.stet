@@ -4,6 +4,7 @@ import ../../share/grid { Site }
 import ../../src/board { Board }
 import ../../src/tanks { Tank }
 import ./claim_button { ClaimButton }
+import ./decisions { choice }
 import ./stop_list { StopList }
 import ./tank_parts { Gain, OutageLine }
 import ./trip_routes { TripRoute }
@@ -14,6 +15,7 @@ pub view TripPanel(
   board: Board,
   working: Set<Site>,
   trip: List<Tank>,
+  offered: choice,
   route: TripRoute?,
   on.toggle: Tank,
 ) {
@@ -36,7 +38,12 @@ pub view TripPanel(
       </button>
     }
   </StopList>
-  <ClaimButton tanks={trip} label={claim_label(@claimable, trip)} today={board.today}/>
+  <ClaimButton
+    tanks={trip}
+    offered={offered}
+    label={claim_label(@claimable, trip)}
+    today={board.today}
+  />
   <Additions board={board} working={working} trip={trip} on.add={on.toggle(value)}/>
 }
 

@@ -169,6 +169,27 @@ test "a claim is refused once for a new fault, whatever else has happened since 
   })
 }
 
+test "a change from before a trip or a panel offered a tank doesn't stop its claim" {
+  (address, down, presses): (Text, List<Int>, List<Text>) = each(
+    ("/?tank=55", [], ["Claim this repair"]),
+    ("/?trip=56", [55, 56], ["Add T55", "Claim both"]),
+    (
+      "/?trip=55-56",
+      [55, 56],
+      ["All repairs", css(".repairs strong", text: "T55 + T56"), "Claim both"],
+    ),
+  )
+
+  play(() => {
+    team = small_team(down: down)
+    tab = team.ana.open_tab(address)
+    report_fault(team.bo, [55], :water_leak)
+    wait(5s)
+    for label in presses + ["Claim"] { tab.click(label) }
+    expect holders(team)[0] == "ana"
+  })
+}
+
 test "a change to a tank that isn't on the trip doesn't stop its claim" {
   play(() => {
     team = small_team(down: [55, 56])
