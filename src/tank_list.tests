@@ -4,9 +4,9 @@ fn problem_in(text: Str) -> Text {
 }
 
 test "a list has headings in any order, and commas, tabs or semicolons" {
-  alba = NewTank { number: 7, name: "Alba", column: -2, row: 3 }
+  tank = NewTank { number: 7, name: "Alba", column: -2, row: 3 }
   text = "Name,Number, row,column\n Alba, 7,3,-2\n\n".replace(",", each(",", "\t", ";"))
-  expect parse(text) == [alba]
+  expect parse(text) == [tank]
 }
 
 test "a mistake is reported with its line" {
@@ -34,6 +34,46 @@ test "blank lines above the headings are counted in a mistake's line" {
 test "commas and line breaks in its cells don't hide that a list has tabs" {
   row = "\t1\t\",\n\"\t0\t0\t\",\n\"\n"
   expect parse("\tnumber\tname\tcolumn\trow\tremarks\n{row}{row}").size == 2
+}
+
+const alba = NewTank { number: 1, name: "Alba", column: 0, row: 0 }
+
+test "blank rows, spare headings and a quote mark inside a cell don't stop a list" {
+  text = each(
+    "number\tname\tcolumn\trow\tremarks\n1\tAlba\t0\t0\t2\" pipe",
+    "number,name,column,row,remarks\n1,Alba,0,0, \"Old\" gate",
+    ",,,\nnumber,name,column,row\n1,Alba,0,0",
+    "number,name,column,row,date,date\n1,Alba,0,0,a,b",
+    "number\tname\tcolumn\trow\t\"Installed\non\"\n1\tAlba\t0\t0\t2004",
+    "number\tname\tcolumn\trow\tbattery, panel, radio, gps, pmt, other\n1\tAlba\t0\t0\tx",
+  )
+
+  expect parse(text) == [alba]
+  expect parse("number,name,column,row\n1,Alba,0,0\n \n2,Beto,1,0").size == 2
+}
+
+test "a quoted cell may have separators, quote marks and line breaks" {
+  text = """
+    number,name,column,row,remarks
+    1,Alba,0,0,"Gate locked,
+    ask at the farm"
+    2,"Beto, north",1,0,\"\"\"\"
+    """
+
+  expect parse(text).map(tank => Text(tank.name)) == ["Alba", "Beto, north"]
+}
+
+test "a repeat of a needed heading is refused, and so is broken quoting" {
+  (text, problem): (Text, Text) = each(
+    ("number,name,column,row,name\n1,Alba,0,0,a", "two columns have the same name, on line 1"),
+    ("\nnumber,name,column,row, Row\n1,Alba,0,0,0", "two columns have the same name, on line 2"),
+    ("number,name,column,row,remarks\n1,Alba,0,0,\"Old\" gate", "closing quote, on line 2"),
+    ("number,name,column,row,\"Old\" gate\n1,Alba,0,0,a", "closing quote, on line 1"),
+    ("number,name,column,row,remarks\n1,Alba,0,0,\"\n2,Beto,1,0,", "isn't closed, on line 2"),
+    ("number,name,column,row,remarks\n1,Alba,0,0,a\r2,Beto,1,0,", "by an LF, on line 2"),
+  )
+
+  expect problem_in(text.replace(",", each(",", "\t"))).contains(problem)
 }
 
 // A tank, with what else a sheet may have round it.
