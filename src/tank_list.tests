@@ -1,3 +1,5 @@
+import ../share/tank_fields { TankNumber }
+
 fn problem_in(text: Str) -> Text {
   _ = parse(text) catch error { return error.message }
   ""
@@ -86,18 +88,90 @@ test "every tank in a sheet is read, whatever cells and rows round them are empt
   var out = csv.Writer.for_programs(each(',', '\t', ';'))
   (has_margin, has_blank_ends) = (each(true, false), each(true, false))
   margin: List<Text> = if has_margin { [""] } else { [] }
-  blank_row = margin + ["", "", "", "", ""]
+  empty_row = margin + ["", "", "", "", ""]
   out.write_row(margin + ["number", "name", "column", "row", "remarks"])
   for line in lines {
     NewTank { number, name, column, row } = line.tank
-    if line.follows_blank_row { out.write_row(blank_row) }
+    if line.follows_blank_row { out.write_row(empty_row) }
     out.write_row(margin + ["{number}", name, "{column}", "{row}", line.remark else ""])
   }
 
-  if has_blank_ends { out.write_row(blank_row) }
+  if has_blank_ends { out.write_row(empty_row) }
   ends = if has_blank_ends { " \n" } else { "" }
   expect parse("{ends}{out.take_text()}{ends}")
     == lines.map(line => NewTank { ..line.tank, name: line.tank.name.trim() })
+}
+
+// ## Sheets as people keep them
+
+const spare_texts: List<Text> = [
+  "",
+  "date",
+  "2\" pipe",
+  " \"Old\" gate",
+  "\"Old\" gate",
+  "\"",
+  "Gate locked,\nask",
+  "a\r\nb",
+  "battery, panel, radio, gps, pmt, other, cable, fence",
+  "a;b;c;d;e;f;g;h;i",
+  "tank name",
+]
+
+type SpareText = Int where 0 <= it < 11
+type Place = Int where 0 <= it <= 4
+type Blank = empty | spaces | separators | spaced_separators
+
+// A row's spare cells are in the order of the sheet's spare columns.
+data SheetRow { blanks_above: List<Blank>, spare: [SpareText; 3], quotes_all: Bool }
+
+type SpareColumns = List<Place> where it.size <= 3
+data Sheet { spare_columns: SpareColumns, headings: SheetRow, rows: List<SheetRow> }
+
+fn Sheet.cells(self, take needed: List<Text>, spare: [Text]) -> List<Text> {
+  var cells = needed
+  for at, place in @spare_columns { cells.insert(place, copy spare[at]) }
+  cells
+}
+
+fn blank_row(blank: Blank, separator: Str) -> Text {
+  match blank {
+    :empty => ""
+    :spaces => "  "
+    :separators => separator.repeat(3)
+    :spaced_separators => " {separator}".repeat(9)
+  }
+}
+
+// Unless it `quotes_all`, this leaves a quote mark inside a cell bare, as a spreadsheet does.
+fn Sheet.write(self, row: SheetRow, take needed: List<Text>, separator: Str, end: Str) -> Text {
+  cells = @cells(needed, row.spare.map(at => copy spare_texts[at])).map(cell => {
+    needs_quotes = cell.starts_with("\"") or cell.contains(separator) or cell.has('\n')
+    if row.quotes_all or needs_quotes { "\"{cell.replace("\"", "\"\"")}\"" } else { copy cell }
+  })
+
+  row.blanks_above.map(blank => blank_row(blank, separator) + end).join("")
+    + cells.join(separator)
+    + end
+}
+
+const needed_headings: List<Text> = ["number", "name", "column", "row"]
+
+test "blank rows and spare columns change no tank, and no line's number" (sheet: Sheet) {
+  (separator, end) = (each(",", "\t", ";", "|"), each("\n", "\r\n"))
+  var text = each("", "\u{feff}") + sheet.write(sheet.headings, needed_headings, separator, end)
+  var expected = List<NewTank>()
+  for row in sheet.rows {
+    number = TankNumber.of(expected.size + 1) else never
+    text.add(sheet.write(row, ["{number}", "6\" Alba", "-2", "3"], separator, end))
+    expected.push(NewTank { number, name: "6\" Alba", column: -2, row: 3 })
+  }
+
+  if not expected.is_empty() { expect parse(text) == expected }
+
+  line = text.bytes.count(byte => byte == '\n') + sheet.headings.blanks_above.size + 1
+  text.add(sheet.write(sheet.headings, ["1", "Alba", "east", "0"], separator, end))
+  expect problem_in(text) == "Check “column” on line {line}: must be a whole number"
 }
 
 test "any text is either read or refused" (text: Text) { _ = problem_in(text) }
