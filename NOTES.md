@@ -66,7 +66,7 @@
 - The exception is a new diagnosis. When all the chosen tanks, one or several, are down with the same fault, the report replaces their fault and notes, and the form says so. Their claims, and the times that they went down, stay. "Cause unknown" is a fault like any other.
 - Reporting a selection of tanks as working leaves out those that are claimed or already working, and includes those that are unreported.
 - If the down tanks that such a report covers have more than one fault, it first asks which are over. Each is listed with its number of tanks, none is ticked, and at least one has to be. Tanks with the others stay as they are.
-- A pasted list's blank rows, and any columns that it doesn't need, are ignored.
+- A pasted list's blank rows, and any columns that it doesn't need, are ignored. A row of only spaces and the list's own separators is blank, even above the headings. Spare headings may repeat, but a needed one may not. A refusal gives a line's number as it was pasted.
 - The sample array can only be loaded while there are no tanks.
 - An entry about more than three tanks says how many, and each of them has it in its own history. Anyone who is signed in can open it, from either place, and read every tank's number with the name it had then, in order of number. A tank that has since been removed isn't a link.
 - The search lists up to eight tanks, starting with one whose whole number or name was typed.

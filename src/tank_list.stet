@@ -1,45 +1,90 @@
 // Reads a list of tanks that was pasted from a spreadsheet or a CSV file.
 import calls { CallError }
-import csv
+import csv { ParseError, Separator }
 import ./layout { NewTank }
+import ./list_rows { Reader, Row }
+
+const separators: List<Separator> = ['\t', ',', ';', '|']
 
 pub fn parse(text: Str) -> List<NewTank> {
-  list = without_blank_ends(text)
-  (headings, _) = list.trim().cut('\n')
-  if not csv.column_names<NewTank>().all(name => headings.lower_ascii().contains(name)) {
-    fail refusal("Start with a line of headings: number, name, column and row.")
-  }
-
-  listed = read_rows(list, csv.guess_separator(headings)) catch error {
-    match error {
-      csv.ParseError(problem) => fail refusal("That list can't be read: {problem}.")
-      csv.RecordError(problem) =>
-        fail refusal("Check “{problem.column}” on line {problem.line}: {problem.message}")
-    }
+  listed = read_tanks(text, separator_of(text)) catch ParseError(problem) {
+    fail refusal("That list can't be read: {problem}.")
   }
 
   if listed.is_empty() { fail refusal("There are no tanks under the headings.") }
   listed
 }
 
-// `trim` would also take the tabs of empty cells. The lines keep their numbers, for messages.
-fn without_blank_ends(text: Str) -> Text {
-  lines = text.split('\n').list()
-  first = lines.find_where(line => not line.is_blank()) else return ""
-  last = lines.find_last_where(line => not line.is_blank()) else panic("one isn't blank")
-  "\n".repeat(first) + lines[first..=last].join("\n") + "\n"
+// The one that gives the needed headings, whatever the spare ones hold.
+fn separator_of(text: Str) -> Separator {
+  for separator in separators {
+    var reader = Reader(text, separator)
+    headings = first_row(edit reader) catch _ { continue }
+    if headings is some(row) and needed_columns(row) is not none { return separator }
+  }
+
+  // The list will be refused, and the likeliest separator gives the best reason.
+  csv.guess_separator(text.trim().cut('\n').0)
 }
 
-fn read_rows(text: Str, separator: csv.Separator) -> List<NewTank> {
-  var reader = csv.named_reader(text, separator), listed = List<NewTank>()
-  reader.rename_columns(name => name.trim().lower_ascii())
-  while reader.next() {
-    if reader.row.all(cell => cell.is_blank()) { continue }
-    tank = reader.decode<NewTank>()
-    listed.push(NewTank { ..tank, name: tank.name.trim() })
+fn read_tanks(text: Str, separator: Separator) -> List<NewTank> {
+  var reader = Reader(text, separator), listed = List<NewTank>()
+  headings = first_row(edit reader) else fail no_headings()
+  columns = needed_columns(headings) else fail no_headings()
+  if headings.cells.count(cell => csv.column_names<NewTank>().has(name_in(cell))) > columns.size {
+    fail ParseError { line: headings.line, kind: :duplicate_column }
+  }
+
+  while reader.next() is some(row) {
+    if is_blank(row) { continue }
+    if row.cells.size != headings.cells.size {
+      fail ParseError { line: row.line, kind: :wrong_cell_count }
+    }
+
+    listed.push(tank_in(row, columns))
   }
 
   listed
+}
+
+fn first_row(edit reader: Reader) -> Row? {
+  loop {
+    row = try reader.next()
+    if not is_blank(row) { return row }
+  }
+}
+
+fn is_blank(row: Row) -> Bool { row.cells.all(cell => cell.is_blank()) }
+
+fn name_in(heading: Str) -> Text { heading.trim().lower_ascii() }
+
+// Where each of a NewTank's fields is, unless one has no heading.
+fn needed_columns(headings: Row) -> List<Size>? {
+  var columns = List<Size>()
+  for name in csv.column_names<NewTank>() {
+    columns.push(try headings.cells.find_where(cell => name_in(cell) == name))
+  }
+
+  columns
+}
+
+// The CSV library turns the cells into fields, and says what's wrong with one.
+fn tank_in(row: Row, columns: [Size]) -> NewTank {
+  var needed = csv.Writer.for_programs(',')
+  needed.write_header<NewTank>()
+  needed.write_row(columns.map(column => copy row.cells[column]))
+  text = needed.take_text()
+  var reader = csv.named_reader(text, ',')
+  if not reader.next() { panic("a row has just been written") }
+  tank = reader.decode<NewTank>() catch csv.RecordError(problem) {
+    fail refusal("Check “{problem.column}” on line {row.line}: {problem.message}")
+  }
+
+  NewTank { ..tank, name: tank.name.trim() }
+}
+
+fn no_headings() -> CallError {
+  refusal("Start with a line of headings: number, name, column and row.")
 }
 
 fn refusal(message: Str) -> CallError { calls.invalid(message, field: "list") }

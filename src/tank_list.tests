@@ -28,6 +28,11 @@ test "a spreadsheet may have a column of remarks, even if its last tank has none
   expect problem_in(text) == ""
 }
 
+test "a row with only a remark isn't blank" {
+  expect problem_in("number,name,column,row,remarks\n1,Alba,0,0,\n,,,,Gone")
+    .starts_with("Check “number” on line 3")
+}
+
 test "blank lines above the headings are counted in a mistake's line" {
   expect problem_in("\n\nnumber,name,column,row\n1,Alba,east,0")
     == "Check “column” on line 4: must be a whole number"
