@@ -83,6 +83,19 @@ test "a repeat of a needed heading is refused, and so is broken quoting" {
   expect problem_in(text.replace(",", each(",", "\t"))).contains(problem)
 }
 
+fn hidden_from(line: Int) -> Text {
+  "A quote mark on line {line} may be hiding rows. Take it out, or put its cell on one line."
+}
+
+test "ditto marks that would hide a row are refused, with the line of the first" {
+  text = each(
+    "number,name,column,row,remarks\n101,Alba,10,0,New battery\n102,Beto,11,0,\"\n103,Cira,12,0,\"\n104,Dino,13,0,",
+    "number,name,column,row\n101,Alba,10,0\n102,\",11,0\n103,\",12,0",
+  ).replace(",", each("\t", ","))
+
+  expect problem_in(text) == hidden_from(3) and problem_in("\n{text}") == hidden_from(4)
+}
+
 // A tank, with what else a sheet may have round it.
 data Line { tank: NewTank, remark: Text?, follows_blank_row: Bool }
 
