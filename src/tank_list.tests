@@ -192,4 +192,44 @@ test "blank rows and spare columns change no tank, and no line's number" (sheet:
   expect problem_in(text) == "Check “column” on line {line}: must be a whole number"
 }
 
+// ## Sheets that were never quoted
+
+table Mark | text: Str {
+  blank    | ""
+  word     | "new"
+  ditto    | "\""
+  opening  | "\"Old"
+  inches   | "2\""
+}
+
+type Marks = List<[Mark; 4]> where 2 <= it.size <= 4
+
+// Each row has a tank, so a quote mark can only be a reason to refuse. The first mark is its name.
+fn expect_every_tank_or_none(rows: [[Mark; 4]], spare_count: Int, separator: Str) {
+  var text = "number,name,column,row" + ",spare".repeat(spare_count)
+  for at, marks in rows {
+    text.add("\n{at + 1},{if marks[0] is :blank { "Alba" } else { marks[0].text }},{at},0")
+    for mark in marks[1..=spare_count] { text.add(",{mark.text}") }
+  }
+
+  listed = parse(text.replace(",", separator)) catch _ { return }
+  expect listed.map(tank => Int(tank.number)) == List.filled_by(rows.size, at => at + 1)
+}
+
+test "a list gives a tank for every row or is refused, whatever quote marks it has" (rows: Marks) {
+  expect_every_tank_or_none(rows, each(0..=3), each(",", "\t"))
+}
+
+test "that holds for every way to put ditto marks in two rows" {
+  spare_count = each(0..=3)
+  for bits in 0..256 {
+    var rows = [[Mark.word; 4]; 2]
+    for at in 0..8 {
+      if ((bits >> at) & 1) == 1 { rows[at / 4][at % 4] = :ditto }
+    }
+
+    expect_every_tank_or_none(rows, spare_count, ",")
+  }
+}
+
 test "any text is either read or refused" (text: Text) { _ = problem_in(text) }
