@@ -2,8 +2,8 @@
 // space at the start of a cell, which here is plain text like any other that isn't first.
 import csv { ParseError, Separator }
 
-// `line` is the one that it starts on, as pasted.
-pub data Row { line: Size, cells: List<Text> }
+// `line` is the one that it starts on, and `text` is all of it, as pasted.
+pub data Row { line: Size, text: Text, cells: List<Text> }
 
 pub type Reader { rest: Str, separator: Separator, line: Size = 1 }
 
@@ -14,15 +14,17 @@ pub fn Reader.new(text: Str, separator: Separator) -> Reader {
 // The next row, even if it's blank.
 pub fn Reader.next(edit self) -> Row? {
   if @rest.is_empty() { return none }
-  var row = Row { line: @line, cells: [] }
+  (line, start) = (@line, @rest)
+  var cells = List<Text>()
   loop {
-    row.cells.push(if @rest.starts_with("\"") { @quoted_cell() } else { @plain_cell() })
+    cells.push(if @rest.starts_with("\"") { @quoted_cell() } else { @plain_cell() })
     if @rest.bytes.first() != @separator { break }
     @rest = @rest[1..]
   }
 
+  text = Text(start[..start.size - @rest.size])
   @end_line()
-  row
+  Row { line, text, cells }
 }
 
 fn Reader.plain_cell(edit self) -> Text {

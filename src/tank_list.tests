@@ -96,6 +96,31 @@ test "ditto marks that would hide a row are refused, with the line of the first"
   expect problem_in(text) == hidden_from(3) and problem_in("\n{text}") == hidden_from(4)
 }
 
+test "a cell over two lines may have fewer separators than the headings, and one on a line any" {
+  headings = "number,name,column,row,remarks\n"
+  expect parse("{headings}1,Alba,0,0,\"a,b,c,\nd\"") == [alba]
+  expect parse("{headings}1,Alba,0,0,\"a,b,c,d,e,f\"") == [alba]
+  expect problem_in("{headings}1,Alba,0,0,\"a,b,c,\nd,e\"") == hidden_from(2)
+}
+
+test "a row isn't lost to ditto marks in several columns, though no one cell holds all of it" {
+  headings = "number,name,column,row,a,b,c\n"
+  expect problem_in("{headings}1,Alba,0,0,\",\",\"\n2,Beto,1,0,x,\",y") == hidden_from(2)
+  expect parse("{headings}1,Alba,0,0,\",\",\"\nask,at,the,farm,or,\",y") == [alba]
+  expect parse("remarks,number,name,column,row\n\"Gate\nlocked\",1,Alba,0,0") == [alba]
+}
+
+test "a cell that may hide rows is found wherever it starts" {
+  (text, line): (Text, Int) = each(
+    ("number,name,column,row,\"\n1,Alba,0,0,\"\n2,Beto,1,0,", 1),
+    ("number,name,column,row,a,b\n1,Alba,0,0,\"x\ny\",\"\n2,Beto,1,0,,\"", 3),
+    ("number,name,column,row,a,b\n1,Alba,0,0,\",\n2,Beto,1,0,,\"", 2),
+    ("number,name,column,row,a\n1,Alba,0,0,\n,,,,\"\n,,,,\"", 3),
+  )
+
+  expect problem_in(text.replace(",", "\t")) == hidden_from(line)
+}
+
 // A tank, with what else a sheet may have round it.
 data Line { tank: NewTank, remark: Text?, follows_blank_row: Bool }
 
@@ -103,7 +128,8 @@ test "every tank in a sheet is read, whatever cells and rows round them are empt
   lines: List<Line>,
 ) {
   if lines.is_empty() { return }
-  var out = csv.Writer.for_programs(each(',', '\t', ';'))
+  separator: Separator = each(',', '\t', ';')
+  var out = csv.Writer.for_programs(separator)
   (has_margin, has_blank_ends) = (each(true, false), each(true, false))
   margin: List<Text> = if has_margin { [""] } else { [] }
   empty_row = margin + ["", "", "", "", ""]
@@ -116,8 +142,14 @@ test "every tank in a sheet is read, whatever cells and rows round them are empt
 
   if has_blank_ends { out.write_row(empty_row) }
   ends = if has_blank_ends { " \n" } else { "" }
-  expect parse("{ends}{out.take_text()}{ends}")
-    == lines.map(line => NewTank { ..line.tank, name: line.tank.name.trim() })
+  text = "{ends}{out.take_text()}{ends}"
+  cells = lines.flat_map(line => [Text(line.tank.name), line.remark else ""])
+  if cells.any(cell => cell.has('\n') and cell.split(separator).list().size >= empty_row.size) {
+    expect problem_in(text).contains("may be hiding rows")
+    return
+  }
+
+  expect parse(text) == lines.map(line => NewTank { ..line.tank, name: line.tank.name.trim() })
 }
 
 // ## Sheets as people keep them
