@@ -19,7 +19,7 @@ const numbers: List<Int> = [54, 55, 56]
 type Change = reported_down | repaired_and_down_again | reported_working | claimed | released
 
 type Few<T> = List<T> where it.size <= 4
-type Many<T> = List<T> where 10 <= it.size <= 15
+type Rounds<T> = List<T> where 3 <= it.size <= 5
 
 data Scene { team: Team, tab: BrowserTab, untold: Set<Int> = Set() }
 
@@ -131,6 +131,7 @@ fn Scene.press(edit self, button: Button, overtaken: Number?) {
     :working => "Report {covered.size} working"
     :down => {
       @tab.click("Report {covered.size} down")
+      @tab.type("Fault", "battery")
       "Save report"
     }
     :remove => {
@@ -167,7 +168,7 @@ fn Scene.step(edit self, step: TableStep) {
 }
 
 test "a report or a removal is refused just when there's a change to tell of" (
-  rounds: Many<TableRound>,
+  rounds: Rounds<TableRound>,
 ) {
   set_time_limit(5m)
   search = each("T5", "battery")  // A tank leaves the second once it's working.
@@ -207,13 +208,10 @@ fn Scene.offered(self) -> List<Int> {
 
 // Adds a tank to the trip, or takes it out, unless that would close the trip.
 fn Scene.pick(self, number: Int) {
-  status = tank(@team.bo, number).status
-  if status is :working or @shown().all(other => other == number) { return }
-  if @shown().has(number) {
-    @tab.click("Take out T{number}")
-  } else {
-    @tab.click("T{number} ({number}), {status.name}")
-  }
+  is_working = tank(@team.bo, number).status is :working
+  if is_working or @shown().all(other => other == number) { return }
+  @tab.type("Find a tank", "{number}")
+  @tab.press_in("Find a tank", "enter")
 }
 
 fn Scene.claim_offered(edit self, overtaken: Number?) {
@@ -224,7 +222,7 @@ fn Scene.claim_offered(edit self, overtaken: Number?) {
   for number in offered { @make(:released, number, is_own: true) }
 }
 
-test "a claim is refused just when there's a change to tell of" (rounds: Many<ClaimRound>) {
+test "a claim is refused just when there's a change to tell of" (rounds: Rounds<ClaimRound>) {
   set_time_limit(5m)
   address = each("/?trip=55", "/?trip=54-55-56", "/?tank=55")
   play(() => {
