@@ -1,7 +1,6 @@
 # Notes
 
 ## Open questions
-- **Should a corrected name also show in the logbook's earlier entries?** The ticket on names doesn't mention the logbook, and nothing in it is ever changed. So for now an entry keeps the name that its author had then, as it does a tank's. That keeps anyone from passing off their past entries as someone else's, but a typing mistake, or "Coordinator", stays in those entries.
 - **May a list also be refused when a whole tank is hidden across several quoted cells?** The rule on quoted cells alone loses a tank if ditto marks fill several columns. With seven headings, `1,Alba,0,0,",","` and then `2,Beto,1,0,x,",y` read as one good row, whose cells each have too few separators to be refused. No row may be lost, so for now that's refused too, as README.md describes.
 
 ## Rules that always hold
@@ -50,6 +49,7 @@
 - No two tanks share a number or a site.
 - Every change to a tank is in the logbook, under the name of whoever made it. Tanks that change together share an entry, which says what happened to them, when, and how many hexagons were complete afterward.
 - Nothing in the logbook is ever changed or removed.
+- An entry keeps the name that its author had then.
 - A pasted list adds a tank for every row that isn't blank, or adds none and says why.
 
 ## Other rules that you'd notice
