@@ -35,7 +35,7 @@ pub helper choice(chosen: List<Tank>, remembers: Bool = false) {
     await send(Seen.of(sent)) catch refusal {
       if refusal.code != "changed_elsewhere" { fail refusal }
 
-      // The screen may not have the change yet.
+      // A change may have taken its tank out of `chosen`, so this asks for them all.
       changed = changed_since(sent, await Server.tanks.list())
       if changed.is_empty() { fail refusal }
       for tank in changed {

@@ -169,6 +169,22 @@ test "a claim is refused once for a new fault, whatever else has happened since 
   })
 }
 
+test "a tank that's taken off a trip and put back is still watched from when it was first on it" {
+  goes_back = each(true, false)
+  play(() => {
+    team = small_team(down: [55, 56])
+    tab = team.ana.open_tab("/?trip=55-56")
+    tab.click("Take out T55")
+    report_fault(team.bo, [55], :water_leak)
+    wait(5s)
+    if goes_back { tab.back() } else { tab.click("Add T55") }
+    wait(5s)
+    tab.click("Claim both")
+    tab.double_click("Claim")
+    expect holders(team) == ["nobody", "nobody"] and tab.has_text(css("dialog"), "water leak")
+  })
+}
+
 test "a change from before a trip or a panel offered a tank doesn't stop its claim" {
   (address, down, presses): (Text, List<Int>, List<Text>) = each(
     ("/?tank=55", [], ["Claim this repair"]),
