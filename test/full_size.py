@@ -22,7 +22,8 @@ ACCOUNT = {"email": "admin@example.com", "password": "a-long-password"}
 cookies = {}
 
 
-def call(export, **arguments):
+def call(export, is_refused=False, **arguments):
+    """Returns the result, or if it `is_refused`, the reason."""
     headers = {
         "content-type": "application/json",
         "origin": os.environ["URL"],
@@ -35,7 +36,10 @@ def call(export, **arguments):
     try:
         reply = urllib.request.urlopen(request, timeout=30)
     except urllib.error.HTTPError as refusal:
+        if is_refused and refusal.code < 500:
+            return refusal.read().decode()
         raise SystemExit(f"{export}: {refusal.code} {refusal.read().decode()}")
+    assert not is_refused, f"{export} wasn't refused"
     body = reply.read()
     print(f"{export}: {len(body):,} bytes in {time.monotonic() - started:.2f} s")
     for cookie in reply.headers.get_all("set-cookie") or []:
@@ -64,8 +68,15 @@ def count(working):
 def lay_out():
     span = range(-RINGS, RINGS + 1)
     sites = [(c, r) for c in span for r in span if abs(c + r) <= RINGS]
-    lines = [f"{n},{'Ñ' * 40},{c},{r}" for n, (c, r) in enumerate(sites, 1)]
-    assert call("layout/add_list", list="\n".join(["number,name,column,row", *lines])) == 1801
+    headings = "number,name,column,row,remarks"
+    lines = [f"{n},{'Ñ' * 40},{c},{r}," for n, (c, r) in enumerate(sites, 1)]
+    dittos = [headings, lines[0] + '"', *lines[1:-1], lines[-1] + '"']
+    assert "line 2 may be hiding" in call("layout/add_list", is_refused=True, list="\n".join(dittos))
+
+    # These bring the request close to its limit of 8 MB.
+    remark = '"' + '2"" pipe\n' * 350 + '"'
+    rows = [",,,", headings, *(line + remark for line in lines)]
+    assert call("layout/add_list", list="\n".join(rows)) == 1801
 
 
 def expected_ranking(tanks):
@@ -111,8 +122,6 @@ def check_names():
     """The longest name goes on 1,800 claims, and doesn't stop a report on what was seen before."""
     call("account/rename", name="ñ" * 100)
     seen = call("tanks/list")
-    for tank in seen:
-        tank.get("visit", {}).update(holder="")  # as the page does
     call("people/rename", id=call("people/list")[0]["id"], name="🔭" * 100)
     visits = [tank["visit"] for tank in call("board/overview")["tanks"] if tank.get("visit")]
     assert [visit["holder"] for visit in visits] == ["🔭" * 100] * 1800
