@@ -1,5 +1,7 @@
 # Reviews
 
+Bugs 1 to 5 below have since been fixed. The questions for the owner stand.
+
 ## 2027-01-09, at e6299b1
 I ran the built server, directly and through its page in Chromium. In the cases below, Ana and Bo are technicians. The array has 61 tanks, named T15 to T95, so under Tanks, T17 is on the first page and T55 on the second.
 
