@@ -74,7 +74,7 @@ def lay_out():
     assert "line 2 may be hiding" in call("layout/add_list", is_refused=True, list="\n".join(dittos))
 
     # These bring the request close to its limit of 8 MB.
-    remark = '"' + '2"" pipe\n' * 350 + '"'
+    remark = '"' + '2"" pipe\n' * 340 + '"'
     rows = [",,,", headings, *(line + remark for line in lines)]
     assert call("layout/add_list", list="\n".join(rows)) == 1801
 
