@@ -7,14 +7,14 @@ import ./board { Board }
 import ./layout { Position }
 import ./logbook
 import ./main { play }
-import ./team { refusal, set_base, setting_base, small_team }
+import ./team { refusal, set_base, setting_base, working_team }
 
 with scenarios
 
 test "the base is saved wherever a tank could be, and changes neither the board nor the logbook" {
   site = each(at(0, 0), at(1, 0), at(0, -5), at(200, -200))
   play(() => {
-    team = small_team(down: [55])
+    team = working_team(tanks: 7, down: [55])
     before = team.observer.send(Server.board.overview())
     entries = team.observer.send(Server.logbook.page(none))
     expect before.base is none
@@ -30,7 +30,7 @@ test "the base is saved wherever a tank could be, and changes neither the board 
 
 test "only a coordinator sets the base, and someone who is signed out can't learn where it is" {
   play(() => {
-    team = small_team(down: [])
+    team = working_team(tanks: 7)
     for person in [team.ana, team.observer] {
       expect person.post_call(setting_base(person, 0, -5)).status() == 403
     }
@@ -43,7 +43,7 @@ test "only a coordinator sets the base, and someone who is signed out can't lear
 
 test "the base can't be taken away" {
   play(() => {
-    team = small_team(down: [])
+    team = working_team(tanks: 7)
     set_base(team, 0, -5)
     removal = Server.layout.set_base(Edit.of(some(Position { column: 0, row: -5 }), none))
     expect refusal(team.coordinator, removal) == "Enter the base's column and row."
@@ -52,7 +52,7 @@ test "the base can't be taken away" {
 
 test "of two moves of the base at once, one is saved and the other is refused" {
   play(() => {
-    admin = small_team(down: []).coordinator
+    admin = working_team(tanks: 7).coordinator
     moves = [setting_base(admin, 0, 4), setting_base(admin, 1, 4)]
     replies = simulate(only: [], () => tasks.map_index(2, i => admin.post_call(moves[i])))
 

@@ -4,8 +4,8 @@ import ./layout { NewTank }
 import ./main { play }
 import ./people { id_of }
 import ./team {
-  Team, as_seen, confirm, lay_out, new_team, report_down, report_working, small_team, take_claim,
-  tank, working_team,
+  Team, as_seen, confirm, lay_out, new_team, report_down, report_working, take_claim, tank,
+  working_team,
 }
 import ./visits
 
@@ -20,7 +20,7 @@ fn count(person: TestClient) -> Int { person.send(Server.board.overview()).compl
 test "a tank that nobody has reported on completes nothing, and isn't ranked" {
   play(() => {
     team = new_team()
-    lay_out(team, 1)
+    lay_out(team, tanks: 7)
     report_working(team.ana, [45, 46, 54, 55, 56, 64])
     board = team.observer.send(Server.board.overview())
     expect board.complete.is_empty() and board.possible.size == 1 and board.repairs.is_empty()
@@ -31,7 +31,7 @@ test "a tank that nobody has reported on completes nothing, and isn't ranked" {
 
 test "a claimed repair adds nothing, to the count or to its neighbor's gain, until it's confirmed" {
   play(() => {
-    team = working_team(down: [55, 56])
+    team = working_team(tanks: 37, down: [55, 56])
     expect count(team.bo) == 9 and gains(team.bo) == [10, 3, 3]
 
     take_claim(team.ana, [55])
@@ -45,7 +45,7 @@ test "a claimed repair adds nothing, to the count or to its neighbor's gain, unt
 
 test "two claims on a pair are worth what the pair is, and an unclaimed neighbor isn't included" {
   play(() => {
-    team = working_team(down: [54, 55, 56])
+    team = working_team(tanks: 37, down: [54, 55, 56])
     take_claim(team.ana, [55])
     take_claim(team.bo, [56])
     promised = team.bo.send(Server.board.overview()).claimed_gain
@@ -66,7 +66,7 @@ fn last_repair(team: Team, name: Str) -> Int? {
 
 test "a person's last repair is the latest that they confirmed, whatever has happened to others" {
   play(() => {
-    team = small_team(down: [45, 54, 55, 56])
+    team = working_team(tanks: 7, down: [45, 54, 55, 56])
     take_claim(team.ana, [54, 55])
     take_claim(team.bo, [56])
     expect last_repair(team, "ana") is none
@@ -81,7 +81,7 @@ test "a person's last repair is the latest that they confirmed, whatever has hap
 
 test "a last repair lasts until midnight at the observatory" {
   play(() => {
-    team = small_team(down: [55])
+    team = working_team(tanks: 7, down: [55])
     take_claim(team.ana, [55])
     confirm(team.ana, 55)
 
@@ -95,7 +95,7 @@ test "a last repair lasts until midnight at the observatory" {
 
 test "there's no last repair once its tank is removed, even if another is given its number" {
   play(() => {
-    team = small_team(down: [54, 55])
+    team = working_team(tanks: 7, down: [54, 55])
     take_claim(team.ana, [54, 55])
     for number in [54, 55] { confirm(team.ana, number) }
     team.coordinator.send(Server.layout.remove(as_seen(team.coordinator, [55])))

@@ -23,7 +23,7 @@ test "the coordinator adds, moves, renames and removes a tank" {
 test "no two tanks share a number or a site" {
   play(() => {
     team = new_team()
-    lay_out(team, 1)
+    lay_out(team, tanks: 7)
     same_number = Server.layout.add(NewTank { number: 55, name: "New", column: 5, row: 5 })
     expect refusal(team.coordinator, same_number) == "Number 55 already belongs to T55."
 
@@ -38,7 +38,7 @@ test "no two tanks share a number or a site" {
 test "a screen that's behind can't undo a rename, or remove the renamed tank" {
   play(() => {
     team = new_team()
-    lay_out(team, 0)
+    lay_out(team, tanks: 1)
     (coordinator, as_it_was) = (team.coordinator, as_seen(team.coordinator, [55]))
     _ = coordinator.send(Server.layout.update(55, Edit.of(middle, Placement {
       ..middle,
@@ -55,7 +55,7 @@ test "a screen that's behind can't undo a rename, or remove the renamed tank" {
 test "nobody else changes the layout" {
   play(() => {
     team = new_team()
-    lay_out(team, 0)
+    lay_out(team, tanks: 1)
     for person in [copy team.ana, copy team.observer] {
       adding = Server.layout.add(NewTank { number: 1, name: "New", column: 1, row: 0 })
       expect person.send(adding) fails e and e.kind is :forbidden

@@ -10,7 +10,7 @@ with scenarios
 
 test "a tank's history says who did what, and what it did to the count" {
   play(() => {
-    team = working_team(down: [55])
+    team = working_team(tanks: 37, down: [55])
     take_claim(team.ana, [55])
     team.coordinator.send(Server.visits.release(Seen.of(tank(team.coordinator, 55))))
     take_claim(team.bo, [55], march(4))
@@ -33,7 +33,7 @@ test "a tank's history says who did what, and what it did to the count" {
 
 test "the second page starts where the first one ends" {
   play(() => {
-    observer = working_team().observer
+    observer = working_team(tanks: 37).observer
     first = observer.send(Server.logbook.page(none))
     second = observer.send(Server.logbook.page(first.next))
     expect first.entries.size == 30 and second.entries.size == 8 and second.next is none
@@ -43,7 +43,7 @@ test "the second page starts where the first one ends" {
 
 test "the trend has each day's last count, and carries it over quiet days" {
   play(() => {
-    team = working_team(down: [55])
+    team = working_team(tanks: 37, down: [55])
     wait(17h)  // It's still March 1 in Argentina.
     report_down(team.ana, [56])
     wait(48h)
@@ -58,7 +58,7 @@ test "the trend has each day's last count, and carries it over quiet days" {
 
 test "the trend has the last 30 days, even if nothing has happened in them" {
   play(() => {
-    _ = working_team(down: [55])
+    _ = working_team(tanks: 37, down: [55])
     wait(24h * 40)
     counts = signed_in("olga").send(Server.logbook.trend())
     expect counts.size == 30 and counts[0].day == march(12) and counts.all(it => it.hexagons == 12)

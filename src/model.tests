@@ -16,7 +16,7 @@ import ./ranking
 import ./reports
 import ./roles { Role }
 import ./tanks { Tank }
-import ./team { march, small_team }
+import ./team { march, take_claim, working_team }
 import ./visits
 
 type Person = admin | ana | bo
@@ -267,7 +267,7 @@ test "the server allows just what the notes do, and shows what came of it" (step
     with scenarios {
   set_time_limit(5m)
   play(() => {
-    team = small_team(down: [55, 56])
+    team = working_team(tanks: 7, down: [55, 56])
     var clients: List<TestClient> = [team.coordinator, team.ana, team.bo]
     var model = Model {
       rows: Map.of(
@@ -297,7 +297,7 @@ test "a decision is refused if anything has been done to its tank since it was s
     with scenarios {
   set_time_limit(5m)
   play(() => {
-    admin = small_team(down: [55, 56]).coordinator
+    admin = working_team(tanks: 7, down: [55, 56]).coordinator
     var earlier_looks = List<Tank>()
     for deed in deeds {
       seen = look_at(admin, :middle)
@@ -316,7 +316,7 @@ test "a decision isn't refused for what has been done to another tank" (deeds: D
     with scenarios {
   set_time_limit(5m)
   play(() => {
-    admin = small_team(down: [55, 56]).coordinator
+    admin = working_team(tanks: 7, down: [55, 56]).coordinator
     seen = look_at(admin, :middle)
     for deed in deeds { _ = attempt(admin, deed, :east, today: 1) }
     expect attempt_as_seen(admin, :report_working, :middle, seen, today: 1)
@@ -329,7 +329,7 @@ test "a tank's history has just what has been done to it since it was added" (de
     with scenarios {
   set_time_limit(5m)
   play(() => {
-    admin = small_team(down: [55, 56]).coordinator
+    admin = working_team(tanks: 7, down: [55, 56]).coordinator
     var own_ids = admin.send(Server.logbook.of_tank(55)).map(entry => copy entry.id)
     for deed in deeds + [Deed.release, :remove, :add] + deeds {
       if not attempt(admin, deed, :middle, today: 1) { continue }

@@ -7,7 +7,7 @@ import ./logbook
 import ./main { play }
 import ./people { Person, id_of, invited }
 import ./reports
-import ./team { as_seen, march, new_team, refusal, report_down, small_team, take_claim, tank }
+import ./team { as_seen, march, new_team, refusal, report_down, take_claim, tank, working_team }
 import ./visits
 
 with scenarios
@@ -98,7 +98,7 @@ type Steps = List<Step> where 10 <= it.size <= 20
 test "every entry keeps the name that its author had then" (steps: Steps) {
   set_time_limit(5m)
   play(() => {
-    team = small_team(down: [55])
+    team = working_team(tanks: 7, down: [55])
     clients = [team.ana, team.bo]
     var names: List<Text> = ["ana", "bo"], authors = logbook_authors(team.observer)
     for step in steps {
@@ -132,7 +132,7 @@ fn logbook_authors(person: TestClient) -> List<Text> {
 
 test "someone who takes another's name doesn't make their earlier entries look like the other's" {
   play(() => {
-    team = small_team(down: [55])
+    team = working_team(tanks: 7, down: [55])
     for name in ["Anita", "bo"] { team.ana.send(Server.account.rename(name)) }
     report_down(team.ana, [55])
     team.ana.send(Server.account.rename("Ana Ruiz"))
@@ -148,7 +148,7 @@ test "someone who takes another's name doesn't make their earlier entries look l
 
 test "a decision about a claimed tank isn't refused for its holder's new name" {
   play(() => {
-    team = small_team(down: [55])
+    team = working_team(tanks: 7, down: [55])
     take_claim(team.ana, [55])
     (own, others) = (Seen.of(tank(team.ana, 55)), Seen.of(tank(team.coordinator, 55)))
     as_list = as_seen(team.bo, [55])
@@ -166,7 +166,7 @@ test "a decision about a claimed tank isn't refused for its holder's new name" {
 
 test "a confirmation races its holder's new name, and both are saved" {
   play(() => {
-    team = small_team(down: [55])
+    team = working_team(tanks: 7, down: [55])
     take_claim(team.ana, [55])
     calls_made = [
       (copy team.ana, Server.visits.confirm(Seen.of(tank(team.ana, 55)), "")),

@@ -5,7 +5,7 @@ import ./layout { NewTank }
 import ./logbook
 import ./main { play }
 import ./reports
-import ./team { as_seen, refusal, report_down, small_team, take_claim, team_with_base }
+import ./team { as_seen, refusal, report_down, take_claim, team_with_base, working_team }
 
 with scenarios
 
@@ -67,7 +67,8 @@ test "planning saves and reserves nothing" {
 test "the planner needs a base, and someone who is signed in" {
   play(() => {
     call = Server.planner.propose(4, 60, Fault.all)
-    expect refusal(small_team(down: [55]).ana, call).starts_with("The planner needs a base.")
+    expect refusal(working_team(tanks: 7, down: [55]).ana, call)
+      .starts_with("The planner needs a base.")
     expect anonymous().post_call(call).status() == 401
   })
 }

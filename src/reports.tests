@@ -8,7 +8,7 @@ with scenarios
 test "a new tank is unreported until a technician says that it's working or down" {
   play(() => {
     team = new_team()
-    lay_out(team, 1)
+    lay_out(team, tanks: 7)
     report_working(team.ana, [55, 56])
     team.bo.send(Server.reports.down(as_seen(team.bo, [56, 65]), :radio, "No signal"))
 
@@ -21,7 +21,7 @@ test "a new tank is unreported until a technician says that it's working or down
 test "a second report corrects the fault, and keeps the time that the tank went down" {
   play(() => {
     team = new_team()
-    lay_out(team, 0)
+    lay_out(team, tanks: 1)
     report_down(team.ana, [55])
     since = tank(team.ana, 55).since
     wait(5m)
@@ -33,7 +33,7 @@ test "a second report corrects the fault, and keeps the time that the tank went 
 test "a report from a screen that's behind changes none of its tanks" {
   play(() => {
     team = new_team()
-    lay_out(team, 1)
+    lay_out(team, tanks: 7)
     behind = as_seen(team.ana, [55, 56])
     report_down(team.bo, [56])
     expect team.ana.send(Server.reports.working(behind)) fails e and e.code == "changed_elsewhere"
@@ -44,7 +44,7 @@ test "a report from a screen that's behind changes none of its tanks" {
 test "each refusal of a report says why" {
   play(() => {
     team = new_team()
-    lay_out(team, 1)
+    lay_out(team, tanks: 7)
     report_working(team.ana, [55])
     expect refusal(team.ana, Server.reports.working(as_seen(team.ana, [56, 55])))
       == "T55 (55) is already reported working."

@@ -1,4 +1,4 @@
-// The people and the small array that most scenes start with.
+// The people and the arrays that scenes start with, and the steps that they take.
 import calls { CallError, Edit, ExportCall, Seen }
 import time
 import server/scenarios { TestClient }
@@ -24,34 +24,39 @@ pub fn new_team() -> Team {
   }
 }
 
+// The arrays that scenes use are rings round one tank. Those of 7, 37 and 61 tanks have 1, 19 and
+// 37 hexagons. Take the smallest that will do if a scene is played many times.
+table rings_for(tanks: Int) -> Int? {
+  1    => 0
+  7    => 1
+  37   => 3
+  61   => 4
+  else => none
+}
+
 // A tank's number says where it stands: 55 is the middle, 56 is a column east of it, and 65 is a
-// row north. Its name is "T55".
-pub fn lay_out(team: Team, rings: Int) {
-  for site in patch(rings) {
+// row north. Its name is "T55". They all start unreported.
+pub fn lay_out(team: Team, tanks: Int) {
+  for site in patch(rings_for(tanks) else panic("no array has {tanks} tanks")) {
     number = 55 + 10 * site.row + site.column
     tank = NewTank { number, name: "T{number}", column: site.column, row: site.row }
     team.coordinator.send(Server.layout.add(tank))
   }
 }
 
-// An array of 37 tanks and 19 hexagons, in which everything works but the tanks in `down`.
-pub fn working_team(down: [Int] = []) -> Team { team_with_array(3, down) }
-
-// The same with a single hexagon, for a scene that's played many times.
-pub fn small_team(down: [Int]) -> Team { team_with_array(1, down) }
-
-// An array of 61 tanks, with the base just south of it.
-pub fn team_with_base(down: [Int]) -> Team {
-  team = team_with_array(4, down)
-  set_base(team, 0, -5)
+// Ana has reported every tank working, and then those in `down` down with a battery fault.
+pub fn working_team(tanks: Int, down: [Int] = []) -> Team {
+  team = new_team()
+  lay_out(team, tanks)
+  report_working(team.ana, team.ana.send(Server.tanks.list()).map(it => Int(it.number)))
+  if not down.is_empty() { report_down(team.ana, down) }
   team
 }
 
-pub fn team_with_array(rings: Int, down: [Int]) -> Team {
-  team = new_team()
-  lay_out(team, rings)
-  report_working(team.ana, team.ana.send(Server.tanks.list()).map(it => Int(it.number)))
-  if not down.is_empty() { report_down(team.ana, down) }
+// The same with 61 tanks, and the base just south of them.
+pub fn team_with_base(down: [Int]) -> Team {
+  team = working_team(tanks: 61, down: down)
+  set_base(team, 0, -5)
   team
 }
 

@@ -9,14 +9,14 @@ import ./logbook
 import ./main { play }
 import ./people { id_of, invited }
 import ./reports
-import ./team { as_seen, claiming, report_down, small_team, take_claim, tank, working_team }
+import ./team { as_seen, claiming, report_down, take_claim, tank, working_team }
 import ./visits
 
 with scenarios
 
 test "four technicians race for one tank, and exactly one holds it" {
   play(() => {
-    team = small_team(down: [55])
+    team = working_team(tanks: 7, down: [55])
     names = ["ana", "bo", "cy", "di"]
     rivals = [team.ana, team.bo, invited("cy", :technician).0, invited("di", :technician).0]
     calls_made = rivals.map(rival => claiming(rival, [55]))
@@ -30,7 +30,7 @@ test "four technicians race for one tank, and exactly one holds it" {
 
 test "of two pairs that share a tank, one is claimed whole and the other not at all" {
   play(() => {
-    team = small_team(down: [54, 55, 56])
+    team = working_team(tanks: 7, down: [54, 55, 56])
     calls_made = [
       (copy team.ana, claiming(team.ana, [54, 55])),
       (copy team.bo, claiming(team.bo, [56, 55])),
@@ -48,7 +48,7 @@ test "of two pairs that share a tank, one is claimed whole and the other not at 
 
 test "a claim races a move, and only one of them is saved" {
   play(() => {
-    team = small_team(down: [55, 56])
+    team = working_team(tanks: 7, down: [55, 56])
     was = Placement { name: "T56", column: 1, row: 0 }
     (both, move) = (
       claiming(team.ana, [55, 56]),
@@ -66,7 +66,7 @@ test "a claim races a move, and only one of them is saved" {
 
 test "a confirmation races a release, and the count follows whichever wins" {
   play(() => {
-    team = small_team(down: [55])
+    team = working_team(tanks: 7, down: [55])
     take_claim(team.ana, [55])
     calls_made = [
       (copy team.ana, Server.visits.confirm(Seen.of(tank(team.ana, 55)), "")),
@@ -83,7 +83,7 @@ test "a confirmation races a release, and the count follows whichever wins" {
 
 test "a claim that races its technician's demotion isn't left behind" {
   play(() => {
-    team = small_team(down: [55])
+    team = working_team(tanks: 7, down: [55])
     ana_id = id_of(team.coordinator, "ana")
     demotion =
       each(Server.people.set_role(ana_id, :observer), Server.people.set_disabled(ana_id, true))
@@ -99,7 +99,7 @@ test "a claim that races its technician's demotion isn't left behind" {
 test "a pair is claimed once, even if the server crashes or its disk fails" {
   set_time_limit(2m)
   play(() => {
-    team = small_team(down: [55, 56])
+    team = working_team(tanks: 7, down: [55, 56])
     same_call = team.ana.with_header("idempotency-key", "the-pair")
     both = claiming(team.ana, [55, 56])
     _ = simulate(() => same_call.post_call(both))
@@ -113,7 +113,7 @@ test "a pair is claimed once, even if the server crashes or its disk fails" {
 
 test "the board and the logbook are the same after a restart" {
   play(() => {
-    team = working_team(down: [55, 56])
+    team = working_team(tanks: 37, down: [55, 56])
     take_claim(team.ana, [55])
     (overview, history) =
       (team.bo.send(Server.board.overview()), team.bo.send(Server.logbook.of_tank(55)))
@@ -127,7 +127,7 @@ test "the board and the logbook are the same after a restart" {
 
 test "a repair is confirmed once, whatever the network does" with test_tabs {
   play(() => {
-    team = small_team(down: [55])
+    team = working_team(tanks: 7, down: [55])
     take_claim(team.ana, [55])
     tab = team.ana.open_tab("/?tank=55")
     tab.click("Confirm repair")
@@ -141,7 +141,7 @@ test "a repair is confirmed once, whatever the network does" with test_tabs {
 
 test "a report that's slow to arrive doesn't undo a newer one" with test_tabs {
   play(() => {
-    team = small_team(down: [55])
+    team = working_team(tanks: 7, down: [55])
     tab = team.ana.open_tab("/?tank=55")
     tab.set_network(:late_request(5s))
     tab.click("Report working")
@@ -153,7 +153,7 @@ test "a report that's slow to arrive doesn't undo a newer one" with test_tabs {
 
 test "a slow report doesn't undo a newer one that only says the tank is still down" with test_tabs {
   play(() => {
-    team = small_team(down: [55])
+    team = working_team(tanks: 7, down: [55])
     tab = team.ana.open_tab("/?tank=55")
     tab.set_network(:late_request(5s))
     tab.click("Report working")
@@ -165,7 +165,7 @@ test "a slow report doesn't undo a newer one that only says the tank is still do
 
 test "a stranger sees nothing and changes nothing" {
   play(() => {
-    team = small_team(down: [55])
+    team = working_team(tanks: 7, down: [55])
     (stranger, seen) = (anonymous(), as_seen(team.ana, [55]))
     expect stranger.send(Server.board.overview()) fails e and e.kind is :signed_out
     expect stranger.send(Server.logbook.page(none)) fails e and e.kind is :signed_out

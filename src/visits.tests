@@ -13,7 +13,7 @@ with scenarios
 // Ana has claimed 55. Tank 56 is down too, 54 is working, and the rest are unreported.
 fn team_with_a_claim() -> Team {
   team = new_team()
-  lay_out(team, 1)
+  lay_out(team, tanks: 7)
   report_working(team.ana, [54])
   report_down(team.ana, [55, 56])
   take_claim(team.ana, [55])

@@ -5,7 +5,7 @@ import ../../share/grid { Site }
 import ../../share/hexagons { at }
 import ../board
 import ../main { play }
-import ../team { new_team, set_base, small_team }
+import ../team { new_team, set_base, working_team }
 
 with scenarios, test_tabs
 
@@ -36,7 +36,7 @@ test "the base is set or moved by picking a free site or a tank, and everyone's 
   (target, site) = each(("Free site at column 2, row -1", at(2, -1)), ("T56 (56), down", at(1, 0)))
   is_set = each(false, true)
   play(() => {
-    team = small_team(down: [56])
+    team = working_team(tanks: 7, down: [56])
     if is_set { set_base(team, 0, -2) }
     tab = team.coordinator.open_tab("/layout")
     for label in [if is_set { "Move the base" } else { "Set the base" }, target, "Save base"] {
@@ -56,7 +56,7 @@ test "the base is set or moved by picking a free site or a tank, and everyone's 
 test "a form that was begun before another coordinator moved the base doesn't undo that unasked" {
   is_set = each(false, true)
   play(() => {
-    team = small_team(down: [])
+    team = working_team(tanks: 7)
     if is_set { set_base(team, 0, -2) }
     tab = team.coordinator.open_tab("/layout")
     tab.click(if is_set { "Move the base" } else { "Set the base" })

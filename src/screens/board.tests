@@ -11,7 +11,7 @@ with scenarios, test_tabs
 
 test "the figures and the map agree, and a claim changes neither count" {
   play(() => {
-    team = working_team(down: [55, 56, 28])
+    team = working_team(tanks: 37, down: [55, 56, 28])
     take_claim(team.ana, [55])
     tab = team.observer.open_tab("/")
     expect tab.texts(css(".figures dd"))
@@ -25,14 +25,14 @@ test "the figures and the map agree, and a claim changes neither count" {
 
 test "the tiles that go blank are those round the tank that's down" {
   play(() => {
-    tab = working_team(down: [28]).observer.open_tab("/")
+    tab = working_team(tanks: 37, down: [28]).observer.open_tab("/")
     expect tab.attribute(css(".tile:not(.complete)"), "transform") == "translate(60 104)"
   })
 }
 
 test "an open board follows what others report" {
   play(() => {
-    team = working_team()
+    team = working_team(tanks: 37)
     tab = team.observer.open_tab("/")
     expect tab.texts(css(".figures dd")) == ["19 of 19", "37 of 37", "0", "0"]
     report_down(team.ana, [55])
@@ -42,7 +42,7 @@ test "an open board follows what others report" {
 
 test "the ranking has each repair's gain, best first, and can be narrowed" {
   play(() => {
-    team = working_team(down: [55, 56, 82])
+    team = working_team(tanks: 37, down: [55, 56, 82])
     take_claim(team.ana, [55], march(4))
     tab = team.bo.open_tab("/")
     expect tab.texts(css(".repairs strong")) == ["T55 + T56", "T55", "T56", "T82"]
@@ -63,7 +63,7 @@ test "the ranking has each repair's gain, best first, and can be narrowed" {
 test "a pair whose tanks restore nothing apart is marked" {
   play(() => {
     team = new_team()
-    lay_out(team, 1)
+    lay_out(team, tanks: 7)
     report_working(team.ana, [45, 46, 54, 64, 65])
     report_down(team.ana, [55, 56])
     tab = team.ana.open_tab("/")
@@ -74,7 +74,7 @@ test "a pair whose tanks restore nothing apart is marked" {
 
 test "pointing at a repair lights up the hexagons that it would restore" {
   play(() => {
-    tab = working_team(down: [55, 56, 82]).observer.open_tab("/")
+    tab = working_team(tanks: 37, down: [55, 56, 82]).observer.open_tab("/")
     tab.hover(css(".repairs strong", text: "T55 + T56"))
     expect tab.count(css(".tile.restored")) == 10
     tab.hover(css(".repairs strong", text: "T82"))
@@ -84,7 +84,7 @@ test "pointing at a repair lights up the hexagons that it would restore" {
 
 test "a claim whose day has passed is marked as overdue" {
   play(() => {
-    team = working_team(down: [55])
+    team = working_team(tanks: 37, down: [55])
     take_claim(team.ana, [55], march(2))
     wait(24h)
     expect team.ana.open_tab("/").texts(css(".repairs .badge")) == ["You, today"]
@@ -97,7 +97,7 @@ test "a claim whose day has passed is marked as overdue" {
 
 test "a long ranking is shown 25 repairs at a time" {
   play(() => {
-    team = working_team()
+    team = working_team(tanks: 37)
     report_down(team.ana, team.ana.send(Server.tanks.list()).map(tank => Int(tank.number)))
     tab = team.ana.open_tab("/")
     expect tab.count(css(".repairs li")) == 25
@@ -138,7 +138,7 @@ test "a tank is found by its name, though eight others have that name in theirs"
 
 test "a board that's left open sees a visit become overdue" {
   play(() => {
-    team = working_team(down: [55])
+    team = working_team(tanks: 37, down: [55])
     take_claim(team.ana, [55], march(1))
     tab = team.bo.open_tab("/")
     wait(19h)
@@ -148,7 +148,7 @@ test "a board that's left open sees a visit become overdue" {
 
 test "a pair isn't marked if one of its tanks helps alone" {
   play(() => {
-    tab = working_team(down: [54, 55, 56]).ana.open_tab("/")
+    tab = working_team(tanks: 37, down: [54, 55, 56]).ana.open_tab("/")
     expect tab.is_visible("Pair · 3 + 0 apart, and 3 more together")
     expect tab.count(css(".repairs .badge")) == 0
   })
@@ -156,7 +156,7 @@ test "a pair isn't marked if one of its tanks helps alone" {
 
 test "of equal gains, the tank that has been down longer comes first" {
   play(() => {
-    team = working_team(down: [82])
+    team = working_team(tanks: 37, down: [82])
     wait(1h)
     report_down(team.ana, [28])
     expect team.ana.open_tab("/").texts(css(".repairs strong")) == ["T82", "T28"]
@@ -166,7 +166,7 @@ test "of equal gains, the tank that has been down longer comes first" {
 test "unreported tanks are counted as neither working nor down" {
   play(() => {
     team = new_team()
-    lay_out(team, 1)
+    lay_out(team, tanks: 7)
     report_working(team.ana, [45, 46, 54, 55])
     report_down(team.ana, [56])
     expect team.ana.open_tab("/").texts(css(".figures dd"))

@@ -9,7 +9,7 @@ import ../layout
 import ../logbook
 import ../main { play }
 import ../reports
-import ../team { as_seen, report_down, report_working, small_team, take_claim, tank }
+import ../team { as_seen, report_down, report_working, take_claim, tank, working_team }
 import ../visits
 
 with scenarios, test_tabs
@@ -75,7 +75,7 @@ test "a change that the screen has drawn stops a decision once, whenever it came
   decision = all_decisions()[each(0..all_decisions().size)]
   changed_before = each(0..decision.presses.size)
   play(() => {
-    team = small_team(down: [55])
+    team = working_team(tanks: 7, down: [55])
     team.bo.send(Server.reports.down(as_seen(team.bo, [56]), :water_leak, ""))
     if decision.is_claimed { take_claim(team.coordinator, [55]) }
     tab = team.coordinator.open_tab(decision.address)
@@ -106,7 +106,7 @@ test "a holder's new name stops no decision, whenever it came" {
   decision = decisions[each(0..decisions.size)]
   renamed_before = each(0..decision.presses.size)
   play(() => {
-    team = small_team(down: [55])
+    team = working_team(tanks: 7, down: [55])
     take_claim(team.coordinator, [55])
     tab = team.coordinator.open_tab(decision.address)
     for label in decision.chooses { tab.click(label) }
@@ -128,7 +128,7 @@ test "a holder's new name stops no decision, whenever it came" {
 
 test "removing a claimed tank is refused for its claim, and not for its holder's new name" {
   play(() => {
-    team = small_team(down: [55])
+    team = working_team(tanks: 7, down: [55])
     take_claim(team.ana, [55])
     tab = team.coordinator.open_tab("/tanks")
     tab.click("Select T55")
@@ -141,7 +141,7 @@ test "removing a claimed tank is refused for its claim, and not for its holder's
 
 test "a fault that was reported before someone claimed it doesn't stop their confirmation" {
   play(() => {
-    team = small_team(down: [])
+    team = working_team(tanks: 7)
     tab = team.ana.open_tab("/?tank=55")
     report_down(team.bo, [55])
     wait(5s)
@@ -155,7 +155,7 @@ test "a fault that was reported before someone claimed it doesn't stop their con
 
 test "a tank that goes down while its panel is open is reported working with one press" {
   play(() => {
-    team = small_team(down: [])
+    team = working_team(tanks: 7)
     tab = team.ana.open_tab("/?tank=55")
     report_down(team.bo, [55])
     wait(5s)
@@ -166,7 +166,7 @@ test "a tank that goes down while its panel is open is reported working with one
 
 test "a panel's report is stopped by a change, even if its button went away and came back" {
   play(() => {
-    team = small_team(down: [55])
+    team = working_team(tanks: 7, down: [55])
     tab = team.ana.open_tab("/?tank=55")
     report_working(team.bo, [55])
     wait(5s)
@@ -179,7 +179,7 @@ test "a panel's report is stopped by a change, even if its button went away and 
 
 test "a note on ticked tanks stays in its form if one of them is removed meanwhile" {
   play(() => {
-    team = small_team(down: [])
+    team = working_team(tanks: 7)
     tab = team.ana.open_tab("/tanks")
     for label in ["Select T55", "Select T56", "Report 2 down"] { tab.click(label) }
     tab.type("Note for whoever goes", "Hail")
@@ -195,7 +195,7 @@ test "a note on ticked tanks stays in its form if one of them is removed meanwhi
 
 test "what was typed about a repair can still be read if its claim is released meanwhile" {
   play(() => {
-    team = small_team(down: [55])
+    team = working_team(tanks: 7, down: [55])
     take_claim(team.ana, [55])
     tab = team.ana.open_tab(each("/?tank=55", "/visits"))
     tab.click("Confirm repair")

@@ -33,7 +33,7 @@ test "the coordinator starts an array by picking free sites" {
 test "a tank is renamed and moved to a picked site, and then removed" {
   play(() => {
     team = new_team()
-    lay_out(team, 1)
+    lay_out(team, tanks: 7)
     tab = team.coordinator.open_tab("/layout")
     tab.click("T56 (56), unreported")
     tab.type("Name", "Alba")
@@ -51,7 +51,7 @@ test "a tank is renamed and moved to a picked site, and then removed" {
 test "a new tank's name stays when another site is picked for it" {
   play(() => {
     team = new_team()
-    lay_out(team, 0)
+    lay_out(team, tanks: 1)
     tab = team.coordinator.open_tab("/layout")
     tab.click("Add a tank")
     tab.type("Name", "Alba")
@@ -121,7 +121,7 @@ test "in whatever order a tank's form is filled in, it keeps the last word on ea
   is_new = each(true, false)
   play(() => {
     team = new_team()
-    lay_out(team, 0)
+    lay_out(team, tanks: 1)
     tab = team.coordinator.open_tab("/layout")
     tab.press_in(
       if is_new { "Free site at column 1, row 0" } else { "T55 (55), unreported" },

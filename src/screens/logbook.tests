@@ -8,15 +8,13 @@ import ../logbook
 import ../main { play }
 import ../people { id_of }
 import ../tanks
-import ../team {
-  as_seen, new_team, report_down, report_working, small_team, take_claim, working_team,
-}
+import ../team { as_seen, new_team, report_down, report_working, take_claim, working_team }
 
 with scenarios, test_tabs
 
 test "the logbook says who did what, newest first, and goes on to older entries" {
   play(() => {
-    team = working_team(down: [55, 56])
+    team = working_team(tanks: 37, down: [55, 56])
     take_claim(team.bo, [55])
     tab = team.observer.open_tab("/logbook")
     expect tab.texts(css(".entries .what"))[..3] == [
@@ -32,7 +30,7 @@ test "the logbook says who did what, newest first, and goes on to older entries"
 
 test "each day's bar is as high as its count" {
   play(() => {
-    team = working_team(down: [55])
+    team = working_team(tanks: 37, down: [55])
     wait(48h)
     report_working(team.ana, [55])
     wait(24h)
@@ -79,7 +77,7 @@ fn listed(tab: BrowserTab) -> List<Text> {
 
 test "a removal of five tanks can be opened, and none leads to a tank that has its number now" {
   play(() => {
-    team = small_team(down: [])
+    team = working_team(tanks: 7)
     team.coordinator.send(Server.layout.remove(as_seen(team.coordinator, [64, 46, 54, 65, 56])))
     _ = team.coordinator.send(Server.layout.add_list("number,name,column,row\n46,Alba,1,-1"))
 
@@ -93,7 +91,7 @@ test "a removal of five tanks can be opened, and none leads to a tank that has i
 
 test "an entry opens from a tank's history too, and a renamed tank has the name that it had" {
   play(() => {
-    team = small_team(down: [])
+    team = working_team(tanks: 7)
     was = Placement { name: "T45", column: 0, row: -1 }
     _ = team.coordinator.send(Server.layout.update(45, Edit.of(was, Placement {
       ..was,

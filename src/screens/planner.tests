@@ -8,8 +8,8 @@ import ../main { play }
 import ../reports
 import ../tanks
 import ../team {
-  as_seen, new_team, report_down, report_working, set_base, take_claim, tank, team_with_array,
-  team_with_base,
+  as_seen, new_team, report_down, report_working, set_base, take_claim, tank, team_with_base,
+  working_team,
 }
 import ./routes { expect_trip }
 
@@ -145,7 +145,7 @@ test "a proposal that comes after the person has left the planner doesn't take t
 
 test "the planner needs a base, and then an observer can plan but not claim" {
   play(() => {
-    team = team_with_array(4, down: [27])
+    team = working_team(tanks: 61, down: [27])
     expect planner_for(team.ana)
       .is_visible("The planner needs a base. A coordinator can set one under Layout.")
     set_base(team, 2, -3)

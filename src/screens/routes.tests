@@ -3,7 +3,7 @@ import test_tabs { BrowserTab, css }
 import server/scenarios { wait }
 import ../main { play }
 import ../reports
-import ../team { as_seen, set_base, tank, team_with_array, team_with_base }
+import ../team { as_seen, set_base, tank, team_with_base, working_team }
 
 with scenarios, test_tabs
 
@@ -56,7 +56,7 @@ test "a route shows each stop's fault and note, and counts the faults" {
 
 test "there's no route until the base is set, and then it follows the base" {
   play(() => {
-    team = team_with_array(4, down: [27])
+    team = working_team(tanks: 61, down: [27])
     tab = team.ana.open_tab("/?trip=27")
     expect tab.texts(css(".no-route")) == ["There's no route until a coordinator sets the base."]
     expect tab.count(css(".leg, .place, .totals, .route-line, .stop-mark")) == 0

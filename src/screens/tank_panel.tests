@@ -12,7 +12,7 @@ fn buttons(tab: BrowserTab) -> List<Text> { tab.texts(css(".actions button")) }
 
 test "a technician reports a fault, claims the repair, and confirms it" {
   play(() => {
-    tab = working_team().bo.open_tab("/")
+    tab = working_team(tanks: 37).bo.open_tab("/")
     tab.click("T55 (55), working")
     expect tab.is_visible("All six of its neighbors work, so its hexagon counts.")
     tab.click("Report down")
@@ -45,7 +45,7 @@ test "a technician reports a fault, claims the repair, and confirms it" {
 
 test "each person gets just the buttons that they can use" {
   play(() => {
-    team = working_team(down: [55])
+    team = working_team(tanks: 37, down: [55])
     take_claim(team.ana, [55])
     expect buttons(team.ana.open_tab("/?tank=55"))
       == ["Confirm repair", "Change day", "Release", "Edit fault"]
@@ -57,7 +57,7 @@ test "each person gets just the buttons that they can use" {
 
 test "a working tank says what its hexagon is waiting for" {
   play(() => {
-    tab = working_team(down: [55, 56]).observer.open_tab("/")
+    tab = working_team(tanks: 37, down: [55, 56]).observer.open_tab("/")
     tab.type("Find a tank", "65")
     tab.press_in("Find a tank", "enter")
     expect tab.texts(css(".own-hexagon")) == ["Its hexagon is waiting for T55 and T56."]
@@ -72,7 +72,7 @@ test "a working tank says what its hexagon is waiting for" {
 test "a new tank is reported working with one press" {
   play(() => {
     team = new_team()
-    lay_out(team, 0)
+    lay_out(team, tanks: 1)
     tab = team.ana.open_tab("/?tank=55")
     tab.click("Report working")
     expect tank(team.ana, 55).status is :working and buttons(tab) == ["Report down"]
@@ -81,7 +81,7 @@ test "a new tank is reported working with one press" {
 
 test "editing a fault starts from what was reported" {
   play(() => {
-    team = working_team()
+    team = working_team(tanks: 37)
     team.ana.send(Server.reports.down(as_seen(team.ana, [55]), :radio, "Bent mast"))
     tab = team.bo.open_tab("/?tank=55")
     tab.click("Edit fault")
@@ -91,7 +91,7 @@ test "editing a fault starts from what was reported" {
 
 test "of two technicians who both open the form, the second is told who holds the claim" {
   play(() => {
-    team = working_team(down: [55])
+    team = working_team(tanks: 37, down: [55])
     (ana, bo) = (team.ana.open_tab("/?tank=55"), team.bo.open_tab("/?tank=55"))
     ana.click("Claim this repair")
     bo.click("Claim this repair")
@@ -104,7 +104,7 @@ test "of two technicians who both open the form, the second is told who holds th
 
 test "the coordinator releases someone's claim, after being asked" {
   play(() => {
-    team = working_team(down: [55])
+    team = working_team(tanks: 37, down: [55])
     take_claim(team.ana, [55])
     (office, field) = (team.coordinator.open_tab("/?tank=55"), team.ana.open_tab("/?tank=55"))
     office.click("Release")
@@ -117,7 +117,7 @@ test "the coordinator releases someone's claim, after being asked" {
 
 test "a confirmation is stopped if a second fault was reported just before its form was opened" {
   play(() => {
-    team = working_team(down: [55])
+    team = working_team(tanks: 37, down: [55])
     take_claim(team.ana, [55])
     tab = team.ana.open_tab("/?tank=55")
     team.bo.send(Server.reports.down(as_seen(team.bo, [55]), :water_leak, "It leaks too"))
@@ -130,7 +130,7 @@ test "a confirmation is stopped if a second fault was reported just before its f
 
 test "a technician's own changes don't stop their next press" {
   play(() => {
-    team = working_team(down: [55])
+    team = working_team(tanks: 37, down: [55])
     tab = team.ana.open_tab("/?tank=55")
     for label in ["Claim this repair", "Claim", "Release", "Release claim", "Report working"] {
       tab.click(label)

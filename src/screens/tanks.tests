@@ -6,15 +6,14 @@ import ../main { play }
 import ../reports
 import ../tanks
 import ../team {
-  Team, as_seen, lay_out, new_team, report_down, report_working, small_team, take_claim, tank,
-  working_team,
+  Team, as_seen, lay_out, new_team, report_down, report_working, take_claim, tank, working_team,
 }
 
 with scenarios, test_tabs
 
 test "a row has its tank's status, fault, claim and site" {
   play(() => {
-    team = working_team(down: [46])
+    team = working_team(tanks: 37, down: [46])
     take_claim(team.ana, [46])
     tab = team.observer.open_tab("/tanks")
     tab.type(css("input[type=search]"), "T46")
@@ -26,7 +25,7 @@ test "a row has its tank's status, fault, claim and site" {
 test "a technician reports a whole new array working, and then two of its tanks down" {
   play(() => {
     team = new_team()
-    lay_out(team, 1)
+    lay_out(team, tanks: 7)
     tab = team.ana.open_tab("/tanks")
     tab.click(css("thead input[type=checkbox]"))
     tab.click("Report 7 working")
@@ -46,7 +45,7 @@ test "a technician reports a whole new array working, and then two of its tanks 
 
 test "reporting a selection working leaves out a tank that someone has claimed" {
   play(() => {
-    team = working_team(down: [25, 26, 27])
+    team = working_team(tanks: 37, down: [25, 26, 27])
     take_claim(team.bo, [26])
     tab = team.ana.open_tab("/tanks")
     for name in ["T25", "T26", "T27"] { tab.click("Select {name}") }
@@ -60,7 +59,7 @@ test "reporting a selection working leaves out a tank that someone has claimed" 
 test "a report is stopped if a colleague has just reported one of its tanks down" {
   play(() => {
     team = new_team()
-    lay_out(team, 1)
+    lay_out(team, tanks: 7)
     tab = team.ana.open_tab("/tanks")
     tab.click(css("thead input[type=checkbox]"))
     report_down(team.bo, [55])
@@ -71,7 +70,7 @@ test "a report is stopped if a colleague has just reported one of its tanks down
 
 test "a report of a fault is stopped if a colleague has reported one since the tank was ticked" {
   play(() => {
-    team = working_team()
+    team = working_team(tanks: 37)
     tab = team.ana.open_tab("/tanks")
     for name in ["T25", "T26"] { tab.click("Select {name}") }
     report_down(team.bo, [26])
@@ -84,7 +83,7 @@ test "a report of a fault is stopped if a colleague has reported one since the t
 
 test "the coordinator removes every tank, and not just those on the first page" {
   play(() => {
-    team = working_team()
+    team = working_team(tanks: 37)
     tab = team.coordinator.open_tab("/tanks")
     tab.click(css("thead input[type=checkbox]"))
     tab.click("Select all 37")
@@ -98,7 +97,7 @@ test "the coordinator removes every tank, and not just those on the first page" 
 
 // A single hexagon, in which 56 leaks.
 fn team_with_a_leak() -> Team {
-  team = small_team(down: [])
+  team = working_team(tanks: 7)
   team.ana.send(Server.reports.down(as_seen(team.ana, [56]), :water_leak, "Liner torn"))
   team
 }
@@ -133,7 +132,7 @@ test "a tower's failure leaves out a tank that's already down, and keeps its lea
 
 test "the form counts each tank that it leaves out, even if those share a fault" {
   play(() => {
-    tab = tick_all(small_team(down: [55, 56]).ana)
+    tab = tick_all(working_team(tanks: 7, down: [55, 56]).ana)
     tab.click("Report 7 down")
     expect warnings(tab)
       == ["2 tanks are left out, since they're already down. They keep their faults and notes."]
@@ -142,7 +141,7 @@ test "the form counts each tank that it leaves out, even if those share a fault"
 
 test "tanks with the same fault get a new diagnosis, but not once their faults differ" {
   play(() => {
-    team = small_team(down: [])
+    team = working_team(tanks: 7)
     team.ana.send(Server.reports.down(as_seen(team.ana, [55, 56]), :unknown, "Silent"))
     since = tank(team.ana, 55).since
     wait(5m)
@@ -239,7 +238,7 @@ test "nothing is asked about a claimed tank's fault, since it's left out" {
 test "an unreported tank is reported working whichever fault is over, and the form says so" {
   play(() => {
     team = new_team()
-    lay_out(team, 1)
+    lay_out(team, tanks: 7)
     report_down(team.ana, [55])
     team.ana.send(Server.reports.down(as_seen(team.ana, [56]), :unknown, ""))
     tab = tick_all(team.ana)

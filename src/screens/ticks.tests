@@ -13,7 +13,7 @@ with scenarios, test_tabs
 // The rest are unreported.
 fn team_with_radio_faults(numbers: [Int]) -> Team {
   team = new_team()
-  lay_out(team, 4)
+  lay_out(team, tanks: 61)
   if not numbers.is_empty() { report_fault(team.bo, numbers, :radio) }
   team
 }

@@ -7,7 +7,7 @@ import ../account
 import ../layout { NewTank }
 import ../logbook
 import ../main { play }
-import ../team { Team, release, report_down, report_working, small_team, take_claim, tank }
+import ../team { Team, release, report_down, report_working, take_claim, tank, working_team }
 
 with scenarios, test_tabs
 
@@ -24,7 +24,7 @@ type Rounds<T> = List<T> where 3 <= it.size <= 5
 data Scene { team: Team, tab: BrowserTab, untold: Set<Int> = Set() }
 
 fn Scene.open(address: Str) -> Scene {
-  team = small_team(down: numbers)
+  team = working_team(tanks: 7, down: numbers)
   Scene { tab: team.coordinator.open_tab(address), team }
 }
 

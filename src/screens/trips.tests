@@ -6,8 +6,7 @@ import ../layout { Placement }
 import ../main { play }
 import ../reports
 import ../team {
-  Team, as_seen, release, report_down, report_fault, report_working, small_team, take_claim, tank,
-  working_team,
+  Team, as_seen, release, report_down, report_fault, report_working, take_claim, tank, working_team,
 }
 
 with scenarios, test_tabs
@@ -16,7 +15,7 @@ fn outlook(tab: BrowserTab) -> Text { copy tab.texts(css(".outlook p"))[0] }
 
 test "a technician opens a pair from the ranking, and claims both" {
   play(() => {
-    team = working_team(down: [55, 56])
+    team = working_team(tanks: 37, down: [55, 56])
     tab = team.bo.open_tab("/")
     tab.click(css(".repairs strong", text: "T55 + T56"))
     expect outlook(tab)
@@ -36,7 +35,7 @@ test "a technician opens a pair from the ranking, and claims both" {
 // three are in the other 3.
 test "a trip grows by the map or by a suggestion, and counts each hexagon once" {
   play(() => {
-    tab = working_team(down: [55, 56, 65]).ana.open_tab("/?tank=55")
+    tab = working_team(tanks: 37, down: [55, 56, 65]).ana.open_tab("/?tank=55")
     tab.click("Plan a trip with others")
     expect outlook(tab) == "This trip would restore 2 hexagons."
     expect tab.texts(css(".additions .worth")) == ["3 more", "3 more"]
@@ -53,7 +52,7 @@ test "a trip grows by the map or by a suggestion, and counts each hexagon once" 
 
 test "only the free half of a pair is offered, and an observer is offered neither" {
   play(() => {
-    team = working_team(down: [55, 56])
+    team = working_team(tanks: 37, down: [55, 56])
     take_claim(team.ana, [55])
     expect team.observer.open_tab("/?trip=55-56").count(css(".side-panel button.primary")) == 0
     tab = team.bo.open_tab("/?trip=55-56")
@@ -65,7 +64,7 @@ test "only the free half of a pair is offered, and an observer is offered neithe
 
 test "if half of a pair is taken while the form is open, neither is claimed" {
   play(() => {
-    team = working_team(down: [55, 56])
+    team = working_team(tanks: 37, down: [55, 56])
     tab = team.bo.open_tab("/?trip=55-56")
     tab.click("Claim both")
     take_claim(team.ana, [56])
@@ -99,7 +98,7 @@ test "a trip isn't claimed if a tank changes while the form is open, until it's 
   (change, is_drawn, reopens) =
     (each(Change.moved, :new_fault), each(true, false), each(true, false))
   play(() => {
-    team = small_team(down: [55, 56])
+    team = working_team(tanks: 7, down: [55, 56])
     tab = team.ana.open_tab("/?trip=55-56")
     tab.click("Claim both")
     if is_drawn {
@@ -147,7 +146,7 @@ test "a claim is refused once for a new fault, whatever else has happened since 
   )
 
   play(() => {
-    team = working_team(down: [54, 55, 56])
+    team = working_team(tanks: 37, down: [54, 55, 56])
     tab = team.ana.open_tab(address)
     if extra is :holds_it_meanwhile { take_claim(team.bo, [55]) }
     if extra is :repairs_it_first { report_working(team.bo, [55]) }
@@ -172,7 +171,7 @@ test "a claim is refused once for a new fault, whatever else has happened since 
 test "a tank that's taken off a trip and put back is still watched from when it was first on it" {
   goes_back = each(true, false)
   play(() => {
-    team = small_team(down: [55, 56])
+    team = working_team(tanks: 7, down: [55, 56])
     tab = team.ana.open_tab("/?trip=55-56")
     tab.click("Take out T55")
     report_fault(team.bo, [55], :water_leak)
@@ -197,7 +196,7 @@ test "a change from before a trip or a panel offered a tank doesn't stop its cla
   )
 
   play(() => {
-    team = small_team(down: down)
+    team = working_team(tanks: 7, down: down)
     tab = team.ana.open_tab(address)
     report_fault(team.bo, [55], :water_leak)
     wait(5s)
@@ -208,7 +207,7 @@ test "a change from before a trip or a panel offered a tank doesn't stop its cla
 
 test "a change to a tank that isn't on the trip doesn't stop its claim" {
   play(() => {
-    team = small_team(down: [55, 56])
+    team = working_team(tanks: 7, down: [55, 56])
     tab = team.ana.open_tab("/?trip=55-56")
     tab.click("Claim both")
     report_down(team.bo, [54])
@@ -220,7 +219,7 @@ test "a change to a tank that isn't on the trip doesn't stop its claim" {
 
 test "if half of a pair is repaired while the form is open, the other isn't claimed" {
   play(() => {
-    team = small_team(down: [55, 56])
+    team = working_team(tanks: 7, down: [55, 56])
     tab = team.ana.open_tab("/?trip=55-56")
     tab.click("Claim both")
     report_working(team.bo, [56])
@@ -239,7 +238,7 @@ test "a claim isn't stopped by the technician's own changes to the trip or the f
   )
 
   play(() => {
-    team = working_team(down: [54, 55, 56])
+    team = working_team(tanks: 37, down: [54, 55, 56])
     tab = team.ana.open_tab(address)
     for label in presses { tab.click(label) }
     expect holders(team)[0] == "ana"
@@ -248,7 +247,7 @@ test "a claim isn't stopped by the technician's own changes to the trip or the f
 
 test "an address with repeats, working tanks or nonsense in it adds nothing" {
   play(() => {
-    tab = working_team(down: [55]).ana.open_tab("/?trip=55-55-56-x-7")
+    tab = working_team(tanks: 37, down: [55]).ana.open_tab("/?trip=55-55-56-x-7")
     expect tab.texts(css(".stops a")) == ["T55"]
       and outlook(tab) == "This trip would restore 7 hexagons."
   })
@@ -256,7 +255,7 @@ test "an address with repeats, working tanks or nonsense in it adds nothing" {
 
 test "a tank lists the pairs that it's in" {
   play(() => {
-    tab = working_team(down: [54, 55, 56, 28]).ana.open_tab("/?tank=55")
+    tab = working_team(tanks: 37, down: [54, 55, 56, 28]).ana.open_tab("/?tank=55")
     expect tab.texts(css(".pairs a")) == ["With T54", "With T56"]
     expect tab.texts(css(".pairs .worth")) == ["6 hexagons", "6 hexagons"]
     tab.click("With T56")
@@ -266,7 +265,7 @@ test "a tank lists the pairs that it's in" {
 
 test "the suggestions are the unclaimed repairs that add most, best first" {
   play(() => {
-    team = working_team(down: [28, 55, 56, 82])
+    team = working_team(tanks: 37, down: [28, 55, 56, 82])
     take_claim(team.bo, [82])
     tab = team.ana.open_tab("/?trip=55")
     expect tab.texts(css(".additions .worth")) == ["7 more", "1 more"]
@@ -276,7 +275,7 @@ test "the suggestions are the unclaimed repairs that add most, best first" {
 
 test "each stop has its own gain" {
   play(() => {
-    tab = working_team(down: [55, 56, 58]).ana.open_tab("/?trip=55-56")
+    tab = working_team(tanks: 37, down: [55, 56, 58]).ana.open_tab("/?trip=55-56")
     expect tab.texts(css(".stops .worth")) == ["3 alone", "2 alone"]
   })
 }

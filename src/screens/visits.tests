@@ -6,9 +6,7 @@ import ../account { mailed_code, signed_in }
 import ../main { play }
 import ../people
 import ../reset
-import ../team {
-  confirm, march, set_base, small_team, take_claim, tank, team_with_base, working_team,
-}
+import ../team { confirm, march, set_base, take_claim, tank, team_with_base, working_team }
 import ../visits
 import ./routes { expect_route, expect_trip }
 
@@ -16,7 +14,7 @@ with scenarios, test_tabs
 
 test "a technician sees their own visits apart from the team's, soonest first" {
   play(() => {
-    team = working_team(down: [55, 56, 28, 82, 58])
+    team = working_team(tanks: 37, down: [55, 56, 28, 82, 58])
     take_claim(team.ana, [55], march(9))
     take_claim(team.ana, [56], march(2))
     take_claim(team.bo, [82], march(1))
@@ -38,7 +36,7 @@ test "a technician sees their own visits apart from the team's, soonest first" {
 
 test "a technician moves a visit, but not into the past, and then confirms it" {
   play(() => {
-    team = working_team(down: [55])
+    team = working_team(tanks: 37, down: [55])
     take_claim(team.ana, [55])
     tab = team.ana.open_tab("/visits")
     tab.click("Change day")
@@ -144,7 +142,7 @@ test "two people who share a name and a day each have their own route" {
 
 test "a claim that's moved to another day while a coordinator is releasing it isn't released" {
   play(() => {
-    team = small_team(down: [55])
+    team = working_team(tanks: 7, down: [55])
     take_claim(team.ana, [55])
     tab = team.coordinator.open_tab("/visits")
     tab.click("Release")
