@@ -8,9 +8,11 @@ import ./main { play }
 import ./people { invited }
 import ./planner
 import ./reports
-import ./team { as_seen, march, report_down, report_working, setting_base, take_claim }
+import ./team {
+  as_seen, confirm, march, release, report_fault, report_working, reschedule, setting_base,
+  take_claim,
+}
 import ./tanks
-import ./visits
 
 // This fails if a user can see or change what's another's, or use what's only for
 // coordinators. It finds each export by itself. What the whole team shares is listed here.
@@ -86,12 +88,12 @@ fn work_on_a_tank(coordinator: TestClient, technician: TestClient) {
   number = coordinator.send(Server.tanks.list()).size + 1
   coordinator.send(Server.layout.add(NewTank { number, name: "Alba", column: number, row: 0 }))
   report_working(technician, [number])
-  report_down(technician, [number])
+  report_fault(technician, [number], :battery)
   technician.send(Server.reports.faults_over(as_seen(technician, [number]), [:battery]))
-  report_down(technician, [number])
+  report_fault(technician, [number], :battery)
   take_claim(technician, [number])
-  technician.send(Server.visits.reschedule(Seen.of(team.tank(technician, number)), march(3)))
-  technician.send(Server.visits.release(Seen.of(team.tank(technician, number))))
+  reschedule(technician, number, march(3))
+  release(technician, number)
   take_claim(technician, [number])
-  technician.send(Server.visits.confirm(Seen.of(team.tank(technician, number)), ""))
+  confirm(technician, number)
 }

@@ -4,10 +4,9 @@ import ./layout { NewTank }
 import ./main { play }
 import ./people { id_of }
 import ./team {
-  Team, as_seen, confirm, lay_out, new_team, report_down, report_working, take_claim, tank,
+  Team, confirm, lay_out, new_team, remove_tanks, report_fault, report_working, take_claim,
   working_team,
 }
-import ./visits
 
 with scenarios
 
@@ -38,7 +37,7 @@ test "a claimed repair adds nothing, to the count or to its neighbor's gain, unt
     expect count(team.bo) == 9 and gains(team.bo) == [10, 3, 3]
     expect team.bo.send(Server.board.overview()).claimed_gain == 3
 
-    team.ana.send(Server.visits.confirm(Seen.of(tank(team.ana, 55)), ""))
+    confirm(team.ana, 55)
     expect count(team.bo) == 12 and gains(team.bo) == [7]
   })
 }
@@ -51,8 +50,8 @@ test "two claims on a pair are worth what the pair is, and an unclaimed neighbor
     promised = team.bo.send(Server.board.overview()).claimed_gain
     expect promised == 6 and count(team.bo) == 6
 
-    team.ana.send(Server.visits.confirm(Seen.of(tank(team.ana, 55)), ""))
-    team.bo.send(Server.visits.confirm(Seen.of(tank(team.bo, 56)), ""))
+    confirm(team.ana, 55)
+    confirm(team.bo, 56)
     expect count(team.bo) == 12
   })
 }
@@ -74,7 +73,7 @@ test "a person's last repair is the latest that they confirmed, whatever has hap
     for number in [55, 54] { confirm(team.ana, number) }
     confirm(team.bo, 56)
     report_working(team.ana, [45])
-    report_down(team.bo, [54])
+    report_fault(team.bo, [54], :battery)
     expect last_repair(team, "ana") == 54 and last_repair(team, "bo") == 56
   })
 }
@@ -98,7 +97,7 @@ test "there's no last repair once its tank is removed, even if another is given 
     team = working_team(tanks: 7, down: [54, 55])
     take_claim(team.ana, [54, 55])
     for number in [54, 55] { confirm(team.ana, number) }
-    team.coordinator.send(Server.layout.remove(as_seen(team.coordinator, [55])))
+    remove_tanks(team.coordinator, [55])
     expect last_repair(team, "ana") is none
     team.coordinator.send(Server.layout.add(NewTank { number: 55, name: "New", column: 9, row: 9 }))
     expect last_repair(team, "ana") is none

@@ -7,8 +7,7 @@ import ./logbook
 import ./main { play }
 import ./reports
 import ./tanks { Tank }
-import ./team { Team, as_seen, new_team, report_working, take_claim }
-import ./visits
+import ./team { Team, as_seen, new_team, release, report_fault, report_working, take_claim }
 
 with scenarios
 
@@ -26,7 +25,7 @@ fn mixes(size: Int) -> List<List<Start>> {
 // Lays out the array afresh. Tanks 1, 2 and 3 get the starts. Tank 4 leaks, and is never chosen.
 fn start_over(team: Team, starts: [Start]) {
   for tank in team.bo.send(Server.tanks.list()) {
-    if tank.status is :claimed { team.bo.send(Server.visits.release(Seen.of(tank))) }
+    if tank.status is :claimed { release(team.bo, tank.number) }
   }
 
   earlier = team.coordinator.send(Server.tanks.list())
@@ -36,12 +35,12 @@ fn start_over(team: Team, starts: [Start]) {
 
   list = "number,name,column,row\n1,A,1,0\n2,B,2,0\n3,C,3,0\n4,D,4,0"
   _ = team.coordinator.send(Server.layout.add_list(list))
-  team.bo.send(Server.reports.down(as_seen(team.bo, [4]), :water_leak, "Not chosen"))
+  report_fault(team.bo, [4], :water_leak, "Not chosen")
   for i, start in starts {
     number = i + 1
     if start is :working { report_working(team.bo, [number]) }
     if start is :down(fault) | :claimed(fault) {
-      team.bo.send(Server.reports.down(as_seen(team.bo, [number]), fault, "About {number}"))
+      report_fault(team.bo, [number], fault, "About {number}")
     }
 
     if start is :claimed(_) { take_claim(team.bo, [number]) }

@@ -1,7 +1,7 @@
 import server/scenarios
 import ../share/hexagons { at }
 import ./main { play }
-import ./team { as_seen, lay_out, new_team, refusal, tank }
+import ./team { as_seen, lay_out, new_team, refusal, remove_tanks, tank }
 
 with scenarios
 
@@ -15,7 +15,7 @@ test "the coordinator adds, moves, renames and removes a tank" {
     _ = coordinator.send(Server.layout.update(55, Edit.of(middle, moved)))
     expect tank(coordinator, 55).name == "Alba" and tank(coordinator, 55).site == at(2, -1)
 
-    coordinator.send(Server.layout.remove(as_seen(coordinator, [55])))
+    remove_tanks(coordinator, [55])
     expect coordinator.send(Server.tanks.list()).is_empty()
   })
 }

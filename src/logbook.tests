@@ -1,10 +1,10 @@
 import calls { Seen }
 import server/scenarios { wait }
 import ./account { signed_in }
-import ./layout
 import ./main { play }
-import ./team { as_seen, march, report_down, report_working, take_claim, tank, working_team }
-import ./visits
+import ./team {
+  confirm, march, release, remove_tanks, report_fault, report_working, take_claim, working_team,
+}
 
 with scenarios
 
@@ -12,11 +12,11 @@ test "a tank's history says who did what, and what it did to the count" {
   play(() => {
     team = working_team(tanks: 37, down: [55])
     take_claim(team.ana, [55])
-    team.coordinator.send(Server.visits.release(Seen.of(tank(team.coordinator, 55))))
+    release(team.coordinator, 55)
     take_claim(team.bo, [55], march(4))
-    team.bo.send(Server.visits.confirm(Seen.of(tank(team.bo, 55)), "New battery"))
-    report_down(team.ana, [56])
-    team.coordinator.send(Server.layout.remove(as_seen(team.coordinator, [55])))
+    confirm(team.bo, 55, "New battery")
+    report_fault(team.ana, [56], :battery)
+    remove_tanks(team.coordinator, [55])
 
     history = team.observer.send(Server.logbook.of_tank(55)).reversed()
     expect history.map(entry => entry.event) == [
@@ -45,7 +45,7 @@ test "the trend has each day's last count, and carries it over quiet days" {
   play(() => {
     team = working_team(tanks: 37, down: [55])
     wait(17h)  // It's still March 1 in Argentina.
-    report_down(team.ana, [56])
+    report_fault(team.ana, [56], :battery)
     wait(48h)
     report_working(team.ana, [55, 56])
     wait(24h)

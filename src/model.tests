@@ -16,7 +16,7 @@ import ./ranking
 import ./reports
 import ./roles { Role }
 import ./tanks { Tank }
-import ./team { march, take_claim, working_team }
+import ./team { march, reschedule, take_claim, working_team }
 import ./visits
 
 type Person = admin | ana | bo

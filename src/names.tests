@@ -7,7 +7,7 @@ import ./logbook
 import ./main { play }
 import ./people { Person, id_of, invited }
 import ./reports
-import ./team { as_seen, march, new_team, refusal, report_down, take_claim, tank, working_team }
+import ./team { as_seen, march, new_team, refusal, report_fault, take_claim, tank, working_team }
 import ./visits
 
 with scenarios
@@ -104,7 +104,7 @@ test "every entry keeps the name that its author had then" (steps: Steps) {
     for step in steps {
       match step {
         :report(who) => {
-          report_down(clients[Int(who)], [55])
+          report_fault(clients[Int(who)], [55], :battery)
           authors.insert(0, names[Int(who)])
         }
         :rename(who, name) => {
@@ -134,9 +134,9 @@ test "someone who takes another's name doesn't make their earlier entries look l
   play(() => {
     team = working_team(tanks: 7, down: [55])
     for name in ["Anita", "bo"] { team.ana.send(Server.account.rename(name)) }
-    report_down(team.ana, [55])
+    report_fault(team.ana, [55], :battery)
     team.ana.send(Server.account.rename("Ana Ruiz"))
-    report_down(team.ana, [55])
+    report_fault(team.ana, [55], :battery)
 
     history = team.bo.send(Server.logbook.of_tank(55))
     expect history.map(entry => entry.author) == ["Ana Ruiz", "bo", "ana", "ana", "Coordinator"]

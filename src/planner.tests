@@ -4,8 +4,7 @@ import ./board
 import ./layout { NewTank }
 import ./logbook
 import ./main { play }
-import ./reports
-import ./team { as_seen, refusal, report_down, take_claim, team_with_base, working_team }
+import ./team { refusal, remove_tanks, report_fault, take_claim, team_with_base, working_team }
 
 with scenarios
 
@@ -21,7 +20,7 @@ fn stops_for(
 test "an outing has no tank that's claimed, even by the person asking, or has an unticked fault" {
   play(() => {
     team = team_with_base(down: [27, 63, 65, 73])
-    team.bo.send(Server.reports.down(as_seen(team.bo, [27]), :water_leak, ""))
+    report_fault(team.bo, [27], :water_leak)
     take_claim(team.bo, [73])
     for person in [team.ana, team.bo, team.observer] {
       expect stops_for(person, 5) == [27, 63, 65]
@@ -34,7 +33,7 @@ test "an outing has no tank that's claimed, even by the person asking, or has an
 test "a tank that nobody has reported on is no stop" {
   play(() => {
     team = team_with_base(down: [])
-    team.coordinator.send(Server.layout.remove(as_seen(team.coordinator, [55])))
+    remove_tanks(team.coordinator, [55])
     team.coordinator.send(Server.layout.add(NewTank { number: 55, name: "New", column: 0, row: 0 }))
     expect stops_for(team.ana, 5) == []
   })
@@ -47,7 +46,7 @@ test "of equal gains, fewer steps win, then the longest outage, then the lowest 
   play(() => {
     team = team_with_base(down: first)
     wait(1m)
-    if not later.is_empty() { report_down(team.bo, later) }
+    if not later.is_empty() { report_fault(team.bo, later, :battery) }
     expect stops_for(team.ana, 1) == [winner]
   })
 }

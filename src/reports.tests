@@ -1,7 +1,8 @@
 import server/scenarios { wait }
 import ./main { play }
-import ./team { as_seen, lay_out, new_team, refusal, report_down, report_working, tank }
-import ./layout
+import ./team {
+  as_seen, lay_out, new_team, refusal, remove_tanks, report_fault, report_working, tank,
+}
 
 with scenarios
 
@@ -10,7 +11,7 @@ test "a new tank is unreported until a technician says that it's working or down
     team = new_team()
     lay_out(team, tanks: 7)
     report_working(team.ana, [55, 56])
-    team.bo.send(Server.reports.down(as_seen(team.bo, [56, 65]), :radio, "No signal"))
+    report_fault(team.bo, [56, 65], :radio, "No signal")
 
     statuses = [54, 55, 56, 65].map(number => tank(team.observer, number).status)
     expect statuses == [:unreported, :working, :down, :down]
@@ -22,10 +23,10 @@ test "a second report corrects the fault, and keeps the time that the tank went 
   play(() => {
     team = new_team()
     lay_out(team, tanks: 1)
-    report_down(team.ana, [55])
+    report_fault(team.ana, [55], :battery)
     since = tank(team.ana, 55).since
     wait(5m)
-    team.bo.send(Server.reports.down(as_seen(team.bo, [55]), :water_leak, "Wet ground"))
+    report_fault(team.bo, [55], :water_leak, "Wet ground")
     expect tank(team.ana, 55).fault == :water_leak and tank(team.ana, 55).since == since
   })
 }
@@ -35,7 +36,7 @@ test "a report from a screen that's behind changes none of its tanks" {
     team = new_team()
     lay_out(team, tanks: 7)
     behind = as_seen(team.ana, [55, 56])
-    report_down(team.bo, [56])
+    report_fault(team.bo, [56], :battery)
     expect team.ana.send(Server.reports.working(behind)) fails e and e.code == "changed_elsewhere"
     expect tank(team.ana, 55).status is :unreported and tank(team.ana, 56).status is :down
   })
@@ -57,7 +58,7 @@ test "each refusal of a report says why" {
       == "Observers can look, but only technicians change a tank."
 
     gone = as_seen(team.ana, [56])
-    team.coordinator.send(Server.layout.remove(as_seen(team.coordinator, [56])))
+    remove_tanks(team.coordinator, [56])
     expect refusal(team.ana, Server.reports.working(gone)) == "There's no tank 56 in the array."
   })
 }

@@ -1,5 +1,6 @@
 // The people and the arrays that scenes start with, and the steps that they take.
 import calls { CallError, Edit, ExportCall, Seen }
+import test_tabs { BrowserTab }
 import time
 import server/scenarios { TestClient }
 import ../share/hexagons { patch }
@@ -49,7 +50,7 @@ pub fn working_team(tanks: Int, down: [Int] = []) -> Team {
   team = new_team()
   lay_out(team, tanks)
   report_working(team.ana, team.ana.send(Server.tanks.list()).map(it => Int(it.number)))
-  if not down.is_empty() { report_down(team.ana, down) }
+  if not down.is_empty() { report_fault(team.ana, down, :battery) }
   team
 }
 
@@ -74,10 +75,6 @@ pub fn report_working(person: TestClient, numbers: [Int]) {
   person.send(Server.reports.working(as_seen(person, numbers)))
 }
 
-pub fn report_down(person: TestClient, numbers: [Int]) {
-  person.send(Server.reports.down(as_seen(person, numbers), :battery, ""))
-}
-
 pub fn report_fault(person: TestClient, numbers: [Int], fault: Fault, note: Note = "") {
   person.send(Server.reports.down(as_seen(person, numbers), fault, note))
 }
@@ -94,12 +91,20 @@ pub fn take_claim(person: TestClient, numbers: [Int], day: time.Date = march(2))
   person.send(claiming(person, numbers, day))
 }
 
-pub fn confirm(person: TestClient, number: Int) {
-  person.send(Server.visits.confirm(Seen.of(tank(person, number)), ""))
+pub fn reschedule(person: TestClient, number: Int, day: time.Date) {
+  person.send(Server.visits.reschedule(Seen.of(tank(person, number)), day))
+}
+
+pub fn confirm(person: TestClient, number: Int, note: Note = "") {
+  person.send(Server.visits.confirm(Seen.of(tank(person, number)), note))
 }
 
 pub fn release(person: TestClient, number: Int) {
   person.send(Server.visits.release(Seen.of(tank(person, number))))
+}
+
+pub fn remove_tanks(person: TestClient, numbers: [Int]) {
+  person.send(Server.layout.remove(as_seen(person, numbers)))
 }
 
 // A move of the base from where this person would be shown it now.
@@ -117,4 +122,9 @@ pub fn set_base(team: Team, column: Int, row: Int) {
 pub fn refusal<T: Owned>(person: TestClient, call: ExportCall<T>) -> Text {
   _ = person.send(call) catch CallError(error) { return error.message }
   ""
+}
+
+// Clicks each of these in turn.
+pub fn press(tab: BrowserTab, labels: [Text]) {
+  for label in labels { tab.click(label) }
 }

@@ -9,7 +9,7 @@ import ./logbook
 import ./main { play }
 import ./people { id_of, invited }
 import ./reports
-import ./team { as_seen, claiming, report_down, take_claim, tank, working_team }
+import ./team { as_seen, claiming, report_fault, take_claim, tank, working_team }
 import ./visits
 
 with scenarios
@@ -145,7 +145,7 @@ test "a report that's slow to arrive doesn't undo a newer one" with test_tabs {
     tab = team.ana.open_tab("/?tank=55")
     tab.set_network(:late_request(5s))
     tab.click("Report working")
-    team.bo.send(Server.reports.down(as_seen(team.bo, [55]), :water_leak, "Still leaking"))
+    report_fault(team.bo, [55], :water_leak, "Still leaking")
     wait(30s)
     expect tank(team.bo, 55).status is :down and tab.has_text(css("body"), "changed since")
   })
@@ -157,7 +157,7 @@ test "a slow report doesn't undo a newer one that only says the tank is still do
     tab = team.ana.open_tab("/?tank=55")
     tab.set_network(:late_request(5s))
     tab.click("Report working")
-    report_down(team.bo, [55])
+    report_fault(team.bo, [55], :battery)
     wait(30s)
     expect tank(team.bo, 55).status is :down and tab.has_text(css("body"), "changed since")
   })

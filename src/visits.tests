@@ -3,8 +3,8 @@ import ./layout { Placement }
 import ./main { play }
 import ./people { id_of }
 import ./team {
-  Team, as_seen, claiming, lay_out, march, new_team, refusal, report_down, report_working,
-  take_claim, tank,
+  Team, as_seen, claiming, lay_out, march, new_team, refusal, remove_tanks, report_fault,
+  report_working, take_claim, tank,
 }
 import ./reports
 
@@ -15,7 +15,7 @@ fn team_with_a_claim() -> Team {
   team = new_team()
   lay_out(team, tanks: 7)
   report_working(team.ana, [54])
-  report_down(team.ana, [55, 56])
+  report_fault(team.ana, [55, 56], :battery)
   take_claim(team.ana, [55])
   team
 }
@@ -43,7 +43,7 @@ test "a pair isn't claimed at all if one of its tanks can't be" {
     expect refusal(team.bo, claiming(team.bo, [56, 54]))
       == "T54 (54) isn't reported down, so there's no repair to claim."
     with_one_gone = claiming(team.bo, [56, 65])
-    team.coordinator.send(Server.layout.remove(as_seen(team.coordinator, [65])))
+    remove_tanks(team.coordinator, [65])
     expect refusal(team.bo, with_one_gone) == "There's no tank 65 in the array."
     expect tank(team.bo, 56).status is :down
   })
@@ -52,9 +52,9 @@ test "a pair isn't claimed at all if one of its tanks can't be" {
 test "a late claim names whoever has taken one of its tanks, even if another has changed too" {
   play(() => {
     team = team_with_a_claim()
-    report_down(team.ana, [54])
+    report_fault(team.ana, [54], :battery)
     late = claiming(team.bo, [54, 56])
-    report_down(team.ana, [54])
+    report_fault(team.ana, [54], :battery)
     expect team.bo.send(late) fails e and e.code == "changed_elsewhere"
     take_claim(team.ana, [56])
     expect refusal(team.bo, late) == "ana holds the claim on T56 (56)."
@@ -101,7 +101,7 @@ fn attempt(person: TestClient, number: Int, action: Action) -> Text {
 test "a second report of the fault leaves the claim alone" {
   play(() => {
     team = team_with_a_claim()
-    report_down(team.bo, [55])
+    report_fault(team.bo, [55], :battery)
     expect tank(team.bo, 55).visit?.holder == "ana"
   })
 }

@@ -5,7 +5,7 @@ import ../../share/grid { Site }
 import ../../share/hexagons { at }
 import ../board
 import ../main { play }
-import ../team { new_team, set_base, working_team }
+import ../team { new_team, press, set_base, working_team }
 
 with scenarios, test_tabs
 
@@ -39,9 +39,7 @@ test "the base is set or moved by picking a free site or a tank, and everyone's 
     team = working_team(tanks: 7, down: [56])
     if is_set { set_base(team, 0, -2) }
     tab = team.coordinator.open_tab("/layout")
-    for label in [if is_set { "Move the base" } else { "Set the base" }, target, "Save base"] {
-      tab.click(label)
-    }
+    press(tab, [if is_set { "Move the base" } else { "Set the base" }, target, "Save base"])
 
     expect base(team.ana) == site and tab.count(css(".tank")) == 7
     watching = team.observer.open_tab("/")

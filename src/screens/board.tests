@@ -5,7 +5,7 @@ import server/scenarios { becomes_true, wait }
 import ../layout { NewTank }
 import ../main { play }
 import ../tanks
-import ../team { lay_out, march, new_team, report_down, report_working, take_claim, working_team }
+import ../team { lay_out, march, new_team, report_fault, report_working, take_claim, working_team }
 
 with scenarios, test_tabs
 
@@ -35,7 +35,7 @@ test "an open board follows what others report" {
     team = working_team(tanks: 37)
     tab = team.observer.open_tab("/")
     expect tab.texts(css(".figures dd")) == ["19 of 19", "37 of 37", "0", "0"]
-    report_down(team.ana, [55])
+    report_fault(team.ana, [55], :battery)
     expect becomes_true(15s, () => tab.texts(css(".figures dd"))[0] == "12 of 19")
   })
 }
@@ -65,7 +65,7 @@ test "a pair whose tanks restore nothing apart is marked" {
     team = new_team()
     lay_out(team, tanks: 7)
     report_working(team.ana, [45, 46, 54, 64, 65])
-    report_down(team.ana, [55, 56])
+    report_fault(team.ana, [55, 56], :battery)
     tab = team.ana.open_tab("/")
     expect tab.texts(css(".repairs .gain")) == ["+1", "0", "0"]
     expect tab.texts(css(".repairs .badge")) == ["Only helps together"]
@@ -98,7 +98,8 @@ test "a claim whose day has passed is marked as overdue" {
 test "a long ranking is shown 25 repairs at a time" {
   play(() => {
     team = working_team(tanks: 37)
-    report_down(team.ana, team.ana.send(Server.tanks.list()).map(tank => Int(tank.number)))
+    numbers = team.ana.send(Server.tanks.list()).map(tank => Int(tank.number))
+    report_fault(team.ana, numbers, :battery)
     tab = team.ana.open_tab("/")
     expect tab.count(css(".repairs li")) == 25
     tab.click("Show more (12 left)")
@@ -158,7 +159,7 @@ test "of equal gains, the tank that has been down longer comes first" {
   play(() => {
     team = working_team(tanks: 37, down: [82])
     wait(1h)
-    report_down(team.ana, [28])
+    report_fault(team.ana, [28], :battery)
     expect team.ana.open_tab("/").texts(css(".repairs strong")) == ["T82", "T28"]
   })
 }
@@ -168,7 +169,7 @@ test "unreported tanks are counted as neither working nor down" {
     team = new_team()
     lay_out(team, tanks: 7)
     report_working(team.ana, [45, 46, 54, 55])
-    report_down(team.ana, [56])
+    report_fault(team.ana, [56], :battery)
     expect team.ana.open_tab("/").texts(css(".figures dd"))
       == ["0 of 1", "4 of 7", "1 and 2 unreported", "0"]
   })

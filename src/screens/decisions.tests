@@ -9,7 +9,9 @@ import ../layout
 import ../logbook
 import ../main { play }
 import ../reports
-import ../team { as_seen, report_down, report_working, take_claim, tank, working_team }
+import ../team {
+  press, release, remove_tanks, report_fault, report_working, take_claim, tank, working_team,
+}
 import ../visits
 
 with scenarios, test_tabs
@@ -76,15 +78,15 @@ test "a change that the screen has drawn stops a decision once, whenever it came
   changed_before = each(0..decision.presses.size)
   play(() => {
     team = working_team(tanks: 7, down: [55])
-    team.bo.send(Server.reports.down(as_seen(team.bo, [56]), :water_leak, ""))
+    report_fault(team.bo, [56], :water_leak)
     if decision.is_claimed { take_claim(team.coordinator, [55]) }
     tab = team.coordinator.open_tab(decision.address)
-    for label in decision.chooses { tab.click(label) }
+    press(tab, decision.chooses)
 
     entries = entry_count(team.bo)
     for at, label in decision.presses {
       if at == changed_before {
-        report_down(team.bo, [55])
+        report_fault(team.bo, [55], :battery)
         wait(5s)
       }
 
@@ -95,7 +97,7 @@ test "a change that the screen has drawn stops a decision once, whenever it came
 
     // A form stays open, but a question has to be asked again.
     from = if tab.count(css("dialog form")) > 0 { decision.presses.size - 1 } else { 0 }
-    for label in decision.presses[from..] { tab.click(label) }
+    press(tab, decision.presses[from..])
     expect entry_count(team.bo) == entries + 2
   })
 }
@@ -109,7 +111,7 @@ test "a holder's new name stops no decision, whenever it came" {
     team = working_team(tanks: 7, down: [55])
     take_claim(team.coordinator, [55])
     tab = team.coordinator.open_tab(decision.address)
-    for label in decision.chooses { tab.click(label) }
+    press(tab, decision.chooses)
 
     entries = entry_count(team.bo)
     for at, label in decision.presses {
@@ -134,7 +136,7 @@ test "removing a claimed tank is refused for its claim, and not for its holder's
     tab.click("Select T55")
     team.ana.send(Server.account.rename("Anita"))
     wait(5s)
-    for label in ["Remove T55", "Remove"] { tab.click(label) }
+    press(tab, ["Remove T55", "Remove"])
     expect tab.has_text(css("body"), "Anita has claimed T55.")
   })
 }
@@ -143,11 +145,9 @@ test "a fault that was reported before someone claimed it doesn't stop their con
   play(() => {
     team = working_team(tanks: 7)
     tab = team.ana.open_tab("/?tank=55")
-    report_down(team.bo, [55])
+    report_fault(team.bo, [55], :battery)
     wait(5s)
-    for label in ["Claim this repair", "Claim", "Confirm repair", "Yes, it's working"] {
-      tab.click(label)
-    }
+    press(tab, ["Claim this repair", "Claim", "Confirm repair", "Yes, it's working"])
 
     expect tank(team.bo, 55).status is :working
   })
@@ -157,7 +157,7 @@ test "a tank that goes down while its panel is open is reported working with one
   play(() => {
     team = working_team(tanks: 7)
     tab = team.ana.open_tab("/?tank=55")
-    report_down(team.bo, [55])
+    report_fault(team.bo, [55], :battery)
     wait(5s)
     tab.click("Report working")
     expect tank(team.bo, 55).status is :working
@@ -170,7 +170,7 @@ test "a panel's report is stopped by a change, even if its button went away and 
     tab = team.ana.open_tab("/?tank=55")
     report_working(team.bo, [55])
     wait(5s)
-    report_down(team.bo, [55])
+    report_fault(team.bo, [55], :battery)
     wait(5s)
     tab.click("Report working")
     expect tank(team.bo, 55).status is :down and tab.has_text(css("body"), "T55 (55) has changed")
@@ -181,9 +181,9 @@ test "a note on ticked tanks stays in its form if one of them is removed meanwhi
   play(() => {
     team = working_team(tanks: 7)
     tab = team.ana.open_tab("/tanks")
-    for label in ["Select T55", "Select T56", "Report 2 down"] { tab.click(label) }
+    press(tab, ["Select T55", "Select T56", "Report 2 down"])
     tab.type("Note for whoever goes", "Hail")
-    team.coordinator.send(Server.layout.remove(as_seen(team.coordinator, [56])))
+    remove_tanks(team.coordinator, [56])
     wait(5s)
     expect tab.value("Note for whoever goes") == "Hail" and tab.is_visible("Report 1 down")
     tab.click("Save report")
@@ -200,7 +200,7 @@ test "what was typed about a repair can still be read if its claim is released m
     tab = team.ana.open_tab(each("/?tank=55", "/visits"))
     tab.click("Confirm repair")
     tab.type("What you did", "New battery")
-    team.coordinator.send(Server.visits.release(Seen.of(tank(team.coordinator, 55))))
+    release(team.coordinator, 55)
     wait(5s)
     expect tab.has_text(css("body"), "New battery")
   })

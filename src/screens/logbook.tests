@@ -8,7 +8,7 @@ import ../logbook
 import ../main { play }
 import ../people { id_of }
 import ../tanks
-import ../team { as_seen, new_team, report_down, report_working, take_claim, working_team }
+import ../team { new_team, remove_tanks, report_fault, report_working, take_claim, working_team }
 
 with scenarios, test_tabs
 
@@ -34,7 +34,7 @@ test "each day's bar is as high as its count" {
     wait(48h)
     report_working(team.ana, [55])
     wait(24h)
-    report_down(team.ana, [55, 56])
+    report_fault(team.ana, [55, 56], :battery)
 
     tab = team.observer.open_tab("/logbook")
     bars = [1, 2, 3, 4].map(day => ".trend li:nth-child({day})")
@@ -56,7 +56,7 @@ test "a real tank doesn't inherit the past of the sample tank that had its numbe
   play(() => {
     team = new_team()
     team.coordinator.send(Server.layout.load_sample())
-    report_down(team.ana, [101])
+    report_fault(team.ana, [101], :battery)
     team.coordinator.send(Server.layout.remove(Seen.of(team.coordinator.send(Server.tanks.list()))))
     _ = team.coordinator.send(Server.layout.add_list("number,name,column,row\n101,Alba,0,0"))
 
@@ -78,7 +78,7 @@ fn listed(tab: BrowserTab) -> List<Text> {
 test "a removal of five tanks can be opened, and none leads to a tank that has its number now" {
   play(() => {
     team = working_team(tanks: 7)
-    team.coordinator.send(Server.layout.remove(as_seen(team.coordinator, [64, 46, 54, 65, 56])))
+    remove_tanks(team.coordinator, [64, 46, 54, 65, 56])
     _ = team.coordinator.send(Server.layout.add_list("number,name,column,row\n46,Alba,1,-1"))
 
     tab = team.observer.open_tab("/logbook")
@@ -146,10 +146,10 @@ test "every entry about more than three tanks lists them by number, as they were
     lines = List.filled_by(chosen.size, i => "{chosen[i]},Tank {i},{i},0")
     _ = office.send(Server.layout.add_list("number,name,column,row\n{lines.join("\n")}"))
     report_working(team.ana, chosen)
-    report_down(team.ana, chosen)
+    report_fault(team.ana, chosen, :battery)
     take_claim(team.ana, chosen)
     office.send(Server.people.set_role(id_of(office, "ana"), :observer))
-    office.send(Server.layout.remove(as_seen(office, chosen[1..] + chosen[..1])))
+    remove_tanks(office, chosen[1..] + chosen[..1])
     _ = office.send(Server.layout.add_list("number,name,column,row\n{chosen[0]},Newcomer,0,0"))
 
     expected = chosen.sorted().map(number => "{number} Tank {chosen.find(number) else never}")

@@ -6,7 +6,7 @@ import ../account { Me, UserName, mailed_code, signed_in }
 import ../main { play }
 import ../people { id_of, invited }
 import ../reset
-import ../team { Team, march, refusal, take_claim, tank, team_with_base }
+import ../team { Team, march, press, refusal, take_claim, tank, team_with_base }
 import ../visits
 
 with scenarios, test_tabs
@@ -235,7 +235,7 @@ test "every screen still fits a phone when a name has 100 letters" {
     expect not office.overflows_horizontally(css("dialog"))
     office.click("Cancel")
     office.visit("/tanks")
-    for label in ["Select T27", "Remove T27", "Remove"] { office.click(label) }
+    press(office, ["Select T27", "Remove T27", "Remove"])
     expect office.has_text(css("#notices"), "has claimed T27")
     expect not office.overflows_horizontally(css("#notices"))
   })

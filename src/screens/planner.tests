@@ -8,7 +8,7 @@ import ../main { play }
 import ../reports
 import ../tanks
 import ../team {
-  as_seen, new_team, report_down, report_working, set_base, take_claim, tank, team_with_base,
+  new_team, press, report_fault, report_working, set_base, take_claim, tank, team_with_base,
   working_team,
 }
 import ./routes { expect_trip }
@@ -98,7 +98,7 @@ test "limits that are out of range are refused, saying why" {
 test "an outing keeps to free tanks with ticked faults, and is claimed under the usual rules" {
   play(() => {
     team = team_with_base(down: [27, 63, 65, 73])
-    team.bo.send(Server.reports.down(as_seen(team.bo, [27]), :water_leak, ""))
+    report_fault(team.bo, [27], :water_leak)
     take_claim(team.bo, [73])
     tab = planner_for(team.ana)
     ask(tab, 5, 60)
@@ -122,7 +122,7 @@ test "going back to the planner keeps what was entered" {
   by_link = each(true, false)
   play(() => {
     tab = planner_for(team_with_base(down: [27, 65]).ana)
-    for label in ["Radio link", "Battery", "Battery"] { tab.click(label) }
+    press(tab, ["Radio link", "Battery", "Battery"])
     ask(tab, 2, 14)
     expect tab.address() == "/?trip=27-65"
     if by_link { tab.click("Planner") } else { tab.back() }
@@ -174,7 +174,7 @@ test "with more than 60 tanks in reach, the proposal says that it may not be the
     rows = List.filled_by(sites.size, i => "{i + 1},T{i + 1},{sites[i].column},{sites[i].row}")
     _ = team.coordinator.send(Server.layout.add_list("number,name,column,row\n{rows.join("\n")}"))
     report_working(team.ana, List.filled_by(sites.size, i => i + 1))
-    report_down(team.ana, List.filled_by(61, i => i + 1))
+    report_fault(team.ana, List.filled_by(61, i => i + 1), :battery)
     set_base(team, 0, 0)
 
     tab = planner_for(team.ana)

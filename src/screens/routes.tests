@@ -3,7 +3,7 @@ import test_tabs { BrowserTab, css }
 import server/scenarios { wait }
 import ../main { play }
 import ../reports
-import ../team { as_seen, set_base, tank, team_with_base, working_team }
+import ../team { press, report_fault, set_base, tank, team_with_base, working_team }
 
 with scenarios, test_tabs
 
@@ -42,7 +42,7 @@ test "tanks that are picked on the map, in any order, are listed and drawn in dr
 test "a route shows each stop's fault and note, and counts the faults" {
   play(() => {
     team = team_with_base(down: [27, 63, 65])
-    team.bo.send(Server.reports.down(as_seen(team.bo, [27]), :water_leak, "Liner torn"))
+    report_fault(team.bo, [27], :water_leak, "Liner torn")
     tab = team.observer.open_tab("/?trip=65-63-27")
     expect tab.texts(css(".stops small")) == [
       "No. 27 · Water leak · down since today",
@@ -60,7 +60,7 @@ test "there's no route until the base is set, and then it follows the base" {
     tab = team.ana.open_tab("/?trip=27")
     expect tab.texts(css(".no-route")) == ["There's no route until a coordinator sets the base."]
     expect tab.count(css(".leg, .place, .totals, .route-line, .stop-mark")) == 0
-    for label in ["Claim T27", "Claim", "T27", "Release", "Release claim"] { tab.click(label) }
+    press(tab, ["Claim T27", "Claim", "T27", "Release", "Release claim"])
     expect tank(team.ana, 27).status is :down
 
     tab.visit("/?trip=27")
@@ -82,7 +82,7 @@ test "a trip of nine is too long to order but can be claimed, and one of eight h
       == ["This trip is too long to order. A route has up to 8 stops."]
     expect tab.count(css(".leg, .place, .totals, .route-line, .stop-mark")) == 0
 
-    for label in ["Claim all 9", "Claim", "Take out T59"] { tab.click(label) }
+    press(tab, ["Claim all 9", "Claim", "Take out T59"])
     expect row.all(number => tank(team.bo, number).status is :claimed)
     expect_trip(tab, row[..8], legs: [5, 1, 1, 1, 1, 1, 1, 1, 8], so_far: [
       0, 0, 3, 6, 9, 12, 15, 18,

@@ -3,7 +3,7 @@ import test_tabs { BrowserTab, css }
 import server/scenarios { becomes_true }
 import ../main { play }
 import ../reports
-import ../team { as_seen, lay_out, new_team, take_claim, tank, working_team }
+import ../team { lay_out, new_team, press, report_fault, take_claim, tank, working_team }
 
 with scenarios, test_tabs
 
@@ -82,7 +82,7 @@ test "a new tank is reported working with one press" {
 test "editing a fault starts from what was reported" {
   play(() => {
     team = working_team(tanks: 37)
-    team.ana.send(Server.reports.down(as_seen(team.ana, [55]), :radio, "Bent mast"))
+    report_fault(team.ana, [55], :radio, "Bent mast")
     tab = team.bo.open_tab("/?tank=55")
     tab.click("Edit fault")
     expect tab.value("Fault") == "radio" and tab.value("Note for whoever goes") == "Bent mast"
@@ -120,7 +120,7 @@ test "a confirmation is stopped if a second fault was reported just before its f
     team = working_team(tanks: 37, down: [55])
     take_claim(team.ana, [55])
     tab = team.ana.open_tab("/?tank=55")
-    team.bo.send(Server.reports.down(as_seen(team.bo, [55]), :water_leak, "It leaks too"))
+    report_fault(team.bo, [55], :water_leak, "It leaks too")
     expect becomes_true(15s, () => tab.count(css(".note")) == 1)
     tab.click("Confirm repair")
     tab.click("Yes, it's working")
@@ -132,9 +132,7 @@ test "a technician's own changes don't stop their next press" {
   play(() => {
     team = working_team(tanks: 37, down: [55])
     tab = team.ana.open_tab("/?tank=55")
-    for label in ["Claim this repair", "Claim", "Release", "Release claim", "Report working"] {
-      tab.click(label)
-    }
+    press(tab, ["Claim this repair", "Claim", "Release", "Release claim", "Report working"])
 
     expect count(tab) == "19 of 19"
   })

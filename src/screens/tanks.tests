@@ -6,7 +6,8 @@ import ../main { play }
 import ../reports
 import ../tanks
 import ../team {
-  Team, as_seen, lay_out, new_team, report_down, report_working, take_claim, tank, working_team,
+  Team, as_seen, lay_out, new_team, press, report_fault, report_working, take_claim, tank,
+  working_team,
 }
 
 with scenarios, test_tabs
@@ -48,7 +49,7 @@ test "reporting a selection working leaves out a tank that someone has claimed" 
     team = working_team(tanks: 37, down: [25, 26, 27])
     take_claim(team.bo, [26])
     tab = team.ana.open_tab("/tanks")
-    for name in ["T25", "T26", "T27"] { tab.click("Select {name}") }
+    press(tab, ["Select T25", "Select T26", "Select T27"])
     expect not tab.is_visible("Remove 3 tanks")
     tab.click("Report 2 working")
     expect [25, 26, 27].map(number => tank(team.ana, number).status)
@@ -62,7 +63,7 @@ test "a report is stopped if a colleague has just reported one of its tanks down
     lay_out(team, tanks: 7)
     tab = team.ana.open_tab("/tanks")
     tab.click(css("thead input[type=checkbox]"))
-    report_down(team.bo, [55])
+    report_fault(team.bo, [55], :battery)
     tab.click("Report 7 working")
     expect tab.has_text(css("body"), "changed since") and tank(team.ana, 55).status is :down
   })
@@ -72,8 +73,8 @@ test "a report of a fault is stopped if a colleague has reported one since the t
   play(() => {
     team = working_team(tanks: 37)
     tab = team.ana.open_tab("/tanks")
-    for name in ["T25", "T26"] { tab.click("Select {name}") }
-    report_down(team.bo, [26])
+    press(tab, ["Select T25", "Select T26"])
+    report_fault(team.bo, [26], :battery)
     expect becomes_true(15s, () => tab.is_visible("Battery"))
     tab.click("Report 2 down")
     tab.click("Save report")
@@ -98,7 +99,7 @@ test "the coordinator removes every tank, and not just those on the first page" 
 // A single hexagon, in which 56 leaks.
 fn team_with_a_leak() -> Team {
   team = working_team(tanks: 7)
-  team.ana.send(Server.reports.down(as_seen(team.ana, [56]), :water_leak, "Liner torn"))
+  report_fault(team.ana, [56], :water_leak, "Liner torn")
   team
 }
 
@@ -142,12 +143,12 @@ test "the form counts each tank that it leaves out, even if those share a fault"
 test "tanks with the same fault get a new diagnosis, but not once their faults differ" {
   play(() => {
     team = working_team(tanks: 7)
-    team.ana.send(Server.reports.down(as_seen(team.ana, [55, 56]), :unknown, "Silent"))
+    report_fault(team.ana, [55, 56], :unknown, "Silent")
     since = tank(team.ana, 55).since
     wait(5m)
 
     tab = team.ana.open_tab("/tanks")
-    for label in ["Select T55", "Select T56", "Report 2 down"] { tab.click(label) }
+    press(tab, ["Select T55", "Select T56", "Report 2 down"])
     expect warnings(tab) == ["This replaces their fault and notes."]
     tab.type("Fault", "battery")
     tab.click("Save report")
@@ -155,13 +156,13 @@ test "tanks with the same fault get a new diagnosis, but not once their faults d
       expect now.fault == :battery and now.note == "" and now.since == since
     }
 
-    for label in ["Select T56", "Report 1 down"] { tab.click(label) }
+    press(tab, ["Select T56", "Report 1 down"])
     expect warnings(tab) == ["This replaces its fault and note."]
     tab.type("Fault", "water_leak")
     tab.click("Save report")
     entries = team.ana.send(Server.logbook.page(none))
 
-    for label in ["Select T55", "Select T56", "Report 2 down"] { tab.click(label) }
+    press(tab, ["Select T55", "Select T56", "Report 2 down"])
     expect warnings(tab) == [
       "All 2 tanks are left out, since they're already down with different faults. To change a fault, tick only tanks that share it.",
     ]
@@ -178,8 +179,7 @@ test "tanks with the same fault get a new diagnosis, but not once their faults d
 // The same, once the other six have been reported down for their radio link.
 fn team_without_a_tower() -> Team {
   team = team_with_a_leak()
-  everything = as_seen(team.ana, [45, 46, 54, 55, 56, 64, 65])
-  team.ana.send(Server.reports.down(everything, :radio, ""))
+  report_fault(team.ana, [45, 46, 54, 55, 56, 64, 65], :radio)
   team
 }
 
@@ -209,14 +209,12 @@ test "a tower's return asks which faults are over, and leaves the leak as it was
 test "if both faults are over, all seven tanks work, in one entry" {
   play(() => {
     tab = tick_all(team_without_a_tower().ana)
-    for label in [
+    press(tab, [
       "Report 7 working",
       "Radio link (6 tanks)",
       "Water leak (1 tank)",
       "Report working",
-    ] {
-      tab.click(label)
-    }
+    ])
 
     expect tab.count(css("tbody input:checked")) == 0
     tab.click("Logbook")
@@ -239,12 +237,12 @@ test "an unreported tank is reported working whichever fault is over, and the fo
   play(() => {
     team = new_team()
     lay_out(team, tanks: 7)
-    report_down(team.ana, [55])
-    team.ana.send(Server.reports.down(as_seen(team.ana, [56]), :unknown, ""))
+    report_fault(team.ana, [55], :battery)
+    report_fault(team.ana, [56], :unknown)
     tab = tick_all(team.ana)
     tab.click("Report 7 working")
     expect tab.has_text(css("dialog"), "5 unreported tanks will be reported working too.")
-    for label in ["Cause unknown (1 tank)", "Report working"] { tab.click(label) }
+    press(tab, ["Cause unknown (1 tank)", "Report working"])
     expect tab.texts(css("tbody .badge")).join(" ")
       == "Working Working Working Down Working Working Working"
   })
@@ -254,7 +252,7 @@ test "a fault isn't taken to be over because it's the only one left while the fo
   play(() => {
     team = team_without_a_tower()
     tab = tick_all(team.ana)
-    for label in ["Report 7 working", "Radio link (6 tanks)"] { tab.click(label) }
+    press(tab, ["Report 7 working", "Radio link (6 tanks)"])
     report_working(team.bo, [45, 46, 54, 55, 64, 65])
     wait(5s)
     tab.click("Report working")
@@ -267,7 +265,7 @@ test "a fault isn't taken to be over because it's the only one left while the fo
 test "no fault is ticked to begin with, even if one was before" {
   play(() => {
     tab = tick_all(team_without_a_tower().ana)
-    for label in ["Report 7 working", "Water leak (1 tank)"] { tab.click(label) }
+    press(tab, ["Report 7 working", "Water leak (1 tank)"])
     if each(true, false) {
       tab.click("Cancel")
     } else {

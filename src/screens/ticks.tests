@@ -6,7 +6,9 @@ import ../../share/tank_fields { Fault, Note }
 import ../logbook
 import ../main { play }
 import ../tanks
-import ../team { Team, lay_out, new_team, release, report_fault, report_working, take_claim, tank }
+import ../team {
+  Team, lay_out, new_team, press, release, report_fault, report_working, take_claim, tank,
+}
 
 with scenarios, test_tabs
 
@@ -16,10 +18,6 @@ fn team_with_radio_faults(numbers: [Int]) -> Team {
   lay_out(team, tanks: 61)
   if not numbers.is_empty() { report_fault(team.bo, numbers, :radio) }
   team
-}
-
-fn press(tab: BrowserTab, labels: [Text]) {
-  for label in labels { tab.click(label) }
 }
 
 // This waits for the open pages to get it.

@@ -7,7 +7,7 @@ import ../account
 import ../layout { NewTank }
 import ../logbook
 import ../main { play }
-import ../team { Team, release, report_down, report_working, take_claim, tank, working_team }
+import ../team { Team, release, report_fault, report_working, take_claim, tank, working_team }
 
 with scenarios, test_tabs
 
@@ -33,11 +33,11 @@ fn Scene.make(edit self, change: Change, number: Int, is_own: Bool) {
   person = copy (if is_own { @team.coordinator } else { @team.bo })
   allowed = tank(person, number).allowed
   match change {
-    :reported_down => report_down(person, [number])
+    :reported_down => report_fault(person, [number], :battery)
     :repaired_and_down_again if allowed.has(:report_working) => {
       report_working(person, [number])
       wait(5s)
-      report_down(person, [number])
+      report_fault(person, [number], :battery)
     }
     :reported_working if allowed.has(:report_working) => report_working(person, [number])
     :claimed if allowed.has(:take_claim) => take_claim(person, [number])
@@ -73,7 +73,7 @@ fn Scene.send(
   if overtaken is some(number) {
     @tab.set_network(:late_request(5s))
     @tab.click(label)
-    report_down(@team.bo, [number])
+    report_fault(@team.bo, [number], :battery)
     @untold.add(number)
     @tab.set_network(:ok)
     wait(30s)
@@ -151,7 +151,7 @@ fn Scene.press(edit self, button: Button, overtaken: Number?) {
 fn Scene.put_back(self, number: Int) {
   added = NewTank { number, name: "T{number}", column: number - 55, row: 0 }
   @team.coordinator.send(Server.layout.add(added))
-  report_down(@team.bo, [number])
+  report_fault(@team.bo, [number], :battery)
   wait(5s)
 }
 

@@ -6,7 +6,7 @@ import ../layout { Placement }
 import ../main { play }
 import ../reports
 import ../team {
-  Team, as_seen, release, report_down, report_fault, report_working, take_claim, tank, working_team,
+  Team, press, release, report_fault, report_working, take_claim, tank, working_team,
 }
 
 with scenarios, test_tabs
@@ -74,7 +74,7 @@ test "if half of a pair is taken while the form is open, neither is claimed" {
     tab.click("Claim")
     expect tank(team.bo, 55).status is :down
 
-    for label in ["Cancel", "Claim T55", "Claim"] { tab.click(label) }
+    press(tab, ["Cancel", "Claim T55", "Claim"])
     expect holders(team) == ["bo", "ana"]
   })
 }
@@ -86,7 +86,7 @@ fn change_56(team: Team, change: Change) {
   match change {
     :moved =>
       _ = team.coordinator.send(Server.layout.update(56, Edit.of(was, Placement { ..was, row: 5 })))
-    :new_fault => team.bo.send(Server.reports.down(as_seen(team.bo, [56]), :water_leak, ""))
+    :new_fault => report_fault(team.bo, [56], :water_leak)
   }
 }
 
@@ -125,9 +125,7 @@ test "a trip isn't claimed if a tank changes while the form is open, until it's 
     expect tab.texts(css("dialog .alert"))
       == ["T56 (56) has changed since you opened this. It's at column 1, {now}"]
 
-    if reopens {
-      for label in ["Cancel", "Claim both"] { tab.click(label) }
-    }
+    if reopens { press(tab, ["Cancel", "Claim both"]) }
 
     tab.click("Claim")
     expect holders(team) == ["ana", "ana"]
@@ -157,7 +155,7 @@ test "a claim is refused once for a new fault, whatever else has happened since 
     if extra is :holds_it_meanwhile { release(team.bo, 55) }
     wait(5s)
 
-    for label in presses + ["Claim"] { tab.click(label) }
+    press(tab, presses + ["Claim"])
     expect [54, 55, 56].all(number => tank(team.bo, number).visit?.holder != "ana")
     expect tab.texts(css("dialog .alert")) == [
       "T55 (55) has changed since you opened this. It's at column 0, row 0, and its fault is: water leak.",
@@ -200,7 +198,7 @@ test "a change from before a trip or a panel offered a tank doesn't stop its cla
     tab = team.ana.open_tab(address)
     report_fault(team.bo, [55], :water_leak)
     wait(5s)
-    for label in presses + ["Claim"] { tab.click(label) }
+    press(tab, presses + ["Claim"])
     expect holders(team)[0] == "ana"
   })
 }
@@ -210,7 +208,7 @@ test "a change to a tank that isn't on the trip doesn't stop its claim" {
     team = working_team(tanks: 7, down: [55, 56])
     tab = team.ana.open_tab("/?trip=55-56")
     tab.click("Claim both")
-    report_down(team.bo, [54])
+    report_fault(team.bo, [54], :battery)
     wait(5s)
     tab.click("Claim")
     expect holders(team) == ["ana", "ana"]
@@ -240,7 +238,7 @@ test "a claim isn't stopped by the technician's own changes to the trip or the f
   play(() => {
     team = working_team(tanks: 37, down: [54, 55, 56])
     tab = team.ana.open_tab(address)
-    for label in presses { tab.click(label) }
+    press(tab, presses)
     expect holders(team)[0] == "ana"
   })
 }

@@ -6,7 +6,9 @@ import ../account { mailed_code, signed_in }
 import ../main { play }
 import ../people
 import ../reset
-import ../team { confirm, march, set_base, take_claim, tank, team_with_base, working_team }
+import ../team {
+  confirm, march, press, reschedule, set_base, take_claim, tank, team_with_base, working_team,
+}
 import ../visits
 import ./routes { expect_route, expect_trip }
 
@@ -63,7 +65,7 @@ test "today's route goes on from the last repair, on the map, for others and aft
   play(() => {
     team = team_with_base(down: [27, 35, 48, 72])
     tab = team.ana.open_tab("/?trip=72-27-48-35")
-    for label in ["Claim all 4", "Claim", "Visits"] { tab.click(label) }
+    press(tab, ["Claim all 4", "Claim", "Visits"])
     expect_route(tab, day(1), [27, 48, 72, 35], legs: [4, 3, 6, 4, 3], so_far: [3, 8, 13, 20])
     expect tab.texts(css(".route-start")) == ["From the base"]
 
@@ -83,7 +85,7 @@ test "today's route goes on from the last repair, on the map, for others and aft
         == "30,156 150,52 -120,-104 -60,104 -150,260"
     }
 
-    team.ana.send(Server.visits.reschedule(Seen.of(tank(team.ana, 72)), march(2)))
+    reschedule(team.ana, 72, march(2))
     tab.reload()
     expect tab.texts(css(".visits h3")) == ["You, today", "You, tomorrow"]
     expect tab.texts(css(".visits .gain")) == ["+12", "+5"]
@@ -146,12 +148,12 @@ test "a claim that's moved to another day while a coordinator is releasing it is
     take_claim(team.ana, [55])
     tab = team.coordinator.open_tab("/visits")
     tab.click("Release")
-    team.ana.send(Server.visits.reschedule(Seen.of(tank(team.ana, 55)), march(3)))
+    reschedule(team.ana, 55, march(3))
     wait(5s)
 
     // The stop has gone to another day's card, and its question has gone with it.
     expect not tab.is_visible("Release claim") and tank(team.ana, 55).visit?.day == march(3)
-    for label in ["Release", "Release claim"] { tab.click(label) }
+    press(tab, ["Release", "Release claim"])
     expect tank(team.ana, 55).status is :down
   })
 }
