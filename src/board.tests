@@ -1,4 +1,3 @@
-import calls { Seen }
 import server/scenarios { TestClient, wait }
 import ./layout { NewTank }
 import ./main { play }

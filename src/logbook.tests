@@ -1,4 +1,3 @@
-import calls { Seen }
 import server/scenarios { wait }
 import ./account { signed_in }
 import ./main { play }

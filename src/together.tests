@@ -9,7 +9,7 @@ import ./logbook
 import ./main { play }
 import ./people { id_of, invited }
 import ./reports
-import ./team { as_seen, claiming, report_fault, take_claim, tank, working_team }
+import ./team { as_seen, claiming, take_claim, tank, working_team }
 import ./visits
 
 with scenarios
@@ -136,30 +136,6 @@ test "a repair is confirmed once, whatever the network does" with test_tabs {
     wait(45s)
     expect tab.texts(css(".figures dd"))[0] == "1 of 1" and tab.count(css("dialog")) == 0
     expect team.bo.send(Server.logbook.of_tank(55)).count(entry => entry.event is :confirmed) == 1
-  })
-}
-
-test "a report that's slow to arrive doesn't undo a newer one" with test_tabs {
-  play(() => {
-    team = working_team(tanks: 7, down: [55])
-    tab = team.ana.open_tab("/?tank=55")
-    tab.set_network(:late_request(5s))
-    tab.click("Report working")
-    report_fault(team.bo, [55], :water_leak, "Still leaking")
-    wait(30s)
-    expect tank(team.bo, 55).status is :down and tab.has_text(css("body"), "changed since")
-  })
-}
-
-test "a slow report doesn't undo a newer one that only says the tank is still down" with test_tabs {
-  play(() => {
-    team = working_team(tanks: 7, down: [55])
-    tab = team.ana.open_tab("/?tank=55")
-    tab.set_network(:late_request(5s))
-    tab.click("Report working")
-    report_fault(team.bo, [55], :battery)
-    wait(30s)
-    expect tank(team.bo, 55).status is :down and tab.has_text(css("body"), "changed since")
   })
 }
 

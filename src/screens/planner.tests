@@ -5,8 +5,6 @@ import ../../share/hexagons { patch }
 import ../../share/tank_fields { Fault }
 import ../layout
 import ../main { play }
-import ../reports
-import ../tanks
 import ../team {
   new_team, press, report_fault, report_working, set_base, take_claim, tank, team_with_base,
   working_team,

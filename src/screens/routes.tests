@@ -2,7 +2,6 @@
 import test_tabs { BrowserTab, css }
 import server/scenarios { wait }
 import ../main { play }
-import ../reports
 import ../team { press, report_fault, set_base, tank, team_with_base, working_team }
 
 with scenarios, test_tabs

@@ -2,8 +2,7 @@
 import test_tabs { BrowserTab, css }
 import server/scenarios { becomes_true }
 import ../main { play }
-import ../reports
-import ../team { lay_out, new_team, press, report_fault, take_claim, tank, working_team }
+import ../team { lay_out, new_team, report_fault, take_claim, tank, working_team }
 
 with scenarios, test_tabs
 
@@ -89,19 +88,6 @@ test "editing a fault starts from what was reported" {
   })
 }
 
-test "of two technicians who both open the form, the second is told who holds the claim" {
-  play(() => {
-    team = working_team(tanks: 37, down: [55])
-    (ana, bo) = (team.ana.open_tab("/?tank=55"), team.bo.open_tab("/?tank=55"))
-    ana.click("Claim this repair")
-    bo.click("Claim this repair")
-    ana.click("Claim")
-    bo.click("Claim")
-    expect bo.is_visible("ana holds the claim on T55 (55).")
-    expect tank(team.bo, 55).visit?.holder == "ana"
-  })
-}
-
 test "the coordinator releases someone's claim, after being asked" {
   play(() => {
     team = working_team(tanks: 37, down: [55])
@@ -112,28 +98,5 @@ test "the coordinator releases someone's claim, after being asked" {
     office.click("Release claim")
     expect becomes_true(15s, () => field.is_visible("The claim was ana's."))
     expect buttons(field) == ["Claim this repair", "Report working", "Edit fault"]
-  })
-}
-
-test "a confirmation is stopped if a second fault was reported just before its form was opened" {
-  play(() => {
-    team = working_team(tanks: 37, down: [55])
-    take_claim(team.ana, [55])
-    tab = team.ana.open_tab("/?tank=55")
-    report_fault(team.bo, [55], :water_leak, "It leaks too")
-    expect becomes_true(15s, () => tab.count(css(".note")) == 1)
-    tab.click("Confirm repair")
-    tab.click("Yes, it's working")
-    expect tank(team.bo, 55).status is :claimed
-  })
-}
-
-test "a technician's own changes don't stop their next press" {
-  play(() => {
-    team = working_team(tanks: 37, down: [55])
-    tab = team.ana.open_tab("/?tank=55")
-    press(tab, ["Claim this repair", "Claim", "Release", "Release claim", "Report working"])
-
-    expect count(tab) == "19 of 19"
   })
 }

@@ -1,13 +1,11 @@
 // The table of tanks.
 import test_tabs { BrowserTab, css }
-import server/scenarios { TestClient, becomes_true, wait }
+import server/scenarios { TestClient, wait }
 import ../logbook
 import ../main { play }
-import ../reports
 import ../tanks
 import ../team {
-  Team, as_seen, lay_out, new_team, press, report_fault, report_working, take_claim, tank,
-  working_team,
+  Team, as_seen, lay_out, new_team, press, report_fault, take_claim, tank, working_team,
 }
 
 with scenarios, test_tabs
@@ -57,31 +55,6 @@ test "reporting a selection working leaves out a tank that someone has claimed" 
   })
 }
 
-test "a report is stopped if a colleague has just reported one of its tanks down" {
-  play(() => {
-    team = new_team()
-    lay_out(team, tanks: 7)
-    tab = team.ana.open_tab("/tanks")
-    tab.click(css("thead input[type=checkbox]"))
-    report_fault(team.bo, [55], :battery)
-    tab.click("Report 7 working")
-    expect tab.has_text(css("body"), "changed since") and tank(team.ana, 55).status is :down
-  })
-}
-
-test "a report of a fault is stopped if a colleague has reported one since the tank was ticked" {
-  play(() => {
-    team = working_team(tanks: 37)
-    tab = team.ana.open_tab("/tanks")
-    press(tab, ["Select T25", "Select T26"])
-    report_fault(team.bo, [26], :battery)
-    expect becomes_true(15s, () => tab.is_visible("Battery"))
-    tab.click("Report 2 down")
-    tab.click("Save report")
-    expect tank(team.bo, 26).fault == :battery and tank(team.bo, 25).status is :working
-  })
-}
-
 test "the coordinator removes every tank, and not just those on the first page" {
   play(() => {
     team = working_team(tanks: 37)
@@ -103,7 +76,7 @@ fn team_with_a_leak() -> Team {
   team
 }
 
-fn tick_all(person: TestClient) -> BrowserTab {
+pub fn tick_all(person: TestClient) -> BrowserTab {
   tab = person.open_tab("/tanks")
   tab.click(css("thead input[type=checkbox]"))
   tab
@@ -176,8 +149,8 @@ test "tanks with the same fault get a new diagnosis, but not once their faults d
   })
 }
 
-// The same, once the other six have been reported down for their radio link.
-fn team_without_a_tower() -> Team {
+// A single hexagon, in which 56 leaks and the other six are down for their radio link.
+pub fn team_without_a_tower() -> Team {
   team = team_with_a_leak()
   report_fault(team.ana, [45, 46, 54, 55, 56, 64, 65], :radio)
   team
@@ -245,20 +218,6 @@ test "an unreported tank is reported working whichever fault is over, and the fo
     press(tab, ["Cause unknown (1 tank)", "Report working"])
     expect tab.texts(css("tbody .badge")).join(" ")
       == "Working Working Working Down Working Working Working"
-  })
-}
-
-test "a fault isn't taken to be over because it's the only one left while the form is open" {
-  play(() => {
-    team = team_without_a_tower()
-    tab = tick_all(team.ana)
-    press(tab, ["Report 7 working", "Radio link (6 tanks)"])
-    report_working(team.bo, [45, 46, 54, 55, 64, 65])
-    wait(5s)
-    tab.click("Report working")
-    tab.click("Report working")
-    expect tab.is_visible("Tick at least one fault that's over.")
-    expect tank(team.ana, 56).fault == :water_leak
   })
 }
 

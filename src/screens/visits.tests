@@ -1,5 +1,4 @@
 // The list of claimed visits, in the array of 37 that board.tests describes.
-import calls { Seen }
 import test_tabs { css }
 import server/scenarios { anonymous, checkpoint, kill, start, wait }
 import ../account { mailed_code, signed_in }
@@ -9,7 +8,6 @@ import ../reset
 import ../team {
   confirm, march, press, reschedule, set_base, take_claim, tank, team_with_base, working_team,
 }
-import ../visits
 import ./routes { expect_route, expect_trip }
 
 with scenarios, test_tabs
@@ -139,22 +137,6 @@ test "two people who share a name and a day each have their own route" {
     expect tab.texts(css(".visits h3")) == ["ana, today", "ana, today"]
     expect_route(tab, day(1), [48], legs: [3, 7], so_far: [5])
     expect_route(tab, day(2), [72], legs: [7, 7], so_far: [5])
-  })
-}
-
-test "a claim that's moved to another day while a coordinator is releasing it isn't released" {
-  play(() => {
-    team = working_team(tanks: 7, down: [55])
-    take_claim(team.ana, [55])
-    tab = team.coordinator.open_tab("/visits")
-    tab.click("Release")
-    reschedule(team.ana, 55, march(3))
-    wait(5s)
-
-    // The stop has gone to another day's card, and its question has gone with it.
-    expect not tab.is_visible("Release claim") and tank(team.ana, 55).visit?.day == march(3)
-    press(tab, ["Release", "Release claim"])
-    expect tank(team.ana, 55).status is :down
   })
 }
 

@@ -1,14 +1,17 @@
-// Tanks that change after they've been ticked. Of the 61, T17 and T25 are on the table's first
-// page, and T55 is on its second.
+// Reports and removals, when a tank has changed since it was chosen. In an array of 61, T17 and T25
+// are on the table's first page, and T55 is on its second.
 import test_tabs { BrowserTab, css }
-import server/scenarios { TestClient, wait }
-import ../../share/tank_fields { Fault, Note }
-import ../logbook
-import ../main { play }
-import ../tanks
-import ../team {
-  Team, lay_out, new_team, press, release, report_fault, report_working, take_claim, tank,
+import server/scenarios { TestClient, becomes_true, wait }
+import ../../../share/tank_fields { Fault, Note }
+import ../../account
+import ../../logbook
+import ../../main { play }
+import ../../tanks
+import ../../team {
+  Team, lay_out, new_team, press, release, remove_tanks, report_fault, report_working, take_claim,
+  tank, working_team,
 }
+import ../tanks as tanks_screen { team_without_a_tower, tick_all }
 
 with scenarios, test_tabs
 
@@ -28,6 +31,33 @@ fn drawn_report(person: TestClient, number: Int, fault: Fault, note: Note = "") 
 
 fn is_refused_for(tab: BrowserTab, tank: Str) -> Bool {
   tab.has_text(css("body"), "Nothing was saved, because {tank} has changed since you chose it.")
+}
+
+// ## Under Tanks
+
+test "a report is stopped if a colleague has just reported one of its tanks down" {
+  play(() => {
+    team = new_team()
+    lay_out(team, tanks: 7)
+    tab = team.ana.open_tab("/tanks")
+    tab.click(css("thead input[type=checkbox]"))
+    report_fault(team.bo, [55], :battery)
+    tab.click("Report 7 working")
+    expect tab.has_text(css("body"), "changed since") and tank(team.ana, 55).status is :down
+  })
+}
+
+test "a report of a fault is stopped if a colleague has reported one since the tank was ticked" {
+  play(() => {
+    team = working_team(tanks: 37)
+    tab = team.ana.open_tab("/tanks")
+    press(tab, ["Select T25", "Select T26"])
+    report_fault(team.bo, [26], :battery)
+    expect becomes_true(15s, () => tab.is_visible("Battery"))
+    tab.click("Report 2 down")
+    tab.click("Save report")
+    expect tank(team.bo, 26).fault == :battery and tank(team.bo, 25).status is :working
+  })
 }
 
 test "ticking another tank doesn't let a report or a removal past a colleague's newer report" {
@@ -136,6 +166,21 @@ test "a refusal names three of the changed tanks, and says how many more" {
   })
 }
 
+test "removing a claimed tank is refused for its claim, and not for its holder's new name" {
+  play(() => {
+    team = working_team(tanks: 7, down: [55])
+    take_claim(team.ana, [55])
+    tab = team.coordinator.open_tab("/tanks")
+    tab.click("Select T55")
+    team.ana.send(Server.account.rename("Anita"))
+    wait(5s)
+    press(tab, ["Remove T55", "Remove"])
+    expect tab.has_text(css("body"), "Anita has claimed T55.")
+  })
+}
+
+// ## While a form is open
+
 test "an open form doesn't replace a fault that it left out, once another tank leaves the search" {
   play(() => {
     team = team_with_radio_faults([18])
@@ -151,5 +196,85 @@ test "an open form doesn't replace a fault that it left out, once another tank l
     expect tab.is_visible("This replaces its fault and note.")
     tab.click("Save report")
     expect tank(team.bo, 18).note == "Lightning" and tank(team.bo, 17).status is :working
+  })
+}
+
+test "a note on ticked tanks stays in its form if one of them is removed meanwhile" {
+  play(() => {
+    team = working_team(tanks: 7)
+    tab = team.ana.open_tab("/tanks")
+    press(tab, ["Select T55", "Select T56", "Report 2 down"])
+    tab.type("Note for whoever goes", "Hail")
+    remove_tanks(team.coordinator, [56])
+    wait(5s)
+    expect tab.value("Note for whoever goes") == "Hail" and tab.is_visible("Report 1 down")
+    tab.click("Save report")
+    expect tab.is_visible("There's no tank 56 in the array.")
+    tab.click("Save report")
+    expect tank(team.bo, 55).note == "Hail"
+  })
+}
+
+test "a fault isn't taken to be over because it's the only one left while the form is open" {
+  play(() => {
+    team = team_without_a_tower()
+    tab = tick_all(team.ana)
+    press(tab, ["Report 7 working", "Radio link (6 tanks)"])
+    report_working(team.bo, [45, 46, 54, 55, 64, 65])
+    wait(5s)
+    tab.click("Report working")
+    tab.click("Report working")
+    expect tab.is_visible("Tick at least one fault that's over.")
+    expect tank(team.ana, 56).fault == :water_leak
+  })
+}
+
+// ## In a tank's panel
+
+test "a tank that goes down while its panel is open is reported working with one press" {
+  play(() => {
+    team = working_team(tanks: 7)
+    tab = team.ana.open_tab("/?tank=55")
+    report_fault(team.bo, [55], :battery)
+    wait(5s)
+    tab.click("Report working")
+    expect tank(team.bo, 55).status is :working
+  })
+}
+
+test "a panel's report is stopped by a change, even if its button went away and came back" {
+  play(() => {
+    team = working_team(tanks: 7, down: [55])
+    tab = team.ana.open_tab("/?tank=55")
+    report_working(team.bo, [55])
+    wait(5s)
+    report_fault(team.bo, [55], :battery)
+    wait(5s)
+    tab.click("Report working")
+    expect tank(team.bo, 55).status is :down and tab.has_text(css("body"), "T55 (55) has changed")
+  })
+}
+
+test "a report that's slow to arrive doesn't undo a newer one" {
+  play(() => {
+    team = working_team(tanks: 7, down: [55])
+    tab = team.ana.open_tab("/?tank=55")
+    tab.set_network(:late_request(5s))
+    tab.click("Report working")
+    report_fault(team.bo, [55], :water_leak, "Still leaking")
+    wait(30s)
+    expect tank(team.bo, 55).status is :down and tab.has_text(css("body"), "changed since")
+  })
+}
+
+test "a slow report doesn't undo a newer one that only says the tank is still down" {
+  play(() => {
+    team = working_team(tanks: 7, down: [55])
+    tab = team.ana.open_tab("/?tank=55")
+    tab.set_network(:late_request(5s))
+    tab.click("Report working")
+    report_fault(team.bo, [55], :battery)
+    wait(30s)
+    expect tank(team.bo, 55).status is :down and tab.has_text(css("body"), "changed since")
   })
 }

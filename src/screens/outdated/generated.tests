@@ -3,11 +3,11 @@
 // user is the coordinator, who has every button, and the colleague is Bo.
 import test_tabs { BrowserTab, css }
 import server/scenarios { TestClient, wait }
-import ../account
-import ../layout { NewTank }
-import ../logbook
-import ../main { play }
-import ../team { Team, release, report_fault, report_working, take_claim, tank, working_team }
+import ../../account
+import ../../layout { NewTank }
+import ../../logbook
+import ../../main { play }
+import ../../team { Team, release, report_fault, report_working, take_claim, tank, working_team }
 
 with scenarios, test_tabs
 

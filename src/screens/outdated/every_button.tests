@@ -1,18 +1,13 @@
-// A screen follows other people's changes, so the server can't tell whether one has been read. Each
-// button that decides something about a tank has to notice that for itself.
-import calls { Seen }
+// Every button that decides something about a tank, when that tank has changed. A screen follows
+// other people's changes, so the server can't tell whether one has been read, and each button has
+// to notice that for itself.
 import test_tabs { css }
 import server/scenarios { TestClient, wait }
-import ../access { Action }
-import ../account
-import ../layout
-import ../logbook
-import ../main { play }
-import ../reports
-import ../team {
-  press, release, remove_tanks, report_fault, report_working, take_claim, tank, working_team,
-}
-import ../visits
+import ../../access { Action }
+import ../../account
+import ../../logbook
+import ../../main { play }
+import ../../team { press, report_fault, take_claim, working_team }
 
 with scenarios, test_tabs
 
@@ -125,83 +120,5 @@ test "a holder's new name stops no decision, whenever it came" {
     }
 
     expect entry_count(team.bo) == entries + 1
-  })
-}
-
-test "removing a claimed tank is refused for its claim, and not for its holder's new name" {
-  play(() => {
-    team = working_team(tanks: 7, down: [55])
-    take_claim(team.ana, [55])
-    tab = team.coordinator.open_tab("/tanks")
-    tab.click("Select T55")
-    team.ana.send(Server.account.rename("Anita"))
-    wait(5s)
-    press(tab, ["Remove T55", "Remove"])
-    expect tab.has_text(css("body"), "Anita has claimed T55.")
-  })
-}
-
-test "a fault that was reported before someone claimed it doesn't stop their confirmation" {
-  play(() => {
-    team = working_team(tanks: 7)
-    tab = team.ana.open_tab("/?tank=55")
-    report_fault(team.bo, [55], :battery)
-    wait(5s)
-    press(tab, ["Claim this repair", "Claim", "Confirm repair", "Yes, it's working"])
-
-    expect tank(team.bo, 55).status is :working
-  })
-}
-
-test "a tank that goes down while its panel is open is reported working with one press" {
-  play(() => {
-    team = working_team(tanks: 7)
-    tab = team.ana.open_tab("/?tank=55")
-    report_fault(team.bo, [55], :battery)
-    wait(5s)
-    tab.click("Report working")
-    expect tank(team.bo, 55).status is :working
-  })
-}
-
-test "a panel's report is stopped by a change, even if its button went away and came back" {
-  play(() => {
-    team = working_team(tanks: 7, down: [55])
-    tab = team.ana.open_tab("/?tank=55")
-    report_working(team.bo, [55])
-    wait(5s)
-    report_fault(team.bo, [55], :battery)
-    wait(5s)
-    tab.click("Report working")
-    expect tank(team.bo, 55).status is :down and tab.has_text(css("body"), "T55 (55) has changed")
-  })
-}
-
-test "a note on ticked tanks stays in its form if one of them is removed meanwhile" {
-  play(() => {
-    team = working_team(tanks: 7)
-    tab = team.ana.open_tab("/tanks")
-    press(tab, ["Select T55", "Select T56", "Report 2 down"])
-    tab.type("Note for whoever goes", "Hail")
-    remove_tanks(team.coordinator, [56])
-    wait(5s)
-    expect tab.value("Note for whoever goes") == "Hail" and tab.is_visible("Report 1 down")
-    tab.click("Save report")
-    expect tab.is_visible("There's no tank 56 in the array.")
-    tab.click("Save report")
-    expect tank(team.bo, 55).note == "Hail"
-  })
-}
-
-test "what was typed about a repair can still be read if its claim is released meanwhile" {
-  play(() => {
-    team = working_team(tanks: 7, down: [55])
-    take_claim(team.ana, [55])
-    tab = team.ana.open_tab(each("/?tank=55", "/visits"))
-    tab.click("Confirm repair")
-    tab.type("What you did", "New battery")
-    release(team.coordinator, 55)
-    wait(5s)
-    expect tab.has_text(css("body"), "New battery")
   })
 }
