@@ -82,6 +82,19 @@ test "a list is added whole, or not at all" {
   })
 }
 
+test "a list that repeats a number adds nothing, and a quoted name may hold the separator" {
+  play(() => {
+    coordinator = new_team().coordinator
+    repeated = Server.layout.add_list("number,name,column,row\n1,Alba,0,0\n1,Beto,1,0")
+    expect refusal(coordinator, repeated) == "Number 1 already belongs to Alba."
+    expect coordinator.send(Server.tanks.list()).is_empty()
+
+    list = "row|column|name|number\n3|-2|\"Alba|north\"|7"
+    expect coordinator.send(Server.layout.add_list(list)) == 1
+    expect tank(coordinator, 7).name == "Alba|north" and tank(coordinator, 7).site == at(-2, 3)
+  })
+}
+
 test "the sample is never mixed with real tanks" {
   play(() => {
     coordinator = new_team().coordinator

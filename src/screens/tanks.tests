@@ -55,6 +55,20 @@ test "reporting a selection working leaves out a tank that someone has claimed" 
   })
 }
 
+test "a new search unticks everything" {
+  play(() => {
+    team = working_team(tanks: 61)
+    tab = team.ana.open_tab("/tanks")
+    for number in [17, 55] {
+      tab.type(css("input[type=search]"), "{number}")
+      tab.click("Select T{number}")
+    }
+
+    press(tab, ["Report 1 down", "Save report"])
+    expect tank(team.bo, 55).status is :down and tank(team.bo, 17).status is :working
+  })
+}
+
 test "the coordinator removes every tank, and not just those on the first page" {
   play(() => {
     team = working_team(tanks: 37)

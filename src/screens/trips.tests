@@ -45,6 +45,20 @@ test "a trip grows by the map or by a suggestion, and counts each hexagon once" 
   })
 }
 
+test "finding a tank takes it off the trip, and one that works opens in the trip's place" {
+  play(() => {
+    tab = working_team(tanks: 61, down: [54, 55, 56]).ana.open_tab("/?trip=54-55-56")
+    tab.type("Find a tank", "T55")
+    tab.press_in("Find a tank", "enter")
+    expect tab.texts(css(".stops a")) == ["T54", "T56"] and tab.address() == "/?trip=54-56"
+
+    tab.type("Find a tank", "T65")
+    tab.press_in("Find a tank", "enter")
+    expect tab.address() == "/?tank=65" and tab.count(css(".stops")) == 0
+    expect tab.has_text(css(".side-panel h2"), "T65")
+  })
+}
+
 test "only the free half of a pair is offered, and an observer is offered neither" {
   play(() => {
     team = working_team(tanks: 37, down: [55, 56])

@@ -5,7 +5,7 @@ import server/scenarios { wait }
 import ../../layout { Placement }
 import ../../main { play }
 import ../../team {
-  Team, press, release, report_fault, report_working, take_claim, tank, working_team,
+  Team, press, release, remove_tanks, report_fault, report_working, take_claim, tank, working_team,
 }
 
 with scenarios, test_tabs
@@ -144,6 +144,23 @@ test "if half of a pair is repaired while the form is open, the other isn't clai
     tab.click("Claim")
     expect tab.is_visible("T56 (56) isn't reported down, so there's no repair to claim.")
     expect holders(team) == ["nobody", "nobody"]
+  })
+}
+
+test "if half of a pair is removed while the form is open, the other needs a new form" {
+  play(() => {
+    team = working_team(tanks: 61, down: [55, 56])
+    tab = team.ana.open_tab("/?trip=55-56")
+    tab.click("Claim both")
+    remove_tanks(team.coordinator, [56])
+    wait(5s)
+    for _ in 0..2 {
+      tab.click("Claim")
+      expect tab.is_visible("There's no tank 56 in the array.") and tank(team.bo, 55).visit is none
+    }
+
+    press(tab, ["Cancel", "Claim T55", "Claim"])
+    expect tank(team.bo, 55).visit?.holder == "ana"
   })
 }
 

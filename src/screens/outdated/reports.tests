@@ -1,9 +1,11 @@
 // Reports and removals, when a tank has changed since it was chosen. In an array of 61, T17 and T25
 // are on the table's first page, and T55 is on its second.
+import calls { Edit }
 import test_tabs { BrowserTab, css }
 import server/scenarios { TestClient, becomes_true, wait }
 import ../../../share/tank_fields { Fault, Note }
-import ../../account
+import ../../account { signed_in }
+import ../../layout { Placement }
 import ../../logbook
 import ../../main { play }
 import ../../tanks
@@ -144,6 +146,59 @@ test "a report doesn't clear a newer note, even if another ticked tank has left 
     tab.click("Report 2 working")
     expect tank(team.bo, 18).status is :down and tank(team.bo, 19).status is :down
     expect is_refused_for(tab, "T18 (18)")
+  })
+}
+
+test "each new change stops a report once, and the refusal names only that tank" {
+  play(() => {
+    team = working_team(tanks: 61, down: [17, 18])
+    tab = team.ana.open_tab("/tanks")
+    press(tab, ["Select T17", "Select T18"])
+    for number in [17, 18] {
+      drawn_report(team.bo, number, :battery, "Cables chewed")
+      tab.click("Report 2 working")
+      expect is_refused_for(tab, "T{number} ({number})")
+      expect tank(team.bo, 17).status is :down and tank(team.bo, 18).status is :down
+    }
+
+    tab.click("Report 2 working")
+    expect tank(team.bo, 17).status is :working and tank(team.bo, 18).status is :working
+  })
+}
+
+test "a ticked tank's new name stops a report once, and is in the refusal" {
+  play(() => {
+    team = working_team(tanks: 61, down: [17])
+    tab = team.ana.open_tab("/tanks")
+    tab.click("Select T17")
+    was = Placement { name: "T17", column: 2, row: -4 }
+    renaming = Server.layout.update(17, Edit.of(was, Placement { ..was, name: "Alba" }))
+    _ = team.coordinator.send(renaming)
+    wait(5s)
+    tab.click("Report 1 working")
+    expect tank(team.bo, 17).status is :down
+      and tab.is_visible(
+        "Nothing was saved, because Alba (17) has changed since you chose it. Check it and try again."
+      )
+    tab.click("Report 1 working")
+    expect tank(team.bo, 17).status is :working
+  })
+}
+
+test "the person's own changes on another device don't hide a colleague's earlier one" {
+  play(() => {
+    team = working_team(tanks: 61, down: [25])
+    (tab, other_device) = (team.ana.open_tab("/tanks"), signed_in("ana"))
+    tab.click("Select T25")
+    drawn_report(team.bo, 25, :water_leak)
+    take_claim(other_device, [25])
+    wait(5s)
+    release(other_device, 25)
+    wait(5s)
+    tab.click("Report 1 working")
+    expect tank(team.bo, 25).fault == :water_leak and is_refused_for(tab, "T25 (25)")
+    tab.click("Report 1 working")
+    expect tank(team.bo, 25).status is :working
   })
 }
 
