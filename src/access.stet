@@ -2,12 +2,11 @@
 // exports that are only for coordinators take `Staff`.
 import calls { CallError }
 import server/backend { User }
+import ../share/shown_tank { Action }
 import ../share/tank_fields { TankNumber }
 import ./account
 import ./roles { Role }
 import ./state { State, Tank }
-
-pub type Action = report_working | report_down | take_claim | reschedule | confirm | release
 
 // Where a tank stands, from one user's side. The last three are all down.
 type Standing = unreported | working | unclaimed | mine | theirs

@@ -4,10 +4,11 @@ import server/backend { Now, User }
 import ../share/grid { Site, touches }
 import ../share/hexagons
 import ../share/observatory
+import ../share/shown_tank { Tank }
 import ./logbook { LastRepair }
 import ./ranking { DownTank, Repair }
 import ./state { State, Tanks }
-import ./tanks { Tank }
+import ./tanks
 
 pub data Board {
   today: time.Date,

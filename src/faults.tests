@@ -1,12 +1,13 @@
 // Reports on every mix of up to three tanks, against a plain model that's written from NOTES.md.
 import calls { ExportCall, Seen }
 import server/scenarios { wait }
+import ../share/shown_tank { Tank }
 import ../share/tank_fields { Fault }
 import ./layout
 import ./logbook
 import ./main { play }
 import ./reports
-import ./tanks { Tank }
+import ./tanks
 import ./team { Team, as_seen, new_team, release, report_fault, report_working, take_claim }
 
 with scenarios

@@ -3,6 +3,7 @@ import calls { Edit, Seen }
 import csv
 import server/backend { Staff, Tx, User }
 import ../share/grid { Site }
+import ../share/shown_tank { Tank }
 import ../share/tank_fields { Coordinate, TankName, TankNumber }
 import ./access
 import ./account
@@ -11,7 +12,7 @@ import ./rules
 import ./sample
 import ./state { Base, Condition, Mention, State }
 import ./tank_list
-import ./tanks { Tank }
+import ./tanks
 
 pub data NewTank { number: TankNumber, name: TankName, column: Coordinate, row: Coordinate }
 pub NewTank is csv.Csv

@@ -5,6 +5,7 @@ import calls { Edit, ExportCall, Seen }
 import time
 import server/scenarios { TestClient, kill, start, wait }
 import ../share/grid { Site }
+import ../share/shown_tank { Tank }
 import ../share/tank_fields { Fault, TankNumber }
 import ./account { UserName, signed_in }
 import ./board
@@ -15,7 +16,7 @@ import ./people { id_of }
 import ./ranking
 import ./reports
 import ./roles { Role }
-import ./tanks { Tank }
+import ./tanks
 import ./team { march, reschedule, take_claim, working_team }
 import ./visits
 

@@ -2,12 +2,13 @@
 import calls { Seen }
 import server/backend { Tx, User }
 import ../share/faults
+import ../share/shown_tank { Action, Tank }
 import ../share/tank_fields { Fault, Note, TankNumber }
-import ./access { Action }
+import ./access
 import ./logbook
 import ./rules
 import ./state { Outage, State }
-import ./tanks { Tank }
+import ./tanks
 
 export mutation working(user: User, edit db: State, edit tx: Tx, seen: Seen<List<Tank>>) {
   // Nobody has said which fault is over, so there can only have been one.

@@ -1,37 +1,11 @@
-// The tanks, as the page sees them.
+// Shows tanks to the page, and checks that those which it sends back haven't changed.
 import calls
-import time
 import server/backend { User }
-import ../share/grid { Site }
-import ../share/tank_fields { Fault, TankName, TankNumber }
-import ./access { Action }
+import ../share/shown_tank { Tank, Visit, without_holder_name }
+import ../share/tank_fields { TankNumber }
+import ./access
 import ./account
 import ./state { State }
-
-// A claimed tank is still down.
-pub type Status = working | down | claimed | unreported
-
-// Two people may share a name, so it takes `holder_id` to tell whose visits go together.
-pub data Visit { holder_id: Text, holder: Text, is_mine: Bool, day: time.Date }
-
-// A mutation that decides something about a tank is given this back, and refuses if it has changed.
-pub data Tank {
-  key number: TankNumber,
-  name: TankName,
-  site: Site,
-  status: Status = :unreported,
-  since: Moment? = none,
-  fault: Fault? = none,
-  note: Text = "",
-  visit: Visit? = none,
-  allowed: List<Action>,
-  // How many entries in the logbook have its number. Without this, a tank would look unchanged
-  // after a change that was undone, or a report that repeats the last one.
-  revision: Int = 0,
-  // How many of those someone else made. A page sends back the count that its user has been told
-  // of, so a change that it has only drawn stops their decision too.
-  changes_by_others: Int = 0,
-}
 
 pub fn shown(db: State, user: User, number: TankNumber, saved: state.Tank) -> Tank {
   claim shows(result, number, saved)
@@ -126,13 +100,8 @@ pub fn unchanged(db: State, user: User, seen: calls.Seen<List<Tank>>) -> List<Ta
   numbers
 }
 
-// A holder's new name isn't a change to the tank, and `holder_id` still says who they are.
 pub fn check_unchanged(seen: [Tank], current: [Tank]) {
   calls.Seen.of(seen.map(without_holder_name)).check_unchanged(current.map(without_holder_name))
-}
-
-fn without_holder_name(tank: Tank) -> Tank {
-  Tank { ..tank, visit: tank.visit.map(visit => Visit { ..visit, holder: "" }) }
 }
 
 fn check_choice(numbers: [TankNumber]) {

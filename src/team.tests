@@ -4,12 +4,13 @@ import test_tabs { BrowserTab }
 import time
 import server/scenarios { TestClient }
 import ../share/hexagons { patch }
+import ../share/shown_tank { Tank }
 import ../share/tank_fields { Fault, Note }
 import ./account { signed_in }
 import ./board
 import ./layout { NewTank, Position }
 import ./people { invited }
-import ./tanks { Tank }
+import ./tanks
 import ./visits
 import ./reports
 

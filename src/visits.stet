@@ -4,13 +4,14 @@ import calls { Seen }
 import time
 import server/backend { Tx, User }
 import ../share/observatory { day_of, most_days_ahead }
+import ../share/shown_tank { Action, Tank }
 import ../share/tank_fields { Note, TankNumber }
-import ./access { Action }
+import ./access
 import ./account
 import ./logbook
 import ./rules
 import ./state { State, Visit }
-import ./tanks { Tank }
+import ./tanks
 
 // Claims all of these tanks or none, so that nobody is left with half of a pair.
 export mutation claim_tanks(

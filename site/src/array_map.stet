@@ -2,8 +2,8 @@
 // there are as many filled tiles as complete hexagons.
 import extra/zoomable { Zoom, Zoomable }
 import ../../share/grid { Site }
+import ../../share/shown_tank { Status, Tank }
 import ../../src/board { Board }
-import ../../src/tanks { Status, Tank }
 import ./trip_routes { TripRoute }
 import ./words
 

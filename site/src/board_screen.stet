@@ -1,9 +1,9 @@
 // The first screen: the figures, the map, and beside it the ranking or what has been chosen.
 import router
 import extra/zoomable { Zoom }
+import ../../share/shown_tank { Status, Tank }
 import ../../src/account
 import ../../src/board { Board }
-import ../../src/tanks { Status, Tank }
 import ./array_map { ArrayMap, Legend }
 import ./decisions { choice }
 import ./emblem { Emblem }

@@ -1,6 +1,6 @@
 // The button that claims one repair or a whole trip, and its form.
 import time
-import ../../src/tanks { Tank }
+import ../../share/shown_tank { Tank }
 import ./decisions { choice }
 import ./tank_dialogs { ClaimDialog }
 import ./trips

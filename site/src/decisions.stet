@@ -2,7 +2,8 @@
 // since they chose it. `calls.deciding_on` can't see to that, since it forgets a change whenever a
 // button comes, goes or starts over.
 import calls { CallError, Seen }
-import ../../src/tanks { Tank, Visit }
+import ../../share/shown_tank { Tank }
+import ../../src/tanks
 import ./words
 
 // Watches each tank from when it's first among `chosen`. One that leaves and comes back starts
@@ -51,10 +52,4 @@ pub helper choice(chosen: List<Tank>, remembers: Bool = false) {
 pub fn changed_since(earlier: [Tank], now: [Tank]) -> List<Tank> {
   counts = Map.of(earlier, tank => (tank.number, tank.changes_by_others))
   now.filter(tank => counts.get(tank.number) is some(count) and count < tank.changes_by_others)
-}
-
-// What a decision about a claimed tank depends on. A holder's new name isn't a change to the tank,
-// so it mustn't stop a button. The server leaves it out too, in `tanks.check_unchanged`.
-pub fn without_holder_name(tank: Tank) -> Tank {
-  Tank { ..tank, visit: tank.visit.map(visit => Visit { ..visit, holder: "" }) }
 }

@@ -3,8 +3,8 @@ import editing { Draft }
 import widgets/dialog { Dialog }
 import widgets/toasts
 import ../../share/grid { Site }
+import ../../share/shown_tank { Tank }
 import ../../src/layout { Placement, Position }
-import ../../src/tanks { Tank }
 import ./decisions { choice }
 import ./frame { Field }
 import ./remove_tanks { RemoveTanks }

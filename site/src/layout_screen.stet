@@ -1,9 +1,9 @@
 // Where the coordinator maintains the layout. The map's free sites can be picked too.
 import ../../share/grid { Site }
+import ../../share/shown_tank { Tank }
 import ../../share/tank_fields { Coordinate }
 import ../../src/board
 import ../../src/layout
-import ../../src/tanks { Tank }
 import ./array_map { ArrayMap, FreeSite }
 import ./frame { Shell }
 import ./layout_forms { AddListDialog, AddTankForm, BaseForm, EditTankForm, Pick }

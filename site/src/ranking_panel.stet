@@ -1,8 +1,8 @@
 // The repairs, best first.
 import time
+import ../../share/shown_tank { Tank }
 import ../../src/board { Board }
 import ../../src/ranking { Repair }
-import ../../src/tanks { Tank }
 import ./tank_parts { ClaimBadge, Gain, OutageLine }
 import ./trips
 

@@ -1,6 +1,6 @@
 import widgets/dialog
+import ../../share/shown_tank { Tank }
 import ../../src/layout
-import ../../src/tanks { Tank }
 import ./decisions { choice }
 import ./words
 

@@ -2,8 +2,8 @@
 import time
 import ../../share/driving
 import ../../share/grid { Site }
+import ../../share/shown_tank { Tank }
 import ../../share/tank_fields { Fault }
-import ../../src/tanks { Tank }
 import ./tank_parts { ClaimBadge, OutageLine }
 import ./trip_routes { TripRoute }
 import ./trips

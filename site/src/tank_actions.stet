@@ -2,12 +2,11 @@
 import calls
 import time
 import widgets/dialog
-import ../../src/access { Action }
+import ../../share/shown_tank { Action, Tank, without_holder_name }
 import ../../src/reports
-import ../../src/tanks { Tank }
 import ../../src/visits
 import ./claim_button { ClaimButton }
-import ./decisions { choice, without_holder_name }
+import ./decisions { choice }
 import ./tank_dialogs { ConfirmRepairDialog, ReportDownDialog, RescheduleDialog }
 import ./trips
 

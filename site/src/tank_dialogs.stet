@@ -7,9 +7,9 @@ import widgets/dialog { Dialog }
 import widgets/toasts
 import ../../share/faults
 import ../../share/observatory { most_days_ahead }
+import ../../share/shown_tank { Tank }
 import ../../share/tank_fields { Fault, Note }
 import ../../src/reports
-import ../../src/tanks { Tank }
 import ../../src/visits
 import ./decisions { changed_since, choice }
 import ./frame { Field }

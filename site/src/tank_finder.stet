@@ -1,7 +1,7 @@
 // A search field that finds a tank by its name or number.
 import text_search
 import widgets/combobox { Combobox }
-import ../../src/tanks { Tank }
+import ../../share/shown_tank { Tank }
 import ./words
 
 const most_matches = 8

@@ -1,10 +1,10 @@
 // One tank, beside the map.
 import icons { Icon }
 import locale
+import ../../share/shown_tank { Tank }
 import ../../src/board { Board }
 import ../../src/logbook
 import ../../src/ranking { Repair }
-import ../../src/tanks { Tank }
 import ./entries { EntryList }
 import ./tank_actions { TankActions }
 import ./tank_parts { ClaimBadge, Gain, OutageLine, StatusBadge }

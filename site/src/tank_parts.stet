@@ -1,7 +1,7 @@
 // Small pieces that several screens show about a tank.
 import time
 import ../../share/observatory { day_of }
-import ../../src/tanks { Status, Tank }
+import ../../share/shown_tank { Status, Tank }
 import ./words
 
 pub view Gain(hexagons: Int) {

@@ -5,9 +5,10 @@ import time
 import extra/data_table { DataTable, FilterOption }
 import ../../share/faults
 import ../../share/observatory { day_of }
+import ../../share/shown_tank { Status, Tank }
 import ../../src/account
 import ../../src/reports
-import ../../src/tanks { Status, Tank }
+import ../../src/tanks
 import ./decisions { choice }
 import ./frame { Shell }
 import ./remove_tanks { RemoveTanks }

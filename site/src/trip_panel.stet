@@ -1,8 +1,8 @@
 // Several repairs taken together, beside the map.
 import icons { Icon }
 import ../../share/grid { Site }
+import ../../share/shown_tank { Tank }
 import ../../src/board { Board }
-import ../../src/tanks { Tank }
 import ./claim_button { ClaimButton }
 import ./decisions { choice }
 import ./stop_list { StopList }

@@ -1,8 +1,8 @@
 // A trip in driving order.
 import ../../share/driving { Stop }
 import ../../share/grid { Site }
+import ../../share/shown_tank { Tank }
 import ../../src/board { Board }
-import ../../src/tanks { Tank }
 import ./trips
 
 // It starts from the base if `start` is none. `tanks` are in the order of `way`, and `so_far` has

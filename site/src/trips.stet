@@ -1,7 +1,7 @@
 // A trip is some tanks that are down, to be repaired together. The address has it as "12-13-40".
 import ../../share/grid { Site, touches }
 import ../../share/hexagons
-import ../../src/tanks { Tank }
+import ../../share/shown_tank { Tank }
 
 // `extra` is how many more hexagons the trip would restore with this tank.
 pub data Addition { tank: Tank, extra: Int }

@@ -1,5 +1,5 @@
 import ../../share/hexagons { at, patch }
-import ../../src/tanks { Status }
+import ../../share/shown_tank { Status }
 
 // An array in which everything works but the tanks in `others`, which are numbered from 1.
 fn array(rings: Int, others: [(Site, Status)]) -> List<Tank> {

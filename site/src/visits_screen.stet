@@ -1,9 +1,9 @@
 // The repairs that have been claimed, by person and day, soonest first.
 import time
 import ../../share/grid { Site }
+import ../../share/shown_tank { Tank, Visit }
 import ../../src/account
 import ../../src/board { Board }
-import ../../src/tanks { Tank, Visit }
 import ./frame { Shell }
 import ./stop_list { StopList }
 import ./tank_actions { TankActions }

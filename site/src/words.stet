@@ -1,7 +1,7 @@
 // How the screens put things.
 import locale
 import time
-import ../../src/tanks { Status, Tank, Visit }
+import ../../share/shown_tank { Status, Tank, Visit }
 
 pub fn label(tank: Tank) -> Text { "{tank.name} ({tank.number})" }
 

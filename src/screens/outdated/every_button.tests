@@ -3,7 +3,7 @@
 // to notice that for itself.
 import test_tabs { css }
 import server/scenarios { TestClient, wait }
-import ../../access { Action }
+import ../../../share/shown_tank { Action }
 import ../../account
 import ../../logbook
 import ../../main { play }
