@@ -5,7 +5,7 @@ import ../../share/shown_tank { Status, Tank }
 import ../../src/account
 import ../../src/board { Board }
 import ./array_map { ArrayMap, Legend }
-import ./decisions { choice }
+import ./decisions { watcher }
 import ./emblem { Emblem }
 import ./frame { Shell }
 import ./planner_panel { PlannerLink, PlannerPanel }
@@ -30,7 +30,7 @@ view BoardScreen(
   live stops = trips.read(trip, @overview.tanks)
 
   // A trip is open for as long as the address has one, though its panel goes if every tank works.
-  live offered = choice(@stops.filter(trips.can_claim), remembers: not trip.is_empty())
+  live watch = watcher(@stops.filter(trips.can_claim), remembers: not trip.is_empty())
 
   if @overview.tanks.is_empty() {
     <NoTanks may_lay_out={@me.role is :coordinator}/>
@@ -39,7 +39,7 @@ view BoardScreen(
       overview={@overview}
       number={tank}
       trip={@stops}
-      offered={@offered}
+      watch={@watch}
       driver={driver}
       may_fall_short={rough}
       is_planning={plan}
@@ -51,7 +51,7 @@ view Workspace(
   overview: Board,
   number: Int?,
   trip: List<Tank>,
-  offered: choice,
+  watch: watcher,
   driver: Text?,
   may_fall_short: Bool,
   is_planning: Bool,
@@ -133,7 +133,7 @@ view Workspace(
           board={overview}
           working={@working}
           trip={trip}
-          offered={offered}
+          watch={watch}
           route={@route}
           on.toggle={pick(value)}
         />

@@ -1,14 +1,28 @@
-// Nobody reports on, removes or claims a tank without being told that someone else has changed it
-// since they chose it. `calls.deciding_on` can't see to that, since it forgets a change whenever a
-// button comes, goes or starts over.
+// How a button notices that someone has changed its tanks. The server refuses any tank that isn't
+// sent back as it now is, in `tanks.check_unchanged`. But a screen follows other people's changes,
+// so the page has to see to those that it has drawn and its user may have missed. It has two rules:
+//
+// - A report, a removal or a new claim goes through a `watcher`. It's stopped by what other people
+//   have done since the tank was chosen, even while its button was gone. That's counted in the
+//   tank's `changes_by_others`.
+// - Confirming, rescheduling or releasing a claim goes through a `visit_watcher`. It's stopped by
+//   anything that has been done since the claim's buttons appeared, which shows in the tank's
+//   `revision`. So a fault that was reported before the claim doesn't stop its confirmation.
+//
+// Declare either in the view that shows the tanks. In a dialog, it would miss a change from before
+// that opened.
 import calls { CallError, Seen }
-import ../../share/shown_tank { Tank }
+import ../../share/shown_tank { Tank, without_holder_name }
 import ../../src/tanks
+import ./trips
 import ./words
 
+// ## Reports, removals and new claims
+
 // Watches each tank from when it's first among `chosen`. One that leaves and comes back starts
-// afresh, unless this `remembers`. Declare it in a view that lasts as long as the choice does.
-pub helper choice(chosen: List<Tank>, remembers: Bool = false) {
+// afresh, unless this `remembers`. Its view has to last as long as the choice does.
+// `calls.deciding_on` won't do here, since it forgets a change whenever a button comes or goes.
+pub helper watcher(chosen: List<Tank>, remembers: Bool = false) {
   // By number, each tank's `changes_by_others` when it was chosen, or last named in a refusal.
   var known = Map<Int, Int>()
 
@@ -48,8 +62,29 @@ pub helper choice(chosen: List<Tank>, remembers: Bool = false) {
   }
 }
 
+// The tanks that were `shown` when a form opened. It keeps to those until it starts over.
+pub helper form_tanks(shown: List<Tank>, watch: watcher) {
+  pub var opened_on = watch.as_known(shown)
+
+  // What the form sends, given its tanks as they are `now`. If those are no longer the same tanks,
+  // it sends the ones that it opened on, and the server says what has become of them.
+  pub fn to_send(now: [Tank]) -> List<Tank> {
+    if trips.numbers_of(now) == trips.numbers_of(@opened_on) { now } else { copy @opened_on }
+  }
+
+  pub fn start_over() { @opened_on = watch.as_known(shown) }
+}
+
 // Those of `now` that someone else has changed since they were as in `earlier`.
 pub fn changed_since(earlier: [Tank], now: [Tank]) -> List<Tank> {
   counts = Map.of(earlier, tank => (tank.number, tank.changes_by_others))
   now.filter(tank => counts.get(tank.number) is some(count) and count < tank.changes_by_others)
+}
+
+// ## Confirming, rescheduling and releasing a claim
+
+// Its view has to begin with the claim. A mutation that's given `seen` is stopped once by a change.
+pub helper visit_watcher(tank: Tank) {
+  live decision = calls.deciding_on(without_holder_name(tank))
+  pub live seen: Seen<Tank> = @decision.seen
 }

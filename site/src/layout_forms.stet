@@ -5,7 +5,7 @@ import widgets/toasts
 import ../../share/grid { Site }
 import ../../share/shown_tank { Tank }
 import ../../src/layout { Placement, Position }
-import ./decisions { choice }
+import ./decisions { watcher }
 import ./frame { Field }
 import ./remove_tanks { RemoveTanks }
 
@@ -37,7 +37,7 @@ pub view AddTankForm(picked: Pick, number: Int, on.close) {
 
 pub view EditTankForm(tank: Tank, picked: Pick?, on.close) {
   var draft = Draft.of(Placement { name: tank.name, column: tank.site.column, row: tank.site.row })
-  live chosen = choice([tank])
+  live watch = watcher([tank])
 
   task follow_the_map {
     restart on picked
@@ -67,7 +67,7 @@ pub view EditTankForm(tank: Tank, picked: Pick?, on.close) {
       <button type="button" on.click={on.close()}>"Cancel"</button>
     </footer>
   </form>
-  <div class="row"><RemoveTanks tanks={[tank]} chosen={@chosen} on.done={on.close()}/></div>
+  <div class="row"><RemoveTanks tanks={[tank]} watch={@watch} on.done={on.close()}/></div>
 }
 
 pub view BaseForm(base: Site?, picked: Pick?, on.close) {

@@ -1,11 +1,11 @@
 import widgets/dialog
 import ../../share/shown_tank { Tank }
 import ../../src/layout
-import ./decisions { choice }
+import ./decisions { watcher }
 import ./words
 
 // The coordinator's button to take tanks out of the array. It asks first.
-pub view RemoveTanks(tanks: List<Tank>, chosen: choice, on.done) {
+pub view RemoveTanks(tanks: List<Tank>, watch: watcher, on.done) {
   <button
     class="ghost danger"
     on.click={
@@ -16,7 +16,7 @@ pub view RemoveTanks(tanks: List<Tank>, chosen: choice, on.done) {
         is_destructive: true,
       )
       if not is_sure { return }
-      await chosen.decide(tanks, seen => await Server.layout.remove(seen))
+      await watch.decide(tanks, seen => await Server.layout.remove(seen))
       await on.done()
     }
   >

@@ -1,30 +1,36 @@
 // The buttons for whatever the server says that this person may do to a tank.
-import calls
 import time
 import widgets/dialog
-import ../../share/shown_tank { Action, Tank, without_holder_name }
+import ../../share/shown_tank { Action, Tank }
 import ../../src/reports
 import ../../src/visits
 import ./claim_button { ClaimButton }
-import ./decisions { choice }
+import ./decisions { visit_watcher, watcher }
 import ./tank_dialogs { ConfirmRepairDialog, ReportDownDialog, RescheduleDialog }
 import ./trips
 
 pub view TankActions(tank: Tank, today: time.Date, offers_reports: Bool = true) {
   var is_reporting_down = false
   live as_list: List<Tank> = [tank]
-  live chosen = choice(@as_list)
+  live claimable = @as_list.filter(trips.can_claim)
+  live reportable = @as_list.filter(it => it.allowed.has(:report_working))
 
-  // Nobody has chosen to claim a tank, or to report it working, before that's offered.
-  live claimable = choice(@as_list.filter(trips.can_claim), remembers: true)
-  live reportable = choice(@as_list.filter(it => it.allowed.has(:report_working)), remembers: true)
+  // Nobody has chosen a tank for a button before that's offered, so each has a watcher of its own.
+  live down_watch = watcher(@as_list)
+  live claim_watch = watcher(@claimable, remembers: true)
+  live working_watch = watcher(@reportable, remembers: true)
 
   <div class="row actions">
-    <ClaimButton tanks={@as_list} offered={@claimable} label="Claim this repair" today={today}/>
+    <ClaimButton
+      claimable={@claimable}
+      watch={@claim_watch}
+      label="Claim this repair"
+      today={today}
+    />
     if tank.visit is not none { <VisitActions tank={tank} today={today}/> }
     if offers_reports and tank.allowed.has(:report_working) {
       <button
-        on.click={await @reportable.decide(@as_list, seen => await Server.reports.working(seen))}
+        on.click={await @working_watch.decide(@as_list, seen => await Server.reports.working(seen))}
       >
         "Report working"
       </button>
@@ -36,14 +42,14 @@ pub view TankActions(tank: Tank, today: time.Date, offers_reports: Bool = true) 
     }
   </div>
   if @is_reporting_down {
-    <ReportDownDialog tanks={@as_list} chosen={@chosen} on.close={@is_reporting_down = false}/>
+    <ReportDownDialog tanks={@as_list} watch={@down_watch} on.close={@is_reporting_down = false}/>
   }
 }
 
 // This begins with the claim, so a change from before that doesn't stop its buttons.
 view VisitActions(tank: Tank, today: time.Date) {
   var opened: Action? = none
-  live decision = calls.deciding_on(without_holder_name(tank))
+  live watch = visit_watcher(tank)
 
   if tank.allowed.has(:confirm) {
     <button class="primary" on.click={@opened = :confirm}>"Confirm repair"</button>
@@ -52,16 +58,14 @@ view VisitActions(tank: Tank, today: time.Date) {
     <button on.click={@opened = :reschedule}>"Change day"</button>
   }
   if tank.allowed.has(:release) {
-    <button
-      on.click={if await ask_to_release(tank) { await Server.visits.release(@decision.seen) }}
-    >
+    <button on.click={if await ask_to_release(tank) { await Server.visits.release(@watch.seen) }}>
       "Release"
     </button>
   }
   match @opened {
-    some(:confirm) => <ConfirmRepairDialog seen={@decision.seen} on.close={@opened = none}/>
+    some(:confirm) => <ConfirmRepairDialog seen={@watch.seen} on.close={@opened = none}/>
     some(:reschedule) => <RescheduleDialog
-      seen={@decision.seen}
+      seen={@watch.seen}
       today={today}
       on.close={@opened = none}
     />

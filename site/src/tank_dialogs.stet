@@ -1,6 +1,5 @@
-// The forms that report, claim and confirm. Each is open for as long as it's drawn. `chosen` and
-// `seen` come from the view that shows the tanks, since a dialog would miss a change from before it
-// opened.
+// The forms that report, claim and confirm. Each is open for as long as it's drawn. decisions.stet
+// explains `watch` and `seen`.
 import calls { Seen }
 import time
 import widgets/dialog { Dialog }
@@ -11,25 +10,24 @@ import ../../share/shown_tank { Tank }
 import ../../share/tank_fields { Fault, Note }
 import ../../src/reports
 import ../../src/visits
-import ./decisions { changed_since, choice }
+import ./decisions { changed_since, form_tanks, watcher }
 import ./frame { Field }
 import ./trips
 import ./words
 
-pub view ReportDownDialog(tanks: List<Tank>, chosen: choice, on.done, on.close) {
-  var as_it_stood = chosen.as_known(tanks)
+pub view ReportDownDialog(tanks: List<Tank>, watch: watcher, on.done, on.close) {
+  live kept = form_tanks(tanks, watch)
   live only = if tanks is [tank] { some(tank) } else { none }
   live is_diagnosis = faults.is_new_diagnosis(tanks.map(tank => tank.fault))
   live reported = tanks.filter(tank => @is_diagnosis or tank.fault is none)
   live left_out = tanks.size - @reported.size
 
+  // Once a tank has gone, the report may replace faults that it was to leave out. So it's refused
+  // for that tank first, and the next press goes on without it.
   fn save(fault: Fault, note: Note) {
-    // If a tank has gone from under the open form, the report may now replace faults that it was
-    // to leave out. So it's first sent as it stood, to be refused for that tank's change.
-    are_same = trips.numbers_of(tanks) == trips.numbers_of(@as_it_stood)
-    sent = if are_same { copy tanks } else { copy @as_it_stood }
-    @as_it_stood = chosen.as_known(tanks)
-    await chosen.decide(sent, seen => await Server.reports.down(seen, fault, note))
+    sent = @kept.to_send(tanks)
+    @kept.start_over()
+    await watch.decide(sent, seen => await Server.reports.down(seen, fault, note))
   }
 
   <Dialog aria-label="Report a fault" on.close={on.close()}>
@@ -77,12 +75,12 @@ fn why_left_out(count: Int, chosen: Int) -> Text {
   "All {tanks} with different faults. To change a fault, tick only tanks that share it."
 }
 
-pub view FaultsOverDialog(tanks: List<Tank>, chosen: choice, on.done, on.close) {
+pub view FaultsOverDialog(tanks: List<Tank>, watch: watcher, on.done, on.close) {
   live known = tanks.map(tank => tank.fault)
   live unreported = @known.count(fault => fault is none)
 
   fn save(over: List<Fault>) {
-    await chosen.decide(tanks, seen => await Server.reports.faults_over(seen, over))
+    await watch.decide(tanks, seen => await Server.reports.faults_over(seen, over))
   }
 
   <Dialog aria-label="Report tanks working" on.close={on.close()}>
@@ -113,22 +111,17 @@ pub view FaultsOverDialog(tanks: List<Tank>, chosen: choice, on.done, on.close) 
   </Dialog>
 }
 
-// `at_first` has its tanks as they were known when it opened, and `claimable` is up to date.
-pub view ClaimDialog(
-  at_first: List<Tank>,
-  claimable: List<Tank>,
-  offered: choice,
-  today: time.Date,
-  on.close,
-) {
-  live numbers = trips.numbers_of(at_first)
+// If someone else takes one of its tanks meanwhile, the server says so at every press, and doesn't
+// quietly claim the rest.
+pub view ClaimDialog(claimable: List<Tank>, watch: watcher, today: time.Date, on.close) {
+  live kept = form_tanks(claimable, watch)
+  live numbers = trips.numbers_of(@kept.opened_on)
   live still_free = claimable.filter(tank => @numbers.has(tank.number))
-  live changed = changed_since(at_first, @still_free)
+  live changed = changed_since(@kept.opened_on, @still_free)
 
   fn save(day: time.Date) {
-    // A tank that's no longer free is still sent, so that the server says who has taken it.
-    sent = if @still_free.size == at_first.size { copy @still_free } else { copy at_first }
-    await offered.decide(sent, seen => await Server.visits.claim_tanks(seen, day))
+    sent = @kept.to_send(@still_free)
+    await watch.decide(sent, seen => await Server.visits.claim_tanks(seen, day))
   }
 
   <Dialog aria-label="Claim a repair" on.close={on.close()}>
@@ -140,7 +133,7 @@ pub view ClaimDialog(
         on.close()
       }
     >
-      <h2>"Claim {words.several(at_first)}"</h2>
+      <h2>"Claim {words.several(@kept.opened_on)}"</h2>
       for tank in @changed {
         <p class="alert warning">
           "{words.label(tank)} has changed since you opened this. It's at {tank.site.label()}, and its fault is: {tank.fault?.label.lower_ascii() else ""}. {tank.note}"

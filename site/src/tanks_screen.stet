@@ -9,7 +9,7 @@ import ../../share/shown_tank { Status, Tank }
 import ../../src/account
 import ../../src/reports
 import ../../src/tanks
-import ./decisions { choice }
+import ./decisions { watcher }
 import ./frame { Shell }
 import ./remove_tanks { RemoveTanks }
 import ./tank_dialogs { FaultsOverDialog, ReportDownDialog }
@@ -68,7 +68,7 @@ view TanksScreen() at "/tanks" in Shell {
     selectable: @me.role is not :observer,
   )
   live selected = @all.filter(tank => @table.selected.has("{tank.number}"))
-  live ticks = choice(@selected)
+  live watch = watcher(@selected)
 
   <title>"Tanks"</title>
   <main class="flow">
@@ -92,7 +92,7 @@ view TanksScreen() at "/tanks" in Shell {
         if not @selected.is_empty() {
           <SelectionActions
             selected={@selected}
-            ticks={@ticks}
+            watch={@watch}
             may_remove={@me.role is :coordinator}
             on.done={@table.clear_selection()}
           />
@@ -102,28 +102,28 @@ view TanksScreen() at "/tanks" in Shell {
   </main>
 }
 
-view SelectionActions(selected: List<Tank>, ticks: choice, may_remove: Bool, on.done) {
+view SelectionActions(selected: List<Tank>, watch: watcher, may_remove: Bool, on.done) {
   var is_reporting_down = false
   live reportable = selected.filter(tank => tank.allowed.has(:report_working))
 
   if not @reportable.is_empty() {
-    <ReportWorking tanks={@reportable} ticks={ticks} on.done={on.done()}/>
+    <ReportWorking tanks={@reportable} watch={watch} on.done={on.done()}/>
   }
   <button on.click={@is_reporting_down = true}>"Report {selected.size.with_commas()} down"</button>
   if may_remove {
-    <RemoveTanks tanks={selected} chosen={ticks} on.done={on.done()}/>
+    <RemoveTanks tanks={selected} watch={watch} on.done={on.done()}/>
   }
   if @is_reporting_down {
     <ReportDownDialog
       tanks={selected}
-      chosen={ticks}
+      watch={watch}
       on.done={on.done()}
       on.close={@is_reporting_down = false}
     />
   }
 }
 
-view ReportWorking(tanks: List<Tank>, ticks: choice, on.done) {
+view ReportWorking(tanks: List<Tank>, watch: watcher, on.done) {
   var is_asking = false
 
   <button
@@ -131,7 +131,7 @@ view ReportWorking(tanks: List<Tank>, ticks: choice, on.done) {
       if faults.are_several(tanks.map(tank => tank.fault)) {
         @is_asking = true
       } else {
-        await ticks.decide(tanks, seen => await Server.reports.working(seen))
+        await watch.decide(tanks, seen => await Server.reports.working(seen))
         await on.done()
       }
     }
@@ -141,7 +141,7 @@ view ReportWorking(tanks: List<Tank>, ticks: choice, on.done) {
   if @is_asking {
     <FaultsOverDialog
       tanks={tanks}
-      chosen={ticks}
+      watch={watch}
       on.done={on.done()}
       on.close={@is_asking = false}
     />

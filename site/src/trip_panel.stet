@@ -4,18 +4,19 @@ import ../../share/grid { Site }
 import ../../share/shown_tank { Tank }
 import ../../src/board { Board }
 import ./claim_button { ClaimButton }
-import ./decisions { choice }
+import ./decisions { watcher }
 import ./stop_list { StopList }
 import ./tank_parts { Gain, OutageLine }
 import ./trip_routes { TripRoute }
 import ./trips
 
-// `on.toggle` has a tank to add to the trip, or to take out of it.
+// `watch` is for claiming the trip, and outlasts this panel. `on.toggle` has a tank to add to the
+// trip, or to take out of it.
 pub view TripPanel(
   board: Board,
   working: Set<Site>,
   trip: List<Tank>,
-  offered: choice,
+  watch: watcher,
   route: TripRoute?,
   on.toggle: Tank,
 ) {
@@ -39,8 +40,8 @@ pub view TripPanel(
     }
   </StopList>
   <ClaimButton
-    tanks={trip}
-    offered={offered}
+    claimable={@claimable}
+    watch={watch}
     label={claim_label(@claimable, trip)}
     today={board.today}
   />
