@@ -78,3 +78,11 @@ fn current(section: Str) -> Literal? {
 // An input and its label. If what's typed is refused, Stet puts the reason after the label, inside
 // the div.
 pub view Field(label: Str, ...input) {<div><label>{label} <input .../></label></div>}
+
+// The foot of a form. `accept` is the label of the button that sends it.
+pub view FormButtons(accept: Str, on.cancel) {
+  <footer>
+    <button class="primary">{accept}</button>
+    <button type="button" on.click={on.cancel()}>"Cancel"</button>
+  </footer>
+}

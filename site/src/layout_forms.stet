@@ -4,9 +4,10 @@ import widgets/dialog { Dialog }
 import widgets/toasts
 import ../../share/grid { Site }
 import ../../share/shown_tank { Tank }
+import ../../share/tank_fields { Coordinate }
 import ../../src/layout { Placement, Position }
 import ./decisions { watcher }
-import ./frame { Field }
+import ./frame { Field, FormButtons }
 import ./remove_tanks { RemoveTanks }
 
 // A site that was picked on the map. The count makes a second pick of the same site take
@@ -28,24 +29,13 @@ pub view AddTankForm(picked: Pick, number: Int, on.close) {
       <Field label="Column" name="column" type="number" value="{picked.site.column}" required/>
       <Field label="Row" name="row" type="number" value="{picked.site.row}" required/>
     </div>
-    <footer>
-      <button class="primary">"Add tank"</button>
-      <button type="button" on.click={on.close()}>"Cancel"</button>
-    </footer>
+    <FormButtons accept="Add tank" on.cancel={on.close()}/>
   </form>
 }
 
 pub view EditTankForm(tank: Tank, picked: Pick?, on.close) {
   var draft = Draft.of(Placement { name: tank.name, column: tank.site.column, row: tank.site.row })
   live watch = watcher([tank])
-
-  task follow_the_map {
-    restart on picked
-
-    site = picked?.site else return
-    @draft.column.set(site.column)
-    @draft.row.set(site.row)
-  }
 
   <form
     edits={edit @draft}
@@ -57,29 +47,15 @@ pub view EditTankForm(tank: Tank, picked: Pick?, on.close) {
   >
     <h2>"Tank {tank.number}"</h2>
     <Field label="Name" value={edit @draft.name} required autocomplete="off"/>
-    <div class="two-fields">
-      <Field label="Column" type="number" value={edit @draft.column} required/>
-      <Field label="Row" type="number" value={edit @draft.row} required/>
-    </div>
+    <SiteFields column={edit @draft.column} row={edit @draft.row} picked={picked}/>
     <p class="muted">"To move it, you can also pick a free site on the map."</p>
-    <footer>
-      <button class="primary">"Save"</button>
-      <button type="button" on.click={on.close()}>"Cancel"</button>
-    </footer>
+    <FormButtons accept="Save" on.cancel={on.close()}/>
   </form>
   <div class="row"><RemoveTanks tanks={[tank]} watch={@watch} on.done={on.close()}/></div>
 }
 
 pub view BaseForm(base: Site?, picked: Pick?, on.close) {
   var draft = Draft.of(base.map(site => Position { column: site.column, row: site.row }))
-
-  task follow_the_map {
-    restart on picked
-
-    site = picked?.site else return
-    @draft.column.set(site.column)
-    @draft.row.set(site.row)
-  }
 
   <form
     edits={edit @draft}
@@ -90,16 +66,26 @@ pub view BaseForm(base: Site?, picked: Pick?, on.close) {
     }
   >
     <h2>"The base"</h2>
-    <div class="two-fields">
-      <Field label="Column" type="number" value={edit @draft.column} required/>
-      <Field label="Row" type="number" value={edit @draft.row} required/>
-    </div>
+    <SiteFields column={edit @draft.column} row={edit @draft.row} picked={picked}/>
     <p class="muted">"You can also pick a free site on the map, or a tank's."</p>
-    <footer>
-      <button class="primary">"Save base"</button>
-      <button type="button" on.click={on.close()}>"Cancel"</button>
-    </footer>
+    <FormButtons accept="Save base" on.cancel={on.close()}/>
   </form>
+}
+
+// A site can be typed, or picked on the map.
+view SiteFields(edit column: Draft<Coordinate>, edit row: Draft<Coordinate>, picked: Pick?) {
+  task follow_the_map {
+    restart on picked
+
+    site = picked?.site else return
+    @column.set(site.column)
+    @row.set(site.row)
+  }
+
+  <div class="two-fields">
+    <Field label="Column" type="number" value={edit @column} required/>
+    <Field label="Row" type="number" value={edit @row} required/>
+  </div>
 }
 
 pub view AddListDialog(on.close) {
@@ -129,10 +115,7 @@ pub view AddListDialog(on.close) {
           ></textarea>
         </label>
       </div>
-      <footer>
-        <button class="primary">"Add tanks"</button>
-        <button type="button" on.click={on.close()}>"Cancel"</button>
-      </footer>
+      <FormButtons accept="Add tanks" on.cancel={on.close()}/>
     </form>
   </Dialog>
 }

@@ -5,7 +5,7 @@ import widgets/dialog { Dialog }
 import widgets/toasts
 import ../../src/people { Person }
 import ../../src/roles { Role }
-import ./frame { Field, Shell }
+import ./frame { Field, FormButtons, Shell }
 
 table describe(role: Role) -> Str {
   :observer    => "Observer: only looks"
@@ -94,10 +94,7 @@ view RenameDialog(person: Person, on.close) {
       <h2>"Change a name"</h2>
       <p class="muted">{person.email}</p>
       <Field label="Name" name="name" value={person.name} autocomplete="off" autofocus/>
-      <footer>
-        <button class="primary">"Save name"</button>
-        <button type="button" on.click={on.close()}>"Cancel"</button>
-      </footer>
+      <FormButtons accept="Save name" on.cancel={on.close()}/>
     </form>
   </Dialog>
 }

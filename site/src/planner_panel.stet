@@ -42,10 +42,8 @@ pub view PlannerPanel(has_base: Bool) {
 
       // They may have gone elsewhere while they waited.
       if router.query("plan") is none { return }
-      trip = trips.write(route.stops.map(stop => stop.number))
-      router.push(
-        if proposal.may_fall_short { "/?trip={trip}&rough=true" } else { "/?trip={trip}" }
-      )
+      numbers = route.stops.map(stop => stop.number)
+      router.push(trips.proposal_address(numbers, proposal.may_fall_short))
     }
   >
     <div class="limits">

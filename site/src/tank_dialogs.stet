@@ -11,7 +11,7 @@ import ../../share/tank_fields { Fault, Note }
 import ../../src/reports
 import ../../src/visits
 import ./decisions { changed_since, form_tanks, watcher }
-import ./frame { Field }
+import ./frame { Field, FormButtons }
 import ./trips
 import ./words
 
@@ -60,7 +60,7 @@ pub view ReportDownDialog(tanks: List<Tank>, watch: watcher, on.done, on.close) 
         </select>
       </label>
       <NoteField label="Note for whoever goes" value={@only?.note else ""}/>
-      <Buttons accept="Save report" on.cancel={on.close()}/>
+      <FormButtons accept="Save report" on.cancel={on.close()}/>
     </form>
   </Dialog>
 }
@@ -106,7 +106,7 @@ pub view FaultsOverDialog(tanks: List<Tank>, watch: watcher, on.done, on.close) 
           </label>
         }
       </fieldset>
-      <Buttons accept="Report working" on.cancel={on.close()}/>
+      <FormButtons accept="Report working" on.cancel={on.close()}/>
     </form>
   </Dialog>
 }
@@ -143,7 +143,7 @@ pub view ClaimDialog(claimable: List<Tank>, watch: watcher, today: time.Date, on
         "The visit will be yours alone. A repair only counts once you've confirmed it."
       </p>
       <DayField today={today} first_value={today}/>
-      <Buttons accept="Claim" on.cancel={on.close()}/>
+      <FormButtons accept="Claim" on.cancel={on.close()}/>
     </form>
   </Dialog>
 }
@@ -160,7 +160,7 @@ pub view RescheduleDialog(seen: Seen<Tank>, today: time.Date, on.close) {
     >
       <h2>"When will you visit {tank.name}?"</h2>
       <DayField today={today} first_value={max(today, tank.visit?.day else today)}/>
-      <Buttons accept="Save day" on.cancel={on.close()}/>
+      <FormButtons accept="Save day" on.cancel={on.close()}/>
     </form>
   </Dialog>
 }
@@ -180,7 +180,7 @@ pub view ConfirmRepairDialog(seen: Seen<Tank>, on.close) {
       <h2>"Is {tank.name} working again?"</h2>
       <p class="muted">"This ends your claim, and counts the hexagons that it completes."</p>
       <NoteField label="What you did" value=""/>
-      <Buttons accept="Yes, it's working" on.cancel={on.close()}/>
+      <FormButtons accept="Yes, it's working" on.cancel={on.close()}/>
     </form>
   </Dialog>
 }
@@ -205,11 +205,4 @@ view NoteField(label: Str, value: Str) {
       {label} <textarea name="note" rows="3" placeholder="Optional" value={value}></textarea>
     </label>
   </div>
-}
-
-view Buttons(accept: Str, on.cancel) {
-  <footer>
-    <button class="primary">{accept}</button>
-    <button type="button" on.click={on.cancel()}>"Cancel"</button>
-  </footer>
 }

@@ -38,7 +38,7 @@ pub view TankPanel(board: Board, tank: Tank, gain: Int) {
           "Repairing only this tank would restore {gain.with_noun("hexagon", "hexagons")}."
         }
         " "
-        <a href="/?trip={tank.number}">"Plan a trip with others"</a>
+        <a href={trips.trip_address([tank])}>"Plan a trip with others"</a>
       </p>
     </div>
   } else {

@@ -31,6 +31,12 @@ pub fn trip_address(tanks: [Tank], driver: Text? = none) -> Href {
   if driver is some(id) { "/?trip={trip}&driver={id}" } else { "/?trip={trip}" }
 }
 
+// The trip that the planner proposes, which carries its warning.
+pub fn proposal_address(numbers: [Int], may_fall_short: Bool) -> Href {
+  trip = write(numbers)
+  if may_fall_short { "/?trip={trip}&rough=true" } else { "/?trip={trip}" }
+}
+
 pub fn is_down(tank: Tank) -> Bool { tank.status is :down | :claimed }
 
 pub fn can_claim(tank: Tank) -> Bool { tank.allowed.has(:take_claim) }
