@@ -1,7 +1,7 @@
 import server/access_test { Customer }
 import server/scenarios { TestClient, anonymous }
 import server/two_worlds
-import ./account { joined, signed_in }
+import ./account { signed_in }
 import ./layout { NewTank }
 import ./main { play }
 import ./people { invited }
@@ -55,7 +55,7 @@ test "only a coordinator can tell what a member's email address is" with scenari
 // since `leavers` may go on using whatever is `:shared`, which here is every tank.
 fn set_up_users(name: Str) -> Customer {
   (technician, observer) = (invited(name, :technician).0, invited("watching-{name}").0)
-  (signed_out, coordinator) = (joined("old-{name}"), signed_in("admin"))
+  (signed_out, coordinator) = (invited("old-{name}").0, signed_in("admin"))
   expect signed_out.post("/_calls/sign_out", "").status() == 204
   (disabled, disabled_id) = invited("left-{name}", :technician)
   coordinator.send(Server.people.set_disabled(disabled_id, true))
