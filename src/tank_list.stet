@@ -6,6 +6,10 @@ import ./list_rows { Reader, Row }
 
 const separators: List<Separator> = ['\t', ',', ';', '|']
 
+// What a list's headings say about the rows under them. `size` is how many cells each needs, and
+// `columns` is where each of a NewTank's fields is among those.
+data Headings { separator: Separator, size: Size, columns: List<Size> }
+
 pub fn parse(text: Str) -> List<NewTank> {
   listed = read_tanks(text, separator_of(text)) catch ParseError(problem) {
     fail refusal("That list can't be read: {problem}.")
@@ -19,8 +23,8 @@ pub fn parse(text: Str) -> List<NewTank> {
 fn separator_of(text: Str) -> Separator {
   for separator in separators {
     var reader = Reader(text, separator)
-    headings = first_row(edit reader) catch _ { continue }
-    if headings is some(row) and needed_columns(row) is not none { return separator }
+    first = first_row(edit reader) catch _ { continue }
+    if first is some(row) and headings_in(row, separator) is not none { return separator }
   }
 
   // The list will be refused, and the likeliest separator gives the best reason.
@@ -29,21 +33,21 @@ fn separator_of(text: Str) -> Separator {
 
 fn read_tanks(text: Str, separator: Separator) -> List<NewTank> {
   var reader = Reader(text, separator), listed = List<NewTank>()
-  headings = first_row(edit reader) else fail no_headings()
-  columns = needed_columns(headings) else fail no_headings()
-  check_hides_no_rows(headings, headings, columns, separator)
-  if headings.cells.count(cell => csv.column_names<NewTank>().has(name_in(cell))) > columns.size {
-    fail ParseError { line: headings.line, kind: :duplicate_column }
+  first = first_row(edit reader) else fail no_headings()
+  headings = headings_in(first, separator) else fail no_headings()
+  headings.check_hides_no_rows(first)
+  if repeats_a_needed_heading(first) {
+    fail ParseError { line: first.line, kind: :duplicate_column }
   }
 
   while reader.next() is some(row) {
-    check_hides_no_rows(row, headings, columns, separator)
+    headings.check_hides_no_rows(row)
     if is_blank(row) { continue }
-    if row.cells.size != headings.cells.size {
+    if row.cells.size != headings.size {
       fail ParseError { line: row.line, kind: :wrong_cell_count }
     }
 
-    tank = tank_in(row.cells, columns) catch csv.RecordError(problem) {
+    tank = headings.tank_in(row.cells) catch csv.RecordError(problem) {
       fail refusal("Check “{problem.column}” on line {row.line}: {problem.message}")
     }
 
@@ -52,32 +56,6 @@ fn read_tanks(text: Str, separator: Separator) -> List<NewTank> {
 
   listed
 }
-
-// Two ditto marks read as quotes round everything between them.
-fn check_hides_no_rows(row: Row, headings: Row, columns: [Size], separator: Separator) {
-  var line = row.line
-  for cell in row.cells {
-    breaks = count_of('\n', cell)
-    if breaks > 0 and count_of(separator, cell) >= headings.cells.size - 1 {
-      fail hidden_rows(line)
-    }
-
-    line += breaks
-  }
-
-  // More marks beside those can share a row's separators out among several cells. So a row that's
-  // whole on its first line mustn't have a whole tank on another.
-  if line == row.line { return }
-  lines = row.text.lines().map(text => text.split(separator).list().map(cell => Text(cell)))
-  if lines[0].size != headings.cells.size { return }
-  for cells in lines[1..] {
-    if cells.size != headings.cells.size { continue }
-    _ = tank_in(cells, columns) catch _ { continue }
-    fail hidden_rows(row.line)
-  }
-}
-
-fn count_of(wanted: u8, text: Str) -> Size { text.bytes.count(byte => byte == wanted) }
 
 fn first_row(edit reader: Reader) -> Row? {
   loop {
@@ -88,29 +66,76 @@ fn first_row(edit reader: Reader) -> Row? {
 
 fn is_blank(row: Row) -> Bool { row.cells.all(cell => cell.is_blank()) }
 
-fn name_in(heading: Str) -> Text { heading.trim().lower_ascii() }
+// ## The headings
 
-// Where each of a NewTank's fields is, unless one has no heading.
-fn needed_columns(headings: Row) -> List<Size>? {
+// This is none if one of a NewTank's fields has no heading.
+fn headings_in(row: Row, separator: Separator) -> Headings? {
   var columns = List<Size>()
   for name in csv.column_names<NewTank>() {
-    columns.push(try headings.cells.find_where(cell => name_in(cell) == name))
+    columns.push(try row.cells.find_where(cell => name_in(cell) == name))
   }
 
-  columns
+  Headings { separator, size: row.cells.size, columns }
 }
 
+// The row has to have each of them.
+fn repeats_a_needed_heading(row: Row) -> Bool {
+  needed = csv.column_names<NewTank>()
+  row.cells.count(cell => needed.has(name_in(cell))) > needed.size
+}
+
+fn name_in(heading: Str) -> Text { heading.trim().lower_ascii() }
+
 // The CSV library turns the cells into fields, and says what's wrong with one.
-fn tank_in(cells: [Text], columns: [Size]) -> NewTank {
+fn Headings.tank_in(self, cells: [Text]) -> NewTank {
   var needed = csv.Writer.for_programs(',')
   needed.write_header<NewTank>()
-  needed.write_row(columns.map(column => copy cells[column]))
+  needed.write_row(@columns.map(column => copy cells[column]))
   text = needed.take_text()
   var reader = csv.named_reader(text, ',')
   if not reader.next() { panic("a row has just been written") }
   tank = reader.decode<NewTank>()
   NewTank { ..tank, name: tank.name.trim() }
 }
+
+// ## Rows that quote marks may hide
+
+// Two ditto marks read as quotes round everything between them, so a row that runs over several
+// lines may really be several rows. There are two signs of that.
+fn Headings.check_hides_no_rows(self, row: Row) {
+  if not row.text.has('\n') { return }
+  if @line_of_cell_like_a_row(row) is some(line) { fail hidden_rows(line) }
+  if @has_tank_on_later_line(row) { fail hidden_rows(row.line) }
+}
+
+// Where a cell starts that runs over several lines, and has enough separators for a whole row.
+fn Headings.line_of_cell_like_a_row(self, row: Row) -> Int? {
+  var line = row.line
+  for cell in row.cells {
+    breaks = count_of('\n', cell)
+    if breaks > 0 and count_of(@separator, cell) >= @size - 1 { return line }
+    line += breaks
+  }
+
+  none
+}
+
+// Ditto marks in several columns share a row's separators out among several cells. So this takes
+// the marks as plain text, and looks for a whole first line with a whole tank below it.
+fn Headings.has_tank_on_later_line(self, row: Row) -> Bool {
+  lines = row.text.lines().map(text => text.split(@separator).list().map(cell => Text(cell)))
+  lines[0].size == @size and lines[1..].any(cells => @is_tank(cells))
+}
+
+fn Headings.is_tank(self, cells: [Text]) -> Bool {
+  if cells.size != @size { return false }
+  _ = @tank_in(cells) catch _ { return false }
+  true
+}
+
+fn count_of(wanted: u8, text: Str) -> Size { text.bytes.count(byte => byte == wanted) }
+
+// ## Refusals
 
 fn no_headings() -> CallError {
   refusal("Start with a line of headings: number, name, column and row.")
