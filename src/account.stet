@@ -2,7 +2,7 @@
 import calls
 import server/backend { Password, Session, User }
 import ./roles { Role }
-import ./rules
+import ./rules/people_rules
 import ./state { database, State }
 
 pub type UserName = state.UserName
@@ -38,7 +38,7 @@ export query me(user: User, db: State) -> Me {
 // Of two changes to a name the later stands, so this takes no Edit.
 export mutation rename(user: User, edit db: State, name: UserName) {
   claim succeeds == ((old db).names.row(user.id) is not none)
-  claim if succeeds { rules.only_renamed(old db, db, user.id, name) }
+  claim if succeeds { people_rules.only_renamed(old db, db, user.id, name) }
 
   set_name(edit db, user.id, name)
 }

@@ -8,7 +8,7 @@ import ../share/tank_fields { Coordinate, TankName, TankNumber }
 import ./access
 import ./account
 import ./logbook
-import ./rules
+import ./rules/invariants
 import ./sample
 import ./state { Base, Condition, Mention, State }
 import ./tank_list
@@ -42,7 +42,7 @@ export mutation load_sample(_: Staff, edit db: State, edit tx: Tx) {
 
   listed = sample.tanks()
   for at, tank in listed {
-    invariant rules.only_added(old db, db, listed[..at])
+    invariant invariants.only_added(old db, db, listed[..at])
 
     insert(edit db, tank, sample.condition_at(Site { column: tank.column, row: tank.row }, tx.now))
   }
@@ -61,7 +61,7 @@ fn add_all(edit db: State, edit tx: Tx, listed: [NewTank]) {
   claim if succeeds { are_unreported(db, listed) }
 
   for at, tank in listed {
-    invariant rules.only_added(old db, db, listed[..at])
+    invariant invariants.only_added(old db, db, listed[..at])
     invariant are_unreported(db, listed[..at])
 
     insert(edit db, tank, :unreported)
@@ -114,8 +114,8 @@ export mutation remove(staff: Staff, edit db: State, edit tx: Tx, seen: Seen<Lis
   numbers = tanks.unchanged(db, User.of_staff(staff), seen)
   removed = logbook.mentions(db, numbers)
   for at, number in numbers {
-    invariant rules.only_removed(old db, db)
-    invariant rules.only_did(old db, db, :removed, numbers[..at])
+    invariant invariants.only_removed(old db, db)
+    invariant invariants.only_did(old db, db, :removed, numbers[..at])
 
     check_unclaimed(db, access.tank(db, number))
     db.tanks.remove(number)

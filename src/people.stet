@@ -9,7 +9,8 @@ import server/password_reset
 import ./account { UserName }
 import ./account_mail
 import ./roles { Role }
-import ./rules
+import ./rules/people_rules
+import ./rules/tank_rules
 import ./state { database, State }
 import ./visits
 
@@ -69,7 +70,7 @@ Invitation is backend.Change {
 // This is for anyone who is listed, even if they're disabled or only invited.
 export mutation rename(_: Staff, edit db: State, id: Text, name: UserName) {
   claim succeeds == ((old db).names.row(id) is not none)
-  claim if succeeds { rules.only_renamed(old db, db, id, name) }
+  claim if succeeds { people_rules.only_renamed(old db, db, id, name) }
 
   account.set_name(edit db, id, name)
 }
@@ -89,7 +90,7 @@ fn end_invitation(staff: Staff, edit db: State, edit tx: Tx, id: Str) {
 fn end_invitations_from(staff: Staff, edit db: State, edit tx: Tx, leaver_id: Str) {
   for (id, inviter_id) in db.inviters.all().to_list() {
     if inviter_id != leaver_id { continue }
-    if rules.is_invited(id, tx.members) {
+    if people_rules.is_invited(id, tx.members) {
       end_invitation(staff, edit db, edit tx, id)
     } else {
       db.inviters.remove(id)
@@ -98,7 +99,7 @@ fn end_invitations_from(staff: Staff, edit db: State, edit tx: Tx, leaver_id: St
 }
 
 export mutation set_role(staff: Staff, edit db: State, edit tx: Tx, id: Text, role: Role) {
-  claim if succeeds and role is :observer { rules.holds_nothing(db, id) }
+  claim if succeeds and role is :observer { tank_rules.holds_nothing(db, id) }
 
   members.set_role(edit tx, id, role.rank(), members.as_staff(staff), database)
   if role is not :coordinator { end_invitations_from(staff, edit db, edit tx, id) }
@@ -114,7 +115,7 @@ export mutation set_disabled(
   id: Text,
   is_disabled: Bool,
 ) {
-  claim if succeeds and is_disabled { rules.holds_nothing(db, id) }
+  claim if succeeds and is_disabled { tank_rules.holds_nothing(db, id) }
 
   if is_disabled {
     members.disable(edit tx, id, members.as_staff(staff), database)

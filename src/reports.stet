@@ -6,7 +6,7 @@ import ../share/shown_tank { Action, Tank }
 import ../share/tank_fields { Fault, Note, TankNumber }
 import ./access
 import ./logbook
-import ./rules
+import ./rules/invariants
 import ./state { Outage, State }
 import ./tanks
 
@@ -55,14 +55,14 @@ export mutation faults_over(
 
 fn set_working(edit db: State, edit tx: Tx, user: User, numbers: [TankNumber]) {
   for at, number in numbers {
-    invariant rules.only_did(old db, db, :reported_working, numbers[..at])
+    invariant invariants.only_did(old db, db, :reported_working, numbers[..at])
 
     saved = access.tank_for(db, user, number, :report_working)
     db.tanks.put(number, state.Tank { ..saved, condition: :working(tx.now) })
   }
 
   // The logbook's rules need this, and their proof only sometimes finds it by itself.
-  prove rules.only_did(old db, db, :reported_working, numbers)
+  prove invariants.only_did(old db, db, :reported_working, numbers)
   logbook.record(edit db, edit tx, :reported_working, logbook.mentions(db, numbers))
 }
 
@@ -82,7 +82,7 @@ export mutation down(
 ) {
   numbers = to_report_down(db, user, tanks.unchanged(db, user, seen))
   for at, number in numbers {
-    invariant rules.only_did(old db, db, :reported_down(fault), numbers[..at])
+    invariant invariants.only_did(old db, db, :reported_down(fault), numbers[..at])
 
     saved = access.tank_for(db, user, number, :report_down)
     outage = match saved.condition {

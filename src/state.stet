@@ -8,7 +8,9 @@ import ../share/grid { Site }
 import ../share/observatory
 import ../share/tank_fields { Coordinate, Fault, Note, TankName, TankNumber }
 import ./roles { Role }
-import ./rules
+import ./rules/logbook_rules
+import ./rules/people_rules
+import ./rules/tank_rules
 
 // A form shows the message that follows each `where`.
 pub type UserName = Text
@@ -184,17 +186,18 @@ pub State is saved_state.Stored {
       if inviter_id is some(id) {
         id == tx.user_id
       } else {
-        not rules.is_invited(member_id, tx.members)
+        not people_rules.is_invited(member_id, tx.members)
       }
     })
 
     tx.guard_rule("an invitation is in its sender's name until it ends", is_traced)
 
     // A change to an account edits none of these rows, so this looks at them all.
-    can_all_invite = inviters.all().values().all(id => rules.can_invite(id, tx.members))
+    can_all_invite = inviters.all().values().all(id => people_rules.can_invite(id, tx.members))
     tx.guard_rule("an invitation only stands while its sender is a coordinator", can_all_invite)
 
-    same_layout = tanks.all_changes(before.tanks, (_, was, now) => rules.keeps_layout(was, now))
+    same_layout =
+      tanks.all_changes(before.tanks, (_, was, now) => tank_rules.keeps_layout(was, now))
     kept_layout =
       tx.keeps_rule("only a coordinator changes the layout", same_layout or is_coordinator)
     proved require kept_layout
@@ -203,34 +206,38 @@ pub State is saved_state.Stored {
       tx.keeps_rule("only a coordinator sets the base", base == before.base or is_coordinator)
     proved require kept_base
 
-    no_reports = tanks.all_changes(before.tanks, (_, was, now) => rules.keeps_condition(was, now))
+    no_reports =
+      tanks.all_changes(before.tanks, (_, was, now) => tank_rules.keeps_condition(was, now))
     may_report = tx.role >= Role.technician.rank()
     kept_reports = tx.keeps_rule("an observer reports and claims nothing", no_reports or may_report)
     proved require kept_reports
 
-    is_fair =
-      tanks.all_changes(before.tanks, (_, was, now) => rules.claims_fairly(was, now, tx.user_id))
+    is_fair = tanks.all_changes(
+      before.tanks,
+      (_, was, now) => tank_rules.claims_fairly(was, now, tx.user_id),
+    )
     kept_one_holder = tx.keeps_rule("only one technician holds a tank's claim", is_fair)
     proved require kept_one_holder
 
     is_by_holder = tanks.all_changes(before.tanks, (_, was, now) => {
-      rules.respects_holder(was, now, tx.user_id, is_coordinator)
+      tank_rules.respects_holder(was, now, tx.user_id, is_coordinator)
     })
 
     kept_claims = tx.keeps_rule("only its holder confirms or changes a claim", is_by_holder)
     proved require kept_claims
 
-    stays = tanks.all_changes(before.tanks, (_, was, now) => rules.stays_if_claimed(was, now))
+    stays = tanks.all_changes(before.tanks, (_, was, now) => tank_rules.stays_if_claimed(was, now))
     kept_in_place = tx.keeps_rule("a claimed tank isn't moved or removed", stays)
     proved require kept_in_place
 
     // A change to an account edits no tank, so this looks at every claim.
     claimed = tanks.all_by(it => it.holder).values()
-    can_all_confirm = claimed.all(tank => rules.can_be_confirmed(tank, tx.members))
+    can_all_confirm = claimed.all(tank => tank_rules.can_be_confirmed(tank, tx.members))
     tx.guard_rule("a claim is only held by someone who can confirm it", can_all_confirm)
 
     today = observatory.day_of(tx.now)
-    is_ahead = tanks.all_changes(before.tanks, (_, was, now) => rules.plans_ahead(was, now, today))
+    is_ahead =
+      tanks.all_changes(before.tanks, (_, was, now) => tank_rules.plans_ahead(was, now, today))
     kept_days = tx.keeps_rule("no visit is planned for a day that has passed", is_ahead)
     proved require kept_days
 
@@ -242,31 +249,31 @@ pub State is saved_state.Stored {
 
     keeps_authors = names.all_changes(
       before.names,
-      (id, _, _) => rules.keeps_author(before, after, id),
+      (id, _, _) => people_rules.keeps_author(before, after, id),
     )
       and former_names.all_changes(
         before.former_names,
-        (key, _, _) => rules.keeps_author(before, after, key.0),
+        (key, _, _) => people_rules.keeps_author(before, after, key.0),
       )
     tx.guard_rule("an entry keeps the name that its author had then", keeps_authors)
 
     has_entry = tanks.all_changes(before.tanks, (_, _, _) => logbook.size() > before.logbook.size())
     is_logged = has_entry and logbook.all_changes(before.logbook, (_, _, entry) => {
-      rules.mentions_every_change(before, after, entry else return true)
+      logbook_rules.mentions_every_change(before, after, entry else return true)
     })
 
     kept_logged = tx.keeps_rule("every change to a tank is in the logbook", is_logged)
     proved require kept_logged
 
     says_what_happened = logbook.all_changes(before.logbook, (_, _, entry) => {
-      rules.says_what_happened(before, after, entry else return true, tx.now)
+      logbook_rules.says_what_happened(before, after, entry else return true, tx.now)
     })
 
     kept_events = tx.keeps_rule("an entry says what happened, and when", says_what_happened)
     proved require kept_events
 
     keeps_faults = logbook.all_changes(before.logbook, (_, _, entry) => {
-      rules.keeps_known_faults(before, entry else return true)
+      logbook_rules.keeps_known_faults(before, entry else return true)
     })
 
     kept_faults =
@@ -274,7 +281,7 @@ pub State is saved_state.Stored {
     proved require kept_faults
 
     has_true_count = logbook.all_changes(before.logbook, (_, _, entry) => {
-      rules.has_true_count(before, after, entry else return true)
+      logbook_rules.has_true_count(before, after, entry else return true)
     })
 
     kept_counts = tx.keeps_rule("an entry has the true count of hexagons", has_true_count)

@@ -9,7 +9,7 @@ import ../share/tank_fields { Note, TankNumber }
 import ./access
 import ./account
 import ./logbook
-import ./rules
+import ./rules/invariants
 import ./state { State, Visit }
 import ./tanks
 
@@ -37,8 +37,8 @@ export mutation claim_tanks(
   check_day(day, tx.now)
   visit = Visit { holder_id: user.id, day }
   for at, number in numbers {
-    invariant rules.only_claimed(old db, db, visit)
-    invariant rules.only_did(old db, db, :claimed(day), numbers[..at])
+    invariant invariants.only_claimed(old db, db, visit)
+    invariant invariants.only_did(old db, db, :claimed(day), numbers[..at])
 
     saved = access.tank_for(db, user, number, :take_claim)
     db.tanks.put(number, saved.with_visit(visit))
@@ -93,7 +93,7 @@ pub fn release_all(edit db: State, edit tx: Tx, holder_id: Str) {
   }
 
   // The logbook's rules need this, and their proof only sometimes finds it by itself.
-  prove rules.only_did(old db, db, :released, numbers)
+  prove invariants.only_did(old db, db, :released, numbers)
   record_release(edit db, edit tx, numbers, holder_id)
 }
 
