@@ -5,7 +5,6 @@ import server/members
 import server/saved_state
 import server/store
 import ../share/grid { Site }
-import ../share/observatory
 import ../share/tank_fields { Coordinate, Fault, Note, TankName, TankNumber }
 import ./roles { Role }
 import ./rules/logbook_rules
@@ -173,118 +172,24 @@ pub State is saved_state.Stored {
   staff_role = Role.coordinator.rank()
 
   // This runs after every change, whatever made it. If a rule is broken, nothing is saved.
+  //
+  // A `guard_rule` does only that. A `keeps_rule`, with the `proved require` below it, is also
+  // proved of every route, so use it wherever the proof goes through. It doesn't for the four
+  // guards. They rest on the accounts or on earlier saves, and a proof starts from any rows at all.
   fn rules(before: State, after: State, edit tx: saved_state.Tx) {
-    State { names, tanks, logbook, inviters, base, former_names } = after
-    is_coordinator = tx.role >= Role.coordinator.rank()
+    // A new table won't compile until it's listed here, which is a reminder to give it rules.
+    State { names: _, former_names: _, inviters: _, tanks: _, logbook: _, base } = after
 
-    only_own_name = names.all_changes(before.names, (member_id, _, _) => member_id == tx.user_id)
-    kept_names =
-      tx.keeps_rule("only a coordinator sets someone else's name", only_own_name or is_coordinator)
-    proved require kept_names
+    people_rules.check_names(before, after, edit tx)
+    people_rules.check_invitations(before, after, edit tx)
+    tank_rules.check_roles(before, after, edit tx)
+    tank_rules.check_claims(before, after, edit tx)
+    logbook_rules.check_entries(before, after, edit tx)
 
-    is_traced = inviters.all_changes(before.inviters, (member_id, _, inviter_id) => {
-      if inviter_id is some(id) {
-        id == tx.user_id
-      } else {
-        not people_rules.is_invited(member_id, tx.members)
-      }
-    })
-
-    tx.guard_rule("an invitation is in its sender's name until it ends", is_traced)
-
-    // A change to an account edits none of these rows, so this looks at them all.
-    can_all_invite = inviters.all().values().all(id => people_rules.can_invite(id, tx.members))
-    tx.guard_rule("an invitation only stands while its sender is a coordinator", can_all_invite)
-
-    same_layout =
-      tanks.all_changes(before.tanks, (_, was, now) => tank_rules.keeps_layout(was, now))
-    kept_layout =
-      tx.keeps_rule("only a coordinator changes the layout", same_layout or is_coordinator)
-    proved require kept_layout
-
-    kept_base =
-      tx.keeps_rule("only a coordinator sets the base", base == before.base or is_coordinator)
+    // Keep a `proved require` in this function. Without one, those above would have to be proved
+    // here, of any change at all, and not of each route's.
+    is_allowed = base == before.base or tx.role >= Role.coordinator.rank()
+    kept_base = tx.keeps_rule("only a coordinator sets the base", is_allowed)
     proved require kept_base
-
-    no_reports =
-      tanks.all_changes(before.tanks, (_, was, now) => tank_rules.keeps_condition(was, now))
-    may_report = tx.role >= Role.technician.rank()
-    kept_reports = tx.keeps_rule("an observer reports and claims nothing", no_reports or may_report)
-    proved require kept_reports
-
-    is_fair = tanks.all_changes(
-      before.tanks,
-      (_, was, now) => tank_rules.claims_fairly(was, now, tx.user_id),
-    )
-    kept_one_holder = tx.keeps_rule("only one technician holds a tank's claim", is_fair)
-    proved require kept_one_holder
-
-    is_by_holder = tanks.all_changes(before.tanks, (_, was, now) => {
-      tank_rules.respects_holder(was, now, tx.user_id, is_coordinator)
-    })
-
-    kept_claims = tx.keeps_rule("only its holder confirms or changes a claim", is_by_holder)
-    proved require kept_claims
-
-    stays = tanks.all_changes(before.tanks, (_, was, now) => tank_rules.stays_if_claimed(was, now))
-    kept_in_place = tx.keeps_rule("a claimed tank isn't moved or removed", stays)
-    proved require kept_in_place
-
-    // A change to an account edits no tank, so this looks at every claim.
-    claimed = tanks.all_by(it => it.holder).values()
-    can_all_confirm = claimed.all(tank => tank_rules.can_be_confirmed(tank, tx.members))
-    tx.guard_rule("a claim is only held by someone who can confirm it", can_all_confirm)
-
-    today = observatory.day_of(tx.now)
-    is_ahead =
-      tanks.all_changes(before.tanks, (_, was, now) => tank_rules.plans_ahead(was, now, today))
-    kept_days = tx.keeps_rule("no visit is planned for a day that has passed", is_ahead)
-    proved require kept_days
-
-    is_only_added_to = logbook.all_old_rows(before.logbook, _ => false)
-      and logbook.all_new_values(before.logbook, entry => entry.author_id, id => id == tx.user_id)
-    kept_logbook =
-      tx.keeps_rule("the logbook is only added to, in the user's own name", is_only_added_to)
-    proved require kept_logbook
-
-    keeps_authors = names.all_changes(
-      before.names,
-      (id, _, _) => people_rules.keeps_author(before, after, id),
-    )
-      and former_names.all_changes(
-        before.former_names,
-        (key, _, _) => people_rules.keeps_author(before, after, key.0),
-      )
-    tx.guard_rule("an entry keeps the name that its author had then", keeps_authors)
-
-    has_entry = tanks.all_changes(before.tanks, (_, _, _) => logbook.size() > before.logbook.size())
-    is_logged = has_entry and logbook.all_changes(before.logbook, (_, _, entry) => {
-      logbook_rules.mentions_every_change(before, after, entry else return true)
-    })
-
-    kept_logged = tx.keeps_rule("every change to a tank is in the logbook", is_logged)
-    proved require kept_logged
-
-    says_what_happened = logbook.all_changes(before.logbook, (_, _, entry) => {
-      logbook_rules.says_what_happened(before, after, entry else return true, tx.now)
-    })
-
-    kept_events = tx.keeps_rule("an entry says what happened, and when", says_what_happened)
-    proved require kept_events
-
-    keeps_faults = logbook.all_changes(before.logbook, (_, _, entry) => {
-      logbook_rules.keeps_known_faults(before, entry else return true)
-    })
-
-    kept_faults =
-      tx.keeps_rule("a report only replaces a fault that all its tanks had", keeps_faults)
-    proved require kept_faults
-
-    has_true_count = logbook.all_changes(before.logbook, (_, _, entry) => {
-      logbook_rules.has_true_count(before, after, entry else return true)
-    })
-
-    kept_counts = tx.keeps_rule("an entry has the true count of hexagons", has_true_count)
-    proved require kept_counts
   }
 }
